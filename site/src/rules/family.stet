@@ -1,0 +1,161 @@
+// Everyone the couple knows, and how they're linked. The two who are marrying are the hosts.
+import json { Json }
+import unicode
+import ./couples { Couples }
+import ./person { Age, HouseholdId, Person, PersonId, max_parents }
+
+pub table Side | host: PersonId {
+  first        | PersonId(0)
+  second       | PersonId(1)
+}
+
+pub fn is_host(id: PersonId) -> Bool { id == Side.first.host or id == Side.second.host }
+
+// What someone fills in about a person.
+pub data Details {
+  name: Text = "",
+  age: Age? = none,
+  parents: List<PersonId> = [],
+  partner: PersonId? = none,
+  lives_with: PersonId? = none,
+  groups: List<Text> = [],
+  is_tree_only: Bool = false,
+}
+
+pub type Family { pub readonly people: List<Person>, couples: Couples, next_id: Int }
+  // Nobody is listed twice.
+  // allow(slow-guard): a wedding has a few hundred people at most.
+  claim every later in 0..@people.size {
+    every earlier in 0..later { @people[earlier].id != @people[later].id }
+  }
+  claim every someone in @people { Int(someone.id) < @next_id }
+
+pub Family is Json
+
+pub fn Family.new(first_host: Str, second_host: Str) -> Family {
+  var family = Family { people: [], couples: Couples(), next_id: 0 }
+  first = family.add(Details { name: first_host })
+  second = family.add(Details { name: second_host, lives_with: first })
+  family.couples.join(first, second)
+  family
+}
+
+pub fn Family.find(self, id: PersonId) -> read Person? { @people.first_where(it => it.id == id) }
+
+pub fn Family.first_name(self, id: PersonId) -> Text { @find(id)?.first_name() else "someone" }
+
+pub fn Family.partner_of(self, id: PersonId) -> PersonId? { @couples.partner_of(id) }
+
+pub fn Family.parents_of(self, id: PersonId) -> List<PersonId> { @find(id)?.parents else [] }
+
+pub fn Family.children_of(self, id: PersonId) -> List<PersonId> {
+  @people.filter(it => it.parents.has(id)).map(it => it.id)
+}
+
+// Maps a person and each of their ancestors to the number of generations between the two.
+pub fn Family.ancestry(self, id: PersonId) -> Map<PersonId, Int> {
+  var found = Map<PersonId, Int>(), waiting = Deque<(PersonId, Int)>()
+  waiting.push_back((id, 0))
+  while waiting.pop_front() is some((next, generations)) {
+    if found.has(next) { continue }
+    found[next] = generations
+    for parent in @parents_of(next) { waiting.push_back((parent, generations + 1)) }
+  }
+
+  found
+}
+
+// Nobody can be their own ancestor.
+pub fn Family.can_be_parent(self, parent: PersonId, child: PersonId) -> Bool {
+  @find(parent) is not none and not @ancestry(parent).has(child)
+}
+
+pub fn Family.groups(self) -> List<Text> {
+  var groups = List<Text>()
+  for group in @people.flat_map(it => it.groups) {
+    if not groups.has(group) { groups.push(group) }
+  }
+
+  groups
+}
+
+pub fn Family.details(self, id: PersonId) -> Details? {
+  found = try @find(id)
+  Details {
+    name: found.name,
+    age: found.age,
+    parents: found.parents,
+    partner: @partner_of(id),
+    lives_with: @people.first_where(it => it.household == found.household and it.id != id)?.id,
+    groups: found.groups,
+    is_tree_only: found.is_tree_only,
+  }
+}
+
+pub fn Family.add(edit self, details: Details) -> ignorable PersonId {
+  id = PersonId(@next_id)
+  household = @unused_household()
+  @next_id += 1
+  @people.push(Person { id, name: "", household })
+  @update(id, details)
+  id
+}
+
+// A link that can't be made is left out, such as one to a person whom another tab has removed.
+pub fn Family.update(edit self, id: PersonId, details: Details) {
+  at = @people.find_where(it => it.id == id) else return
+  @people[at].groups = []
+  @people[at] = Person {
+    id,
+    name: unicode.trim(details.name),
+    age: details.age,
+    household: @household_of(details.lives_with) else @unused_household(),
+    groups: @respell(details.groups),
+    is_tree_only: details.is_tree_only and not is_host(id),
+  }
+
+  for parent in details.parents { @add_parent(parent, id) }
+  @set_partner(id, details.partner)
+}
+
+pub fn Family.add_parent(edit self, parent: PersonId, child: PersonId) {
+  at = @people.find_where(it => it.id == child) else return
+  has_room = @people[at].parents.size < max_parents and not @people[at].parents.has(parent)
+  if has_room and @can_be_parent(parent, child) { @people[at].parents.push(parent) }
+}
+
+pub fn Family.remove(edit self, id: PersonId) {
+  if is_host(id) { return }
+  at = @people.find_where(it => it.id == id) else return
+  _ = @people.remove(at)
+  @couples.separate(id)
+  @people = @people.map(it => Person { ..it, parents: it.parents.filter(parent => parent != id) })
+}
+
+// The hosts stay with each other, whatever is asked.
+fn Family.set_partner(edit self, id: PersonId, partner: PersonId?) {
+  if is_host(id) or partner == @partner_of(id) { return }
+  if partner is some(other) and other != id and not is_host(other) and @find(other) is not none {
+    @couples.join(id, other)
+  } else {
+    @couples.separate(id)
+  }
+}
+
+fn Family.household_of(self, id: PersonId?) -> HouseholdId? { @find(try id)?.household }
+
+fn Family.unused_household(self) -> HouseholdId {
+  HouseholdId((@people.map(it => Int(it.household)).max() else 0) + 1)
+}
+
+// Spells each group as it's already spelled, so that a rule about "Choir" also finds "choir".
+fn Family.respell(self, typed: [Text]) -> List<Text> {
+  var spellings = Map.of(@groups(), group => (unicode.name_key(group), group))
+  var groups = List<Text>()
+  for name in typed {
+    group = spellings.get_or_insert(unicode.name_key(name), unicode.trim(name))
+    if not group.is_empty() and not groups.has(group) { groups.push(group) }
+  }
+
+  groups
+}

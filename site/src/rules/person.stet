@@ -1,0 +1,27 @@
+import json { Json }
+
+pub const max_age = 120
+pub const max_parents = 2
+
+pub type PersonId = distinct Int
+pub type HouseholdId = distinct Int
+pub type Age = Int where 0 <= it <= max_age, "Give an age from 0 to 120."
+
+pub data Person {
+  key id: PersonId,
+  name: Text,
+  // This is their age on the wedding day. Few people know every adult's, so it may be left out.
+  age: Age? = none,
+  parents: List<PersonId> = [],
+  household: HouseholdId,
+  groups: List<Text> = [],
+  // A grandparent who has died still makes cousins of their grandchildren, but is never a guest.
+  is_tree_only: Bool = false,
+}
+
+pub Person is Json
+
+pub fn Person.first_name(self) -> Text { @name.cut(' ').0 }
+
+// Someone whose age isn't known is taken to be old enough for anything.
+pub fn Person.is_under(self, limit: Int) -> Bool { @age is some(age) and age < limit }
