@@ -1,0 +1,32 @@
+// The people who could be invited, with all that a rule needs to know about each.
+import ./family { Family, is_host }
+import ./kinship { Kin, kin_of }
+import ./person { Person, PersonId }
+
+pub data Guest { person: Person, partner: PersonId?, kin: List<Kin> }
+
+pub fn guests_of(family: Family) -> List<Guest> {
+  claim has_no_repeats(result)
+  claim result.map(guest => guest.person) == family.people.filter(can_be_guest)
+  claim every guest in result { guest.partner == family.partner_of(guest.person.id) }
+
+  family.people.filter(can_be_guest)
+    .map(it => Guest { person: it, partner: family.partner_of(it.id), kin: kin_of(family, it.id) })
+}
+
+fn can_be_guest(someone: Person) -> Bool { not is_host(someone.id) and not someone.is_tree_only }
+
+pub spec fn has_no_repeats(guests: [Guest]) -> Bool {
+  every later in 0..guests.size {
+    every earlier in 0..later { guests[earlier].person.id != guests[later].person.id }
+  }
+}
+
+pub fn Guest.is_partner_of(self, other: Guest) -> Bool { @partner == other.person.id }
+
+pub fn Guest.lives_with(self, other: Guest) -> Bool { @person.household == other.person.household }
+
+// One shared parent is enough.
+pub fn Guest.is_sibling_of(self, other: Guest) -> Bool {
+  @person.id != other.person.id and @person.parents.any(it => other.person.parents.has(it))
+}
