@@ -1,0 +1,41 @@
+// One of the wedding's events. It's called an occasion here, since a page has events of its own.
+import json { Json }
+import time
+import ./clause { Clause }
+import ./person { PersonId }
+
+// What the couple have decided about one person, whatever the clauses say.
+pub type Choice = invite | invite_with_partner | exclude
+
+pub type Capacity = Int where it >= 0, "Give a number of guests, or leave this blank."
+
+// The part of an occasion that its guests may be told.
+pub data Notice {
+  name: Text,
+  date: time.Date? = none,
+  starts: time.TimeOfDay? = none,
+  place: Text = "",
+}
+
+pub data Occasion {
+  key id: Int,
+  notice: Notice,
+  capacity: Capacity? = none,
+  clauses: List<Clause> = [],
+  choices: Map<PersonId, Choice> = Map(),
+}
+
+pub Occasion is Json
+
+pub fn Occasion.excludes(self, id: PersonId) -> Bool { @choices.get(id) == :exclude }
+
+pub fn Occasion.add_clause(edit self, added: Clause) {
+  @clauses.push(Clause { ..added, id: (@clauses.map(it => it.id).max() else 0) + 1 })
+}
+
+// With no choice, the person goes back to following the clauses.
+pub fn Occasion.choose(edit self, id: PersonId, choice: Choice?) {
+  claim @choices.get(id) == choice
+
+  if choice is some(chosen) { @choices[id] = chosen } else { _ = @choices.swap_remove(id) }
+}

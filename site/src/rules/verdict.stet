@@ -1,0 +1,134 @@
+// Decides whether a guest is invited to an occasion, and why. All that the page shows about who's
+// coming is worked out from `decide`.
+import ./clause { Clause }
+import ./guests { Guest }
+import ./occasion { Occasion }
+import ./person { PersonId }
+
+// A `clause` is a position in the occasion's clauses.
+pub type Verdict =
+  | chosen
+  | chosen_with(partner: PersonId)
+  | named(clause: Int)
+  | carried(clause: Int, carrier: PersonId)
+  | excluded
+  | left_out(clause: Int)
+  | unmentioned
+
+pub fn Verdict.is_invited(self) -> Bool {
+  match self {
+    :chosen | :chosen_with(_) | :named(_) | :carried(_, _) => true
+    :excluded | :left_out(_) | :unmentioned => false
+  }
+}
+
+pub fn is_invited(guests: [Guest], occasion: Occasion, guest: Guest) -> Bool {
+  // A personal exclusion beats every clause, and anything that a partner's invitation carries.
+  claim if occasion.choices.get(guest.person.id) == :exclude { not result }
+  claim if occasion.choices.get(guest.person.id) is some(:invite | :invite_with_partner) { result }
+
+  decide(guests, occasion, guest).is_invited()
+}
+
+// A choice about the guest comes first, then one that invites their partner with them, and then the
+// last clause that names or carries them.
+pub fn decide(guests: [Guest], occasion: Occasion, guest: Guest) -> Verdict {
+  if occasion.choices.get(guest.person.id) is some(choice) {
+    return if choice == :exclude { :excluded } else { :chosen }
+  }
+
+  if guest.partner is some(partner) and occasion.choices.get(partner) == :invite_with_partner {
+    if guests.any(it => it.person.id == partner) { return :chosen_with(partner) }
+  }
+
+  at = occasion.clauses.find_last_where(it => {
+    it.names(guest) or carrier_of(guests, occasion, it, guest) is not none
+  }) else return :unmentioned
+
+  deciding = occasion.clauses[at]
+  if deciding.effect == :leave_out { return :left_out(at) }
+  if not deciding.names(guest) and carrier_of(guests, occasion, deciding, guest) is some(carrier) {
+    return :carried(at, carrier.person.id)
+  }
+
+  :named(at)
+}
+
+fn carrier_of(guests: [Guest], occasion: Occasion, clause: Clause, guest: Guest) -> read Guest? {
+  guests.first_where(it => clause.carries(it, guest) and comes_in_own_right(occasion, it))
+}
+
+// Only such a guest brings others, so an invitation is carried one step and no further.
+fn comes_in_own_right(occasion: Occasion, guest: Guest) -> Bool {
+  if occasion.choices.get(guest.person.id) is some(choice) { return choice != :exclude }
+  occasion.clauses.last_where(it => it.names(guest))?.effect == :invite
+}
+
+// Nobody is brought along by someone who isn't invited.
+pub proof fn carriers_are_invited(guests: [Guest], occasion: Occasion, guest: Guest) {
+  claim if decide(guests, occasion, guest) is :carried(_, id) | :chosen_with(id) {
+    any carrier in guests {
+      carrier.person.id == id and is_invited(guests, occasion, carrier)
+    }
+  }
+}
+
+// Whether anything overrules the clause at `at` for this guest.
+spec fn is_overruled(occasion: Occasion, at: Int, guest: Guest) -> Bool {
+  occasion.excludes(guest.person.id) or any later in 0..occasion.clauses.size {
+    later > at
+      and occasion.clauses[later].effect == :leave_out
+      and occasion.clauses[later].names(guest)
+  }
+}
+
+// A clause invites those whom it names, and their partners or households if it says so, unless an
+// exclusion or a later clause stops it.
+pub proof fn invitations_spread(
+  guests: [Guest],
+  occasion: Occasion,
+  at: Int,
+  named: Guest,
+  other: Guest,
+) {
+  require 0 <= at < occasion.clauses.size and guests.has(named)
+
+  spec clause = occasion.clauses[at]
+
+  require clause.effect == :invite and clause.names(named) and not is_overruled(occasion, at, named)
+
+  spec is_free = not is_overruled(occasion, at, other)
+    and (clause.ages == :all_ages
+      or (clause.ages == :under) == other.person.is_under(clause.age_limit))
+  claim is_invited(guests, occasion, named)
+  claim if is_free and clause.reach != :alone and other.partner == named.person.id {
+    is_invited(guests, occasion, other)
+  }
+
+  claim if is_free
+      and clause.reach == :household
+      and other.person.household == named.person.household {
+    is_invited(guests, occasion, other)
+  }
+}
+
+// If every clause that invites says "nobody under" an age that a child hasn't reached, no partner
+// or household gets that child in. Only a choice by name can.
+pub proof fn age_limits_hold(guests: [Guest], occasion: Occasion, child: Guest, age: Int) {
+  require child.person.age is some(years) and years == age
+  require every it in occasion.clauses {
+    it.effect == :leave_out or (it.ages == :at_least and age < it.age_limit)
+  }
+
+  claim if is_invited(guests, occasion, child) {
+    decide(guests, occasion, child) is :chosen | :chosen_with(_)
+  }
+}
+
+// The same goes for anyone whom the last clause leaves out.
+pub proof fn last_clause_wins(guests: [Guest], occasion: Occasion, guest: Guest) {
+  require occasion.clauses.last() is some(last) and last.effect == :leave_out and last.names(guest)
+  claim if is_invited(guests, occasion, guest) {
+    decide(guests, occasion, guest) is :chosen | :chosen_with(_)
+  }
+}

@@ -1,0 +1,61 @@
+import ./fixtures { cousins, party, small_family }
+import ./guests { guests_of }
+
+const no_children = Clause { effect: :leave_out, circle: :everyone, ages: :under, age_limit: 12 }
+
+fn invited(occasion: Occasion) -> Text {
+  guests = guests_of(small_family())
+  guests.filter(it => is_invited(guests, occasion, it)).map(it => it.person.name).join(" ")
+}
+
+test "nobody is invited until a clause says so" {
+  expect invited(party([])) == ""
+  expect invited(party([no_children])) == ""
+}
+
+test "each circle names its own people, and never a host or someone who's only on the tree" {
+  alone = Clause { circle: :everyone, reach: :alone }
+  expect invited(party([alone])) == "Mum Aunt Cal Dot Eve Pat Kit Flo Gus Hal"
+  expect invited(party([Clause { ..alone, circle: :all_relatives }])) == "Mum Aunt Cal Dot Eve Kit"
+  expect invited(party([Clause { ..alone, circle: :close_family }])) == "Mum"
+  expect invited(party([Clause { ..alone, circle: :all_friends }])) == "Flo"
+  expect invited(party([Clause { ..alone, circle: :group("Work") }])) == ""
+}
+
+test "a side narrows relatives, and means nothing for friends" {
+  expect invited(party([Clause { ..cousins, side: :first }])) == "Cal Dot Eve Pat"
+  expect invited(party([Clause { ..cousins, side: :second }])) == ""
+  expect invited(party([Clause { circle: :group("Choir"), side: :second }])) == "Flo Gus"
+}
+
+test "first cousins and their partners, but no children under twelve" {
+  expect invited(party([Clause { ..cousins, ages: :at_least }])) == "Cal Dot Pat"
+  expect invited(party([Clause { ..cousins, reach: :household, ages: :at_least }]))
+    == "Aunt Cal Dot Pat"
+}
+
+test "an invitation is carried one step" {
+  expect invited(party([Clause { circle: :group("Choir"), reach: :household }])) == "Flo Gus"
+}
+
+test "a later clause overrules an earlier one" {
+  households = Clause { ..cousins, reach: :household }
+  expect invited(party([households, no_children])) == "Aunt Cal Dot Pat"
+  expect invited(party([no_children, households])) == "Aunt Cal Dot Eve Pat Kit"
+}
+
+test "an exclusion beats an invitation that a partner carries" {
+  expect invited(party([cousins], choices: [("Pat", :exclude)])) == "Cal Dot Eve"
+  expect invited(party([], choices: [("Cal", :invite_with_partner)])) == "Cal Pat"
+  expect invited(party([], choices: [("Cal", :invite_with_partner), ("Pat", :exclude)])) == "Cal"
+}
+
+test "someone who's excluded or left out brings nobody" {
+  expect invited(party([cousins], choices: [("Cal", :exclude)])) == "Dot Eve"
+  expect invited(party([cousins, Clause { ..cousins, effect: :leave_out }])) == ""
+}
+
+test "leaving someone out doesn't take away their partner's own invitation" {
+  clauses = [Clause { circle: :everyone }, Clause { ..cousins, effect: :leave_out }]
+  expect invited(party(clauses)) == "Mum Aunt Pat Kit Flo Gus Hal"
+}
