@@ -1,0 +1,81 @@
+// Finds the people who'd see their partner or a sibling invited, and not be invited themselves.
+import ./guests { Guest }
+import ./occasion { Occasion }
+import ./person { PersonId }
+import ./verdict { is_invited }
+
+pub type Tie = couple | siblings
+
+pub data Flag { tie: Tie, left_out: PersonId, invited: List<PersonId> }
+
+pub fn flags_for(guests: [Guest], occasion: Occasion, tie: Tie) -> List<Flag> {
+  // No difference goes unflagged, whatever caused it.
+  claim every guest in guests {
+    every other in guests {
+      if is_slighted(guests, occasion, tie, guest, other) {
+        any flag in result {
+          flag.left_out == guest.person.id and flag.invited.has(other.person.id)
+        }
+      }
+    }
+  }
+
+  // And no flag is a false alarm.
+  claim every flag in result {
+    flag.tie == tie and not flag.invited.is_empty() and every id in flag.invited {
+      any guest in guests {
+        guest.person.id == flag.left_out and any other in guests {
+          other.person.id == id and is_slighted(guests, occasion, tie, guest, other)
+        }
+      }
+    }
+  }
+
+  var flags = List<Flag>()
+  for guest in guests {
+    invited = invited_ahead_of(guests, occasion, tie, guest)
+    if not invited.is_empty() { flags.push(Flag { tie, left_out: guest.person.id, invited }) }
+  }
+
+  flags
+}
+
+fn invited_ahead_of(guests: [Guest], occasion: Occasion, tie: Tie, guest: Guest) -> List<PersonId> {
+  claim every other in guests {
+    if is_slighted(guests, occasion, tie, guest, other) { result.has(other.person.id) }
+  }
+
+  claim every id in result {
+    any other in guests {
+      other.person.id == id and is_slighted(guests, occasion, tie, guest, other)
+    }
+  }
+
+  if is_invited(guests, occasion, guest) { return [] }
+  guests
+    .filter(other => tie.links(guest, other) and is_invited(guests, occasion, other))
+    .map(other => other.person.id)
+}
+
+fn Tie.links(self, guest: Guest, other: Guest) -> Bool {
+  match self {
+    :couple => guest.is_partner_of(other)
+    :siblings => guest.is_sibling_of(other)
+  }
+}
+
+spec fn is_slighted(
+  guests: [Guest],
+  occasion: Occasion,
+  tie: Tie,
+  guest: Guest,
+  other: Guest,
+) -> Bool {
+  are_tied = match tie {
+    :couple => guest.partner == other.person.id
+    :siblings => guest.person.id != other.person.id
+      and any parent in guest.person.parents { other.person.parents.has(parent) }
+  }
+
+  are_tied and is_invited(guests, occasion, other) and not is_invited(guests, occasion, guest)
+}
