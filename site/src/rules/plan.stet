@@ -1,0 +1,57 @@
+// All that's saved about a wedding.
+import json { Json }
+import ./clause { Clause }
+import ./family { Family, Side }
+import ./occasion { Capacity, Notice, Occasion }
+import ./person { PersonId }
+
+pub data Plan { family: Family, occasions: List<Occasion> = [], is_sample: Bool = false }
+
+pub Plan is Json
+
+// A new wedding has one occasion with one clause, so that the first guest added is counted.
+pub fn Plan.new(first_host: Str, second_host: Str) -> Plan {
+  var plan = Plan { family: Family(first_host, second_host) }
+  plan.add_occasion(Notice { name: "Ceremony" }, none, [Clause { circle: :everyone }])
+  plan
+}
+
+pub fn Plan.hosts(self) -> Text {
+  Side.all.map(side => @family.first_name(side.host)).join(" & ")
+}
+
+pub fn Plan.add_occasion(
+  edit self,
+  notice: Notice,
+  capacity: Capacity?,
+  clauses: [Clause],
+) -> ignorable Int {
+  id = (@occasions.map(it => it.id).max() else 0) + 1
+  var added = Occasion { id, notice, capacity }
+  for each in clauses { added.add_clause(each) }
+  @occasions.push(added)
+  id
+}
+
+// Does nothing if the occasion has been removed.
+pub fn Plan.change_occasion(edit self, id: Int, change: fn(edit Occasion)) {
+  if edit @occasions.first_where(it => it.id == id) is some(found) { change(edit found) }
+}
+
+// The occasions in the order that they happen, with those that have no date yet at the end.
+pub fn Plan.schedule(self) -> List<Occasion> {
+  claim is_permutation(result, @occasions)
+
+  @occasions.sorted_by(it => {
+    (
+      it.notice.date is none,
+      it.notice.date.map(day => "{day}") else "",
+      it.notice.starts?.ms_since_midnight() else 0,
+    )
+  })
+}
+
+pub fn Plan.remove_person(edit self, id: PersonId) {
+  @family.remove(id)
+  for edit each in @occasions { each.choose(id, none) }
+}

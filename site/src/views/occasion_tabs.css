@@ -1,0 +1,45 @@
+.occasions {
+  display: grid;
+  grid-auto-flow: column;
+  grid-auto-columns: minmax(13.5rem, 22rem);
+  gap: 0.75rem;
+  flex: 1;
+  padding: 3px;
+  margin: -3px;
+  overflow-x: auto;
+  border: 0;
+  box-shadow: none;
+}
+
+.occasions :global([role="tab"]) {
+  display: grid;
+  grid-template-columns: minmax(0, 1fr);
+  align-content: start;
+  gap: 0.15rem;
+  height: auto;
+  margin: 0;
+  padding: 0.7rem 1rem;
+  color: var(--foreground);
+  text-align: start;
+  background: var(--card);
+  border: 1px solid var(--border);
+  border-radius: var(--panel-radius);
+}
+
+.occasions :global([role="tab"]:hover) { border-color: var(--ring); }
+
+.occasions :global([role="tab"][aria-selected="true"]) {
+  background: var(--selected);
+  border-color: var(--ring);
+  box-shadow: 0 0 0 1px var(--ring);
+}
+
+small { color: var(--muted-foreground); font-weight: 400; white-space: nowrap; }
+.title, .figures { display: flex; align-items: baseline; gap: 0.6rem; }
+.name { flex: 1; overflow: hidden; font-weight: 600; text-overflow: ellipsis; }
+.total { font: 400 2.1rem/1.1 var(--font-heading); font-variant-numeric: lining-nums; }
+.room { display: flex; align-items: center; gap: 0.6rem; }
+.bar { flex: 1; height: 5px; overflow: hidden; background: var(--accent); border-radius: 3px; }
+.bar span { display: block; height: 100%; background: var(--ring); transition: width 0.3s; }
+.over .bar span { background: var(--destructive); }
+.over small { color: var(--destructive); font-weight: 600; }
