@@ -7,7 +7,16 @@
   --panel-radius: 14px;
   --paper: light-dark(#f8f5ee, #141311);
   --gold: light-dark(#94702e, #d4b374);
+  --branch: light-dark(#c6bfb2, #57534b);
+  --flag: #f2b134;
 }
+
+/* A guest's status has the same colors wherever it's drawn. */
+[data-status] { --status-fill: var(--card); --status-edge: var(--input); --status-ink: var(--muted-foreground); }
+[data-status="invited"] { --status-fill: var(--primary-text); --status-edge: var(--primary-text); --status-ink: var(--card); }
+[data-status="brought"] { --status-fill: light-dark(#c4e5d6, #1f4638); --status-edge: var(--primary-text); --status-ink: var(--foreground); }
+[data-status="excluded"] { --status-fill: var(--destructive-soft); --status-edge: var(--destructive); --status-ink: var(--destructive); }
+[data-status="host"] { --status-fill: var(--gold); --status-edge: var(--gold); --status-ink: var(--card); }
 
 body { background: var(--paper); }
 h1.brand { margin: 0; font: italic 400 1.45rem var(--font-heading); }

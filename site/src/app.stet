@@ -1,5 +1,6 @@
 import icons { Icon }
 import site
+import widgets/tooltips
 import ./views/rules_screen { RulesScreen }
 import ./wedding
 
@@ -11,5 +12,6 @@ view Page() {
       <h1 class="brand"><Icon name={icons.heart_handshake}/>{wedding.plan.hosts()}</h1>
     </header>
     <main><RulesScreen/></main>
+    <tooltips.Tooltips/>
   </div>
 }

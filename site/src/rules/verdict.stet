@@ -22,6 +22,10 @@ pub fn Verdict.is_invited(self) -> Bool {
   }
 }
 
+pub fn Verdict.deciding_clause(self) -> Int? {
+  if self is :named(at) | :carried(at, _) | :left_out(at) { at } else { none }
+}
+
 pub fn is_invited(guests: [Guest], occasion: Occasion, guest: Guest) -> Bool {
   // A personal exclusion beats every clause, and anything that a partner's invitation carries.
   claim if occasion.choices.get(guest.person.id) == :exclude { not result }
@@ -31,7 +35,7 @@ pub fn is_invited(guests: [Guest], occasion: Occasion, guest: Guest) -> Bool {
 }
 
 // A choice about the guest comes first, then one that invites their partner with them, and then the
-// last clause that names or carries them.
+// last clause that names or carries them. Someone who's both invited and carried counts as named.
 pub fn decide(guests: [Guest], occasion: Occasion, guest: Guest) -> Verdict {
   if occasion.choices.get(guest.person.id) is some(choice) {
     return if choice == :exclude { :excluded } else { :chosen }
@@ -41,17 +45,18 @@ pub fn decide(guests: [Guest], occasion: Occasion, guest: Guest) -> Verdict {
     if guests.any(it => it.person.id == partner) { return :chosen_with(partner) }
   }
 
-  at = occasion.clauses.find_last_where(it => {
-    it.names(guest) or carrier_of(guests, occasion, it, guest) is not none
-  }) else return :unmentioned
+  naming = occasion.clauses.find_last_where(it => it.names(guest))
+  if naming is some(at) and occasion.clauses[at].effect == :invite { return :named(at) }
 
-  deciding = occasion.clauses[at]
-  if deciding.effect == :leave_out { return :left_out(at) }
-  if not deciding.names(guest) and carrier_of(guests, occasion, deciding, guest) is some(carrier) {
+  carrying =
+    occasion.clauses.find_last_where(it => carrier_of(guests, occasion, it, guest) is not none)
+  if carrying is some(at) and at > (naming else -1) {
+    carrier =
+      carrier_of(guests, occasion, occasion.clauses[at], guest) else panic("one was just found")
     return :carried(at, carrier.person.id)
   }
 
-  :named(at)
+  if naming is some(at) { :left_out(at) } else { :unmentioned }
 }
 
 fn carrier_of(guests: [Guest], occasion: Occasion, clause: Clause, guest: Guest) -> read Guest? {

@@ -1,5 +1,7 @@
 // The screen where the couple pick an occasion, write its rules and see whom they invite.
+import widgets/tabs
 import ../wedding
+import ./guest_map { GuestMap }
 import ./occasion_tabs { OccasionTabs }
 
 var selected_id: Int? = none
@@ -11,5 +13,6 @@ live selected = wedding.occasions.first_where(it => it.id == @selected_id)
 pub view RulesScreen() {
   if @selected is some(occasion) {
     <OccasionTabs selected={occasion.id} on.select={@selected_id = value}/>
+    <tabs.Panel id="occasions"><GuestMap occasion={occasion}/></tabs.Panel>
   }
 }

@@ -1,0 +1,118 @@
+// Draws people as discs, with lines between partners and from parents to their children.
+import extra/zoomable { Zoomable }
+import ../rules/head_count { adult_age }
+import ../rules/person { Person, PersonId }
+import ../tree/badges { Badge, Badges }
+import ../tree/layout { Branch, Spot, Tree, lay_out }
+import ../wedding
+
+const column_width = 64.0
+const row_height = 80.0
+const radius = 17.0
+const margin = 7.0
+
+// This is measured from the middle of a disc to the bottom of the name under it.
+const name_depth = 36.0
+const longest_name = 9
+
+pub view FamilyTree(host: PersonId, badges: Badges) {
+  live tree = lay_out(wedding.family, host)
+
+  <Zoomable label="{wedding.family.first_name(host)}’s family tree">
+    <Drawing tree={@tree} badges={badges}/>
+  </Zoomable>
+}
+
+// One person, or a couple, away from any tree.
+pub view Pair(people: [PersonId], badges: Badges) {
+  live spots = List.filled_by(people.size, at => Spot { id: people[at], x: F64(at), row: 0 })
+
+  <Drawing tree={Tree { spots: Map.of(@spots, it => (it.id, it)), rows: 1 }} badges={badges}/>
+}
+
+view Drawing(tree: Tree, badges: Badges) {
+  live width = (tree.columns() * column_width).ceil()
+  live height = y_of(tree.rows - 1) + name_depth + 2.0
+
+  <svg viewBox="0 0 {@width} {@height}" style.max-width="{@width}px" width={@width} role="group">
+    for at, branch in tree.branches key at { <Descent tree={tree} branch={branch}/> }
+    for spot in tree.spots.values() {
+      partner = wedding.family.partner_of(spot.id) else continue
+      if tree.spots.get(partner) is some(other) and other.x > spot.x {
+        <line
+          class="couple"
+          class.parted={[spot.id, partner].any(id => badges.get(id)?.ties.has(:couple) else false)}
+          x1={x_of(spot.x)}
+          y1={y_of(spot.row)}
+          x2={x_of(other.x)}
+          y2={y_of(other.row)}
+        />
+      }
+    }
+    for spot in tree.spots.values() {
+      if badges.get(spot.id) is some(badge) { <Disc spot={spot} badge={badge}/> }
+    }
+  </svg>
+}
+
+// A couple's line starts between them. Any other parent's starts under their name.
+view Descent(tree: Tree, branch: Branch) {
+  is_couple = branch.parents is [one, other] and wedding.family.partner_of(one) == other
+
+  for parent in if is_couple { branch.parents[..1] } else { branch.parents[..] } {
+    from = tree.spot(parent)
+    x = x_of(if is_couple { tree.middle(branch.parents) } else { from.x })
+    y = y_of(from.row) + if is_couple { 0.0 } else { name_depth }
+    for child in branch.children {
+      to = tree.spot(child)
+      turn = y_of(to.row) - radius - 16.0 + 5.0 * F64(branch.lane % 3)
+      <polyline points="{x},{y} {x},{turn} {x_of(to.x)},{turn} {x_of(to.x)},{y_of(to.row)}"/>
+    }
+  }
+}
+
+view Disc(spot: Spot, badge: Badge) {
+  <g
+    class="person"
+    data-status={badge.status}
+    transform="translate({x_of(spot.x)},{y_of(spot.row)})"
+    role="img"
+    aria-label="{badge.person.name}: {badge.reason}"
+    data-tip="{badge.person.name}: {badge.reason}"
+  >
+    <circle class="disc" r={radius}/>
+    <text class="initial" y="5">{initial(badge)}</text>
+    <text class="name" y={name_depth - 4.0}>{caption(badge.person)}</text>
+    if not badge.ties.is_empty() {
+      <g class="flag" transform="translate(14,-13)"><circle r="7.5"/><text y="4">"!"</text></g>
+    }
+  </g>
+}
+
+fn initial(badge: Badge) -> Text {
+  match badge.status {
+    :host => "♥\u{fe0e}"
+    :excluded => "✕"
+    else => start_of(badge.person.name, 1)
+  }
+}
+
+fn caption(someone: Person) -> Text {
+  age = if someone.age is some(years) and years < adult_age { ", {years}" } else { "" }
+  name = someone.first_name()
+  if name.char_count() + age.size / 2 <= longest_name { return name + age }
+  "{start_of(name, longest_name - 1 - age.size / 2)}…{age}"
+}
+
+fn start_of(text: Str, length: Int) -> Text {
+  var start = ""
+  for letter in text.chars {
+    if start.char_count() < length { start.push_char(letter) }
+  }
+
+  start
+}
+
+fn x_of(column: F64) -> F64 { ((column + 0.5) * column_width).round() }
+
+fn y_of(row: Int) -> F64 { margin + radius + F64(row) * row_height }

@@ -1,0 +1,45 @@
+// Everyone at a glance: both family trees, and the friends beside them.
+import ../rules/family { Side }
+import ../rules/occasion { Occasion }
+import ../tree/badges { Status, badges_for }
+import ../tree/clusters { clusters_of }
+import ../wedding
+import ./family_tree { FamilyTree, Pair }
+
+pub view GuestMap(occasion: Occasion) {
+  live badges = badges_for(wedding.family, wedding.guests, occasion)
+  live clusters = clusters_of(wedding.family)
+
+  <section class="panel map" aria-label="Who is invited">
+    <Legend/>
+    <div class="trees">
+      for side in Side.all {
+        <section>
+          <h3>"{wedding.family.first_name(side.host)}’s family"</h3>
+          <FamilyTree host={side.host} badges={@badges}/>
+        </section>
+      }
+    </div>
+    if not @clusters.is_empty() {
+      <div class="clusters">
+        for at, cluster in @clusters key at {
+          <section>
+            <h3>{cluster.title}</h3>
+            <div class="pairs">
+              for unit in cluster.units key unit[0] { <Pair people={unit} badges={@badges}/> }
+            </div>
+          </section>
+        }
+      </div>
+    }
+  </section>
+}
+
+view Legend() {
+  <ul class="legend">
+    for status in [Status.invited, :brought, :uninvited, :excluded] {
+      <li><span class="dot" data-status={status}></span>{status.label}</li>
+    }
+    <li><span class="dot flagged"></span>"Partner or sibling is invited"</li>
+  </ul>
+}

@@ -1,0 +1,35 @@
+// Says in English who people are, and why they are or aren't invited.
+import ./rules/family { Family }
+import ./rules/guests { Guest }
+import ./rules/verdict { Verdict }
+
+// Joins names as in "Ann, Bo and Cy".
+pub fn listed(names: [Text]) -> Text {
+  if names.size < 2 { return names.join("") }
+  "{names[..names.size - 1].join(", ")} and {names[names.size - 1]}"
+}
+
+pub fn connection(family: Family, guest: Guest) -> Text {
+  if guest.kin.first() is some(kin) {
+    hosts =
+      guest.kin.filter(it => it.relation == kin.relation).map(it => family.first_name(it.side.host))
+    return "{listed(hosts)}’s {kin.relation.singular}"
+  }
+
+  if guest.person.groups.first() is some(group) { return "Friend ({group})" }
+  if guest.partner is some(partner) { return "{family.first_name(partner)}’s partner" }
+  if guest.person.parents.first() is some(parent) { return "{family.first_name(parent)}’s child" }
+  "Guest"
+}
+
+pub fn reason(family: Family, verdict: Verdict) -> Text {
+  match verdict {
+    :chosen => "Invited by name"
+    :chosen_with(partner) => "Invited by name, with {family.first_name(partner)}"
+    :named(clause) => "Invited by rule {clause + 1}"
+    :carried(clause, carrier) => "Comes with {family.first_name(carrier)}, by rule {clause + 1}"
+    :excluded => "Excluded by name"
+    :left_out(clause) => "Left out by rule {clause + 1}"
+    :unmentioned => "Not invited by any rule"
+  }
+}
