@@ -5,6 +5,7 @@
 :root {
   --font-heading: "Iowan Old Style", "Palatino Linotype", Palatino, Georgia, "Liberation Serif", serif;
   --panel-radius: 14px;
+  --gutter: clamp(0.75rem, 2vw, 1.5rem);
   --paper: light-dark(#f8f5ee, #141311);
   --gold: light-dark(#94702e, #d4b374);
   --branch: light-dark(#c6bfb2, #57534b);
@@ -20,8 +21,10 @@
 
 body { background: var(--paper); }
 h1.brand { margin: 0; font: italic 400 1.45rem var(--font-heading); }
-h1.brand svg { color: var(--gold); }
-h2 { margin: 0; font-size: 1.5rem; font-weight: 400; }
+h1.brand svg { padding: 0.3rem; color: var(--gold); background: none; }
+h2 { margin: 0; font: 400 1.5rem/1.2 var(--font-heading); }
+
+.shell > header { padding-inline: max(var(--gutter), (100% - 96rem) / 2 + var(--gutter)); }
 
 .shell > main {
   display: grid;
@@ -31,7 +34,7 @@ h2 { margin: 0; font-size: 1.5rem; font-weight: 400; }
   width: 100%;
   max-width: 96rem;
   margin-inline: auto;
-  padding: 1rem clamp(0.75rem, 2vw, 1.5rem) 2rem;
+  padding: 1rem var(--gutter) 2rem;
 }
 
 .panel {

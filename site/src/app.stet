@@ -1,6 +1,7 @@
 import icons { Icon }
 import site
 import widgets/tooltips
+import ./views/person_sheet { PersonSheet }
 import ./views/rules_screen { RulesScreen }
 import ./wedding
 
@@ -12,6 +13,7 @@ view Page() {
       <h1 class="brand"><Icon name={icons.heart_handshake}/>{wedding.plan.hosts()}</h1>
     </header>
     <main><RulesScreen/></main>
+    <PersonSheet/>
     <tooltips.Tooltips/>
   </div>
 }

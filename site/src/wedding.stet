@@ -2,7 +2,8 @@
 import storage
 import extra/undo
 import ./rules/guests { guests_of }
-import ./rules/occasion { Occasion }
+import ./rules/occasion { Choice, Occasion }
+import ./rules/person { PersonId }
 import ./rules/plan { Plan }
 import ./rules/sample { sample_plan }
 
@@ -28,6 +29,10 @@ pub fn change(make_change: pure fn(edit Plan)) {
 
 pub fn change_occasion(id: Int, make_change: pure fn(edit Occasion)) {
   change(it => it.change_occasion(id, make_change))
+}
+
+pub fn choose(occasion_id: Int, id: PersonId, choice: Choice?) {
+  change_occasion(occasion_id, it => it.choose(id, choice))
 }
 
 pub fn undo_change() {

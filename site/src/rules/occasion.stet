@@ -33,6 +33,12 @@ pub fn Occasion.add_clause(edit self, added: Clause) {
   @clauses.push(Clause { ..added, id: (@clauses.map(it => it.id).max() else 0) + 1 })
 }
 
+pub fn Occasion.replace_clause(edit self, changed: Clause) {
+  if @clauses.find_where(it => it.id == changed.id) is some(at) { @clauses[at] = changed }
+}
+
+pub fn Occasion.remove_clause(edit self, id: Int) { @clauses.retain(it => it.id != id) }
+
 // With no choice, the person goes back to following the clauses.
 pub fn Occasion.choose(edit self, id: PersonId, choice: Choice?) {
   claim @choices.get(id) == choice

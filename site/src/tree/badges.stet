@@ -22,6 +22,7 @@ pub data Badge {
   reason: Text,
   clause: Int? = none,
   ties: List<Tie> = [],
+  is_lit: Bool = false,
 }
 
 pub type Badges = Map<PersonId, Badge>
@@ -45,6 +46,13 @@ pub fn badges_for(family: Family, guests: [Guest], occasion: Occasion) -> Badges
   for flag in Tie.all.flat_map(tie => flags_for(guests, occasion, tie)) {
     if edit badges.get(flag.left_out) is some(badge) { badge.ties.push(flag.tie) }
   }
+
+  badges
+}
+
+// Lights up the people whose invitation a clause settles.
+pub fn spotlight(take badges: Badges, clause: Int?) -> Badges {
+  for _, edit badge in badges { badge.is_lit = clause is not none and badge.clause == clause }
 
   badges
 }

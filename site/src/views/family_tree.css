@@ -5,6 +5,9 @@ polyline { fill: none; stroke: var(--branch); stroke-width: 1.25; stroke-linejoi
 .couple.parted { stroke: var(--destructive); stroke-dasharray: 3 3; }
 .disc { fill: var(--status-fill); stroke: var(--status-edge); stroke-width: 1.5; transition: fill 0.3s; }
 [data-status="tree_only"] .disc { stroke-dasharray: 2 3; }
+.person { cursor: pointer; outline: none; }
+.person:is(:hover, :focus-visible) .disc { stroke: var(--foreground); stroke-width: 3; }
+.halo { fill: var(--gold); opacity: 0.4; }
 .initial { font: 600 16px var(--font-heading); fill: var(--status-ink); }
 .name { font-size: 12px; fill: var(--foreground); }
 :is([data-status="uninvited"], [data-status="tree_only"]) .name { fill: var(--muted-foreground); }

@@ -5,6 +5,7 @@ import ../rules/person { Person, PersonId }
 import ../tree/badges { Badge, Badges }
 import ../tree/layout { Branch, Spot, Tree, lay_out }
 import ../wedding
+import ./person_sheet { show_person }
 
 const column_width = 64.0
 const row_height = 80.0
@@ -76,10 +77,15 @@ view Disc(spot: Spot, badge: Badge) {
     class="person"
     data-status={badge.status}
     transform="translate({x_of(spot.x)},{y_of(spot.row)})"
-    role="img"
+    role="button"
+    tabindex="0"
+    on.click={show_person(spot.id)}
+    on.keydown.enter.prevent={show_person(spot.id)}
+    on.keydown.space.prevent={show_person(spot.id)}
     aria-label="{badge.person.name}: {badge.reason}"
     data-tip="{badge.person.name}: {badge.reason}"
   >
+    if badge.is_lit { <circle class="halo" r={radius + 6.0}/> }
     <circle class="disc" r={radius}/>
     <text class="initial" y="5">{initial(badge)}</text>
     <text class="name" y={name_depth - 4.0}>{caption(badge.person)}</text>

@@ -5,6 +5,14 @@
 .clusters { flex: 1 1 12rem; }
 .clusters section { flex: 1 1 12rem; }
 .pairs { display: flex; flex-wrap: wrap; }
+.pairs :global(svg) { margin: 0; }
+
+/* The zoom buttons go up beside the heading, where they can't cover anyone. */
+.trees :global(div:has(> button)) {
+  inset: -2.1rem 0 auto auto;
+  padding-inline-start: 0.5rem;
+  background: var(--card);
+}
 
 h3 {
   display: flex;

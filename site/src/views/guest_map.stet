@@ -1,13 +1,11 @@
 // Everyone at a glance: both family trees, and the friends beside them.
 import ../rules/family { Side }
-import ../rules/occasion { Occasion }
-import ../tree/badges { Status, badges_for }
+import ../tree/badges { Badges, Status }
 import ../tree/clusters { clusters_of }
 import ../wedding
 import ./family_tree { FamilyTree, Pair }
 
-pub view GuestMap(occasion: Occasion) {
-  live badges = badges_for(wedding.family, wedding.guests, occasion)
+pub view GuestMap(badges: Badges) {
   live clusters = clusters_of(wedding.family)
 
   <section class="panel map" aria-label="Who is invited">
@@ -16,7 +14,7 @@ pub view GuestMap(occasion: Occasion) {
       for side in Side.all {
         <section>
           <h3>"{wedding.family.first_name(side.host)}’s family"</h3>
-          <FamilyTree host={side.host} badges={@badges}/>
+          <FamilyTree host={side.host} badges={badges}/>
         </section>
       }
     </div>
@@ -26,7 +24,7 @@ pub view GuestMap(occasion: Occasion) {
           <section>
             <h3>{cluster.title}</h3>
             <div class="pairs">
-              for unit in cluster.units key unit[0] { <Pair people={unit} badges={@badges}/> }
+              for unit in cluster.units key unit[0] { <Pair people={unit} badges={badges}/> }
             </div>
           </section>
         }

@@ -1,4 +1,4 @@
-// Helpers with which page tests read the page back.
+// Helpers with which page tests work the page and read it back.
 import test_tabs { BrowserTab, css }
 
 pub fn totals(tab: BrowserTab) -> Text { tab.texts(css(".total")).join(" ") }
@@ -6,4 +6,13 @@ pub fn totals(tab: BrowserTab) -> Text { tab.texts(css(".total")).join(" ") }
 // The names on the trees and beside them that have a status, in alphabetical order.
 pub fn drawn_as(tab: BrowserTab, status: Str) -> Text {
   tab.texts(css(".person[data-status={status}] .name")).sorted().join("; ")
+}
+
+pub fn disc(name: Str) -> Text { css(".person[aria-label^='{name}']") }
+
+pub fn choose(tab: BrowserTab, name: Str, occasion: Str, choice: Str) {
+  tab.press_in(disc(name), "enter")
+  tab.click(css("dialog .choice[aria-label*=', {occasion}:']"))
+  tab.click(choice)
+  tab.click("Close")
 }

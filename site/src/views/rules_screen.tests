@@ -26,7 +26,7 @@ test "the trees show who comes to the reception, and why" {
   expect drawn_as(tab, "excluded") == "Rex"
   expect drawn_as(tab, "tree_only") == "Dev"
   expect tab.texts(css(".person:has(.flag) .name")).sorted() == ["Poppy, 9", "Rex", "Rohan, 10"]
-  expect tab.is_visible(role(:img, "Jess Rao: Comes with Nikhil, by rule 3"))
+  expect tab.is_visible(role(:button, "Jess Rao: Comes with Nikhil, by rule 3"))
 }
 
 // Where someone's disc is, as "x,y".

@@ -1,0 +1,60 @@
+import test_tabs { css, open_tab }
+import ./reading { drawn_as, totals }
+
+with test_tabs
+
+test "each rule says what it does, and lights up its people when it's pointed at" {
+  tab = open_tab("/")
+  expect tab.texts(css(".outcome")) == [
+    "Rule 1 invites 11 and brings along 5",
+    "Rule 2 invites 3 and brings along 2",
+    "Rule 3 invites 5 and brings along 4",
+    "Rule 4 invites 3 and brings along 1",
+  ]
+  tab.hover("Rule 4: who")
+  expect tab.texts(css(".person:has(.halo) .name")) == ["Dan", "Nora", "Eli", "Dan", "Sofia"]
+}
+
+test "each part of a sentence changes who's invited" {
+  tab = open_tab("/")
+  tab.type("Rule 3: age limit", "4")
+  tab.press("enter")
+  expect totals(tab) == "16 41 37 20" and tab.is_visible("1 too many")
+  tab.type("Rule 3: with whom", "and their partners")
+  expect drawn_as(tab, "uninvited") == "Grace; Hugo; Lucas, 13; Mila, 4; Poppy, 9; Wendy"
+  tab.type("Rule 3: side", "on Theo’s side")
+  expect totals(tab) == "16 41 29 20"
+  tab.type("Rule 4: who", "Work friends")
+  expect totals(tab) == "16 41 27 20"
+  tab.type("Rule 4: invite or leave out", "Leave out")
+  tab.reload()
+  expect totals(tab) == "16 41 25 20"
+}
+
+test "an impossible age limit changes nothing" {
+  tab = open_tab("/")
+  tab.type("Rule 3: age limit", each("", "-1", "500"))
+  tab.press("enter")
+  expect totals(tab) == "16 41 34 20"
+}
+
+test "the lower of two rules wins" {
+  tab = open_tab("/")
+  tab.click(css(".occasions .name", text: "Welcome dinner"))
+  tab.click("Leave people out")
+  expect totals(tab) == "13 41 34 20"
+  tab.press_in(css("button[aria-label*='the rule about everyone']"), "space")
+  tab.press("up")
+  tab.press("space")
+  expect totals(tab) == "16 41 34 20"
+}
+
+test "an event with no rules has no guests" {
+  tab = open_tab("/")
+  for _ in 0..4 { tab.click("Remove rule 1") }
+  expect totals(tab) == "16 41 0 20"
+  expect tab.is_visible("There are no rules yet. Add one to invite some people.")
+  tab.click("Invite people")
+  tab.click("Invite people")
+  expect totals(tab) == "16 41 13 20" and tab.is_visible("Rule 1 makes no difference")
+}

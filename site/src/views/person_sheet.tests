@@ -1,0 +1,33 @@
+import test_tabs { browser_only, css, open_tab }
+import ./reading { choose, disc, drawn_as, totals }
+
+with test_tabs
+
+test "a click on the tree gives the reason for each of someone's invitations" {
+  // The tree is in a frame that can be dragged, which has to let a real click through.
+  browser_only()
+  tab = open_tab("/")
+  tab.click(disc("Lucas"))
+  expect tab.texts(css(".about")) == ["Theo’s cousin’s child, aged 13"]
+  expect tab.texts(css("dialog .reason")) == [
+    "Not invited by any rule",
+    "Invited by rule 1",
+    "Comes with Owen, by rule 3",
+    "Not invited by any rule",
+  ]
+}
+
+test "inviting someone with their partner doesn't get round the partner's exclusion" {
+  tab = open_tab("/")
+  choose(tab, "Tara", "Reception", "Invite by name, with Rex")
+  choose(tab, "Tara", "Welcome dinner", "Invite by name, with Rex")
+  expect totals(tab) == "18 41 34 20" and drawn_as(tab, "excluded") == "Rex"
+  choose(tab, "Rex", "Reception", "Follow the rules")
+  expect totals(tab) == "18 41 35 20" and drawn_as(tab, "excluded") == ""
+}
+
+test "excluding someone also drops those whom only they bring" {
+  tab = open_tab("/")
+  choose(tab, "Owen", "Reception", "Exclude by name")
+  expect totals(tab) == "16 41 31 20"
+}
