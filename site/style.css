@@ -23,6 +23,7 @@ body { background: var(--paper); }
 h1.brand { margin: 0; font: italic 400 1.45rem var(--font-heading); }
 h1.brand svg { padding: 0.3rem; color: var(--gold); background: none; }
 h2 { margin: 0; font: 400 1.5rem/1.2 var(--font-heading); }
+h3 { margin: 0; font: 400 1.2rem var(--font-heading); }
 
 .shell > header { padding-inline: max(var(--gutter), (100% - 96rem) / 2 + var(--gutter)); }
 
@@ -38,8 +39,14 @@ h2 { margin: 0; font: 400 1.5rem/1.2 var(--font-heading); }
 }
 
 .panel {
+  --gap: 0.6rem;
   padding: clamp(0.85rem, 2vw, 1.25rem);
   background: var(--card);
   border: 1px solid var(--border);
   border-radius: var(--panel-radius);
+  outline: none;
 }
+
+.finding > svg { flex: none; color: var(--warning); }
+.finding p { margin: 0; }
+.finding.mild > svg { color: var(--input); }

@@ -32,6 +32,7 @@ pub fn circle_text(circle: Circle) -> Text {
     :everyone => "everyone"
     :all_relatives => "all relatives"
     :close_family => "close family"
+    :relatives(:child) => "our children"
     :relatives(relation) => relation.plural
     :all_friends => "all friends"
     :group(name) => "{name} friends"

@@ -1,4 +1,5 @@
 // Finds the people who'd see their partner or a sibling invited, and not be invited themselves.
+import ./family { Family, Side }
 import ./guests { Guest }
 import ./occasion { Occasion }
 import ./person { PersonId }
@@ -7,6 +8,12 @@ import ./verdict { is_invited }
 pub type Tie = couple | siblings
 
 pub data Flag { tie: Tie, left_out: PersonId, invited: List<PersonId> }
+
+// Few aunts expect to go wherever the bride's mother does, so such a flag matters less.
+pub fn Flag.only_favors_a_parent(self, family: Family) -> Bool {
+  hosts_parents = Side.all.flat_map(side => family.parents_of(side.host))
+  @tie == :siblings and @invited.all(id => hosts_parents.has(id))
+}
 
 pub fn flags_for(guests: [Guest], occasion: Occasion, tie: Tie) -> List<Flag> {
   // No difference goes unflagged, whatever caused it.

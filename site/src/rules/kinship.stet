@@ -5,9 +5,9 @@ import ./person { PersonId }
 pub table Relation    | singular: Str         | plural: Str {
   parent              | "parent"              | "parents"
   sibling             | "sibling"             | "siblings"
-  child               | "child"               | "our children"
+  child               | "child"               | "children"
   grandparent         | "grandparent"         | "grandparents"
-  grandchild          | "grandchild"          | "our grandchildren"
+  grandchild          | "grandchild"          | "grandchildren"
   aunt_or_uncle       | "aunt or uncle"       | "aunts and uncles"
   niece_or_nephew     | "niece or nephew"     | "nieces and nephews"
   first_cousin        | "first cousin"        | "first cousins"

@@ -1,4 +1,3 @@
-section { --gap: 0.75rem; outline: none; }
 header { display: flex; align-items: center; gap: 0.25rem; }
 h2 { flex: 1; min-width: 0; overflow-wrap: anywhere; }
 
@@ -36,5 +35,5 @@ select, input {
 
 :is(select, input):hover { border-color: var(--tone); }
 select { cursor: pointer; }
-input { width: 3.2rem; padding-inline-end: 0.2rem; }
+input { width: 3.2rem; padding-inline-end: 0.2rem; background-image: none; }
 .who { color: var(--tone); font-weight: 600; background-color: var(--wash); }

@@ -1,11 +1,9 @@
-import test_tabs { browser_only, css, open_tab }
+import test_tabs { css, open_tab }
 import ./reading { choose, disc, drawn_as, totals }
 
 with test_tabs
 
 test "a click on the tree gives the reason for each of someone's invitations" {
-  // The tree is in a frame that can be dragged, which has to let a real click through.
-  browser_only()
   tab = open_tab("/")
   tab.click(disc("Lucas"))
   expect tab.texts(css(".about")) == ["Theo’s cousin’s child, aged 13"]

@@ -1,9 +1,11 @@
 // The screen where the couple pick an occasion, write its rules and see whom they invite.
 import widgets/tabs
+import ../rules/fairness { Tie, flags_for }
 import ../rules/occasion { Occasion }
 import ../tree/badges { badges_for, spotlight }
 import ../wedding
 import ./clause_list { ClauseList }
+import ./flag_row { FlagRow }
 import ./guest_map { GuestMap }
 import ./occasion_tabs { OccasionTabs }
 
@@ -28,7 +30,29 @@ view Workspace(occasion: Occasion) {
   <div class="workspace">
     <div class="controls">
       <ClauseList occasion={occasion} badges={@badges} on.point={@pointed_id = value}/>
+      <Flags occasion={occasion}/>
     </div>
     <GuestMap badges={spotlight(@badges, @pointed)}/>
   </div>
+}
+
+view Flags(occasion: Occasion) {
+  live flags = Tie.all.flat_map(tie => flags_for(wedding.guests, occasion, tie))
+
+  <section class="panel stack" tabindex="-1" aria-label="Worth a second look">
+    if @flags.is_empty() {
+      <p class="status success">"No couples or siblings are split up."</p>
+    } else {
+      <h3>"Worth a second look"</h3>
+      <ul class="list">
+        for flag in @flags key (flag.tie, flag.left_out) {
+          <FlagRow
+            flag={flag}
+            occasion={occasion}
+            note={if flag.tie == :couple { "Split couple" } else { "Siblings" }}
+          />
+        }
+      </ul>
+    }
+  </section>
 }

@@ -1,0 +1,39 @@
+// One person who's treated differently from a partner or a sibling, and the quickest way to mend
+// it.
+import icons { Icon }
+import ../rules/fairness { Flag }
+import ../rules/occasion { Occasion }
+import ../wedding
+import ../words
+
+pub view FlagRow(flag: Flag, occasion: Occasion, note: Str) {
+  name = wedding.family.first_name(flag.left_out)
+  others = words.listed(flag.invited.map(id => wedding.family.first_name(id)))
+  verb = if flag.invited.size == 1 { "is" } else { "are" }
+  is_excluded = occasion.excludes(flag.left_out)
+  remedy = if is_excluded { "Stop excluding {name}" } else { "Invite {name}" }
+
+  is_mild = not is_excluded and flag.only_favors_a_parent(wedding.family)
+
+  <li class="finding" class.mild={is_mild}>
+    <Icon name={if flag.tie == :couple { icons.heart_crack } else { icons.users }}/>
+    <div>
+      <p>"{others} {verb} invited, but not {name}"</p>
+      <small>
+        {note} if is_excluded { " · Excluded by name" }
+        if is_mild { " · {others} is one of your parents" }
+      </small>
+    </div>
+    <button
+      class="small"
+      aria-label="{remedy} ({occasion.notice.name})"
+      on.click={wedding.choose(
+        occasion.id,
+        flag.left_out,
+        if is_excluded { none } else { :invite },
+      )}
+    >
+      {remedy}
+    </button>
+  </li>
+}
