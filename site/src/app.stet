@@ -1,6 +1,15 @@
+import router
 import site
+import ./rules/guest_link
+import ./views/card { GuestPage }
 import ./views/planner { Planner }
 
 const config = site.Config { base: "./" }
 
-view Page() { <Planner/> }
+view Page() {
+  if router.fragment().starts_with(guest_link.prefix) {
+    <GuestPage fragment={router.fragment()}/>
+  } else {
+    <Planner/>
+  }
+}

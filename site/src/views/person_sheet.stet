@@ -15,7 +15,7 @@ pub fn show_person(id: PersonId) { @open_id = id }
 pub view PersonSheet() {
   id = @open_id else return
   shown = wedding.family.find(id) else return
-  guest = wedding.guests.first_where(it => it.person.id == id)
+  guest: read Guest? = wedding.guests.first_where(it => it.person.id == id)
 
   <dialog.Sheet side={:right} aria-label={shown.name} on.close={@open_id = none}>
     <div class="stack">

@@ -1,15 +1,18 @@
 // The frame around the couple's screens.
 import icons { Icon }
 import router
+import widgets/toasts
 import widgets/tooltips
 import ../wedding
 import ./fairness_screen { FairnessScreen }
+import ./households_screen { HouseholdsScreen }
 import ./person_sheet { PersonSheet }
 import ./rules_screen { RulesScreen }
 
 table Screen | title: Str {
   rules      | "Rules"
   fairness   | "Fairness"
+  households | "Households"
 }
 
 // The screen is in the address's fragment, so that the page needs nothing of the host that serves
@@ -23,15 +26,18 @@ pub view Planner() {
       <nav>
         <Link to={:rules}><Icon name={icons.list_checks}/></Link>
         <Link to={:fairness}><Icon name={icons.scale}/></Link>
+        <Link to={:households}><Icon name={icons.mail}/></Link>
       </nav>
     </header>
     <main>
       match @screen {
         :rules => <RulesScreen/>
         :fairness => <FairnessScreen/>
+        :households => <HouseholdsScreen/>
       }
     </main>
     <PersonSheet/>
+    <toasts.ToastList/>
     <tooltips.Tooltips/>
   </div>
 }

@@ -1,0 +1,54 @@
+import codec
+import test_tabs { css, open_tab }
+import ./reading { choose }
+
+with test_tabs
+
+test "a card lists a household's events, and says whom one is for if it isn't for all" {
+  tab = open_tab("/#households")
+  expect tab.count(css(".invitation")) == 17
+  tab.type("Find a guest", "poppy")
+  expect tab.texts(css(".addressees")) == ["Owen Doyle, Marco Doyle, Lucas Doyle and Poppy Doyle"]
+  expect tab.texts(css(".entry > *")) == [
+    "Ceremony",
+    "Saturday, June 12, 2027 · 2:00 PM",
+    "The Walled Garden",
+    "Reception",
+    "Saturday, June 12, 2027 · 6:00 PM",
+    "The Orangery",
+    "For Owen Doyle, Marco Doyle and Lucas Doyle",
+  ]
+  tab.type("Find a guest", "nobody")
+  expect tab.is_visible("No guest has that name.")
+}
+
+test "a household that's invited to nothing gets no card and no link" {
+  tab = open_tab("/")
+  choose(tab, "Wendy", "Ceremony", "Exclude by name")
+  tab.click("Households")
+  tab.type("Find a guest", "Wendy")
+  expect tab.texts(css(".household"))
+    == ["There’s no card for Wendy Adams, since they’re invited to nothing."]
+}
+
+test "a link opens in a guest's own browser, and holds nothing but their card" {
+  tab = open_tab("/#households")
+  tab.click("Copy link for Grace Liu and Hugo Brandt")
+  link = tab.copied() else panic("nothing was copied")
+  encoded = link.cut_text("/#invitation=").1 else panic("that isn't a link")
+  hidden = codec.from_base64(encoded) else panic("that isn't base64")
+  expect hidden.contains("Ceremony")
+  for secret in ["Welcome", "Reception", "Orangery", "brunch", "Rex"] {
+    expect not hidden.contains(secret)
+  }
+
+  phone = open_tab("/#invitation={encoded}", browser: "phone")
+  expect phone.texts(css(".addressees, h2, h3"))
+    == ["Grace Liu and Hugo Brandt", "Priya & Theo", "Ceremony"]
+  expect phone.count(css("a, button")) == 0
+}
+
+test "a link that was cut short says so" {
+  tab = open_tab("/#invitation=eyJob3N0")
+  expect tab.is_visible("This link is incomplete. Please ask the couple to send it again.")
+}
