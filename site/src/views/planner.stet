@@ -1,6 +1,7 @@
 // The frame around the couple's screens.
 import icons { Icon }
 import router
+import widgets/shortcuts
 import widgets/toasts
 import widgets/tooltips
 import ../wedding
@@ -15,12 +16,29 @@ table Screen | title: Str {
   households | "Households"
 }
 
+type Command = undo | redo
+
+const commands = [
+  shortcuts.Command { id: Command.undo, label: "Undo", keys: "mod+z" },
+  shortcuts.Command { id: Command.redo, label: "Redo", keys: "mod+shift+z" },
+]
+
 // The screen is in the address's fragment, so that the page needs nothing of the host that serves
 // it.
 live screen = Screen.from_name(router.fragment()) else :rules
 
 pub view Planner() {
-  <div class="shell">
+  var listener = shortcuts.Listener()
+
+  fn press(key: KeyEvent) {
+    command = @listener.press(key, commands) else return
+    match command {
+      :undo => wedding.undo_change()
+      :redo => wedding.redo_change()
+    }
+  }
+
+  <div class="shell" on.keydown={press(event)}>
     <header>
       <h1 class="brand"><Icon name={icons.heart_handshake}/><span>{wedding.plan.hosts()}</span></h1>
       <nav>
@@ -28,6 +46,26 @@ pub view Planner() {
         <Link to={:fairness}><Icon name={icons.scale}/></Link>
         <Link to={:households}><Icon name={icons.mail}/></Link>
       </nav>
+      <div class="row tools">
+        <button
+          class="ghost icon"
+          aria-label="Undo"
+          data-tip="Undo"
+          disabled={not wedding.can_undo}
+          on.click={wedding.undo_change()}
+        >
+          <Icon name={icons.undo_2}/>
+        </button>
+        <button
+          class="ghost icon"
+          aria-label="Redo"
+          data-tip="Redo"
+          disabled={not wedding.can_redo}
+          on.click={wedding.redo_change()}
+        >
+          <Icon name={icons.redo_2}/>
+        </button>
+      </div>
     </header>
     <main>
       match @screen {

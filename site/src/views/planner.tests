@@ -1,0 +1,26 @@
+import test_tabs { open_tab }
+import ./reading { totals }
+
+with test_tabs
+
+test "changes can be undone and redone, by the buttons or the keys" {
+  tab = open_tab("/")
+  expect tab.is_disabled("Undo")
+  tab.click("Remove rule 4")
+  tab.click("Invite Poppy (Reception)")
+  tab.click("Undo")
+  expect totals(tab) == "16 41 30 20"
+  tab.press("ctrl+z")
+  expect totals(tab) == "16 41 34 20" and tab.is_disabled("Undo")
+  tab.click("Redo")
+  tab.press("ctrl+shift+z")
+  expect totals(tab) == "16 41 31 20" and tab.is_disabled("Redo")
+}
+
+test "two tabs share a wedding, and neither can undo the other's work" {
+  (first, second) = (open_tab("/"), open_tab("/"))
+  first.click("Remove rule 4")
+  second.click("Invite Poppy (Reception)")
+  expect totals(first) == "16 41 31 20" and totals(second) == "16 41 31 20"
+  expect first.is_disabled("Undo")
+}
