@@ -50,3 +50,6 @@ h3 { margin: 0; font: 400 1.2rem var(--font-heading); }
 .finding > svg { flex: none; color: var(--warning); }
 .finding p { margin: 0; }
 .finding.mild > svg { color: var(--input); }
+
+.fields { display: grid; grid-template-columns: repeat(auto-fit, minmax(11rem, 1fr)); gap: 1rem; }
+.groups { --gap: 0.4rem; }

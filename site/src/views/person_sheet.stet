@@ -1,12 +1,15 @@
 // A drawer about one person.
 import icons { Icon }
 import widgets/dialog
+import widgets/toasts
 import ../rules/family { is_host }
 import ../rules/guests { Guest }
+import ../rules/newcomer { Role, likely_details }
 import ../rules/person { Person, PersonId }
 import ../wedding
 import ../words
 import ./choice_menu { ChoiceMenu }
+import ./person_form { Subject, open_person_form }
 
 var open_id: PersonId? = none
 
@@ -26,6 +29,8 @@ pub view PersonSheet() {
         </button>
       </header>
       if guest is some(found) { <Invitations guest={found}/> }
+      <AddRelative id={id}/>
+      <Actions shown={shown}/>
     </div>
   </dialog.Sheet>
 }
@@ -43,4 +48,43 @@ view Invitations(guest: Guest) {
       <li><div>{occasion.notice.name}</div><ChoiceMenu guest={guest} occasion={occasion}/></li>
     }
   </ul>
+}
+
+view AddRelative(id: PersonId) {
+  <section>
+    <h3>"Grow the tree"</h3>
+    <div class="row">
+      for role in Role.all {
+        details = likely_details(wedding.family, id, role) else continue
+        subject = if role == :parent { Subject.new_parent_of(id) } else { :newcomer }
+        <button on.click={open_person_form(subject, details)}>
+          <Icon name={icons.plus}/>"Add a {role.name}"
+        </button>
+      }
+    </div>
+    if wedding.family.parents_of(id).is_empty() {
+      <small class="muted">"To add a brother or sister, add a parent first."</small>
+    }
+  </section>
+}
+
+view Actions(shown: Person) {
+  fn edit_details() {
+    open_person_form(:existing(shown.id), wedding.family.details(shown.id) else return)
+  }
+
+  fn remove(id: PersonId) {
+    toasts.show("Removed {shown.name}. Undo brings them back.")
+    wedding.change(it => it.remove_person(id))
+    @open_id = none
+  }
+
+  <div class="row actions">
+    <button on.click={edit_details()}><Icon name={icons.pencil}/>"Edit details"</button>
+    if not is_host(shown.id) {
+      <button class="ghost danger end" on.click={remove(shown.id)}>
+        "Remove {shown.first_name()}"
+      </button>
+    }
+  </div>
 }

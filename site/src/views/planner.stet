@@ -7,6 +7,7 @@ import widgets/tooltips
 import ../wedding
 import ./fairness_screen { FairnessScreen }
 import ./households_screen { HouseholdsScreen }
+import ./person_form { PersonDialog }
 import ./person_sheet { PersonSheet }
 import ./rules_screen { RulesScreen }
 
@@ -75,6 +76,7 @@ pub view Planner() {
       }
     </main>
     <PersonSheet/>
+    <PersonDialog/>
     <toasts.ToastList/>
     <tooltips.Tooltips/>
   </div>

@@ -1,0 +1,157 @@
+// The form for adding a person, or changing one.
+import locale
+import text_search
+import unicode
+import widgets/combobox { MultiSelect, Option }
+import widgets/dialog
+import widgets/toasts
+import ../rules/family { Details, is_host }
+import ../rules/head_count { adult_age }
+import ../rules/person { Age, Person, PersonId }
+import ../wedding
+import ../words
+
+pub type Subject = newcomer | new_parent_of(PersonId) | existing(PersonId)
+
+var request: (Subject, Details)? = none
+
+pub fn open_person_form(subject: Subject, initial: Details) { @request = (subject, initial) }
+
+pub view PersonDialog() {
+  (subject, initial) = @request else return
+  title = match subject {
+    :newcomer => "Add someone"
+    :new_parent_of(child) => "Add {wedding.family.first_name(child)}’s parent"
+    :existing(_) => "Edit {initial.name}"
+  }
+
+  <dialog.AlertDialog aria-label={title} on.close={@request = none}>
+    <h2>{title}</h2>
+    <Form
+      id={if subject is :existing(id) { id } else { none }}
+      initial={initial}
+      on.save={save(subject, value)}
+    />
+  </dialog.AlertDialog>
+}
+
+fn save(subject: Subject, details: Details) {
+  wedding.change(it => match subject {
+    :newcomer => _ = it.family.add(details)
+    :new_parent_of(child) => it.family.add_parent(it.family.add(details), child)
+    :existing(id) => it.family.update(id, details)
+  })
+
+  if subject is not :existing(_) { toasts.show("Added {details.name}.") }
+  @request = none
+}
+
+view Form(id: PersonId?, initial: Details, on.save: Details) {
+  var draft = copy initial
+  var age: Age? = initial.age
+  var first_parent: PersonId? = initial.parents.get(0)
+  var second_parent: PersonId? = initial.parents.get(1)
+  live is_guest = not (id is some(known) and is_host(known))
+  live others = by_name(wedding.family.people.filter(it => it.id != id))
+  live possible_parents =
+    @others.filter(it => id.map(child => wedding.family.can_be_parent(it.id, child)) else true)
+
+  // Grown children are left to live apart, since a household shares one card.
+  fn house_a_new_child() {
+    if id is none and @draft.lives_with is none and @age is some(years) and years < adult_age {
+      @draft.lives_with = @first_parent
+    }
+  }
+
+  fn submit() {
+    parents = [@first_parent, @second_parent].filter_map(it => it)
+    on.save(Details { ..@draft, age: @age, parents })
+  }
+
+  <form on.submit={submit()}>
+    <div class="fields">
+      <label>"Name" <input autofocus autocomplete="off" value={edit @draft.name}/></label>
+      <label>
+        "Age on the day"
+        <input
+          inputmode="numeric"
+          placeholder="Blank for an adult"
+          value={edit @age}
+          on.change={house_a_new_child()}
+        />
+      </label>
+      <Picker label="Parent" people={@possible_parents} chosen={edit @first_parent}/>
+      <Picker label="Other parent" people={@possible_parents} chosen={edit @second_parent}/>
+      if @is_guest {
+        <Picker
+          label="Comes as a pair with"
+          people={@others.filter(it => not is_host(it.id))}
+          chosen={edit @draft.partner}
+        />
+        <Picker label="Lives with" people={@others} chosen={edit @draft.lives_with}/>
+      }
+    </div>
+    if @draft.partner is some(partner)
+        and wedding.family.partner_of(partner) is some(jilted)
+        and jilted != id {
+      <p class="alert warning">
+        "{wedding.family.first_name(jilted)} will no longer be in a pair."
+      </p>
+    }
+    if @is_guest {
+      <Groups chosen={edit @draft.groups}/>
+      <label>
+        <input type="checkbox" checked={edit @draft.is_tree_only}/>
+        "Only on the tree, such as a relative who has died"
+      </label>
+    }
+    <footer>
+      <button type="button" on.click={@request = none}>"Cancel"</button>
+      <button class="primary" disabled={unicode.trim(@draft.name).is_empty()}>"Save"</button>
+    </footer>
+  </form>
+}
+
+view Picker(label: Str, people: [Person], edit chosen: PersonId?) {
+  <label>
+    {label}
+    <select value={@chosen.map(it => Int(it))} on.change={@chosen = value.map(it => PersonId(it))}>
+      <option value="">"Nobody"</option>
+      for someone in people {
+        <option value="{Int(someone.id)}">{distinct_name(someone, people)}</option>
+      }
+    </select>
+  </label>
+}
+
+view Groups(edit chosen: List<Text>) {
+  var search = ""
+  live offered = wedding.family.groups().filter(it => text_search.contains(it, @search))
+
+  <div class="stack groups">
+    <label for="groups">"Friend groups"</label>
+    <MultiSelect
+      id="groups"
+      placeholder="Pick one, or type a new one"
+      allows_custom={true}
+      chosen={as_options(@chosen)}
+      options={as_options(@offered)}
+      on.search={@search = value}
+      on.change={@chosen = value.map(it => it.value)}
+    />
+  </div>
+}
+
+fn as_options(names: [Text]) -> List<Option> { names.map(it => Option { value: it, label: it }) }
+
+fn by_name(take people: List<Person>) -> List<Person> {
+  locale.sort_by(edit people, it => it.name)
+  people
+}
+
+// Names run in families, so namesakes are told apart by who they are to the couple.
+fn distinct_name(someone: Person, people: [Person]) -> Text {
+  if people.count(it => it.name == someone.name) == 1 { return someone.name }
+  guest = wedding.guests.first_where(it => it.person.id == someone.id) else return someone.name
+  "{someone.name} ({words.connection(wedding.family, guest)})"
+}

@@ -1,0 +1,76 @@
+import test_tabs { BrowserTab, css, open_tab }
+import ./reading { disc, drawn_as, totals }
+
+with test_tabs
+
+fn open_form(name: Str, button: Str) -> BrowserTab {
+  tab = open_tab("/")
+  tab.press_in(disc(name), "enter")
+  tab.click(button)
+  tab
+}
+
+test "a new partner comes wherever the rules bring partners" {
+  tab = open_form("Wendy", "Add a partner")
+  tab.type("Name", "Val Ito")
+  tab.click("Save")
+  expect totals(tab) == "16 42 34 20" and not tab.is_visible("Add a partner")
+}
+
+test "a new child lives with their parents only if they're under eighteen" {
+  (age, expected) = each(("17", "17 42 35 21"), ("18", "16 42 34 20"))
+  tab = open_form("Alice", "Add a child")
+  tab.type("Name", "Ivy Okoye")
+  tab.type("Age on the day", age)
+  tab.press("enter")
+  expect totals(tab) == expected
+}
+
+test "a birthday carries a cousin over the age limit, and changes nothing else" {
+  tab = open_form("Rohan", "Edit details")
+  tab.type("Age on the day", "12")
+  tab.click("Save")
+  expect totals(tab) == "16 41 35 20"
+  tab.visit("/#households")
+  expect tab.count(css(".invitation")) == 17
+}
+
+test "a form with no name or an impossible age isn't saved, and Cancel forgets it" {
+  tab = open_form("Ben", "Add a sibling")
+  expect tab.is_disabled("Save")
+  tab.type("Name", "Jo")
+  tab.type("Age on the day", each("200", "ten"))
+  tab.click("Save")
+  tab.click("Cancel")
+  tab.click("Add a sibling")
+  expect totals(tab) == "16 41 34 20" and tab.value("Name") == ""
+}
+
+test "taking someone's partner comes with a warning" {
+  tab = open_form("Wendy", "Edit details")
+  tab.type("Comes as a pair with", "Nora Kim")
+  expect tab.is_visible("Eli will no longer be in a pair.")
+  tab.click("Save")
+  expect totals(tab) == "16 40 34 20" and tab.is_visible("Everyone else")
+}
+
+test "joining a group brings its invitations, however it's typed" {
+  tab = open_form("Wendy", "Edit details")
+  tab.type("Friend groups", "university")
+  tab.click("Save")
+  expect totals(tab) == "16 41 35 21"
+}
+
+test "someone who's only on the tree isn't counted, but still links cousins" {
+  tab = open_form("Leela", "Edit details")
+  tab.click("Only on the tree, such as a relative who has died")
+  tab.click("Save")
+  expect totals(tab) == "15 40 33 19"
+}
+
+test "undoing a removal brings back the person's exclusion too" {
+  tab = open_form("Rex", "Remove Rex")
+  expect totals(tab) == "16 40 34 20" and drawn_as(tab, "excluded") == ""
+  tab.click("Undo")
+  expect drawn_as(tab, "excluded") == "Rex"
+}
