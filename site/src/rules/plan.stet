@@ -33,6 +33,13 @@ pub fn Plan.add_occasion(
   id
 }
 
+// The choices by name are copied with the clauses, or someone who's excluded would be let back in.
+pub fn Plan.add_occasion_like(edit self, model_id: Int?, notice: Notice, capacity: Capacity?) {
+  model = copy @occasions.first_where(it => it.id == model_id)
+  id = @add_occasion(notice, capacity, model?.clauses else [])
+  @change_occasion(id, it => it.choices = model?.choices else Map())
+}
+
 // Does nothing if the occasion has been removed.
 pub fn Plan.change_occasion(edit self, id: Int, change: fn(edit Occasion)) {
   if edit @occasions.first_where(it => it.id == id) is some(found) { change(edit found) }

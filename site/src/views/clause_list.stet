@@ -8,7 +8,7 @@ import ../tree/badges { Badges, Status }
 import ../wedding
 
 // `on.point` is given the id of the clause that the pointer is on.
-pub view ClauseList(occasion: Occasion, badges: Badges, on.point: Int?) {
+pub view ClauseList(occasion: Occasion, badges: Badges, on.point: Int?, on.revise) {
   fn add(added: Clause) {
     wedding.change_occasion(occasion.id, it => it.add_clause(added))
   }
@@ -21,6 +21,9 @@ pub view ClauseList(occasion: Occasion, badges: Badges, on.point: Int?) {
   <section class="panel stack" tabindex="-1" aria-label="Rules">
     <header>
       <h2>"{occasion.notice.name} rules"</h2>
+      <button class="ghost small" on.click={on.revise()}>
+        <Icon name={icons.pencil}/>"Edit event"
+      </button>
     </header>
     if occasion.clauses.is_empty() {
       <p class="muted">"There are no rules yet. Add one to invite some people."</p>

@@ -3,7 +3,6 @@
   grid-auto-flow: column;
   grid-auto-columns: minmax(13.5rem, 22rem);
   gap: 0.75rem;
-  flex: 1;
   padding: 3px;
   margin: -3px;
   overflow-x: auto;

@@ -1,3 +1,14 @@
+.strip { display: flex; gap: 0.75rem; }
+
+.add {
+  flex: none;
+  flex-direction: column;
+  height: auto;
+  color: var(--muted-foreground);
+  border: 1px dashed var(--input);
+  border-radius: var(--panel-radius);
+}
+
 .workspace { display: grid; grid-template-columns: minmax(0, 1fr); align-items: start; gap: 1rem; }
 .controls { display: grid; grid-template-columns: minmax(0, 1fr); gap: 1rem; }
 

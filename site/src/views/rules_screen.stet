@@ -1,4 +1,5 @@
 // The screen where the couple pick an occasion, write its rules and see whom they invite.
+import icons { Icon }
 import widgets/tabs
 import ../rules/fairness { Tie, flags_for }
 import ../rules/occasion { Occasion }
@@ -7,6 +8,7 @@ import ../wedding
 import ./clause_list { ClauseList }
 import ./flag_row { FlagRow }
 import ./guest_map { GuestMap }
+import ./occasion_form { OccasionDialog }
 import ./occasion_tabs { OccasionTabs }
 
 // The page opens at the occasion with the most rules, which has the most to show.
@@ -16,20 +18,51 @@ live selected =
   wedding.occasions.first_where(it => it.id == @selected_id) else wedding.occasions.first()
 
 pub view RulesScreen() {
+  var is_adding = false
+  var edited_id: Int? = none
+
   if @selected is some(occasion) {
-    <OccasionTabs selected={occasion.id} on.select={@selected_id = value}/>
-    <tabs.Panel id="occasions"><Workspace occasion={occasion}/></tabs.Panel>
+    <div class="strip">
+      <OccasionTabs selected={occasion.id} on.select={@selected_id = value}/>
+      <button class="ghost add" on.click={@is_adding = true}>
+        <Icon name={icons.plus}/>"Add event"
+      </button>
+    </div>
+    <tabs.Panel id="occasions">
+      <Workspace occasion={occasion} on.revise={@edited_id = occasion.id}/>
+    </tabs.Panel>
+    if @edited_id == occasion.id {
+      <OccasionDialog key={occasion.id} existing={occasion} on.close={@edited_id = none}/>
+    }
+  } else {
+    <div class="empty">
+      <p>"There are no events yet."</p>
+      <button class="primary" on.click={@is_adding = true}>"Add event"</button>
+    </div>
+  }
+  if @is_adding {
+    <OccasionDialog
+      key="new"
+      existing={none}
+      on.add={@selected_id = value}
+      on.close={@is_adding = false}
+    />
   }
 }
 
-view Workspace(occasion: Occasion) {
+view Workspace(occasion: Occasion, on.revise) {
   var pointed_id: Int? = none
   live pointed = occasion.clauses.find_where(it => it.id == @pointed_id)
   live badges = badges_for(wedding.family, wedding.guests, occasion)
 
   <div class="workspace">
     <div class="controls">
-      <ClauseList occasion={occasion} badges={@badges} on.point={@pointed_id = value}/>
+      <ClauseList
+        occasion={occasion}
+        badges={@badges}
+        on.point={@pointed_id = value}
+        on.revise={on.revise()}
+      />
       <Flags occasion={occasion}/>
     </div>
     <GuestMap badges={spotlight(@badges, @pointed)}/>

@@ -1,0 +1,66 @@
+// The form for adding an occasion, or for changing the one that's given.
+import unicode
+import widgets/dialog
+import widgets/toasts
+import ../rules/occasion { Capacity, Notice, Occasion }
+import ../wedding
+
+pub view OccasionDialog(existing: Occasion?, on.add: Int, on.close) {
+  var notice = existing?.notice else Notice { name: "" }
+  var capacity: Capacity? = existing?.capacity
+  var model_id: Int? = none
+  live title = if existing is none { "Add an event" } else { "Edit the event" }
+
+  fn save(entered: Notice, room: Capacity?, model: Int?) {
+    if existing?.id is some(id) {
+      wedding.change_occasion(id, it => (it.notice, it.capacity) = (copy entered, room))
+    } else {
+      wedding.change(it => it.add_occasion_like(model, entered, room))
+      if wedding.plan.occasions.last() is some(added) { on.add(added.id) }
+    }
+
+    on.close()
+  }
+
+  fn remove(id: Int, name: Str) {
+    toasts.show("Removed {name}. Undo brings it back.")
+    wedding.change(it => it.occasions.retain(each => each.id != id))
+    on.close()
+  }
+
+  <dialog.AlertDialog aria-label={@title} on.close={on.close()}>
+    <h2>{@title}</h2>
+    <form on.submit={save(@notice, @capacity, @model_id)}>
+      <label>"Name" <input autofocus autocomplete="off" value={edit @notice.name}/></label>
+      <div class="fields">
+        <label>"Date" <input type="date" value={edit @notice.date}/></label>
+        <label>"Time" <input type="time" value={edit @notice.starts}/></label>
+        <label>"Place" <input value={edit @notice.place}/></label>
+        <label>
+          "Room for how many guests"
+          <input inputmode="numeric" placeholder="No limit" value={edit @capacity}/>
+        </label>
+      </div>
+      if existing is none {
+        <label>
+          "Start with"
+          <select value={edit @model_id}>
+            <option value="">"No rules"</option>
+            for model in wedding.occasions {
+              <option value="{model.id}">"The same guests as {model.notice.name}"</option>
+            }
+          </select>
+        </label>
+      }
+      <footer>
+        if existing is some(found) {
+          <button type="button" class="ghost danger" on.click={remove(found.id, found.notice.name)}>
+            "Remove event"
+          </button>
+        }
+        <button type="button" class="end" on.click={on.close()}>"Cancel"</button>
+        <button class="primary" disabled={unicode.trim(@notice.name).is_empty()}>"Save"</button>
+      </footer>
+    </form>
+  </dialog.AlertDialog>
+}
