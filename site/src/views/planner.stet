@@ -6,6 +6,7 @@ import widgets/toasts
 import widgets/tooltips
 import ../wedding
 import ./fairness_screen { FairnessScreen }
+import ./guests_screen { GuestsScreen }
 import ./households_screen { HouseholdsScreen }
 import ./person_form { PersonDialog }
 import ./person_sheet { PersonSheet }
@@ -13,6 +14,7 @@ import ./rules_screen { RulesScreen }
 
 table Screen | title: Str {
   rules      | "Rules"
+  guests     | "Guests"
   fairness   | "Fairness"
   households | "Households"
 }
@@ -44,6 +46,7 @@ pub view Planner() {
       <h1 class="brand"><Icon name={icons.heart_handshake}/><span>{wedding.plan.hosts()}</span></h1>
       <nav>
         <Link to={:rules}><Icon name={icons.list_checks}/></Link>
+        <Link to={:guests}><Icon name={icons.users}/></Link>
         <Link to={:fairness}><Icon name={icons.scale}/></Link>
         <Link to={:households}><Icon name={icons.mail}/></Link>
       </nav>
@@ -71,6 +74,7 @@ pub view Planner() {
     <main>
       match @screen {
         :rules => <RulesScreen/>
+        :guests => <GuestsScreen/>
         :fairness => <FairnessScreen/>
         :households => <HouseholdsScreen/>
       }

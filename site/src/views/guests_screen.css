@@ -1,0 +1,3 @@
+.guest { display: flex; flex-wrap: nowrap; }
+.guest b { font-weight: 500; }
+.guest:hover b { text-decoration: underline; }

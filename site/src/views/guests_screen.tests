@@ -1,0 +1,33 @@
+import test_tabs { css, open_tab, wait }
+import ./reading { totals }
+
+with test_tabs
+
+test "a guest can be found, and invited from their row" {
+  tab = open_tab("/#guests")
+  expect tab.is_visible("41 guests")
+  tab.type(css("input[type=search]"), "rex")
+  wait(1s)
+  expect tab.texts(css(".reason")) == [
+    "Not invited by any rule",
+    "Comes with Tara, by rule 1",
+    "Excluded by name",
+    "Not invited by any rule",
+  ]
+  tab.click("Rex Dalton, Farewell brunch: Not invited by any rule")
+  tab.click("Invite by name")
+  tab.click("Rules")
+  expect totals(tab) == "16 41 34 21"
+}
+
+test "the spreadsheet has a row for each guest" {
+  tab = open_tab("/#guests")
+  tab.click("Download CSV")
+  lines = tab.downloads()[0].text().replace("\"", "").lines().map(it => Text(it))
+  expect lines.size == 42
+  expect lines[0].ends_with(
+    "Name,Who they are,Age,Welcome dinner,Ceremony,Reception,Farewell brunch"
+  )
+  expect lines.has("Rex Dalton,Tara’s partner,,no,yes,no,no")
+  expect lines.has("Isha Cole,Priya’s first cousin,15,no,yes,yes,no")
+}
