@@ -4,16 +4,19 @@ import extra/undo
 import ./rules/guests { guests_of }
 import ./rules/occasion { Choice, Occasion }
 import ./rules/person { PersonId }
-import ./rules/plan { Plan }
+import ./rules/plan { Plan, read_plan }
 import ./rules/sample { sample_plan }
 
 var history = undo.History<Plan>.new(max_steps: 200)
-live store = storage.slot("wedding", sample_plan(), on.outside_change: @history.clear())
+
+live store =
+  storage.slot("wedding", sample_plan(), from_text: read_plan, on.outside_change: @history.clear())
 
 pub live plan = @store.value
 pub live family = @plan.family
 pub live guests = guests_of(@family)
 pub live occasions = @plan.schedule()
+pub live is_unreadable = @store.is_unreadable
 pub live can_undo = @history.can_undo()
 pub live can_redo = @history.can_redo()
 
@@ -26,6 +29,8 @@ pub fn change(make_change: pure fn(edit Plan)) {
 
   if before != @plan { @history.record(before) }
 }
+
+pub fn open(opened: Plan) { change(it => it = copy opened) }
 
 pub fn change_occasion(id: Int, make_change: pure fn(edit Occasion)) {
   change(it => it.change_occasion(id, make_change))

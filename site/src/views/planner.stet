@@ -1,6 +1,7 @@
 // The frame around the couple's screens.
 import icons { Icon }
 import router
+import widgets/dialog
 import widgets/shortcuts
 import widgets/toasts
 import widgets/tooltips
@@ -11,6 +12,7 @@ import ./households_screen { HouseholdsScreen }
 import ./person_form { PersonDialog }
 import ./person_sheet { PersonSheet }
 import ./rules_screen { RulesScreen }
+import ./wedding_menu { StartDialog, WeddingMenu }
 
 table Screen | title: Str {
   rules      | "Rules"
@@ -69,6 +71,7 @@ pub view Planner() {
         >
           <Icon name={icons.redo_2}/>
         </button>
+        <WeddingMenu/>
       </div>
     </header>
     <main>
@@ -81,6 +84,8 @@ pub view Planner() {
     </main>
     <PersonSheet/>
     <PersonDialog/>
+    <StartDialog/>
+    <dialog.ConfirmDialog/>
     <toasts.ToastList/>
     <tooltips.Tooltips/>
   </div>

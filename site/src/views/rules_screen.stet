@@ -10,6 +10,7 @@ import ./flag_row { FlagRow }
 import ./guest_map { GuestMap }
 import ./occasion_form { OccasionDialog }
 import ./occasion_tabs { OccasionTabs }
+import ./wedding_menu { Welcome }
 
 // The page opens at the occasion with the most rules, which has the most to show.
 var selected_id = wedding.occasions.max_by(it => it.clauses.size)?.id
@@ -21,6 +22,7 @@ pub view RulesScreen() {
   var is_adding = false
   var edited_id: Int? = none
 
+  <Welcome/>
   if @selected is some(occasion) {
     <div class="strip">
       <OccasionTabs selected={occasion.id} on.select={@selected_id = value}/>
