@@ -20,9 +20,11 @@
 [data-status="host"] { --status-fill: var(--gold); --status-edge: var(--gold); --status-ink: var(--card); }
 
 body { background: var(--paper); }
-h1.brand { margin: 0; font: italic 400 1.45rem var(--font-heading); }
+h1.brand { min-width: 0; margin: 0; font: italic 400 1.45rem var(--font-heading); }
+h1.brand span { overflow: hidden; padding-inline-end: 0.1em; text-overflow: ellipsis; }
 h1.brand svg { padding: 0.3rem; color: var(--gold); background: none; }
 h2 { margin: 0; font: 400 1.5rem/1.2 var(--font-heading); }
+dialog > h2 { margin-bottom: 1rem; }
 h3 { margin: 0; font: 400 1.2rem var(--font-heading); }
 
 .shell > header { padding-inline: max(var(--gutter), (100% - 96rem) / 2 + var(--gutter)); }
@@ -40,6 +42,7 @@ h3 { margin: 0; font: 400 1.2rem var(--font-heading); }
 
 .panel {
   --gap: 0.6rem;
+  --background: var(--card);
   padding: clamp(0.85rem, 2vw, 1.25rem);
   background: var(--card);
   border: 1px solid var(--border);
@@ -47,9 +50,15 @@ h3 { margin: 0; font: 400 1.2rem var(--font-heading); }
   outline: none;
 }
 
+.finding { align-items: center; gap: 0.75rem; }
 .finding > svg { flex: none; color: var(--warning); }
-.finding p { margin: 0; }
+.finding :is(p, small) { margin: 0; white-space: normal; }
 .finding.mild > svg { color: var(--input); }
 
 .fields { display: grid; grid-template-columns: repeat(auto-fit, minmax(11rem, 1fr)); gap: 1rem; }
 .groups { --gap: 0.4rem; }
+
+@media print {
+  body { background: none; }
+  .shell > header { display: none; }
+}

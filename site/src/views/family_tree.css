@@ -1,4 +1,4 @@
-svg { display: block; height: auto; margin-inline: auto; }
+svg { display: block; max-width: 100%; height: auto; margin-inline: auto; }
 text { text-anchor: middle; user-select: none; }
 polyline { fill: none; stroke: var(--branch); stroke-width: 1.25; stroke-linejoin: round; }
 .couple { stroke: var(--gold); stroke-width: 2.5; }

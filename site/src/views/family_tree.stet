@@ -35,7 +35,7 @@ view Drawing(tree: Tree, badges: Badges) {
   live width = (tree.columns() * column_width).ceil()
   live height = y_of(tree.rows - 1) + name_depth + 2.0
 
-  <svg viewBox="0 0 {@width} {@height}" style.max-width="{@width}px" width={@width} role="group">
+  <svg viewBox="0 0 {@width} {@height}" style.width="{@width}px" role="group">
     for at, branch in tree.branches key at { <Descent tree={tree} branch={branch}/> }
     for spot in tree.spots.values() {
       partner = wedding.family.partner_of(spot.id) else continue

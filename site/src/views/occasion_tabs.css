@@ -1,11 +1,9 @@
 .occasions {
   display: grid;
-  grid-auto-flow: column;
-  grid-auto-columns: minmax(13.5rem, 22rem);
+  flex: 1;
+  grid-template-columns: repeat(auto-fill, minmax(max(10rem, 22%), 1fr));
   gap: 0.75rem;
-  padding: 3px;
-  margin: -3px;
-  overflow-x: auto;
+  overflow: visible;
   border: 0;
   box-shadow: none;
 }
@@ -35,6 +33,7 @@
 
 small { color: var(--muted-foreground); font-weight: 400; white-space: nowrap; }
 .title, .figures { display: flex; align-items: baseline; gap: 0.6rem; }
+.figures { flex-wrap: wrap; row-gap: 0; }
 .name { flex: 1; overflow: hidden; font-weight: 600; text-overflow: ellipsis; }
 .total { font: 400 2.1rem/1.1 var(--font-heading); font-variant-numeric: lining-nums; }
 .room { display: flex; align-items: center; gap: 0.6rem; }
@@ -42,3 +41,7 @@ small { color: var(--muted-foreground); font-weight: 400; white-space: nowrap; }
 .bar span { display: block; height: 100%; background: var(--ring); transition: width 0.3s; }
 .over .bar span { background: var(--destructive); }
 .over small { color: var(--destructive); font-weight: 600; }
+
+@media (width < 48rem) {
+  .title small { display: none; }
+}

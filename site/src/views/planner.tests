@@ -1,5 +1,5 @@
-import test_tabs { open_tab }
-import ./reading { totals }
+import test_tabs { css, open_tab }
+import ./reading { disc, totals }
 
 with test_tabs
 
@@ -23,4 +23,19 @@ test "two tabs share a wedding, and neither can undo the other's work" {
   second.click("Invite Poppy (Reception)")
   expect totals(first) == "16 41 31 20" and totals(second) == "16 41 31 20"
   expect first.is_disabled("Undo")
+}
+
+test "every screen fits a phone, and so does the whole of a tree" {
+  set_time_limit(120s)
+  tab = open_tab("/")
+  tab.resize(390, 800)
+  for name in ["Guests", "Fairness", "Households", "Rules"] {
+    tab.click(name)
+    expect not tab.overflows_horizontally(css("html"))
+  }
+
+  rightmost = tab.bounding_box(disc("Rohan"))
+  expect rightmost.x + rightmost.width < 390.0
+  tab.click(disc("Rohan"))
+  expect tab.is_visible("Remove Rohan")
 }
