@@ -30,6 +30,7 @@ pub fn reason(family: Family, verdict: Verdict) -> Text {
     :carried(clause, carrier) => "Comes with {family.first_name(carrier)}, by rule {clause + 1}"
     :excluded => "Excluded by name"
     :left_out(clause) => "Left out by rule {clause + 1}"
+    :too_young(clause) => "Too young for rule {clause + 1}"
     :unmentioned => "Not invited by any rule"
   }
 }

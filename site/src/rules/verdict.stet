@@ -13,17 +13,18 @@ pub type Verdict =
   | carried(clause: Int, carrier: PersonId)
   | excluded
   | left_out(clause: Int)
+  | too_young(clause: Int)
   | unmentioned
 
 pub fn Verdict.is_invited(self) -> Bool {
   match self {
     :chosen | :chosen_with(_) | :named(_) | :carried(_, _) => true
-    :excluded | :left_out(_) | :unmentioned => false
+    :excluded | :left_out(_) | :too_young(_) | :unmentioned => false
   }
 }
 
 pub fn Verdict.deciding_clause(self) -> Int? {
-  if self is :named(at) | :carried(at, _) | :left_out(at) { at } else { none }
+  if self is :named(at) | :carried(at, _) | :left_out(at) | :too_young(at) { at } else { none }
 }
 
 pub fn is_invited(guests: [Guest], occasion: Occasion, guest: Guest) -> Bool {
@@ -56,7 +57,19 @@ pub fn decide(guests: [Guest], occasion: Occasion, guest: Guest) -> Verdict {
     return :carried(at, carrier.person.id)
   }
 
-  if naming is some(at) { :left_out(at) } else { :unmentioned }
+  if naming is some(at) { return :left_out(at) }
+  if too_young_for(guests, occasion, guest) is some(at) { :too_young(at) } else { :unmentioned }
+}
+
+// The last clause that would have invited this guest, but for its "nobody under".
+fn too_young_for(guests: [Guest], occasion: Occasion, guest: Guest) -> Int? {
+  occasion.clauses.find_last_where(it => {
+    is_barred =
+      it.effect == :invite and it.ages == :at_least and guest.person.is_under(it.age_limit)
+    if not is_barred { return false }
+    ageless = Clause { ..it, ages: :all_ages }
+    ageless.names(guest) or carrier_of(guests, occasion, ageless, guest) is not none
+  })
 }
 
 fn carrier_of(guests: [Guest], occasion: Occasion, clause: Clause, guest: Guest) -> read Guest? {

@@ -64,6 +64,6 @@ pub fn status_of(decision: Verdict) -> Status {
     :chosen | :named(_) => :invited
     :chosen_with(_) | :carried(_, _) => :brought
     :excluded => :excluded
-    :left_out(_) | :unmentioned => :uninvited
+    :left_out(_) | :too_young(_) | :unmentioned => :uninvited
   }
 }

@@ -12,6 +12,9 @@ pub view ChoiceMenu(guest: Guest, occasion: Occasion) {
   live decision = decide(wedding.guests, occasion, guest)
   live reason = words.reason(wedding.family, @decision)
   live choice = occasion.choices.get(guest.person.id)
+  live partner_name = wedding.guests.first_where(it => guest.is_partner_of(it))?.person.first_name()
+  live is_invited_alone =
+    @choice == :invite or (@choice == :invite_with_partner and @partner_name is none)
 
   fn choose(chosen: Choice?) { wedding.choose(occasion.id, guest.person.id, chosen) }
 
@@ -31,15 +34,15 @@ pub view ChoiceMenu(guest: Guest, occasion: Occasion) {
     <menus.RadioItem checked={@choice is none} on.click={choose(none)}>
       "Follow the rules"
     </menus.RadioItem>
-    <menus.RadioItem checked={@choice == :invite} on.click={choose(:invite)}>
+    <menus.RadioItem checked={@is_invited_alone} on.click={choose(:invite)}>
       "Invite by name"
     </menus.RadioItem>
-    if wedding.guests.first_where(it => guest.is_partner_of(it)) is some(partner) {
+    if @partner_name is some(name) {
       <menus.RadioItem
         checked={@choice == :invite_with_partner}
         on.click={choose(:invite_with_partner)}
       >
-        "Invite by name, with {partner.person.first_name()}"
+        "Invite by name, with {name}"
       </menus.RadioItem>
     }
     <menus.RadioItem checked={@choice == :exclude} on.click={choose(:exclude)}>

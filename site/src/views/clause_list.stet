@@ -6,6 +6,7 @@ import ../rules/clause { Clause }
 import ../rules/occasion { Occasion }
 import ../tree/badges { Badges, Status }
 import ../wedding
+import ../words
 
 // `on.point` is given the id of the clause that the pointer is on.
 pub view ClauseList(occasion: Occasion, badges: Badges, on.point: Int?, on.revise) {
@@ -160,5 +161,5 @@ fn outcome(marked: Badges, at: Int) -> Text {
     if count > 0 { parts.push("{verb} {count}") }
   }
 
-  if parts.is_empty() { "makes no difference" } else { parts.join(" and ") }
+  if parts.is_empty() { "makes no difference" } else { words.listed(parts) }
 }

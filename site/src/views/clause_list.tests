@@ -8,7 +8,7 @@ test "each rule says what it does, and lights up its people when it's pointed at
   expect tab.texts(css(".outcome")) == [
     "Rule 1 invites 11 and brings along 5",
     "Rule 2 invites 3 and brings along 2",
-    "Rule 3 invites 5 and brings along 4",
+    "Rule 3 invites 5, brings along 4 and leaves out 3",
     "Rule 4 invites 3 and brings along 1",
   ]
   tab.hover("Rule 4: who")

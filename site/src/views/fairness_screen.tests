@@ -31,9 +31,9 @@ test "the fairness screen gathers every event's findings" {
     "Alice is invited, but not Ben",
     "Ceremony · Excluded by name",
     "Isha is invited, but not Rohan",
-    "Reception",
+    "Reception · Too young for rule 3",
     "Lucas is invited, but not Poppy",
-    "Reception",
+    "Reception · Too young for rule 3",
     "Raj is invited, but not Sunil",
     "Welcome dinner · Raj is one of your parents",
     "Meena is invited, but not Usha",

@@ -1,28 +1,30 @@
-// One person who's treated differently from a partner or a sibling, and the quickest way to mend
-// it.
+// One person who's treated differently from a partner or a sibling, and a way to mend that.
 import icons { Icon }
 import ../rules/fairness { Flag }
 import ../rules/occasion { Occasion }
+import ../rules/verdict { decide }
 import ../wedding
 import ../words
 
 pub view FlagRow(flag: Flag, occasion: Occasion, note: Str) {
-  name = wedding.family.first_name(flag.left_out)
+  guest = wedding.guests.first_where(it => it.person.id == flag.left_out) else return
+  name = guest.person.first_name()
   others = words.listed(flag.invited.map(id => wedding.family.first_name(id)))
   verb = if flag.invited.size == 1 { "is" } else { "are" }
   is_excluded = occasion.excludes(flag.left_out)
   remedy = if is_excluded { "Stop excluding {name}" } else { "Invite {name}" }
-
   is_mild = not is_excluded and flag.only_favors_a_parent(wedding.family)
+  cause = if is_mild {
+    "{others} is one of your parents"
+  } else {
+    words.reason(wedding.family, decide(wedding.guests, occasion, guest))
+  }
 
   <li class="finding" class.mild={is_mild}>
     <Icon name={if flag.tie == :couple { icons.heart_crack } else { icons.users }}/>
     <div>
       <p>"{others} {verb} invited, but not {name}"</p>
-      <small>
-        {note} if is_excluded { " · Excluded by name" }
-        if is_mild { " · {others} is one of your parents" }
-      </small>
+      <small>"{note} · {cause}"</small>
     </div>
     <button
       class="small"

@@ -5,6 +5,7 @@ import ../rules/fairness { Tie, flags_for }
 import ../rules/occasion { Occasion }
 import ../tree/badges { badges_for, spotlight }
 import ../wedding
+import ./choice_menu { ChoiceMenu }
 import ./clause_list { ClauseList }
 import ./flag_row { FlagRow }
 import ./guest_map { GuestMap }
@@ -65,10 +66,26 @@ view Workspace(occasion: Occasion, on.revise) {
         on.point={@pointed_id = value}
         on.revise={on.revise()}
       />
+      <Exceptions occasion={occasion}/>
       <Flags occasion={occasion}/>
     </div>
     <GuestMap badges={spotlight(@badges, @pointed)}/>
   </div>
+}
+
+view Exceptions(occasion: Occasion) {
+  live named = wedding.guests.filter(it => occasion.choices.has(it.person.id))
+
+  if not @named.is_empty() {
+    <section class="panel stack" aria-label="Decided by name">
+      <h3>"Decided by name"</h3>
+      <ul class="list">
+        for guest in @named key guest.person.id {
+          <li><div>{guest.person.name}</div><ChoiceMenu guest={guest} occasion={occasion}/></li>
+        }
+      </ul>
+    </section>
+  }
 }
 
 view Flags(occasion: Occasion) {

@@ -46,3 +46,11 @@ test "lines join the right people" {
     expect tab.count(css("{from_leela}[points$=' {place_of(tab, daughter)}']")) == 1
   }
 }
+
+test "choices by name are listed beside the rules that they overrule" {
+  tab = open_tab("/")
+  expect tab.texts(css("[aria-label='Decided by name'] li > div")) == ["Rex Dalton"]
+  tab.click("Rex Dalton, Reception: Excluded by name")
+  tab.click("Follow the rules")
+  expect tab.count(css("[aria-label='Decided by name']")) == 0
+}
