@@ -10,6 +10,7 @@ import ../spreadsheet { guest_sheet }
 import ../wedding
 import ../words
 import ./choice_menu { ChoiceMenu }
+import ./friends_form { FriendsDialog }
 import ./person_form { open_person_form }
 import ./person_sheet { show_person }
 
@@ -18,6 +19,7 @@ data Row { id: Int, name: Text, connection: Text, age: Int? }
 Row is fields.Fields
 
 pub view GuestsScreen() {
+  var is_pasting = false
   live rows = wedding.guests.map(it => Row {
     id: Int(it.person.id),
     name: it.person.name,
@@ -37,6 +39,9 @@ pub view GuestsScreen() {
       on.click={Files.download(File([guest_sheet(wedding.plan)], "guests.csv"))}
     >
       <Icon name={icons.download}/>"Download CSV"
+    </button>
+    <button on.click={@is_pasting = true}>
+      <Icon name={icons.clipboard_paste}/>"Paste friends"
     </button>
     <button class="primary" on.click={open_person_form(:newcomer, Details {})}>
       <Icon name={icons.plus}/>"Add someone"
@@ -59,6 +64,7 @@ pub view GuestsScreen() {
       }
     </DataTable>
   </section>
+  if @is_pasting { <FriendsDialog on.close={@is_pasting = false}/> }
 }
 
 fn columns() -> List<data_table.Column> {

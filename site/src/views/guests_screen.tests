@@ -31,3 +31,17 @@ test "the spreadsheet has a row for each guest" {
   expect lines.has("Rex Dalton,Tara’s partner,,no,yes,no,no")
   expect lines.has("Isha Cole,Priya’s first cousin,15,no,yes,yes,no")
 }
+
+test "pasted friends arrive in their households, pairs and group, as one step to undo" {
+  tab = open_tab("/#guests")
+  tab.click("Paste friends")
+  tab.type("One household on each line", "Ann Lee & Bo Chan & Kim Lee\nCy Young")
+  tab.type("Friend groups", "University,")
+  tab.click("Add 4 friends")
+  tab.click("Households")
+  expect tab.count(css(".invitation")) == 19
+  tab.click("Rules")
+  expect totals(tab) == "16 45 38 24" and tab.count(css(".pairs .couple")) == 3
+  tab.click("Undo")
+  expect totals(tab) == "16 41 34 20"
+}

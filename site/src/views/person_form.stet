@@ -1,8 +1,6 @@
 // The form for adding a person, or changing one.
 import locale
-import text_search
 import unicode
-import widgets/combobox { MultiSelect, Option }
 import widgets/dialog
 import widgets/toasts
 import ../rules/family { Details, is_host }
@@ -10,6 +8,7 @@ import ../rules/head_count { adult_age }
 import ../rules/person { Age, Person, PersonId }
 import ../wedding
 import ../words
+import ./groups_field { GroupsField }
 
 pub type Subject = newcomer | new_parent_of(PersonId) | existing(PersonId)
 
@@ -99,7 +98,7 @@ view Form(id: PersonId?, initial: Details, on.save: Details) {
       </p>
     }
     if @is_guest {
-      <Groups chosen={edit @draft.groups}/>
+      <GroupsField chosen={edit @draft.groups}/>
       <label>
         <input type="checkbox" checked={edit @draft.is_tree_only}/>
         "Only on the tree, such as a relative who has died"
@@ -123,26 +122,6 @@ view Picker(label: Str, people: [Person], edit chosen: PersonId?) {
     </select>
   </label>
 }
-
-view Groups(edit chosen: List<Text>) {
-  var search = ""
-  live offered = wedding.family.groups().filter(it => text_search.contains(it, @search))
-
-  <div class="stack groups">
-    <label for="groups">"Friend groups"</label>
-    <MultiSelect
-      id="groups"
-      placeholder="Pick one, or type a new one"
-      allows_custom={true}
-      chosen={as_options(@chosen)}
-      options={as_options(@offered)}
-      on.search={@search = value}
-      on.change={@chosen = value.map(it => it.value)}
-    />
-  </div>
-}
-
-fn as_options(names: [Text]) -> List<Option> { names.map(it => Option { value: it, label: it }) }
 
 fn by_name(take people: List<Person>) -> List<Person> {
   locale.sort_by(edit people, it => it.name)
