@@ -32,6 +32,11 @@ pub fn invitation_for(
     }
   }
 
+  // It's addressed only to members of the household who are invited to something.
+  claim every name in result.addressees {
+    any occasion in occasions { attending(guests, occasion, household).has(name) }
+  }
+
   addressees = guests
     .filter(it => it.person.household == household)
     .filter(it => occasions.any(occasion => is_invited(guests, occasion, it)))
@@ -44,6 +49,12 @@ pub fn invitation_for(
 
 fn attending(guests: [Guest], occasion: Occasion, household: HouseholdId) -> List<Text> {
   claim result.is_empty() != may_any_attend(guests, occasion, household)
+  claim every guest in guests {
+    if guest.person.household == household and is_invited(guests, occasion, guest) {
+      result.has(guest.person.name)
+    }
+  }
+
   claim every name in result {
     any guest in guests {
       guest.person.name == name

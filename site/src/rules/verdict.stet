@@ -91,6 +91,20 @@ pub proof fn carriers_are_invited(guests: [Guest], occasion: Occasion, guest: Gu
   }
 }
 
+// Nobody gets in unless they, their partner or a housemate were asked for.
+pub proof fn no_strangers(guests: [Guest], occasion: Occasion, guest: Guest) {
+  require is_invited(guests, occasion, guest)
+  claim is_asked_for(occasion, guest) or any other in guests {
+    is_asked_for(occasion, other)
+      and (guest.partner == other.person.id or guest.person.household == other.person.household)
+  }
+}
+
+spec fn is_asked_for(occasion: Occasion, guest: Guest) -> Bool {
+  occasion.choices.get(guest.person.id) is some(:invite | :invite_with_partner)
+    or any it in occasion.clauses { it.effect == :invite and it.names(guest) }
+}
+
 // Whether anything overrules the clause at `at` for this guest.
 spec fn is_overruled(occasion: Occasion, at: Int, guest: Guest) -> Bool {
   occasion.excludes(guest.person.id) or any later in 0..occasion.clauses.size {

@@ -39,3 +39,9 @@ test "every screen fits a phone, and so does the whole of a tree" {
   tab.click(disc("Rohan"))
   expect tab.is_visible("Remove Rohan")
 }
+
+test "no screen breaks under random clicking and typing" {
+  set_time_limit(120s)
+  tab = open_tab("/#{each("rules", "guests", "fairness", "households")}")
+  tab.run_random_steps(40)
+}
