@@ -1,6 +1,7 @@
 .choice {
   justify-content: start;
   height: auto;
+  margin: -0.3rem -0.4rem;
   padding: 0.3rem 0.4rem;
   font-size: 0.82rem;
   font-weight: 400;

@@ -106,8 +106,11 @@ fn initial(badge: Badge) -> Text {
 fn caption(someone: Person) -> Text {
   age = if someone.age is some(years) and years < adult_age { ", {years}" } else { "" }
   name = someone.first_name()
-  if name.char_count() + age.size / 2 <= longest_name { return name + age }
-  "{start_of(name, longest_name - 1 - age.size / 2)}…{age}"
+
+  // The comma and the space are narrower than letters.
+  room = longest_name - age.size * 3 / 4
+  if name.char_count() <= room { return name + age }
+  "{start_of(name, room - 1)}…{age}"
 }
 
 fn start_of(text: Str, length: Int) -> Text {

@@ -1,6 +1,8 @@
 .map { display: flex; flex-wrap: wrap; gap: 0.9rem 1.75rem; }
 .trees, .clusters { display: flex; flex-wrap: wrap; align-content: start; gap: 1rem 1.75rem; min-width: 0; }
 .trees { flex: 8 1 32rem; }
+.crowded .trees { flex-basis: 100%; }
+.crowded .clusters section { flex-basis: 25rem; }
 .trees section { flex: 1 1 auto; max-width: 100%; }
 .clusters { flex: 1 1 12rem; }
 .clusters section { flex: 1 1 12rem; }

@@ -5,10 +5,17 @@ import ../tree/clusters { clusters_of }
 import ../wedding
 import ./family_tree { FamilyTree, Pair }
 
+// With more guests than this, the trees need the whole width, and the friends go below them.
+const crowd_size = 50
+
 pub view GuestMap(badges: Badges) {
   live clusters = clusters_of(wedding.family)
 
-  <section class="panel map" aria-label="Who is invited">
+  <section
+    class="panel map"
+    class.crowded={wedding.guests.size > crowd_size}
+    aria-label="Who is invited"
+  >
     <Legend/>
     <div class="trees">
       for side in Side.all {

@@ -1,7 +1,8 @@
 .occasions {
-  display: grid;
+  display: flex;
   flex: 1;
-  grid-template-columns: repeat(auto-fill, minmax(max(10rem, 22%), 1fr));
+  flex-wrap: wrap;
+  align-items: stretch;
   gap: 0.75rem;
   overflow: visible;
   border: 0;
@@ -13,6 +14,9 @@
   grid-template-columns: minmax(0, 1fr);
   align-content: start;
   gap: 0.15rem;
+  flex: 1 1 10rem;
+  min-width: 0;
+  max-width: 23rem;
   height: auto;
   margin: 0;
   padding: 0.7rem 1rem;

@@ -35,6 +35,12 @@ live screen = Screen.from_name(router.fragment()) else :rules
 pub view Planner() {
   var listener = shortcuts.Listener()
 
+  task start_at_the_top {
+    restart on @screen
+
+    Window.scroll_to("top")
+  }
+
   fn press(key: KeyEvent) {
     command = @listener.press(key, commands) else return
     match command {
@@ -43,7 +49,7 @@ pub view Planner() {
     }
   }
 
-  <div class="shell" on.keydown={press(event)}>
+  <div id="top" class="shell" on.keydown={press(event)}>
     <header>
       <h1 class="brand"><Icon name={icons.heart_handshake}/><span>{wedding.plan.hosts()}</span></h1>
       <nav>

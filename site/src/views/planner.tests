@@ -38,6 +38,9 @@ test "every screen fits a phone, and so does the whole of a tree" {
   expect rightmost.x + rightmost.width < 390.0
   tab.click(disc("Rohan"))
   expect tab.is_visible("Remove Rohan")
+  tab.click("Close")
+  tab.click("Guests")
+  expect tab.bounding_box(css("h2")).y > 0.0
 }
 
 test "no screen breaks under random clicking and typing" {
