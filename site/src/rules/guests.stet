@@ -1,10 +1,9 @@
 // The people who could be invited, with all that a rule needs to know about each.
 import ./family { Family, is_host }
 import ./kinship { Kin, kin_of }
-import ./person { HouseholdId, Person, PersonId }
+import ./person { Person, PersonId }
 
 pub data Guest { person: Person, partner: PersonId?, kin: List<Kin> }
-pub data Household { key id: HouseholdId, names: List<Text> }
 
 pub fn guests_of(family: Family) -> List<Guest> {
   claim has_no_repeats(result)
@@ -21,15 +20,6 @@ pub spec fn has_no_repeats(guests: [Guest]) -> Bool {
   every later in 0..guests.size {
     every earlier in 0..later { guests[earlier].person.id != guests[later].person.id }
   }
-}
-
-pub fn households_of(guests: [Guest]) -> List<Household> {
-  var members = Map<HouseholdId, List<Text>>()
-  for guest in guests {
-    members.get_or_insert(guest.person.household, []).push(guest.person.name)
-  }
-
-  members.map((id, names) => Household { id, names })
 }
 
 pub fn Guest.is_partner_of(self, other: Guest) -> Bool { @partner == other.person.id }

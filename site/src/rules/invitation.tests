@@ -11,7 +11,7 @@ fn invitation_to(name: Str) -> Invitation {
     Occasion { ..tea, notice: Notice { name: "Tea" } },
   ]
   household = family.find(id_of(name))?.household else panic("they're in the family")
-  invitation_for("Ada & Bo", guests_of(family), occasions, household)
+  invitation_for("Ada & Bo", guests_of(family), occasions, :household(household))
 }
 
 fn lines(invitation: Invitation) -> List<Text> {

@@ -1,33 +1,35 @@
-// Each household's invitation, just as they'll see it.
+// Each household's or guest's invitation, just as they'll see it.
 import browser
 import icons { Icon }
 import router
 import text_search
 import widgets/toasts
 import ../rules/guest_link
-import ../rules/guests { Household, households_of }
-import ../rules/invitation { invitation_for }
+import ../rules/invitation { Recipient, invitation_for, recipients }
 import ../wedding
 import ../words
 import ./card { Card }
 
 pub view HouseholdsScreen() {
   var search = ""
-  live found = households_of(wedding.guests)
+  var is_by_household = true
+  live found = recipients(wedding.guests, @is_by_household)
     .filter(it => it.names.any(name => text_search.contains(name, @search.trim())))
 
   <header class="row">
     <hgroup>
-      <h2>"What each household sees"</h2>
+      <h2>"What each {if @is_by_household { "household" } else { "guest" }} sees"</h2>
       <p>"A link holds that one card and nothing else. If the card changes, send a new link."</p>
     </hgroup>
-    <input
-      class="end"
-      type="search"
-      aria-label="Find a guest"
-      placeholder="Find a guest"
-      value={edit @search}
-    />
+    <div class="segmented end" role="group" aria-label="Cards">
+      <button aria-pressed={@is_by_household} on.click={@is_by_household = true}>
+        "By household"
+      </button>
+      <button aria-pressed={not @is_by_household} on.click={@is_by_household = false}>
+        "By guest"
+      </button>
+    </div>
+    <input type="search" aria-label="Find a guest" placeholder="Find a guest" value={edit @search}/>
     <button on.click={Window.print()}><Icon name={icons.printer}/>"Print"</button>
   </header>
   if @found.is_empty() {
@@ -40,14 +42,15 @@ pub view HouseholdsScreen() {
     </p>
   }
   <div class="cards">
-    for household in @found { <Envelope household={household}/> }
+    for recipient in @found key recipient.audience { <Envelope recipient={recipient}/> }
   </div>
 }
 
-view Envelope(household: Household) {
-  live shown = invitation_for(wedding.plan.hosts(), wedding.guests, wedding.occasions, household.id)
+view Envelope(recipient: Recipient) {
+  live shown =
+    invitation_for(wedding.plan.hosts(), wedding.guests, wedding.occasions, recipient.audience)
   live fragment = guest_link.to_fragment(@shown)
-  live names = words.listed(household.names)
+  live names = words.listed(recipient.names)
 
   <section class="household" class.unsent={@shown.entries.is_empty()} aria-label={@names}>
     if @shown.entries.is_empty() {

@@ -52,3 +52,11 @@ test "a link that was cut short says so" {
   tab = open_tab("/#invitation=eyJob3N0")
   expect tab.is_visible("This link is incomplete. Please ask the couple to send it again.")
 }
+
+test "a guest's own card leaves out the events that only their housemates may attend" {
+  tab = open_tab("/#households")
+  tab.type("Find a guest", "Rex")
+  expect tab.texts(css(".entry h3")) == ["Ceremony", "Reception"]
+  tab.click("By guest")
+  expect tab.texts(css(".addressees, .entry h3")) == ["Rex Dalton", "Ceremony"]
+}
