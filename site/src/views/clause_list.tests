@@ -58,3 +58,19 @@ test "an event with no rules has no guests" {
   tab.click("Invite people")
   expect totals(tab) == "16 41 13 20" and tab.is_visible("Rule 1 makes no difference")
 }
+
+test "each phrase about ages means what it says" {
+  tab = open_tab("/")
+  tab.click(css(".occasions .name", text: "Welcome dinner"))
+  tab.type("Rule 1: who", "everyone")
+  tab.type("Rule 1: ages", "but only those under")
+  expect totals(tab) == "6 41 34 20"
+  tab.type("Rule 1: ages", "but nobody under")
+  expect totals(tab) == "35 41 34 20"
+  tab.type("Rule 1: ages", "at any age")
+  tab.click("Leave people out")
+  tab.type("Rule 2: ages", "unless they’re under")
+  expect totals(tab) == "6 41 34 20"
+  tab.type("Rule 2: ages", "if they’re under")
+  expect totals(tab) == "35 41 34 20" and tab.is_visible("Rule 2 leaves out 6")
+}

@@ -1,5 +1,5 @@
 import test_tabs { BrowserTab, css, open_tab }
-import ./reading { disc, drawn_as, totals }
+import ./reading { choose, disc, drawn_as, totals }
 
 with test_tabs
 
@@ -73,4 +73,21 @@ test "undoing a removal brings back the person's exclusion too" {
   expect totals(tab) == "16 40 34 20" and drawn_as(tab, "excluded") == ""
   tab.click("Undo")
   expect drawn_as(tab, "excluded") == "Rex"
+}
+
+test "a second parent is paired with the first" {
+  tab = open_form("Meena", "Add a parent")
+  tab.type("Name", "Hari Nair")
+  tab.click("Save")
+  expect totals(tab) == "17 42 35 21"
+  tab.click("Close")
+  choose(tab, "Hari", "Reception", "Exclude by name")
+  expect tab.is_visible("Leela is invited, but not Hari")
+}
+
+test "the couple's own child is close family" {
+  tab = open_form("Wendy", "Edit details")
+  tab.type("Parent", "Theo Marsh")
+  tab.click("Save")
+  expect totals(tab) == "17 41 35 21"
 }
