@@ -41,7 +41,7 @@ These hold for any family and any rules. The claims are in site/src/rules.
 
 | Rule | File |
 |-|-|
-| Someone who's excluded by name is never invited, whatever their partner or a rule says. Someone who's invited by name always is. | verdict |
+| Someone who's excluded by name is never invited, whatever their partner or a rule says. A guest who's invited by name always is. | verdict |
 | A rule invites those whom it names, and the partners or households that it says, within its age limit, unless an exclusion or a lower rule stops it. | verdict |
 | Nobody is invited unless they, their partner or a housemate were asked for, and nobody comes with someone who isn't invited. | verdict |
 | Only a choice by name gets in a child who's too young for every inviting rule, or anyone whom the lowest rule leaves out. | verdict |
