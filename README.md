@@ -20,6 +20,21 @@ It opens on a sample wedding. Play with that, or choose **Start your own wedding
 
 Changes can be undone until you leave the page, or change the wedding in another tab. The folder button downloads and opens backups.
 
+## Pasting friends
+
+Each line is a household, with "&" between its names. A paste is one step to undo.
+
+- A name of two or more words means the person who already has it, ignoring case and extra spaces, even if the same paste added them. A single word, such as "John", is always a new person.
+- A guest who's recognized joins the chosen groups, and keeps all that they had. The couple, and those who are only on the tree, stay as they are.
+- New people join the household of their line's first recognized guest, if it has one. The first two on a line become a pair only if both are guests and neither has a partner. Two who were already guests keep their own households even then.
+- If several people have a pasted name, nothing is added until it's taken out.
+
+A name can't always settle who's meant:
+
+- A different person of the same name is taken for the one who's there. Use **Add someone**, which allows namesakes.
+- Any other spelling is a new person, whether it differs by a nickname, a middle name, an accent or a punctuation mark.
+- "John & Mary Smith" is "John" and "Mary Smith". So pasting it twice makes a second John, in Mary's household.
+
 ## How an invitation is decided
 
 1. A choice about the guest by name comes first.
@@ -48,11 +63,14 @@ These hold for any family and any rules. The claims are in site/src/rules.
 | A guest is flagged whenever they aren't invited and their partner or a sibling is, and only then. | fairness |
 | A head count has each invited guest exactly once, and nobody else. | family, guests, head_count |
 | A card mentions every event that someone it's for may attend, and no other. Each event has just the names of those of them who may. | invitation |
+| A paste never adds anyone with a name of two or more words that someone else has. | pasted_names |
+| A paste never removes or renames anyone, splits a pair, or takes anyone out of a household or a group. It isn't given the choices by name, so it can't undo an exclusion. | pasted_names, family |
 | Nobody is in two couples. | couples |
 
 ## What's only tested
 
 - Which people a rule names: working out who's a first cousin, and matching sides, groups and ages. So is keeping the couple and those who are only on the tree off the list.
+- Which spellings are the same name, and the rest of pasting: that new people are added, the households, pairs and groups that people join, and stopping at a name that several have.
 - The reasons that are given, uneven sides, and who's invited to nothing.
 - Editing the family, laying out its trees, and putting a card in a link.
 - All that the page draws, and its forms, saving, undo, backups and CSV. Page tests compare these with figures that were worked out by hand.

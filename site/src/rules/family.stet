@@ -11,6 +11,10 @@ pub table Side | host: PersonId {
 
 pub fn is_host(id: PersonId) -> Bool { id == Side.first.host or id == Side.second.host }
 
+pub fn can_be_guest(someone: Person) -> Bool {
+  not is_host(someone.id) and not someone.is_tree_only
+}
+
 // What someone fills in about a person.
 pub data Details {
   name: Text = "",
@@ -43,6 +47,10 @@ pub fn Family.new(first_host: Str, second_host: Str) -> Family {
 pub fn Family.find(self, id: PersonId) -> read Person? { @people.first_where(it => it.id == id) }
 
 pub fn Family.first_name(self, id: PersonId) -> Text { @find(id)?.first_name() else "someone" }
+
+pub fn Family.is_guest(self, id: PersonId) -> Bool {
+  @find(id) is some(found) and can_be_guest(found)
+}
 
 pub fn Family.partner_of(self, id: PersonId) -> PersonId? { @couples.partner_of(id) }
 
@@ -92,7 +100,23 @@ pub fn Family.details(self, id: PersonId) -> Details? {
   }
 }
 
+// Everyone who was in the earlier family is as they were, though they may have gained groups, or a
+// partner if they had none.
+pub spec fn Family.keeps(self, earlier: Family) -> Bool {
+  earlier.people.size <= @people.size and every at, was in earlier.people {
+    @people[at] == Person { ..was, groups: @people[at].groups }
+      and (every group in was.groups { @people[at].groups.has(group) })
+      and every other in earlier.people {
+        if earlier.partner_of(was.id) == other.id { @partner_of(was.id) == other.id }
+      }
+  }
+}
+
 pub fn Family.add(edit self, details: Details) -> ignorable PersonId {
+  claim @people.size == old @people.size + 1
+  claim if details.partner is none { @keeps(old self) }
+  claim @people[@people.size - 1].name == unicode.trim(details.name)
+
   id = PersonId(@next_id)
   household = @unused_household()
   @next_id += 1
@@ -122,6 +146,23 @@ pub fn Family.add_parent(edit self, parent: PersonId, child: PersonId) {
   at = @people.find_where(it => it.id == child) else return
   has_room = @people[at].parents.size < max_parents and not @people[at].parents.has(parent)
   if has_room and @can_be_parent(parent, child) { @people[at].parents.push(parent) }
+}
+
+// Only a guest can join a group.
+pub fn Family.join_groups(edit self, id: PersonId, groups: [Text]) {
+  claim @people.size == old @people.size and @keeps(old self)
+
+  at = @people.find_where(it => it.id == id and can_be_guest(it)) else return
+  joined = @respell(groups).filter(group => not @people[at].groups.has(group))
+  @people[at].groups += joined
+}
+
+// Does nothing unless they're two guests, and neither has a partner.
+pub fn Family.pair_if_single(edit self, one: PersonId, other: PersonId) {
+  claim @people == old @people and @keeps(old self)
+
+  are_free = [one, other].all(id => @is_guest(id) and @partner_of(id) is none)
+  if one != other and are_free { @couples.join(one, other) }
 }
 
 pub fn Family.remove(edit self, id: PersonId) {

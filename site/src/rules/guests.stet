@@ -1,5 +1,5 @@
 // The people who could be invited, with all that a rule needs to know about each.
-import ./family { Family, is_host }
+import ./family { Family, can_be_guest }
 import ./kinship { Kin, kin_of }
 import ./person { Person, PersonId }
 
@@ -13,8 +13,6 @@ pub fn guests_of(family: Family) -> List<Guest> {
   family.people.filter(can_be_guest)
     .map(it => Guest { person: it, partner: family.partner_of(it.id), kin: kin_of(family, it.id) })
 }
-
-fn can_be_guest(someone: Person) -> Bool { not is_host(someone.id) and not someone.is_tree_only }
 
 pub spec fn has_no_repeats(guests: [Guest]) -> Bool {
   every later in 0..guests.size {

@@ -13,25 +13,105 @@ fn names_in(line: Str) -> List<Text> {
 
 // Names with the same key mean the same person. A single word could be anyone, so it has no key.
 fn key_of(name: Str) -> Text? {
-  words = unicode.words(name)
+  // Names are saved trimmed, and trimming here lets the prover see that they keep their keys.
+  words = unicode.words(unicode.trim(name))
   if words.size < 2 { none } else { unicode.name_key(words.join(" ")) }
 }
 
-// The first two in each household come as a pair.
-pub fn add_households(edit family: Family, households: [List<Text>], groups: [Text]) {
-  // Nobody who's added has the full name of anyone else.
-  claim every added in (old family.people.size)..family.people.size {
-    every other in 0..added {
-      not are_namesakes(family.people[other], family.people[added])
+// Who has each key.
+type Directory = Map<Text, List<PersonId>>
+
+fn directory_of(family: Family) -> Directory {
+  claim lists_all(result, family.people)
+
+  var directory = Directory()
+  for at, someone in family.people {
+    invariant lists_all(directory, family.people[..at])
+
+    enter(edit directory, someone.name, someone.id)
+  }
+
+  directory
+}
+
+fn enter(edit directory: Directory, name: Str, id: PersonId) {
+  if key_of(name) is some(key) { directory.get_or_insert(key, []).push(id) }
+}
+
+fn people_called(directory: Directory, name: Str) -> List<PersonId> {
+  key = key_of(name) else return []
+  directory.get(key) else []
+}
+
+// What a paste would do. People who are already in the wedding are named as it spells them.
+pub data Preview { ambiguous: Set<Text> = Set() }
+
+pub fn preview(family: Family, households: [List<Text>]) -> Preview {
+  directory = directory_of(family)
+  var found = Preview {}
+  for name in households.flat_map(names => names) {
+    if people_called(directory, name) is [id, _, ..] {
+      _ = found.ambiguous.add(family.find(id)?.name else panic("they're in the directory"))
     }
   }
 
+  found
+}
+
+// Does nothing if a name could mean several people.
+pub fn add_households(edit family: Family, households: [List<Text>], groups: [Text]) {
+  // Nobody who's added has the full name of anyone else.
+  claim has_no_namesakes_from(family.people, old family.people.size)
+
+  // Nobody is moved or parted from a partner, or loses the id by which they may be excluded.
+  claim family.keeps(old family)
+
+  if not preview(family, households).ambiguous.is_empty() { return }
+  var directory = directory_of(family)
   for names in households {
-    var previous: PersonId? = none
-    for at, name in names {
-      partner = if at == 1 { previous } else { none }
-      previous = family.add(Details { name, partner, lives_with: previous, groups: copy groups })
+    invariant lists_all(directory, family.people) and family.keeps(old family)
+    invariant has_no_namesakes_from(family.people, old family.people.size)
+
+    add_household(edit family, edit directory, names, groups)
+  }
+}
+
+fn add_household(edit family: Family, edit directory: Directory, names: [Text], groups: [Text]) {
+  proved require lists_all(directory, family.people)
+  claim lists_all(directory, family.people) and family.keeps(old family)
+  claim has_no_namesakes_from(family.people, old family.people.size)
+
+  var housemate: PersonId? =
+    names.flat_map(name => people_called(directory, name)).first_where(id => family.is_guest(id))
+  var members = List<PersonId>()
+  for name in names {
+    invariant lists_all(directory, family.people) and family.keeps(old family)
+    invariant has_no_namesakes_from(family.people, old family.people.size)
+
+    if people_called(directory, name).first() is some(id) {
+      family.join_groups(id, groups)
+      members.push(id)
+    } else {
+      id = family.add(Details { name, lives_with: housemate, groups: copy groups })
+      prove key_of(family.people[family.people.size - 1].name) == key_of(name)
+      enter(edit directory, name, id)
+      housemate = id
+      members.push(id)
     }
+  }
+
+  if members is [one, other, ..] { family.pair_if_single(one, other) }
+}
+
+spec fn lists_all(directory: Directory, people: [Person]) -> Bool {
+  every someone in people {
+    if key_of(someone.name) is some(key) { directory.get(key) is some(ids) and not ids.is_empty() }
+  }
+}
+
+spec fn has_no_namesakes_from(people: [Person], start: Size) -> Bool {
+  every added in start..people.size {
+    every other in 0..added { not are_namesakes(people[other], people[added]) }
   }
 }
 

@@ -57,13 +57,13 @@ fn Trial.after(self) -> Family {
   family
 }
 
-fn meaning_of(someone: Person) -> Str? {
-  if someone.name == "Ada King" { return "ada" }
-  Name.all.first_where(it => it.spelling == someone.name)?.meaning
+fn meaning_of(spelling: Str) -> Str? {
+  if spelling == "Ada King" { return "ada" }
+  Name.all.first_where(it => it.spelling == spelling)?.meaning
 }
 
 fn bearers(people: [Person], name: Name) -> List<Person> {
-  people.filter(it => name.meaning is not none and meaning_of(it) == name.meaning)
+  people.filter(it => name.meaning is not none and meaning_of(it.name) == name.meaning)
 }
 
 test "no paste makes a second person with a full name" (trial: Trial) {
@@ -79,5 +79,72 @@ test "no paste takes anything from someone who's there, or moves them" (trial: T
     now = after.people[at]
     expect now == Person { ..was, groups: now.groups } and was.groups.all(it => now.groups.has(it))
     if before.partner_of(was.id) is some(partner) { expect after.partner_of(was.id) == partner }
+  }
+}
+
+// A person as a list on paper would have them. `home` is the first person in their household.
+data Row { name: Text, home: Int, partner: Int?, groups: List<Text>, is_guest: Bool }
+
+fn rows_of(family: Family) -> List<Row> {
+  family.people.map(it => Row {
+    name: it.name,
+    home: family.people.find_where(other => other.household == it.household) else panic("they are"),
+    partner: family.partner_of(it.id).map(id => Int(id)),
+    groups: it.groups.map(group => group.lower_ascii()),
+    is_guest: Int(it.id) > 1 and not it.is_tree_only,
+  })
+}
+
+fn row_called(rows: [Row], name: Name) -> Int? {
+  rows.find_where(it => name.meaning is not none and meaning_of(it.name) == name.meaning)
+}
+
+// Follows README.md's rules for pasting, one at a time.
+fn Trial.by_hand(self) -> List<Row> {
+  before = @before()
+  var rows = rows_of(before)
+  if @lines.any(line => line.any(name => bearers(before.people, name).size > 1)) { return rows }
+  chosen = @groups.filter(it => it != :blank).map(it => it.spelling.trim().lower_ascii())
+  for line in @lines {
+    first_guest =
+      line.filter_map(name => row_called(rows, name)).first_where(at => rows[at].is_guest)
+    home = first_guest.map(at => rows[at].home) else rows.size
+    var members = List<Int>()
+    for name in line {
+      at = row_called(rows, name) else rows.size
+      if at == rows.size {
+        rows.push(Row { name: name.spelling, home, partner: none, groups: [], is_guest: true })
+      }
+
+      for group in chosen {
+        if rows[at].is_guest and not rows[at].groups.has(group) { rows[at].groups.push(group) }
+      }
+
+      members.push(at)
+    }
+
+    [one, other, ..] = members else continue
+    if one != other and [one, other].all(at => rows[at].is_guest and rows[at].partner is none) {
+      rows[one].partner = other
+      rows[other].partner = one
+    }
+  }
+
+  rows
+}
+
+test "any paste gives the same people, homes, pairs and groups as it does by hand" (trial: Trial) {
+  expect rows_of(trial.after()) == trial.by_hand()
+}
+
+test "every line of three names is pasted as it is by hand" {
+  cy = Resident { name: :cy, is_child: false, partner: none, lives_with: none, group: :work }
+  for first in Name.all {
+    for second in Name.all {
+      for third in Name.all {
+        trial = Trial { residents: [cy], lines: [[:di], [first, second, third]], groups: [:choir] }
+        expect rows_of(trial.after()) == trial.by_hand()
+      }
+    }
   }
 }

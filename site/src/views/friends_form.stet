@@ -1,7 +1,7 @@
 // The form for adding many friends at once.
 import widgets/dialog
 import widgets/toasts
-import ../rules/pasted_names { add_households, read_households }
+import ../rules/pasted_names { add_households, preview, read_households }
 import ../wedding
 import ./groups_field { GroupsField }
 
@@ -9,6 +9,7 @@ pub view FriendsDialog(on.close) {
   var typed = ""
   var groups = List<Text>()
   live households = read_households(@typed)
+  live expected = preview(wedding.family, @households)
   live how_many = @households.sum(names => names.size).with_noun("friend", "friends")
 
   fn save(added: [List<Text>], joined: [Text]) {
@@ -29,11 +30,23 @@ pub view FriendsDialog(on.close) {
           value={edit @typed}
         ></textarea>
       </label>
-      <small class="muted">"Join names with “&”. The first two on a line come as a pair."</small>
+      <small class="muted">
+        "Join names with “&”. The first two on a line come as a pair, if both are single."
+      </small>
       <GroupsField chosen={edit @groups}/>
+      for name in @expected.ambiguous {
+        <p class="alert danger" role="alert">
+          "More than one person is called {name}. Take that name out to add the rest."
+        </p>
+      }
       <footer>
         <button type="button" on.click={on.close()}>"Cancel"</button>
-        <button class="primary" disabled={@households.is_empty()}>"Add {@how_many}"</button>
+        <button
+          class="primary"
+          disabled={@households.is_empty() or not @expected.ambiguous.is_empty()}
+        >
+          "Add {@how_many}"
+        </button>
       </footer>
     </form>
   </dialog.AlertDialog>

@@ -1,4 +1,4 @@
-import test_tabs { BrowserTab, css, open_tab }
+import test_tabs { BrowserTab, css, open_tab, wait }
 import ./reading { totals }
 
 with test_tabs
@@ -35,4 +35,62 @@ test "a pasted friend who's already in the wedding is counted once, and stays ex
   expect cards(tab, "Rex") == ["Tara Rao and Rex Dalton", "For Tara Rao"]
   tab.click("Undo")
   expect counts(tab) == "41 guests: 16 41 34 20"
+}
+
+// Someone's partner and groups, as their details show them.
+fn links(tab: BrowserTab, name: Str) -> Text {
+  tab.click("Guests")
+  tab.type(css("input[type=search]"), name)
+  wait(1s)
+  tab.click(name)
+  tab.click("Edit details")
+  partner =
+    css("dialog label:nth-last-child(2) option[value='{tab.value("Comes as a pair with")}']")
+  shown = tab.texts(partner) + tab.texts(css(".groups span > span:first-child"))
+  tab.click("Cancel")
+  tab.click("Close")
+  shown.join(", ")
+}
+
+test "a recognized friend keeps her spelling and groups, and pasting again changes nothing" {
+  tab = open_tab("/")
+  fill_in(tab, "wendy   ADAMS & Ivo Marek", "University")
+  tab.click(confirm)
+  expect counts(tab) == "42 guests: 16 42 36 22"
+  expect links(tab, "Wendy Adams") == "Ivo Marek, Choir, University"
+  expect cards(tab, "Wendy") == ["Wendy Adams and Ivo Marek"]
+  saved = tab.stored(:local, "wedding") else panic("the paste was saved")
+  fill_in(tab, "wendy   ADAMS & Ivo Marek", "University")
+  tab.click(confirm)
+  expect tab.stored(:local, "wedding") == saved
+}
+
+test "a newcomer joins a friend's household without taking her from her partner" {
+  tab = open_tab("/")
+  fill_in(tab, "Nora Kim & Pia Holm", "Work")
+  tab.click(confirm)
+  expect counts(tab) == "42 guests: 16 42 34 20"
+  expect links(tab, "Nora Kim") == "Eli Stern, University, Work"
+  expect links(tab, "Pia Holm") == "Nobody, Work"
+  expect cards(tab, "Pia")[0] == "Nora Kim, Eli Stern and Pia Holm"
+}
+
+test "a repeated name is added once, a single word each time, and a host never" {
+  tab = open_tab("/")
+  fill_in(tab, "Theo Marsh\nCy Young\nCy Young\nJohn & Mary Smith\nJohn & Sue Brown", "Choir")
+  tab.click(confirm)
+  expect counts(tab) == "46 guests: 16 46 34 20"
+}
+
+test "a name that several people have stops the paste until it's taken out" {
+  tab = open_tab("/#guests")
+  tab.click("Add someone")
+  tab.type("Name", "Dan Okafor")
+  tab.click("Save")
+  fill_in(tab, "Cy Young\nDan Okafor", "Choir")
+  expect tab.has_text(css("dialog"), "More than one person is called Dan Okafor.")
+  expect tab.is_disabled(confirm) and tab.texts(css("hgroup h2")) == ["42 guests"]
+  tab.type("One household on each line", "Cy Young")
+  tab.click(confirm)
+  expect counts(tab) == "43 guests: 16 42 34 20"
 }
