@@ -22,7 +22,7 @@ Changes can be undone until you leave the page, or change the wedding in another
 
 ## Pasting friends
 
-Each line is a household, with "&" between its names. A paste is one step to undo.
+Each line is a household, with "&" between its names. Before you confirm, the form says how many people are new, and names those whom it recognized. A paste is one step to undo.
 
 - A name of two or more words means the person who already has it, ignoring case and extra spaces, even if the same paste added them. A single word, such as "John", is always a new person.
 - A guest who's recognized joins the chosen groups, and keeps all that they had. The couple, and those who are only on the tree, stay as they are.

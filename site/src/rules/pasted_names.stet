@@ -43,15 +43,30 @@ fn people_called(directory: Directory, name: Str) -> List<PersonId> {
   directory.get(key) else []
 }
 
-// What a paste would do. People who are already in the wedding are named as it spells them.
-pub data Preview { ambiguous: Set<Text> = Set() }
+// What a paste would do. People are named as the wedding spells them.
+pub data Preview {
+  newcomers: Int = 0,
+  recognized: Set<Text> = Set(),
+  // These are newcomers whom the paste names more than once.
+  repeated: Set<Text> = Set(),
+  ambiguous: Set<Text> = Set(),
+}
 
 pub fn preview(family: Family, households: [List<Text>]) -> Preview {
   directory = directory_of(family)
-  var found = Preview {}
+  var found = Preview {}, new_names = Map<Text, Text>()
   for name in households.flat_map(names => names) {
-    if people_called(directory, name) is [id, _, ..] {
-      _ = found.ambiguous.add(family.find(id)?.name else panic("they're in the directory"))
+    spellings = people_called(directory, name).filter_map(id => family.find(id)?.name)
+    key = key_of(name)
+    match spellings[..] {
+      [only] => _ = found.recognized.add(only)
+      [first, _, ..] => _ = found.ambiguous.add(first)
+      [] if key is some(full) and new_names.get(full) is some(first) =>
+        _ = found.repeated.add(first)
+      [] => {
+        found.newcomers += 1
+        if key is some(full) { new_names[full] = name }
+      }
     }
   }
 

@@ -148,3 +148,18 @@ test "every line of three names is pasted as it is by hand" {
     }
   }
 }
+
+test "a preview says what the paste then does" (trial: Trial) {
+  (before, after) = (trial.before(), trial.after())
+  expected = preview(before, trial.households())
+  pasted = trial.lines.flat_map(line => line)
+  known = pasted.map(name => bearers(before.people, name))
+  expect expected.recognized == Set.of(known.filter(it => it.size == 1).map(it => it[0].name))
+  expect expected.ambiguous == Set.of(known.filter(it => it.size > 1).map(it => it[0].name))
+  if not expected.ambiguous.is_empty() { return }
+
+  added = after.people[before.people.size..]
+  repeated = added.filter(it => pasted.sum(name => bearers([it], name).size) > 1)
+  expect expected.newcomers == added.size
+  expect expected.repeated == Set.of(repeated.map(it => it.name))
+}

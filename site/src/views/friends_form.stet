@@ -1,8 +1,9 @@
 // The form for adding many friends at once.
 import widgets/dialog
 import widgets/toasts
-import ../rules/pasted_names { add_households, preview, read_households }
+import ../rules/pasted_names { Preview, add_households, preview, read_households }
 import ../wedding
+import ../words
 import ./groups_field { GroupsField }
 
 pub view FriendsDialog(on.close) {
@@ -10,11 +11,16 @@ pub view FriendsDialog(on.close) {
   var groups = List<Text>()
   live households = read_households(@typed)
   live expected = preview(wedding.family, @households)
-  live how_many = @households.sum(names => names.size).with_noun("friend", "friends")
+  live how_many = @expected.newcomers.with_noun("friend", "friends")
+  live is_ambiguous = not @expected.ambiguous.is_empty()
 
   fn save(added: [List<Text>], joined: [Text]) {
+    message = if @expected.newcomers == 0 { "Done. Nobody was new." } else { "Added {@how_many}." }
     wedding.change(it => add_households(edit it.family, added, joined))
-    toasts.show("Added {@how_many}.")
+
+    // Another tab may just have added a namesake.
+    if @is_ambiguous { return }
+    toasts.show(message)
     on.close()
   }
 
@@ -34,20 +40,37 @@ pub view FriendsDialog(on.close) {
         "Join names with “&”. The first two on a line come as a pair, if both are single."
       </small>
       <GroupsField chosen={edit @groups}/>
-      for name in @expected.ambiguous {
-        <p class="alert danger" role="alert">
-          "More than one person is called {name}. Take that name out to add the rest."
-        </p>
-      }
+      if not @households.is_empty() { <Summary expected={@expected}/> }
       <footer>
         <button type="button" on.click={on.close()}>"Cancel"</button>
-        <button
-          class="primary"
-          disabled={@households.is_empty() or not @expected.ambiguous.is_empty()}
-        >
-          "Add {@how_many}"
+        <button class="primary" disabled={@households.is_empty() or @is_ambiguous}>
+          if @expected.newcomers == 0 { "Confirm" } else { "Add {@how_many}" }
         </button>
       </footer>
     </form>
   </dialog.AlertDialog>
+}
+
+view Summary(expected: Preview) {
+  <div class="summary" role="status">
+    for name in expected.ambiguous {
+      <p class="alert danger">
+        "More than one person is called {name}. Take that name out to add the rest."
+      </p>
+    }
+    <p>
+      match expected.newcomers {
+        0 => "Nobody is new."
+        1 => "1 person is new."
+        else => "{expected.newcomers} people are new."
+      }
+    </p>
+    if not expected.recognized.is_empty() {
+      <p>"Already in the wedding: {words.listed(expected.recognized.keys())}."</p>
+    }
+    if not expected.repeated.is_empty() {
+      <p>"Repeated here, and added once: {words.listed(expected.repeated.keys())}."</p>
+    }
+    <small class="muted">"A different person of the same name goes in by “Add someone”."</small>
+  </div>
 }

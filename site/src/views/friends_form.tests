@@ -12,6 +12,8 @@ fn fill_in(tab: BrowserTab, lines: Str, group: Str) {
   tab.type("One household on each line", lines)
 }
 
+fn summary(tab: BrowserTab) -> Text { tab.texts(css(".summary p")).join(" ") }
+
 // The number of guests, and then each head count.
 fn counts(tab: BrowserTab) -> Text {
   tab.click("Guests")
@@ -30,6 +32,8 @@ fn cards(tab: BrowserTab, name: Str) -> List<Text> {
 test "a pasted friend who's already in the wedding is counted once, and stays excluded" {
   tab = open_tab("/")
   fill_in(tab, "Dan Okafor\nRex Dalton", "University")
+  expect summary(tab) == "Nobody is new. Already in the wedding: Dan Okafor and Rex Dalton."
+  expect tab.is_visible("A different person of the same name goes in by “Add someone”.")
   tab.click(confirm)
   expect counts(tab) == "41 guests: 16 41 34 22"
   expect cards(tab, "Rex") == ["Tara Rao and Rex Dalton", "For Tara Rao"]
@@ -55,7 +59,8 @@ fn links(tab: BrowserTab, name: Str) -> Text {
 test "a recognized friend keeps her spelling and groups, and pasting again changes nothing" {
   tab = open_tab("/")
   fill_in(tab, "wendy   ADAMS & Ivo Marek", "University")
-  tab.click(confirm)
+  expect summary(tab) == "1 person is new. Already in the wedding: Wendy Adams."
+  tab.click("Add 1 friend")
   expect counts(tab) == "42 guests: 16 42 36 22"
   expect links(tab, "Wendy Adams") == "Ivo Marek, Choir, University"
   expect cards(tab, "Wendy") == ["Wendy Adams and Ivo Marek"]
@@ -78,7 +83,11 @@ test "a newcomer joins a friend's household without taking her from her partner"
 test "a repeated name is added once, a single word each time, and a host never" {
   tab = open_tab("/")
   fill_in(tab, "Theo Marsh\nCy Young\nCy Young\nJohn & Mary Smith\nJohn & Sue Brown", "Choir")
-  tab.click(confirm)
+  expect summary(tab)
+    == "5 people are new. Already in the wedding: Theo Marsh. "
+      + "Repeated here, and added once: Cy Young."
+  tab.click("Add 5 friends")
+  expect tab.is_visible("Added 5 friends.")
   expect counts(tab) == "46 guests: 16 46 34 20"
 }
 
@@ -93,4 +102,13 @@ test "a name that several people have stops the paste until it's taken out" {
   tab.type("One household on each line", "Cy Young")
   tab.click(confirm)
   expect counts(tab) == "43 guests: 16 42 34 20"
+}
+
+test "an open form follows the people whom another tab adds" {
+  (tab, other) = (open_tab("/"), open_tab("/"))
+  for each in [tab, other] { fill_in(each, "Cy Young", "Choir") }
+  other.click("Add 1 friend")
+  expect summary(tab) == "Nobody is new. Already in the wedding: Cy Young."
+  tab.click("Confirm")
+  expect counts(tab) == "42 guests: 16 42 34 20"
 }

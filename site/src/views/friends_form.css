@@ -1,0 +1,2 @@
+.summary { display: grid; gap: 0.4rem; overflow-wrap: anywhere; }
+.summary p { margin: 0; }
