@@ -1,5 +1,5 @@
 import test_tabs { BrowserTab, css, open_tab, wait }
-import ./reading { totals }
+import ./reading { start_afresh, totals }
 
 with test_tabs
 
@@ -111,4 +111,16 @@ test "an open form follows the people whom another tab adds" {
   expect summary(tab) == "Nobody is new. Already in the wedding: Cy Young."
   tab.click("Confirm")
   expect counts(tab) == "42 guests: 16 42 34 20"
+}
+
+test "friends who are pasted without a group are among all friends" {
+  tab = open_tab("/")
+  start_afresh(tab)
+  fill_in(tab, "John & Mary Smith", "")
+  tab.click("Add 2 friends")
+  tab.click("Rules")
+  for circle in ["all friends", "Other friends"] {
+    tab.type("Rule 1: who", circle)
+    expect totals(tab) == "2"
+  }
 }

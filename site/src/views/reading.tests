@@ -16,3 +16,11 @@ pub fn choose(tab: BrowserTab, name: Str, occasion: Str, choice: Str) {
   tab.click(choice)
   tab.click("Close")
 }
+
+pub fn start_afresh(tab: BrowserTab) {
+  tab.click("Start your own wedding")
+  tab.type("Your name", "Ada King")
+  expect tab.is_disabled("Start")
+  tab.type("Your partner’s name", "Bo Lund")
+  tab.click("Start")
+}

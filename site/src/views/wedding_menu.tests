@@ -1,15 +1,7 @@
 import test_tabs { BrowserTab, css, open_tab, role }
-import ./reading { disc, drawn_as, totals }
+import ./reading { disc, drawn_as, start_afresh, totals }
 
 with test_tabs
-
-fn start_afresh(tab: BrowserTab) {
-  tab.click("Start your own wedding")
-  tab.type("Your name", "Ada King")
-  expect tab.is_disabled("Start")
-  tab.type("Your partner’s name", "Bo Lund")
-  tab.click("Start")
-}
 
 fn add_relative(tab: BrowserTab, to: Str, button: Str, name: Str) {
   tab.press_in(to, "enter")
