@@ -1,6 +1,8 @@
 // Reads a pasted list of friends. Each line is a household, and "&" joins the people in it.
 import unicode
+import ./clause { Clause }
 import ./family { Details, Family }
+import ./guests { Guest }
 import ./person { Person, PersonId }
 
 pub fn read_households(text: Str) -> List<List<Text>> {
@@ -81,6 +83,9 @@ pub fn add_households(edit family: Family, households: [List<Text>], groups: [Te
   // Nobody is moved or parted from a partner, or loses the id by which they may be excluded.
   claim family.keeps(old family)
 
+  // A rule about "all friends" names everyone who's added.
+  claim has_only_friends_from(family.people, old family.people.size)
+
   if not preview(family, households).ambiguous.is_empty() { return }
   var directory = directory_of(family)
   for names in households {
@@ -127,6 +132,16 @@ spec fn lists_all(directory: Directory, people: [Person]) -> Bool {
 spec fn has_no_namesakes_from(people: [Person], start: Size) -> Bool {
   every added in start..people.size {
     every other in 0..added { not are_namesakes(people[other], people[added]) }
+  }
+}
+
+spec fn has_only_friends_from(people: [Person], start: Size) -> Bool {
+  every added in start..people.size {
+    not people[added].is_tree_only and (Clause { circle: :all_friends }).names(Guest {
+      person: people[added],
+      partner: none,
+      kin: [],
+    })
   }
 }
 

@@ -1,4 +1,4 @@
-import ./person { Person }
+import ./guests { guests_of }
 
 // Few names are drawn, so that a paste often repeats one, or meets it in the family. Names that
 // mean the same person have the same `meaning`, and a single word has none.
@@ -162,4 +162,11 @@ test "a preview says what the paste then does" (trial: Trial) {
   repeated = added.filter(it => pasted.sum(name => bearers([it], name).size) > 1)
   expect expected.newcomers == added.size
   expect expected.repeated == Set.of(repeated.map(it => it.name))
+}
+
+test "everyone whom a paste adds is among all friends" (trial: Trial) {
+  (before, after) = (trial.before(), trial.after())
+  all_friends = Clause { circle: :all_friends }
+  friends = guests_of(after).filter(it => all_friends.names(it)).map(it => it.person)
+  for added in after.people[before.people.size..] { expect friends.has(added) }
 }
