@@ -27,6 +27,7 @@ Each line is a household, with "&" between its names. Before you confirm, the fo
 - A name of two or more words means the person who already has it, ignoring case and extra spaces, even if the same paste added them. A single word, such as "John", is always a new person.
 - A guest who's recognized joins the chosen groups, and keeps all that they had. The couple, and those who are only on the tree, stay as they are.
 - New people join the household of their line's first recognized guest, if it has one. The first two on a line become a pair only if both are guests and neither has a partner. Two who were already guests keep their own households even then.
+- A friend is anyone who's in a group. So if no group is chosen, new people go in one called "Other", and those who were already there gain none.
 - If several people have a pasted name, nothing is added until it's taken out.
 
 A name can't always settle who's meant:
@@ -64,6 +65,7 @@ These hold for any family and any rules. The claims are in site/src/rules.
 | A head count has each invited guest exactly once, and nobody else. | family, guests, head_count |
 | A card mentions every event that someone it's for may attend, and no other. Each event has just the names of those of them who may. | invitation |
 | A paste never adds anyone with a name of two or more words that someone else has. | pasted_names |
+| A rule about "all friends", at any age, names everyone whom a paste adds. | pasted_names |
 | A paste never removes or renames anyone, splits a pair, or takes anyone out of a household or a group. It isn't given the choices by name, so it can't undo an exclusion. | pasted_names, family |
 | Nobody is in two couples. | couples |
 

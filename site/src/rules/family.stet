@@ -115,7 +115,10 @@ pub spec fn Family.keeps(self, earlier: Family) -> Bool {
 pub fn Family.add(edit self, details: Details) -> ignorable PersonId {
   claim @people.size == old @people.size + 1
   claim if details.partner is none { @keeps(old self) }
-  claim @people[@people.size - 1].name == unicode.trim(details.name)
+  claim @people.last() is some(added)
+    and added.name == unicode.trim(details.name)
+    and (details.is_tree_only or not added.is_tree_only)
+    and (are_all_blank(details.groups) or not added.groups.is_empty())
 
   id = PersonId(@next_id)
   household = @unused_household()
@@ -191,12 +194,17 @@ fn Family.unused_household(self) -> HouseholdId {
 
 // Spells each group as it's already spelled, so that a rule about "Choir" also finds "choir".
 fn Family.respell(self, typed: [Text]) -> List<Text> {
+  claim result.is_empty() == are_all_blank(typed)
+
   var spellings = Map.of(@groups(), group => (unicode.name_key(group), group))
   var groups = List<Text>()
   for name in typed {
+    if unicode.trim(name).is_empty() { continue }
     group = spellings.get_or_insert(unicode.name_key(name), unicode.trim(name))
-    if not group.is_empty() and not groups.has(group) { groups.push(group) }
+    if not groups.has(group) { groups.push(group) }
   }
 
   groups
 }
+
+pub fn are_all_blank(groups: [Text]) -> Bool { groups.all(it => unicode.trim(it).is_empty()) }

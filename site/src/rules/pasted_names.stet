@@ -1,9 +1,12 @@
 // Reads a pasted list of friends. Each line is a household, and "&" joins the people in it.
 import unicode
 import ./clause { Clause }
-import ./family { Details, Family }
+import ./family { Details, Family, are_all_blank }
 import ./guests { Guest }
 import ./person { Person, PersonId }
+
+// A friend is someone who's in a group, so new people go in this one if none is chosen.
+pub const default_group = "Other"
 
 pub fn read_households(text: Str) -> List<List<Text>> {
   text.lines().map(names_in).filter(names => not names.is_empty())
@@ -91,6 +94,7 @@ pub fn add_households(edit family: Family, households: [List<Text>], groups: [Te
   for names in households {
     invariant lists_all(directory, family.people) and family.keeps(old family)
     invariant has_no_namesakes_from(family.people, old family.people.size)
+    invariant has_only_friends_from(family.people, old family.people.size)
 
     add_household(edit family, edit directory, names, groups)
   }
@@ -100,19 +104,22 @@ fn add_household(edit family: Family, edit directory: Directory, names: [Text], 
   proved require lists_all(directory, family.people)
   claim lists_all(directory, family.people) and family.keeps(old family)
   claim has_no_namesakes_from(family.people, old family.people.size)
+  claim has_only_friends_from(family.people, old family.people.size)
 
+  first_groups: List<Text> = if are_all_blank(groups) { [default_group] } else { copy groups }
   var housemate: PersonId? =
     names.flat_map(name => people_called(directory, name)).first_where(id => family.is_guest(id))
   var members = List<PersonId>()
   for name in names {
     invariant lists_all(directory, family.people) and family.keeps(old family)
     invariant has_no_namesakes_from(family.people, old family.people.size)
+    invariant has_only_friends_from(family.people, old family.people.size)
 
     if people_called(directory, name).first() is some(id) {
       family.join_groups(id, groups)
       members.push(id)
     } else {
-      id = family.add(Details { name, lives_with: housemate, groups: copy groups })
+      id = family.add(Details { name, lives_with: housemate, groups: copy first_groups })
       prove key_of(family.people[family.people.size - 1].name) == key_of(name)
       enter(edit directory, name, id)
       housemate = id

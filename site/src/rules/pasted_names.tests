@@ -113,7 +113,8 @@ fn Trial.by_hand(self) -> List<Row> {
     for name in line {
       at = row_called(rows, name) else rows.size
       if at == rows.size {
-        rows.push(Row { name: name.spelling, home, partner: none, groups: [], is_guest: true })
+        groups: List<Text> = if chosen.is_empty() { ["other"] } else { [] }
+        rows.push(Row { name: name.spelling, home, partner: none, groups, is_guest: true })
       }
 
       for group in chosen {

@@ -1,7 +1,8 @@
 // The form for adding many friends at once.
 import widgets/dialog
 import widgets/toasts
-import ../rules/pasted_names { Preview, add_households, preview, read_households }
+import ../rules/family { are_all_blank }
+import ../rules/pasted_names { Preview, add_households, default_group, preview, read_households }
 import ../wedding
 import ../words
 import ./groups_field { GroupsField }
@@ -40,6 +41,11 @@ pub view FriendsDialog(on.close) {
         "Join names with “&”. The first two on a line come as a pair, if both are single."
       </small>
       <GroupsField chosen={edit @groups}/>
+      // This keeps its room when it's hidden. Pressing a button enters a group that's half typed,
+      // and the button mustn't move away before it's released.
+      <small class="muted" class.unneeded={not are_all_blank(@groups)}>
+        "With no group chosen, new people go in a group called “{default_group}”."
+      </small>
       if not @households.is_empty() { <Summary expected={@expected}/> }
       <footer>
         <button type="button" on.click={on.close()}>"Cancel"</button>

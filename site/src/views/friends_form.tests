@@ -4,6 +4,7 @@ import ./reading { start_afresh, totals }
 with test_tabs
 
 const confirm = css("dialog button.primary")
+const no_group_note = "With no group chosen, new people go in a group called “Other”."
 
 fn fill_in(tab: BrowserTab, lines: Str, group: Str) {
   tab.click("Guests")
@@ -117,10 +118,28 @@ test "friends who are pasted without a group are among all friends" {
   tab = open_tab("/")
   start_afresh(tab)
   fill_in(tab, "John & Mary Smith", "")
+  expect tab.is_visible(no_group_note)
   tab.click("Add 2 friends")
   tab.click("Rules")
   for circle in ["all friends", "Other friends"] {
     tab.type("Rule 1: who", circle)
     expect totals(tab) == "2"
   }
+}
+
+test "with no group chosen, those who are already in the wedding gain none" {
+  tab = open_tab("/")
+  fill_in(tab, "Rex Dalton\nCy Young", "")
+  tab.click(confirm)
+  expect links(tab, "Rex Dalton") == "Tara Rao" and links(tab, "Cy Young") == "Nobody, Other"
+}
+
+test "a group that's still being typed when the paste is confirmed counts as chosen" {
+  tab = open_tab("/")
+  fill_in(tab, "Cy Young", "Work")
+  expect not tab.is_visible(no_group_note)
+  tab.click("Remove: Work")
+  tab.type("Friend groups", "Rowing")
+  tab.click(confirm)
+  expect links(tab, "Cy Young") == "Nobody, Rowing"
 }
