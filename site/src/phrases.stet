@@ -42,7 +42,7 @@ pub fn circle_text(circle: Circle) -> Text {
 pub fn sides(family: Family) -> List<Phrase<Side?>> {
   var offered: List<Phrase<Side?>> = [Phrase { meaning: none, text: "on both sides" }]
   for side in Side.all {
-    offered.push(Phrase { meaning: side, text: "on {family.first_name(side.host)}’s side" })
+    offered.push(Phrase { meaning: side, text: "on {family.short_name(side.host)}’s side" })
   }
 
   offered

@@ -12,22 +12,22 @@ pub fn listed(names: [Text]) -> Text {
 pub fn connection(family: Family, guest: Guest) -> Text {
   if guest.kin.first() is some(kin) {
     hosts =
-      guest.kin.filter(it => it.relation == kin.relation).map(it => family.first_name(it.side.host))
+      guest.kin.filter(it => it.relation == kin.relation).map(it => family.short_name(it.side.host))
     return "{listed(hosts)}’s {kin.relation.singular}"
   }
 
   if guest.person.groups.first() is some(group) { return "Friend ({group})" }
-  if guest.partner is some(partner) { return "{family.first_name(partner)}’s partner" }
-  if guest.person.parents.first() is some(parent) { return "{family.first_name(parent)}’s child" }
+  if guest.partner is some(partner) { return "{family.short_name(partner)}’s partner" }
+  if guest.person.parents.first() is some(parent) { return "{family.short_name(parent)}’s child" }
   "Guest"
 }
 
 pub fn reason(family: Family, verdict: Verdict) -> Text {
   match verdict {
     :chosen => "Invited by name"
-    :chosen_with(partner) => "Invited by name, with {family.first_name(partner)}"
+    :chosen_with(partner) => "Invited by name, with {family.short_name(partner)}"
     :named(clause) => "Invited by rule {clause + 1}"
-    :carried(clause, carrier) => "Comes with {family.first_name(carrier)}, by rule {clause + 1}"
+    :carried(clause, carrier) => "Comes with {family.short_name(carrier)}, by rule {clause + 1}"
     :excluded => "Excluded by name"
     :left_out(clause) => "Left out by rule {clause + 1}"
     :too_young(clause) => "Too young for rule {clause + 1}"

@@ -5,8 +5,8 @@ import ./guests { guests_of }
 fn flagged(occasion: Occasion, tie: Tie) -> List<Text> {
   family = small_family()
   flags_for(guests_of(family), occasion, tie).map(flag => {
-    invited = flag.invited.map(id => family.first_name(id))
-    "{invited.join(" ")} but not {family.first_name(flag.left_out)}"
+    invited = flag.invited.map(id => family.short_name(id))
+    "{invited.join(" ")} but not {family.short_name(flag.left_out)}"
   })
 }
 

@@ -46,7 +46,7 @@ pub fn Family.new(first_host: Str, second_host: Str) -> Family {
 
 pub fn Family.find(self, id: PersonId) -> read Person? { @people.first_where(it => it.id == id) }
 
-pub fn Family.first_name(self, id: PersonId) -> Text { @find(id)?.first_name() else "someone" }
+pub fn Family.short_name(self, id: PersonId) -> Text { @find(id)?.short_name() else "someone" }
 
 pub fn Family.is_guest(self, id: PersonId) -> Bool {
   @find(id) is some(found) and can_be_guest(found)

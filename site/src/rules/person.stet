@@ -21,7 +21,7 @@ pub data Person {
 
 pub Person is Json
 
-pub fn Person.first_name(self) -> Text { @name.cut(' ').0 }
+pub fn Person.short_name(self) -> Text { @name.cut(' ').0 }
 
 // Someone whose age isn't known is taken to be old enough for anything.
 pub fn Person.is_under(self, limit: Int) -> Bool { @age is some(age) and age < limit }

@@ -28,7 +28,7 @@ pub fn read_plan(text: Str) -> Plan? {
 fn are_distinct(ids: [Int]) -> Bool { Set.of(ids).size == ids.size }
 
 pub fn Plan.hosts(self) -> Text {
-  Side.all.map(side => @family.first_name(side.host)).join(" & ")
+  Side.all.map(side => @family.short_name(side.host)).join(" & ")
 }
 
 pub fn Plan.add_occasion(

@@ -8,7 +8,7 @@ test "generations are in rows, with partners side by side and friends left off" 
   family = small_family()
   tree = lay_out(family, Side.first.host)
   rows = List.filled_by(tree.rows, row => {
-    tree.spots.values().filter(it => it.row == row).map(it => family.first_name(it.id)).join(" ")
+    tree.spots.values().filter(it => it.row == row).map(it => family.short_name(it.id)).join(" ")
   })
 
   expect rows == ["Gran", "Aunt Mum", "Pat Cal Dot Eve Ada Bo", "Kit"]

@@ -12,7 +12,7 @@ pub view ChoiceMenu(guest: Guest, occasion: Occasion) {
   live decision = decide(wedding.guests, occasion, guest)
   live reason = words.reason(wedding.family, @decision)
   live choice = occasion.choices.get(guest.person.id)
-  live partner_name = wedding.guests.first_where(it => guest.is_partner_of(it))?.person.first_name()
+  live partner_name = wedding.guests.first_where(it => guest.is_partner_of(it))?.person.short_name()
   live is_invited_alone =
     @choice == :invite or (@choice == :invite_with_partner and @partner_name is none)
 

@@ -48,7 +48,7 @@ view UnevenSides() {
     all_clear="Both families are treated alike."
   >
     for at, (name, kin) in @found key at {
-      host = wedding.family.first_name(kin.side.host)
+      host = wedding.family.short_name(kin.side.host)
       <li class="finding">
         <Icon name={icons.scale}/>
         <div>
@@ -77,7 +77,7 @@ view Forgotten() {
           <p>{guest.person.name}</p><small>{words.connection(wedding.family, guest)}</small>
         </div>
         <button class="small" on.click={show_person(guest.person.id)}>
-          "Open {guest.person.first_name()}"
+          "Open {guest.person.short_name()}"
         </button>
       </li>
     }

@@ -19,7 +19,7 @@ const longest_name = 9
 pub view FamilyTree(host: PersonId, badges: Badges) {
   live tree = lay_out(wedding.family, host)
 
-  <Zoomable label="{wedding.family.first_name(host)}’s family tree">
+  <Zoomable label="{wedding.family.short_name(host)}’s family tree">
     <Drawing tree={@tree} badges={badges}/>
   </Zoomable>
 }
@@ -105,7 +105,7 @@ fn initial(badge: Badge) -> Text {
 
 fn caption(someone: Person) -> Text {
   age = if someone.age is some(years) and years < adult_age { ", {years}" } else { "" }
-  name = someone.first_name()
+  name = someone.short_name()
 
   // The comma and the space are narrower than letters.
   room = longest_name - age.size * 3 / 4

@@ -8,8 +8,8 @@ import ../words
 
 pub view FlagRow(flag: Flag, occasion: Occasion, note: Str) {
   guest = wedding.guests.first_where(it => it.person.id == flag.left_out) else return
-  name = guest.person.first_name()
-  others = words.listed(flag.invited.map(id => wedding.family.first_name(id)))
+  name = guest.person.short_name()
+  others = words.listed(flag.invited.map(id => wedding.family.short_name(id)))
   verb = if flag.invited.size == 1 { "is" } else { "are" }
   is_excluded = occasion.excludes(flag.left_out)
   remedy = if is_excluded { "Stop excluding {name}" } else { "Invite {name}" }

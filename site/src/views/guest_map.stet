@@ -20,7 +20,7 @@ pub view GuestMap(badges: Badges) {
     <div class="trees">
       for side in Side.all {
         <section>
-          <h3>"{wedding.family.first_name(side.host)}’s family"</h3>
+          <h3>"{wedding.family.short_name(side.host)}’s family"</h3>
           <FamilyTree host={side.host} badges={badges}/>
         </section>
       }

@@ -20,7 +20,7 @@ pub view PersonDialog() {
   (subject, initial) = @request else return
   title = match subject {
     :newcomer => "Add someone"
-    :new_parent_of(child) => "Add {wedding.family.first_name(child)}’s parent"
+    :new_parent_of(child) => "Add {wedding.family.short_name(child)}’s parent"
     :existing(_) => "Edit {initial.name}"
   }
 
@@ -94,7 +94,7 @@ view Form(id: PersonId?, initial: Details, on.save: Details) {
         and wedding.family.partner_of(partner) is some(jilted)
         and jilted != id {
       <p class="alert warning">
-        "{wedding.family.first_name(jilted)} will no longer be in a pair."
+        "{wedding.family.short_name(jilted)} will no longer be in a pair."
       </p>
     }
     if @is_guest {

@@ -83,7 +83,7 @@ view Actions(shown: Person) {
     <button on.click={edit_details()}><Icon name={icons.pencil}/>"Edit details"</button>
     if not is_host(shown.id) {
       <button class="ghost danger end" on.click={remove(shown.id)}>
-        "Remove {shown.first_name()}"
+        "Remove {shown.short_name()}"
       </button>
     }
   </div>
