@@ -1,6 +1,9 @@
 // Helpers with which page tests work the page and read it back.
 import test_tabs { BrowserTab, css }
 
+// The sample, as the page's first version saved it.
+pub const first_backup: Str = embed "first_backup.json"
+
 pub fn totals(tab: BrowserTab) -> Text { tab.texts(css(".total")).join(" ") }
 
 // The names on the trees and beside them that have a status, in alphabetical order.

@@ -1,5 +1,5 @@
 import test_tabs { BrowserTab, css, open_tab, role }
-import ./reading { disc, drawn_as, start_afresh, totals }
+import ./reading { disc, drawn_as, first_backup, start_afresh, totals }
 
 with test_tabs
 
@@ -67,4 +67,54 @@ test "the couple are told if what was saved can't be read" {
   tab.store(:local, "wedding", "\{}")
   tab.reload()
   expect tab.has_text(css(".alert"), "can’t be read")
+}
+
+fn make_known_as(tab: BrowserTab, target: Str, known_as: Str) {
+  tab.press_in(target, "enter")
+  tab.click("Edit details")
+  tab.type("Known as", known_as)
+  tab.click("Save")
+  tab.click("Close")
+}
+
+test "the heading, cards and links call the couple what they're known as" {
+  tab = open_tab("/")
+  tab.click("Start your own wedding")
+  tab.type("Your name", " Mary Jane Watson")
+  tab.type("Your partner’s name", "Juan Carlos Ruiz")
+  expect tab.attribute("Known as (you)", "placeholder") == "Mary"
+  expect tab.attribute("Known as (your partner)", "placeholder") == "Juan"
+  tab.type("Known as (you)", "Mary Jane")
+  tab.type("Known as (your partner)", "Juan Carlos ")
+  tab.click("Start")
+  tab.click("Guests")
+  tab.click("Paste friends")
+  tab.type("One household on each line", "Cy Young")
+  tab.click("Add 1 friend")
+  tab.click("Households")
+  if each(false, true) { tab.reload() }
+  expect tab.texts(css("h1, .invitation h2"))
+    == ["Mary Jane & Juan Carlos", "Mary Jane & Juan Carlos"]
+  link = tab.attribute("Preview for Cy Young", "href") else panic("there's no link")
+  expect open_tab("/{link}", browser: "phone").texts(css("h2")) == ["Mary Jane & Juan Carlos"]
+
+  tab.click("Rules")
+  make_known_as(tab, css(".trees section:first-child [aria-label^='Juan']"), " ")
+  expect tab.texts(css("h1")) == ["Mary Jane & Juan"]
+}
+
+test "an old backup opens, and what an aunt is known as changes her flag but not her card" {
+  tab = open_tab("/")
+  start_afresh(tab)
+  choose_file(tab, first_backup)
+  tab.click("Open")
+  expect totals(tab) == "16 41 34 20" and tab.texts(css("h1")) == ["Priya & Theo"]
+  make_known_as(tab, disc("Usha"), "Aunt Usha")
+  expect totals(tab) == "16 41 34 20"
+  tab.click("Fairness")
+  expect tab.texts(css(".finding p")).has("Meena is invited, but not Aunt Usha")
+  tab.click("Households")
+  expect tab.texts(css(".addressees")).has("Usha Cole, Martin Cole, Isha Cole and Rohan Cole")
+  tab.click("Guests")
+  expect tab.texts(css(".guest b")).has("Usha Cole")
 }
