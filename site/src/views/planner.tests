@@ -1,5 +1,6 @@
 import test_tabs { css, open_tab }
-import ./reading { disc, totals }
+import ../rules/sample { sample_plan }
+import ./reading { disc, first_backup, totals }
 
 with test_tabs
 
@@ -47,4 +48,33 @@ test "no screen breaks under random clicking and typing" {
   set_time_limit(120s)
   tab = open_tab("/#{each("rules", "guests", "fairness", "households")}")
   tab.run_random_steps(40)
+}
+
+fn expect_no_cut_name(shown: Str) {
+  expect shown.contains("Dear") and not shown.replace("Quinn Vale", "").contains("Quinn")
+}
+
+test "wherever a name is shortened, it's to what that person is known as" {
+  // Everyone has the same name, so its first word gives away any place that cuts it.
+  var saved = Text(first_backup)
+  for someone in sample_plan().family.people {
+    saved = saved.replace("\"{someone.name}\"", `"Quinn Vale","known_as":"Dear"`)
+  }
+
+  tab = open_tab("/")
+  tab.store(:local, "wedding", saved)
+  expect Set.of(tab.texts(css(".initial"))).keys().sorted() == ["D", "♥\u{fe0e}", "✕"]
+  tab.press_in(css(".person[data-status=excluded]"), "enter")
+  expect_no_cut_name(tab.screen())
+  tab.click(css("dialog .choice[aria-label*=', Ceremony:']"))
+  expect_no_cut_name(tab.screen())
+  for button in [
+    "Exclude by name", "Add a parent", "Cancel", "Close", "Fairness", "Households", "Guests",
+  ] {
+    tab.click(button)
+    expect_no_cut_name(tab.screen())
+  }
+
+  tab.click("Download CSV")
+  expect_no_cut_name(tab.downloads()[0].text())
 }
