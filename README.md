@@ -20,6 +20,10 @@ It opens on a sample wedding. Play with that, or choose **Start your own wedding
 
 Changes can be undone until you leave the page, or change the wedding in another tab. The folder button downloads and opens backups.
 
+## Names
+
+Anyone can be given a name that they're **Known as**, in their details, and so can the couple when they start a wedding. If it's left blank, it's the first word of their name. It's used wherever a name is shortened: the heading, the couple on cards and links, trees, rules, reasons and flags. Addressees and the Name columns keep the full name, and a paste goes by the full name too.
+
 ## Pasting friends
 
 Each line is a household, with "&" between its names. Before you confirm, the form says how many people are new, and names those whom it recognized. A paste is one step to undo.

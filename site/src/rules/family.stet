@@ -18,6 +18,7 @@ pub fn can_be_guest(someone: Person) -> Bool {
 // What someone fills in about a person.
 pub data Details {
   name: Text = "",
+  known_as: Text = "",
   age: Age? = none,
   parents: List<PersonId> = [],
   partner: PersonId? = none,
@@ -91,6 +92,7 @@ pub fn Family.details(self, id: PersonId) -> Details? {
   found = try @find(id)
   Details {
     name: found.name,
+    known_as: found.known_as,
     age: found.age,
     parents: found.parents,
     partner: @partner_of(id),
@@ -135,6 +137,7 @@ pub fn Family.update(edit self, id: PersonId, details: Details) {
   @people[at] = Person {
     id,
     name: unicode.trim(details.name),
+    known_as: unicode.trim(details.known_as),
     age: details.age,
     household: @household_of(details.lives_with) else @unused_household(),
     groups: @respell(details.groups),

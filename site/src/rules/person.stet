@@ -1,4 +1,5 @@
 import json { Json }
+import unicode
 
 pub const max_age = 120
 pub const max_parents = 2
@@ -10,6 +11,8 @@ pub type Age = Int where 0 <= it <= max_age, "Give an age from 0 to 120."
 pub data Person {
   key id: PersonId,
   name: Text,
+  // This is empty if they go by the first word of their name.
+  known_as: Text = "",
   // This is their age on the wedding day. Few people know every adult's, so it may be left out.
   age: Age? = none,
   parents: List<PersonId> = [],
@@ -21,7 +24,9 @@ pub data Person {
 
 pub Person is Json
 
-pub fn Person.short_name(self) -> Text { @name.cut(' ').0 }
+pub fn Person.short_name(self) -> Text { if @known_as.is_empty() { first_word(@name) } else { @known_as } }
+
+pub fn first_word(name: Str) -> Text { unicode.trim(name).cut(' ').0 }
 
 // Someone whose age isn't known is taken to be old enough for anything.
 pub fn Person.is_under(self, limit: Int) -> Bool { @age is some(age) and age < limit }

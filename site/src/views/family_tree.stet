@@ -99,7 +99,7 @@ fn initial(badge: Badge) -> Text {
   match badge.status {
     :host => "♥\u{fe0e}"
     :excluded => "✕"
-    else => start_of(badge.person.name, 1)
+    else => start_of(badge.person.short_name(), 1)
   }
 }
 

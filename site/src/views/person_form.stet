@@ -9,6 +9,7 @@ import ../rules/person { Age, Person, PersonId }
 import ../wedding
 import ../words
 import ./groups_field { GroupsField }
+import ./known_as_field { KnownAsField }
 
 pub type Subject = newcomer | new_parent_of(PersonId) | existing(PersonId)
 
@@ -70,6 +71,7 @@ view Form(id: PersonId?, initial: Details, on.save: Details) {
   <form on.submit={submit()}>
     <div class="fields">
       <label>"Name" <input autofocus autocomplete="off" value={edit @draft.name}/></label>
+      <KnownAsField full_name={@draft.name} known_as={edit @draft.known_as}/>
       <label>
         "Age on the day"
         <input

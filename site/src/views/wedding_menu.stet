@@ -8,9 +8,11 @@ import uploads
 import widgets/dialog
 import widgets/menus
 import widgets/toasts
+import ../rules/family { Details, Side }
 import ../rules/plan { Plan, read_plan }
 import ../rules/sample { sample_plan }
 import ../wedding
+import ./known_as_field { KnownAsField }
 
 var is_starting = false
 
@@ -73,9 +75,17 @@ pub view StartDialog() {
 view HostsForm() {
   var first = ""
   var second = ""
+  var first_known_as = ""
+  var second_known_as = ""
 
   fn start() {
-    wedding.open(Plan(@first, @second))
+    var started = Plan(@first, @second)
+    for (side, known_as) in [(Side.first, @first_known_as), (Side.second, @second_known_as)] {
+      host = started.family.details(side.host) else panic("a new wedding has its hosts")
+      started.family.update(side.host, Details { ..host, known_as })
+    }
+
+    wedding.open(started)
     @is_starting = false
     router.push("#rules")
   }
@@ -85,7 +95,17 @@ view HostsForm() {
     <form on.submit={start()}>
       <div class="fields">
         <label>"Your name" <input autofocus value={edit @first}/></label>
+        <KnownAsField
+          aria-label="Known as (you)"
+          full_name={@first}
+          known_as={edit @first_known_as}
+        />
         <label>"Your partner’s name" <input value={edit @second}/></label>
+        <KnownAsField
+          aria-label="Known as (your partner)"
+          full_name={@second}
+          known_as={edit @second_known_as}
+        />
       </div>
       <p class="muted">{replacement_warning()}</p>
       <footer>
