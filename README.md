@@ -65,6 +65,7 @@ These hold for any family and any rules. The claims are in site/src/rules.
 | A rule invites those whom it names, and the partners or households that it says, within its age limit, unless an exclusion or a lower rule stops it. | verdict |
 | Nobody is invited unless they, their partner or a housemate were asked for, and nobody comes with someone who isn't invited. | verdict |
 | Only a choice by name gets in a child who's too young for every inviting rule, or anyone whom the lowest rule leaves out. | verdict |
+| Guest lists that differ only in what people are known as get the same invitations. | verdict |
 | A guest is flagged whenever they aren't invited and their partner or a sibling is, and only then. | fairness |
 | A head count has each invited guest exactly once, and nobody else. | family, guests, head_count |
 | A card mentions every event that someone it's for may attend, and no other. Each event has just the names of those of them who may. | invitation |
@@ -77,6 +78,7 @@ These hold for any family and any rules. The claims are in site/src/rules.
 
 - Which people a rule names: working out who's a first cousin, and matching sides, groups and ages. So is keeping the couple and those who are only on the tree off the list.
 - Which spellings are the same name, and the rest of pasting: that new people are added, the households, pairs and groups that people join, and stopping at a name that several have.
+- That editing what someone is known as leaves their relatives, household and groups alone, and where that name is shown.
 - The reasons that are given, uneven sides, and who's invited to nothing.
 - Editing the family, laying out its trees, and putting a card in a link.
 - All that the page draws, and its forms, saving, undo, backups and CSV. Page tests compare these with figures that were worked out by hand.

@@ -3,7 +3,7 @@
 import ./clause { Clause }
 import ./guests { Guest }
 import ./occasion { Occasion }
-import ./person { PersonId }
+import ./person { Person, PersonId }
 
 // A `clause` is a position in the occasion's clauses.
 pub type Verdict =
@@ -163,4 +163,20 @@ pub proof fn last_clause_wins(guests: [Guest], occasion: Occasion, guest: Guest)
   claim if is_invited(guests, occasion, guest) {
     decide(guests, occasion, guest) is :chosen | :chosen_with(_)
   }
+}
+
+// What the guests are known as never changes who's invited.
+pub proof fn known_as_decides_nothing(
+  guests: [Guest],
+  renamed: [Guest],
+  occasion: Occasion,
+  at: Int,
+) {
+  require 0 <= at < guests.size and renamed.size == guests.size
+  require every each in 0..guests.size { differ_only_in_known_as(guests[each], renamed[each]) }
+  claim is_invited(renamed, occasion, renamed[at]) == is_invited(guests, occasion, guests[at])
+}
+
+spec fn differ_only_in_known_as(one: Guest, other: Guest) -> Bool {
+  other == Guest { ..one, person: Person { ..one.person, known_as: other.person.known_as } }
 }

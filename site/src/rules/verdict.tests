@@ -1,11 +1,12 @@
+import ./family { Details, Family }
 import ./fixtures { cousins, party, small_family }
 import ./guests { guests_of }
 import ./occasion { Choice }
 
 const no_children = Clause { effect: :leave_out, circle: :everyone, ages: :under, age_limit: 12 }
 
-fn invited(occasion: Occasion) -> Text {
-  guests = guests_of(small_family())
+fn invited(occasion: Occasion, family: Family = small_family()) -> Text {
+  guests = guests_of(family)
   guests.filter(it => is_invited(guests, occasion, it)).map(it => it.person.name).join(" ")
 }
 
@@ -102,4 +103,19 @@ test "any rules invite the same people as they do by hand" (
   var generated = party(clauses)
   for (id, choice) in choices { generated.choose(PersonId(id), choice) }
   expect invited(generated) == invited_by_hand(guests_of(small_family()), generated)
+}
+
+test "editing what people are known as never changes who's invited" (
+  clauses: List<Clause>,
+  choices: List<(FewIds, Choice)>,
+  edits: List<(FewIds, Text)>,
+) {
+  var generated = party(clauses), family = small_family()
+  for (id, choice) in choices { generated.choose(PersonId(id), choice) }
+  for (id, known_as) in edits {
+    details = family.details(PersonId(id)) else continue
+    family.update(PersonId(id), Details { ..details, known_as })
+  }
+
+  expect invited(generated, family: family) == invited(generated)
 }
