@@ -6,7 +6,7 @@
 .trees section { flex: 1 1 auto; max-width: 100%; }
 .clusters { flex: 1 1 12rem; }
 .clusters section { flex: 1 1 12rem; }
-.pairs { display: flex; flex-wrap: wrap; }
+.pairs { display: flex; flex-wrap: wrap; align-items: start; }
 .pairs :global(svg) { margin: 0; }
 
 /* The zoom buttons go up beside the heading, where they can't cover anyone. */

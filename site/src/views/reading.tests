@@ -27,3 +27,11 @@ pub fn start_afresh(tab: BrowserTab) {
   tab.type("Your partner’s name", "Bo Lund")
   tab.click("Start")
 }
+
+pub fn make_known_as(tab: BrowserTab, target: Str, known_as: Str) {
+  tab.press_in(target, "enter")
+  tab.click("Edit details")
+  tab.type("Known as", known_as)
+  tab.click("Save")
+  tab.click("Close")
+}

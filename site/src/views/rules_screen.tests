@@ -1,5 +1,5 @@
 import test_tabs { BrowserTab, css, open_tab, role }
-import ./reading { drawn_as }
+import ./reading { disc, drawn_as, make_known_as }
 
 with test_tabs
 
@@ -53,4 +53,16 @@ test "choices by name are listed beside the rules that they overrule" {
   tab.click("Rex Dalton, Reception: Excluded by name")
   tab.click("Follow the rules")
   expect tab.count(css("[aria-label='Decided by name']")) == 0
+}
+
+test "a name of several words is wrapped on the tree, and not cut short" {
+  (name, known_as, lines) = each(
+    ("Usha", "Aunt Usha", "Aunt Usha"),
+    ("Usha", "Great Aunt Usha", "Great / Aunt Usha"),
+    ("Rohan", "Juan Luis", "Juan / Luis, 10"),
+    ("Rohan", "Christopher", "Chris…, 10"),
+  )
+  tab = open_tab("/")
+  make_known_as(tab, disc(name), known_as)
+  expect tab.texts(css(".person[aria-label^='{name}'] tspan")).join(" / ") == lines
 }

@@ -1,5 +1,5 @@
 import test_tabs { BrowserTab, css, open_tab, role }
-import ./reading { disc, drawn_as, first_backup, start_afresh, totals }
+import ./reading { disc, drawn_as, first_backup, make_known_as, start_afresh, totals }
 
 with test_tabs
 
@@ -67,14 +67,6 @@ test "the couple are told if what was saved can't be read" {
   tab.store(:local, "wedding", "\{}")
   tab.reload()
   expect tab.has_text(css(".alert"), "can’t be read")
-}
-
-fn make_known_as(tab: BrowserTab, target: Str, known_as: Str) {
-  tab.press_in(target, "enter")
-  tab.click("Edit details")
-  tab.type("Known as", known_as)
-  tab.click("Save")
-  tab.click("Close")
 }
 
 test "the heading, cards and links call the couple what they're known as" {
