@@ -20,7 +20,7 @@
 [data-status="host"] { --status-fill: var(--gold); --status-edge: var(--gold); --status-ink: var(--card); }
 
 body { background: var(--paper); }
-h1.brand { min-width: 0; margin: 0; font: italic 400 1.45rem var(--font-heading); }
+h1.brand { min-width: 0; margin: 0; font: italic 400 clamp(1.1rem, 4.5vw, 1.45rem)/1.05 var(--font-heading); }
 h1.brand span { overflow: hidden; padding-inline-end: 0.1em; text-overflow: ellipsis; }
 h1.brand svg { padding: 0.3rem; color: var(--gold); background: none; }
 h2 { margin: 0; font: 400 1.5rem/1.2 var(--font-heading); }
@@ -53,9 +53,11 @@ h3 { margin: 0; font: 400 1.2rem var(--font-heading); }
 .finding { align-items: center; gap: 0.75rem; }
 .finding > svg { flex: none; color: var(--warning); }
 .finding :is(p, small) { margin: 0; white-space: normal; }
+.finding > button { max-width: 45%; padding-block: 0.2rem; white-space: normal; }
 .finding.mild > svg { color: var(--input); }
 
 .fields { display: grid; grid-template-columns: repeat(auto-fit, minmax(11rem, 1fr)); gap: 1rem; }
+.fields .whole-row { grid-column: 1 / -1; }
 .groups { --gap: 0.4rem; }
 
 @media print {

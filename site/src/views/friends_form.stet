@@ -43,7 +43,7 @@ pub view FriendsDialog(on.close) {
       <GroupsField chosen={edit @groups}/>
       // This keeps its room when it's hidden. Pressing a button enters a group that's half typed,
       // and the button mustn't move away before it's released.
-      <small class="muted" class.unneeded={not are_all_blank(@groups)}>
+      <small class="muted group-note" class.unneeded={not are_all_blank(@groups)}>
         "With no group chosen, new people go in a group called “{default_group}”."
       </small>
       if not @households.is_empty() { <Summary expected={@expected}/> }

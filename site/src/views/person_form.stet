@@ -72,7 +72,7 @@ view Form(id: PersonId?, initial: Details, on.save: Details) {
     <div class="fields">
       <label>"Name" <input autofocus autocomplete="off" value={edit @draft.name}/></label>
       <KnownAsField full_name={@draft.name} known_as={edit @draft.known_as}/>
-      <label>
+      <label class="whole-row">
         "Age on the day"
         <input
           inputmode="numeric"

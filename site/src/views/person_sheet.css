@@ -3,3 +3,4 @@ header { display: flex; align-items: start; justify-content: space-between; gap:
 h2 { font-size: 1.9rem; overflow-wrap: anywhere; }
 section { display: grid; gap: 0.6rem; }
 .actions { padding-top: 1.25rem; border-top: 1px solid var(--border); }
+li :global(.choice) { max-width: 100%; white-space: normal; }

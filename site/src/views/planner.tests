@@ -1,6 +1,6 @@
-import test_tabs { css, open_tab }
+import test_tabs { css, open_tab, wait }
 import ../rules/sample { sample_plan }
-import ./reading { disc, first_backup, totals }
+import ./reading { disc, first_backup, make_known_as, totals }
 
 with test_tabs
 
@@ -77,4 +77,19 @@ test "wherever a name is shortened, it's to what that person is known as" {
 
   tab.click("Download CSV")
   expect_no_cut_name(tab.downloads()[0].text())
+}
+
+test "on a phone, a long name stays inside a sheet and leaves a flag room to be read" {
+  set_time_limit(120s)
+  tab = open_tab("/")
+  tab.resize(390, 800)
+  for name in ["Tara", "Rex"] {
+    make_known_as(tab, disc(name), "Our dear {name} from Yorkshire")
+  }
+
+  expect tab.bounding_box(css(".finding:first-child p")).width > 100.0
+  tab.press_in(disc("Rex"), "enter")
+  wait(1s)
+  reason = tab.bounding_box(css("dialog .choice[aria-label*=', Ceremony:']"))
+  expect reason.x + reason.width < 390.0
 }
