@@ -60,3 +60,12 @@ test "a guest's own card leaves out the events that only their housemates may at
   tab.click("By guest")
   expect tab.texts(css(".addressees, .entry h3")) == ["Rex Dalton", "Ceremony"]
 }
+
+test "a link from the page's first version still opens" {
+  encoded = "eyJob3N0cyI6IlByaXlhICYgVGhlbyIsImFkZHJlc3NlZXMiOlsiR3JhY2UgTGl1IiwiSHVnbyBC"
+    + "cmFuZHQiXSwiZW50cmllcyI6W3sibm90aWNlIjp7Im5hbWUiOiJDZXJlbW9ueSIsImRhdGUiOiIy"
+    + "MDI3LTA2LTEyIiwic3RhcnRzIjoiMTQ6MDA6MDAiLCJwbGFjZSI6IlRoZSBXYWxsZWQgR2FyZGVu"
+    + "In0sIm5hbWVzIjpbIkdyYWNlIExpdSIsIkh1Z28gQnJhbmR0Il19XX0"
+  expect open_tab("/#invitation={encoded}").texts(css(".addressees, h2, h3"))
+    == ["Grace Liu and Hugo Brandt", "Priya & Theo", "Ceremony"]
+}
