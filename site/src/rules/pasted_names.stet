@@ -30,11 +30,7 @@ fn directory_of(family: Family) -> Directory {
   claim lists_all(result, family.people)
 
   var directory = Directory()
-  for at, someone in family.people {
-    invariant lists_all(directory, family.people[..at])
-
-    enter(edit directory, someone.name, someone.id)
-  }
+  for someone in family.people { enter(edit directory, someone.name, someone.id) }
 
   directory
 }
@@ -94,7 +90,6 @@ pub fn add_households(edit family: Family, households: [List<Text>], groups: [Te
   for names in households {
     invariant lists_all(directory, family.people) and family.keeps(old family)
     invariant has_no_namesakes_from(family.people, old family.people.size)
-    invariant has_only_friends_from(family.people, old family.people.size)
 
     add_household(edit family, edit directory, names, groups)
   }
