@@ -24,7 +24,9 @@ pub data Person {
 
 pub Person is Json
 
-pub fn Person.short_name(self) -> Text { if @known_as.is_empty() { first_word(@name) } else { @known_as } }
+pub fn Person.short_name(self) -> Text {
+  if @known_as.is_empty() { first_word(@name) } else { @known_as }
+}
 
 pub fn first_word(name: Str) -> Text { unicode.trim(name).cut(' ').0 }
 
