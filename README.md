@@ -30,6 +30,7 @@ Each line is a household, with "&" between its names. Before you confirm, the fo
 
 - A name of two or more words means the person who already has it, ignoring case and extra spaces, even if the same paste added them. A single word, such as "John", is always a new person.
 - A guest who's recognized joins the chosen groups, and keeps all that they had. The couple, and those who are only on the tree, stay as they are.
+- An exclusion by name always stands. A "Leave out" rule is weighed as usual, so a lower rule that invites someone's new group overrules it.
 - New people join the household of their line's first recognized guest, if it has one. The first two on a line become a pair only if both are guests and neither has a partner. Two who were already guests keep their own households even then.
 - A friend is anyone who's in a group. So if no group is chosen, new people go in one called "Other", and those who were already there gain none.
 - If several people have a pasted name, nothing is added until it's taken out.
