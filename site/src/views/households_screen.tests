@@ -69,3 +69,27 @@ test "a link from the page's first version still opens" {
   expect open_tab("/#invitation={encoded}").texts(css(".addressees, h2, h3"))
     == ["Grace Liu and Hugo Brandt", "Priya & Theo", "Ceremony"]
 }
+
+// test/print.mjs tests where the sheets of paper end.
+test "a printout has the cards that were found, and nothing else that's on the screen" {
+  set_time_limit(120s)
+  tab = open_tab("/")
+  choose(tab, "Hugo", "Ceremony", "Exclude by name")
+  tab.click("Edit event")
+  tab.click("Remove event")
+  tab.click("Households")
+  tab.type("Find a guest", "Grace")
+  others: List<Text> = [
+    "Removed Reception. Undo brings it back.",
+    "Households",
+    "By guest",
+    "Copy link",
+    "Print",
+  ]
+  expect others.filter(it => tab.is_visible(it)) == others
+  tab.set_printing(true)
+  expect tab.screen().lines()[1..] == [
+    "Grace Liu Priya & Theo would love you to join them"
+      + " Ceremony Saturday, June 12, 2027 · 2:00 PM The Walled Garden",
+  ]
+}
