@@ -3,7 +3,7 @@
 import json { Json }
 import ./family { Side }
 import ./guests { Guest }
-import ./kinship { Relation }
+import ./kinship { Kin, Relation }
 import ./person { Age }
 
 pub type Effect = invite | leave_out
@@ -38,10 +38,20 @@ pub Clause is Json
 pub fn Circle.has_sides(self) -> Bool { self is :all_relatives | :close_family | :relatives(_) }
 
 // Whether the clause speaks of this guest directly.
-pub fn Clause.names(self, guest: Guest) -> Bool { @is_in_circle(guest) and @fits_age(guest) }
+pub fn Clause.names(self, guest: Guest) -> Bool {
+  claim result == (@describes(guest) and @admits(guest.person.age))
+
+  @is_in_circle(guest) and @fits_age(guest)
+}
 
 // Whether the clause passes the carrier's invitation on to this guest.
 pub fn Clause.carries(self, carrier: Guest, guest: Guest) -> Bool {
+  claim result
+    == (@effect == :invite
+      and @names(carrier)
+      and @reaches(carrier, guest)
+      and @admits(guest.person.age))
+
   is_in_reach = match @reach {
     :alone => false
     :partner => guest.is_partner_of(carrier)
@@ -72,4 +82,40 @@ fn Clause.fits_age(self, guest: Guest) -> Bool {
     :at_least => not guest.person.is_under(@age_limit)
     :under => guest.person.is_under(@age_limit)
   }
+}
+
+// The rest says what a clause's words mean. It calls none of the code above, so that a slip there
+// can't change both.
+
+pub spec fn Clause.describes(self, guest: Guest) -> Bool {
+  match @circle {
+    :everyone => true
+    :all_relatives => any relation: Relation { @finds(guest, relation) }
+    :close_family => @finds(guest, :parent)
+      or @finds(guest, :grandparent)
+      or @finds(guest, :sibling)
+      or @finds(guest, :child)
+    :relatives(relation) => @finds(guest, relation)
+    :all_friends => guest.person.groups.size > 0
+    :group(name) => any group in guest.person.groups { group == name }
+  }
+}
+
+spec fn Clause.finds(self, guest: Guest, relation: Relation) -> Bool {
+  (@side != :second and guest.kin.has(Kin { side: :first, relation }))
+    or (@side != :first and guest.kin.has(Kin { side: :second, relation }))
+}
+
+pub spec fn Clause.admits(self, age: Age?) -> Bool {
+  match (@ages, age) {
+    (:all_ages, _) | (:at_least, none) => true
+    (:at_least, some(years)) => years >= @age_limit
+    (:under, some(years)) => years < @age_limit
+    (:under, none) => false
+  }
+}
+
+pub spec fn Clause.reaches(self, carrier: Guest, guest: Guest) -> Bool {
+  (@reach != :alone and guest.partner == carrier.person.id)
+    or (@reach == :household and guest.person.household == carrier.person.household)
 }

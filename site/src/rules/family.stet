@@ -12,6 +12,8 @@ pub table Side | host: PersonId {
 pub fn is_host(id: PersonId) -> Bool { id == Side.first.host or id == Side.second.host }
 
 pub fn can_be_guest(someone: Person) -> Bool {
+  claim result == (not someone.is_tree_only and every side: Side { someone.id != side.host })
+
   not is_host(someone.id) and not someone.is_tree_only
 }
 
@@ -38,6 +40,10 @@ pub type Family { pub readonly people: List<Person>, couples: Couples, next_id: 
 pub Family is Json
 
 pub fn Family.new(first_host: Str, second_host: Str) -> Family {
+  // The two who are marrying get the ids that keep them off the guest list.
+  claim result.people.size == 2
+  claim result.people[0].id == Side.first.host and result.people[1].id == Side.second.host
+
   var family = Family { people: [], couples: Couples(), next_id: 0 }
   first = family.add(Details { name: first_host })
   second = family.add(Details { name: second_host, lives_with: first })

@@ -9,6 +9,7 @@ pub fn guests_of(family: Family) -> List<Guest> {
   claim has_no_repeats(result)
   claim result.map(guest => guest.person) == family.people.filter(can_be_guest)
   claim every guest in result { guest.partner == family.partner_of(guest.person.id) }
+  claim every guest in result { guest.kin == kin_of(family, guest.person.id) }
 
   family.people.filter(can_be_guest)
     .map(it => Guest { person: it, partner: family.partner_of(it.id), kin: kin_of(family, it.id) })
