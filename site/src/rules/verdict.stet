@@ -78,6 +78,8 @@ fn carrier_of(guests: [Guest], occasion: Occasion, clause: Clause, guest: Guest)
 
 // Only such a guest brings others, so an invitation is carried one step and no further.
 fn comes_in_own_right(occasion: Occasion, guest: Guest) -> Bool {
+  claim result == has_own_invitation(occasion, guest)
+
   if occasion.choices.get(guest.person.id) is some(choice) { return choice != :exclude }
   occasion.clauses.last_where(it => it.names(guest))?.effect == :invite
 }
@@ -91,6 +93,44 @@ pub proof fn carriers_are_invited(guests: [Guest], occasion: Occasion, guest: Gu
   }
 }
 
+// Just those are invited whom README.md's "How an invitation is decided" says.
+pub proof fn follows_the_rules(guests: [Guest], occasion: Occasion, guest: Guest) {
+  claim is_invited(guests, occasion, guest) == should_be_invited(guests, occasion, guest)
+}
+
+spec fn should_be_invited(guests: [Guest], occasion: Occasion, guest: Guest) -> Bool {
+  if occasion.choices.get(guest.person.id) is some(choice) { return choice != :exclude }
+  (any other in guests { is_chosen_with(occasion, other, guest) })
+    or any at in 0..occasion.clauses.size {
+      asks_for(guests, occasion, occasion.clauses[at], guest)
+        and not is_overruled(occasion, at, guest)
+    }
+}
+
+spec fn is_chosen_with(occasion: Occasion, chosen: Guest, guest: Guest) -> Bool {
+  guest.partner == chosen.person.id
+    and occasion.choices.get(chosen.person.id) == :invite_with_partner
+}
+
+spec fn asks_for(guests: [Guest], occasion: Occasion, clause: Clause, guest: Guest) -> Bool {
+  clause.effect == :invite
+    and (clause.names(guest) or any carrier in guests {
+      clause.names(carrier)
+        and clause.reaches(carrier, guest)
+        and clause.admits(guest.person.age)
+        and has_own_invitation(occasion, carrier)
+    })
+}
+
+spec fn has_own_invitation(occasion: Occasion, guest: Guest) -> Bool {
+  if occasion.choices.get(guest.person.id) is some(choice) { return choice != :exclude }
+  any at in 0..occasion.clauses.size {
+    occasion.clauses[at].effect == :invite
+      and occasion.clauses[at].names(guest)
+      and not is_overruled(occasion, at, guest)
+  }
+}
+
 // Nobody gets in unless they, their partner or a housemate were asked for.
 pub proof fn no_strangers(guests: [Guest], occasion: Occasion, guest: Guest) {
   require is_invited(guests, occasion, guest)
@@ -98,6 +138,68 @@ pub proof fn no_strangers(guests: [Guest], occasion: Occasion, guest: Guest) {
     is_asked_for(occasion, other)
       and (guest.partner == other.person.id or guest.person.household == other.person.household)
   }
+}
+
+// "On their own" brings nobody, and "and their partners" brings no housemate. So someone who wasn't
+// asked for gets in only with an invited guest whose choice or clause says that it goes that far.
+pub proof fn nobody_comes_beyond_reach(guests: [Guest], occasion: Occasion, guest: Guest) {
+  require is_invited(guests, occasion, guest) and not is_asked_for(occasion, guest)
+  claim any other in guests {
+    is_invited(guests, occasion, other)
+      and (is_chosen_with(occasion, other, guest) or any it in occasion.clauses {
+        it.effect == :invite and it.names(other) and match it.reach {
+          :alone => false
+          :partner => guest.partner == other.person.id
+          :household =>
+            guest.partner == other.person.id or guest.person.household == other.person.household
+        }
+      })
+  }
+}
+
+// Someone who's excluded, or isn't invited for any other reason, brings nobody. Every invitation
+// would be the same if they weren't among the guests at all.
+pub proof fn the_uninvited_bring_nobody(
+  guests: [Guest],
+  fewer: [Guest],
+  occasion: Occasion,
+  guest: Guest,
+) {
+  require every it in fewer { guests.has(it) }
+  require every it in guests {
+    fewer.has(it) or occasion.excludes(it.person.id) or not is_invited(guests, occasion, it)
+  }
+
+  claim is_invited(fewer, occasion, guest) == is_invited(guests, occasion, guest)
+}
+
+// Excluding one person gets nobody in, and can only drop them, their partner or a housemate.
+pub proof fn an_exclusion_stays_close(
+  guests: [Guest],
+  before: Occasion,
+  after: Occasion,
+  id: PersonId,
+  guest: Guest,
+) {
+  require after.clauses == before.clauses and after.excludes(id)
+  require every other: PersonId {
+    other == id or after.choices.get(other) == before.choices.get(other)
+  }
+
+  spec is_close = guest.person.id == id or guest.partner == id or any it in guests {
+    it.person.id == id and it.person.household == guest.person.household
+  }
+
+  claim if is_invited(guests, after, guest) { is_invited(guests, before, guest) }
+  claim if is_invited(guests, before, guest) and not is_close { is_invited(guests, after, guest) }
+
+  // The exclusion takes away one person's own invitation, and no other.
+  prove every it in guests {
+    has_own_invitation(after, it) == (has_own_invitation(before, it) and it.person.id != id)
+  }
+
+  follows_the_rules(guests, before, guest)
+  follows_the_rules(guests, after, guest)
 }
 
 spec fn is_asked_for(occasion: Occasion, guest: Guest) -> Bool {
@@ -175,6 +277,18 @@ pub proof fn known_as_decides_nothing(
   require 0 <= at < guests.size and renamed.size == guests.size
   require every each in 0..guests.size { differ_only_in_known_as(guests[each], renamed[each]) }
   claim is_invited(renamed, occasion, renamed[at]) == is_invited(guests, occasion, guests[at])
+
+  // No clause tells anyone from their renamed self.
+  prove every each in 0..guests.size {
+    every it in occasion.clauses { it.names(renamed[each]) == it.names(guests[each]) }
+  }
+
+  prove every each in 0..guests.size {
+    has_own_invitation(occasion, renamed[each]) == has_own_invitation(occasion, guests[each])
+  }
+
+  follows_the_rules(guests, occasion, guests[at])
+  follows_the_rules(renamed, occasion, renamed[at])
 }
 
 spec fn differ_only_in_known_as(one: Guest, other: Guest) -> Bool {

@@ -57,6 +57,14 @@ test "someone who's excluded or left out brings nobody" {
   expect invited(party([cousins, Clause { ..cousins, effect: :leave_out }])) == ""
 }
 
+test "someone who's let back in brings the partner whom a higher clause asked for" {
+  left_out = Clause { ..cousins, effect: :leave_out }
+  alone = Clause { ..cousins, reach: :alone }
+  expect invited(party([cousins, left_out, alone])) == "Cal Dot Eve Pat"
+  expect invited(party([cousins, left_out], choices: [("Cal", :invite)])) == "Cal Pat"
+  expect invited(party([left_out, alone])) == "Cal Dot Eve"
+}
+
 test "leaving someone out doesn't take away their partner's own invitation" {
   clauses = [Clause { circle: :everyone }, Clause { ..cousins, effect: :leave_out }]
   expect invited(party(clauses)) == "Mum Aunt Pat Kit Flo Gus Hal"
