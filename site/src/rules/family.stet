@@ -1,6 +1,7 @@
 // Everyone the couple knows, and how they're linked. The two who are marrying are the hosts.
 import json { Json }
 import unicode
+import ./ancestry { ancestry_of }
 import ./couples { Couples }
 import ./person { Age, HouseholdId, Person, PersonId, max_parents }
 
@@ -61,28 +62,23 @@ pub fn Family.is_guest(self, id: PersonId) -> Bool {
 
 pub fn Family.partner_of(self, id: PersonId) -> PersonId? { @couples.partner_of(id) }
 
-pub fn Family.parents_of(self, id: PersonId) -> List<PersonId> { @find(id)?.parents else [] }
+pub fn Family.parents_of(self, id: PersonId) -> List<PersonId> {
+  claim every parent: PersonId { result.has(parent) == @is_parent(parent, id) }
+
+  @find(id)?.parents else []
+}
+
+pub spec fn Family.is_parent(self, parent: PersonId, child: PersonId) -> Bool {
+  any someone in @people { someone.id == child and someone.parents.has(parent) }
+}
 
 pub fn Family.children_of(self, id: PersonId) -> List<PersonId> {
   @people.filter(it => it.parents.has(id)).map(it => it.id)
 }
 
-// Maps a person and each of their ancestors to the number of generations between the two.
-pub fn Family.ancestry(self, id: PersonId) -> Map<PersonId, Int> {
-  var found = Map<PersonId, Int>(), waiting = Deque<(PersonId, Int)>()
-  waiting.push_back((id, 0))
-  while waiting.pop_front() is some((next, generations)) {
-    if found.has(next) { continue }
-    found[next] = generations
-    for parent in @parents_of(next) { waiting.push_back((parent, generations + 1)) }
-  }
-
-  found
-}
-
 // Nobody can be their own ancestor.
 pub fn Family.can_be_parent(self, parent: PersonId, child: PersonId) -> Bool {
-  @find(parent) is not none and not @ancestry(parent).has(child)
+  @find(parent) is not none and not ancestry_of(self, parent).has(child)
 }
 
 pub fn Family.groups(self) -> List<Text> {

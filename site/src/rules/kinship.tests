@@ -53,3 +53,11 @@ test "the couple's child is on both sides" {
   child = family.add(Details { name: "Cy", parents: [Side.first.host, Side.second.host] })
   expect kin_of(family, child).map(kin => kin.side) == [Side.first, :second]
 }
+
+test "someone who's related in two ways is the nearer, whichever parent comes first" {
+  var family = Family("Ada", "Bo")
+  niece = add_relative(edit family, 1, 2)
+  father = family.parents_of(Side.first.host)[0]
+  both = family.add(Details { name: "Cy", parents: each([niece, father], [father, niece]) })
+  expect kin_of(family, both) == [Kin { side: :first, relation: :sibling }]
+}

@@ -1,5 +1,6 @@
 // Puts one host's family in rows. The host is in the middle, with one parent's relatives to the
 // left and the other's to the right, so that lines seldom cross.
+import ../rules/ancestry { ancestry_of }
 import ../rules/family { Family }
 import ../rules/person { PersonId }
 
@@ -16,7 +17,7 @@ type Walk {
 
 // The oldest generation comes first.
 pub fn generations_of(family: Family, host: PersonId) -> List<List<Unit>> {
-  var walk = Walk { ancestry: family.ancestry(host) }
+  var walk = Walk { ancestry: ancestry_of(family, host) }
   walk.descend(family, host, 0, :right)
   walk.climb(family, host, 0, none)
   walk.rows.keys().sorted().filter_map(generation => walk.rows.get(generation))
