@@ -15,6 +15,7 @@ pub fn Couples.partner_of(self, id: PersonId) -> PersonId? { @partners.get(id) }
 pub fn Couples.separate(edit self, id: PersonId) {
   claim @partner_of(id) is none
   claim every one, other in old @partners { one == id or other == id or @partner_of(one) == other }
+  claim every one, other in @partners { (old self).partner_of(one) == other }
 
   partner = @partners.swap_remove(id) else return
   _ = @partners.swap_remove(partner)
@@ -24,6 +25,12 @@ pub fn Couples.separate(edit self, id: PersonId) {
 pub fn Couples.join(edit self, one: PersonId, other: PersonId) {
   require one != other
   claim @partner_of(one) == other and @partner_of(other) == one
+  claim every third: PersonId {
+    was = (old self).partner_of(third)
+    third == one
+      or third == other
+      or @partner_of(third) == if was == one or was == other { none } else { was }
+  }
 
   @separate(one)
   @separate(other)

@@ -116,9 +116,56 @@ pub spec fn Family.keeps(self, earlier: Family) -> Bool {
   }
 }
 
+// Since the earlier family, no pair has been made but the one that's named, and none has been
+// parted unless one of those two was in it.
+pub spec fn Family.changes_no_pair_but(
+  self,
+  earlier: Family,
+  id: PersonId,
+  partner: PersonId?,
+) -> Bool {
+  every one: PersonId {
+    (was, now) = (earlier.partner_of(one), @partner_of(one))
+    is_named = one == id or was == id or (partner is some(other) and (one == other or was == other))
+    now == was
+      or (is_named and now is none)
+      or (one == id and now == partner)
+      or (one == partner and now == id)
+  }
+}
+
+spec fn Family.can_pair(self, id: PersonId) -> Bool {
+  not is_host(id) and any someone in @people { someone.id == id }
+}
+
+// Everyone but this person is as they were, in the same household, and nobody has come or gone.
+pub spec fn Family.changes_nobody_but(self, earlier: Family, id: PersonId) -> Bool {
+  @people.size == earlier.people.size and every at, was in earlier.people {
+    @people[at].id == was.id and (was.id == id or @people[at] == was)
+  }
+}
+
+// This person is gone, and the rest are as they were, except for having them as parent or partner.
+pub spec fn Family.lacks_only(self, earlier: Family, id: PersonId) -> Bool {
+  keeps_the_others = @people.size == earlier.people.size - 1
+    and any gone in 0..earlier.people.size {
+      earlier.people[gone].id == id and every at, now in @people {
+        was = earlier.people[if at < gone { at } else { at + 1 }]
+        now == Person { ..was, parents: was.parents.filter(parent => parent != id) }
+      }
+    }
+
+  keeps_the_others and every one: PersonId {
+    was = earlier.partner_of(one)
+    @partner_of(one) == if one == id or was == id { none } else { was }
+  }
+}
+
 pub fn Family.add(edit self, details: Details) -> ignorable PersonId {
   claim @people.size == old @people.size + 1
   claim if details.partner is none { @keeps(old self) }
+  claim every at, was in old @people { @people[at] == was and was.id != result }
+  claim @changes_no_pair_but(old self, result, details.partner)
   claim @people.last() is some(added)
     and added.name == unicode.trim(details.name)
     and (details.is_tree_only or not added.is_tree_only)
@@ -134,6 +181,32 @@ pub fn Family.add(edit self, details: Details) -> ignorable PersonId {
 
 // A link that can't be made is left out, such as one to a person whom another tab has removed.
 pub fn Family.update(edit self, id: PersonId, details: Details) {
+  claim @changes_nobody_but(old self, id) and @changes_no_pair_but(old self, id, details.partner)
+  claim if details.partner == old @partner_of(id) { identical(@couples, old @couples) }
+  claim if old @partner_of(Side.first.host) == Side.second.host {
+    @partner_of(Side.first.host) == Side.second.host
+  }
+
+  // The pair that's asked for is made, or parted, unless a host would be in it.
+  claim if (old self).can_pair(id) {
+    match details.partner {
+      none => @partner_of(id) is none
+      some(other) => if other != id and (old self).can_pair(other) { @partner_of(id) == other }
+    }
+  }
+
+  // They get the age that's given, and share a home with just those whom the housemate lived with.
+  claim every edited in @people {
+    if edited.id == id {
+      edited.age == details.age and every other in old @people {
+        other.id == id
+          or (edited.household == other.household) == any housemate in old @people {
+            housemate.id == details.lives_with and housemate.household == other.household
+          }
+      }
+    }
+  }
+
   at = @people.find_where(it => it.id == id) else return
   @people[at].groups = []
   @people[at] = Person {
@@ -151,6 +224,11 @@ pub fn Family.update(edit self, id: PersonId, details: Details) {
 }
 
 pub fn Family.add_parent(edit self, parent: PersonId, child: PersonId) {
+  claim identical(@couples, old @couples) and @changes_nobody_but(old self, child)
+  claim every at, was in old @people {
+    @people[at] == Person { ..was, parents: @people[at].parents }
+  }
+
   at = @people.find_where(it => it.id == child) else return
   has_room = @people[at].parents.size < max_parents and not @people[at].parents.has(parent)
   if has_room and @can_be_parent(parent, child) { @people[at].parents.push(parent) }
@@ -174,6 +252,12 @@ pub fn Family.pair_if_single(edit self, one: PersonId, other: PersonId) {
 }
 
 pub fn Family.remove(edit self, id: PersonId) {
+  claim if is_host(id) or old @find(id) is none {
+    identical(self, old self)
+  } else {
+    @lacks_only(old self, id)
+  }
+
   if is_host(id) { return }
   at = @people.find_where(it => it.id == id) else return
   _ = @people.remove(at)

@@ -30,18 +30,33 @@ pub Occasion is Json
 pub fn Occasion.excludes(self, id: PersonId) -> Bool { @choices.get(id) == :exclude }
 
 pub fn Occasion.add_clause(edit self, added: Clause) {
+  claim identical(@choices, old @choices)
+
   @clauses.push(Clause { ..added, id: (@clauses.map(it => it.id).max() else 0) + 1 })
 }
 
 pub fn Occasion.replace_clause(edit self, changed: Clause) {
+  claim identical(@choices, old @choices)
+
   if @clauses.find_where(it => it.id == changed.id) is some(at) { @clauses[at] = changed }
 }
 
-pub fn Occasion.remove_clause(edit self, id: Int) { @clauses.retain(it => it.id != id) }
+pub fn Occasion.remove_clause(edit self, id: Int) {
+  claim identical(@choices, old @choices)
+
+  @clauses.retain(it => it.id != id)
+}
 
 // With no choice, the person goes back to following the clauses.
 pub fn Occasion.choose(edit self, id: PersonId, choice: Choice?) {
-  claim @choices.get(id) == choice
+  claim @choices.get(id) == choice and @changes_no_choice_but(old self, id)
 
   if choice is some(chosen) { @choices[id] = chosen } else { _ = @choices.swap_remove(id) }
+}
+
+// Nothing differs from the earlier occasion, unless it's the choice about this person.
+pub spec fn Occasion.changes_no_choice_but(self, earlier: Occasion, id: PersonId) -> Bool {
+  self == Occasion { ..earlier, choices: @choices } and every other: PersonId {
+    other == id or @choices.get(other) == earlier.choices.get(other)
+  }
 }

@@ -1,7 +1,7 @@
 // All that's saved about a wedding.
 import json { Json }
 import ./clause { Clause }
-import ./family { Family, Side }
+import ./family { Family, Side, is_host }
 import ./occasion { Capacity, Notice, Occasion }
 import ./person { PersonId }
 
@@ -46,6 +46,12 @@ pub fn Plan.add_occasion(
 
 // The choices by name are copied with the clauses, or someone who's excluded would be let back in.
 pub fn Plan.add_occasion_like(edit self, model_id: Int?, notice: Notice, capacity: Capacity?) {
+  claim @occasions.size == old @occasions.size + 1
+  claim every at, was in old @occasions { identical(@occasions[at], was) }
+  claim if old @occasions.first_where(it => it.id == model_id) is some(original) {
+    @occasions.last() is some(added) and identical(added.choices, original.choices)
+  }
+
   model = copy @occasions.first_where(it => it.id == model_id)
   id = @add_occasion(notice, capacity, model?.clauses else [])
   @change_occasion(id, it => it.choices = model?.choices else Map())
@@ -70,6 +76,15 @@ pub fn Plan.schedule(self) -> List<Occasion> {
 }
 
 pub fn Plan.remove_person(edit self, id: PersonId) {
+  claim if not is_host(id) and old @family.find(id) is not none {
+    @family.lacks_only(old @family, id)
+  }
+
+  claim @occasions.size == old @occasions.size
+  claim every at, was in old @occasions {
+    @occasions[at].changes_no_choice_but(was, id) and not @occasions[at].choices.has(id)
+  }
+
   @family.remove(id)
   for edit each in @occasions { each.choose(id, none) }
 }

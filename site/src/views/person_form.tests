@@ -91,3 +91,35 @@ test "the couple's own child is close family" {
   tab.click("Save")
   expect totals(tab) == "17 41 35 21"
 }
+
+fn addressees(tab: BrowserTab) -> List<Text> {
+  tab.visit("/#households")
+  tab.texts(css(".addressees"))
+}
+
+test "editing or removing someone leaves their partner excluded, and the other cards alone" {
+  cards = addressees(open_tab("/", browser: "untouched"))
+  (button, card) = each(("Edit details", "Tara Fox and Rex Dalton"), ("Remove Tara", "Rex Dalton"))
+  tab = open_form("Tara", button)
+  if button == "Edit details" {
+    tab.type("Name", "Tara Fox")
+    tab.click("Save")
+    tab.click("Close")
+  }
+
+  expect drawn_as(tab, "excluded") == "Rex"
+  choose(tab, "Rex", "Ceremony", "Invite by name")
+  expect addressees(tab) == cards.map(it => it.replace("Tara Rao and Rex Dalton", card))
+}
+
+test "a form that's open while another tab excludes and removes people undoes neither" {
+  editing = open_form("Rohan", "Edit details")
+  editing.type("Age on the day", "12")
+  other = open_tab("/")
+  choose(other, "Rohan", "Reception", "Exclude by name")
+  other.press_in(disc("Martin"), "enter")
+  other.click("Remove Martin")
+  editing.click("Save")
+  expect drawn_as(other, "excluded") == "Rex; Rohan, 12" and totals(other) == "16 40 33 20"
+  expect addressees(other).has("Usha Cole, Isha Cole and Rohan Cole")
+}
