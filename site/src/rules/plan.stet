@@ -1,7 +1,8 @@
 // All that's saved about a wedding.
 import json { Json }
+import unicode
 import ./clause { Clause }
-import ./family { Family, Side, is_host }
+import ./family { Details, Family, Side, is_host }
 import ./occasion { Capacity, Notice, Occasion }
 import ./person { PersonId }
 
@@ -73,6 +74,32 @@ pub fn Plan.schedule(self) -> List<Occasion> {
       it.notice.starts?.ms_since_midnight() else 0,
     )
   })
+}
+
+// The family spells a group as its members do, but a clause's group may have none left. Its
+// spelling has to be kept too, or a rule about "Choir" would miss someone who's then put in
+// "choir".
+pub fn Plan.spell_as_in_clauses(self, typed: [Text]) -> List<Text> {
+  spellings = @occasions
+    .flat_map(it => it.clauses)
+    .filter_map(it => if it.circle is :group(name) { copy name } else { none })
+  typed.map(name => {
+    if spellings.has(name) { return copy name }
+    spellings.first_where(it => unicode.name_key(it) == unicode.name_key(name)) else name
+  })
+}
+
+pub fn Plan.add_person(edit self, details: Details) -> ignorable PersonId {
+  claim identical(@occasions, old @occasions)
+
+  @family.add(Details { ..details, groups: @spell_as_in_clauses(details.groups) })
+}
+
+pub fn Plan.update_person(edit self, id: PersonId, details: Details) {
+  claim identical(@occasions, old @occasions) and @family.changes_nobody_but(old @family, id)
+  claim @family.changes_no_pair_but(old @family, id, details.partner)
+
+  @family.update(id, Details { ..details, groups: @spell_as_in_clauses(details.groups) })
 }
 
 pub fn Plan.remove_person(edit self, id: PersonId) {

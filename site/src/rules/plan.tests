@@ -14,3 +14,11 @@ test "the schedule goes by date and then time, with undated occasions last" {
 
   expect plan.schedule().map(it => it.notice.name) == ["Drinks", "Lunch", "Dance", "Ceremony"]
 }
+
+test "a group is spelled as a clause has it, and two clauses' spellings are both kept" {
+  var plan = Plan("Ada", "Bo")
+  clauses = ["Choir", "Work", "work"].map(name => Clause { circle: :group(name) })
+  plan.add_occasion(Notice { name: "Tea" }, none, clauses)
+  expect plan.spell_as_in_clauses([" CHOIR ", "Work", "work", "Golf", " "])
+    == ["Choir", "Work", "work", "Golf", " "]
+}

@@ -17,7 +17,10 @@ pub view FriendsDialog(on.close) {
 
   fn save(added: [List<Text>], joined: [Text]) {
     message = if @expected.newcomers == 0 { "Done. Nobody was new." } else { "Added {@how_many}." }
-    wedding.change(it => add_households(edit it.family, added, joined))
+    wedding.change(it => {
+      spelled = it.spell_as_in_clauses(joined)
+      add_households(edit it.family, added, spelled)
+    })
 
     // Another tab may just have added a namesake.
     if @is_ambiguous { return }

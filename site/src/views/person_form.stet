@@ -37,9 +37,9 @@ pub view PersonDialog() {
 
 fn save(subject: Subject, details: Details) {
   wedding.change(it => match subject {
-    :newcomer => _ = it.family.add(details)
-    :new_parent_of(child) => it.family.add_parent(it.family.add(details), child)
-    :existing(id) => it.family.update(id, details)
+    :newcomer => _ = it.add_person(details)
+    :new_parent_of(child) => it.family.add_parent(it.add_person(details), child)
+    :existing(id) => it.update_person(id, details)
   })
 
   if subject is not :existing(_) { toasts.show("Added {details.name}.") }

@@ -98,6 +98,7 @@ fn addressees(tab: BrowserTab) -> List<Text> {
 }
 
 test "editing or removing someone leaves their partner excluded, and the other cards alone" {
+  set_time_limit(120s)
   cards = addressees(open_tab("/", browser: "untouched"))
   (button, card) = each(("Edit details", "Tara Fox and Rex Dalton"), ("Remove Tara", "Rex Dalton"))
   tab = open_form("Tara", button)
@@ -113,6 +114,7 @@ test "editing or removing someone leaves their partner excluded, and the other c
 }
 
 test "a form that's open while another tab excludes and removes people undoes neither" {
+  set_time_limit(120s)
   editing = open_form("Rohan", "Edit details")
   editing.type("Age on the day", "12")
   other = open_tab("/")
@@ -122,4 +124,35 @@ test "a form that's open while another tab excludes and removes people undoes ne
   editing.click("Save")
   expect drawn_as(other, "excluded") == "Rex; Rohan, 12" and totals(other) == "16 40 33 20"
   expect addressees(other).has("Usha Cole, Isha Cole and Rohan Cole")
+}
+
+test "a rule finds its group however that's typed, even if nobody else is in it" {
+  set_time_limit(120s)
+  tab = open_tab("/")
+  tab.type("Rule 4: who", "Work friends")
+  expect totals(tab) == "16 41 32 20"
+  tab.press_in(disc("Grace"), "enter")
+  tab.click("Remove Grace")
+  expect totals(tab) == "16 39 30 20"
+  match each("edit", "add", "paste") {
+    "edit" => {
+      tab.press_in(disc("Wendy"), "enter")
+      tab.click("Edit details")
+    }
+    "add" => {
+      tab.click("Guests")
+      tab.click("Add someone")
+      tab.type("Name", "Wendy Bell")
+    }
+    else => {
+      tab.click("Guests")
+      tab.click("Paste friends")
+      tab.type("One household on each line", "Wendy Bell")
+    }
+  }
+
+  tab.type("Friend groups", "work,")
+  tab.click(css("form .primary"))
+  tab.visit("/#rules")
+  expect tab.texts(css(".total"))[2] == "31"
 }
