@@ -13,6 +13,8 @@ pub fn from_fragment(fragment: Str) -> Invitation? {
   json.try_decode<Invitation>(try decoded.utf8())
 }
 
+pub proof fn link_reads_back(shown: Invitation) { claim from_fragment(to_fragment(shown)) == shown }
+
 test "an invitation reads back from its link" (shown: Invitation) {
   expect from_fragment(to_fragment(shown)) == shown
 }

@@ -25,8 +25,46 @@ fn Audience.includes(self, guest: Guest) -> Bool {
 }
 
 pub fn recipients(guests: [Guest], is_by_household: Bool) -> List<Recipient> {
+  // Each guest has a recipient, and nobody has two.
+  claim every guest in guests {
+    any recipient in result { recipient.audience.includes(guest) }
+  }
+
+  claim every guest in guests {
+    every later in 0..result.size {
+      every earlier in 0..later {
+        not (result[earlier].audience.includes(guest) and result[later].audience.includes(guest))
+      }
+    }
+  }
+
+  // A recipient is a whole household or a single guest, as was asked, and has just their names.
+  claim every recipient in result {
+    (recipient.audience is :household(_)) == is_by_household
+      and not recipient.names.is_empty()
+      and recipient.names == names_in(guests, recipient.audience)
+  }
+
   var members = Map<Audience, List<Text>>()
-  for guest in guests {
+  for done, guest in guests {
+    invariant every audience, _ in members { (audience is :household(_)) == is_by_household }
+    invariant every _, names in members { not names.is_empty() }
+    invariant every audience: Audience {
+      if (audience is :household(_)) == is_by_household {
+        (members.get(audience) else []) == names_in(guests[..done], audience)
+      }
+    }
+
+    invariant every it in guests[..done] {
+      members.has(
+        if is_by_household {
+          Audience.household(it.person.household)
+        } else {
+          :individual(it.person.id)
+        }
+      )
+    }
+
     audience: Audience = if is_by_household {
       :household(guest.person.household)
     } else {
@@ -66,6 +104,24 @@ pub fn invitation_for(
     any occasion in occasions { attending(guests, occasion, audience).has(name) }
   }
 
+  // And it's addressed to every one of those, once, so a card with an entry is never to nobody.
+  claim every guest in guests {
+    if audience.includes(guest) and may_attend_any(guests, occasions, guest) {
+      result.addressees.has(guest.person.name)
+    }
+  }
+
+  claim result.addressees.size
+    == guests.count(it => audience.includes(it) and may_attend_any(guests, occasions, it))
+  claim result.addressees.is_empty() == result.entries.is_empty()
+  claim every entry in result.entries {
+    every name in entry.names { result.addressees.has(name) }
+  }
+
+  // It has each such occasion once, even if two have the same notice.
+  claim result.entries.size == occasions.count(it => may_any_attend(guests, it, audience))
+  claim result.hosts == hosts
+
   addressees = guests
     .filter(it => audience.includes(it))
     .filter(it => occasions.any(occasion => is_invited(guests, occasion, it)))
@@ -78,6 +134,8 @@ pub fn invitation_for(
 
 fn attending(guests: [Guest], occasion: Occasion, audience: Audience) -> List<Text> {
   claim result.is_empty() != may_any_attend(guests, occasion, audience)
+  claim result.size
+    == guests.count(it => audience.includes(it) and is_invited(guests, occasion, it))
   claim every guest in guests {
     if audience.includes(guest) and is_invited(guests, occasion, guest) {
       result.has(guest.person.name)
@@ -99,4 +157,12 @@ spec fn may_any_attend(guests: [Guest], occasion: Occasion, audience: Audience) 
   any guest in guests {
     audience.includes(guest) and is_invited(guests, occasion, guest)
   }
+}
+
+spec fn may_attend_any(guests: [Guest], occasions: [Occasion], guest: Guest) -> Bool {
+  any occasion in occasions { is_invited(guests, occasion, guest) }
+}
+
+spec fn names_in(guests: [Guest], audience: Audience) -> [Text] {
+  guests.filter(it => audience.includes(it)).map(it => it.person.name)
 }

@@ -1,5 +1,5 @@
 import codec
-import test_tabs { css, open_tab }
+import test_tabs { css, open_blank_tab, open_tab }
 import ./reading { choose }
 
 with test_tabs
@@ -46,6 +46,26 @@ test "a link opens in a guest's own browser, and holds nothing but their card" {
   expect phone.texts(css(".addressees, h2, h3"))
     == ["Grace Liu and Hugo Brandt", "Priya & Theo", "Ceremony"]
   expect phone.count(css("a, button")) == 0
+}
+
+test "every guest is on just one card, and its link holds that card" {
+  set_time_limit(120s)
+  tab = open_tab("/#households")
+  tab.click(each("By household", "By guest"))
+  phone = open_blank_tab(browser: "phone")
+  var addressed = List<Text>()
+  for at in 1..=tab.count(css(".household")) {
+    card = ".household:nth-child({at})"
+    link = tab.attribute(css("{card} a"), "href") else panic("there's no link")
+    phone.visit("/{link}")
+    expect phone.texts(css("main")) == tab.texts(css("{card} .invitation"))
+    addressed += phone.texts(css(".addressees"))[0]
+      .replace(" and ", ", ")
+      .split_text(", ")
+      .map(it => Text(it))
+  }
+
+  expect addressed.size == 41 and Set.of(addressed).size == 41
 }
 
 test "a link that was cut short says so" {
