@@ -2,6 +2,7 @@ import ./family { Details, Family }
 import ./fixtures { cousins, party, small_family }
 import ./guests { guests_of }
 import ./occasion { Choice }
+import ./pencil { invited_by_hand }
 
 const no_children = Clause { effect: :leave_out, circle: :everyone, ages: :under, age_limit: 12 }
 
@@ -70,38 +71,6 @@ test "leaving someone out doesn't take away their partner's own invitation" {
   expect invited(party(clauses)) == "Mum Aunt Pat Kit Flo Gus Hal"
 }
 
-// Goes down the clauses as a person with a pencil would, writing names in and crossing them out.
-fn invited_by_hand(everyone: [Guest], occasion: Occasion) -> Text {
-  var own = List.filled(everyone.size, false)
-  for at, guest in everyone {
-    for each in occasion.clauses {
-      if each.names(guest) { own[at] = each.effect == :invite }
-    }
-
-    if occasion.choices.get(guest.person.id) is some(choice) { own[at] = choice != :exclude }
-  }
-
-  var names = List<Text>()
-  for guest in everyone {
-    var is_on = false
-    for each in occasion.clauses {
-      if each.names(guest) { is_on = each.effect == :invite }
-      for at, other in everyone {
-        if own[at] and each.carries(other, guest) { is_on = true }
-      }
-    }
-
-    if guest.partner is some(id) and occasion.choices.get(id) == :invite_with_partner {
-      is_on = true
-    }
-
-    if occasion.choices.get(guest.person.id) is some(choice) { is_on = choice != :exclude }
-    if is_on { names.push(guest.person.name) }
-  }
-
-  names.join(" ")
-}
-
 type FewIds = Int where 0 <= it <= 13
 
 test "any rules invite the same people as they do by hand" (
@@ -110,7 +79,8 @@ test "any rules invite the same people as they do by hand" (
 ) {
   var generated = party(clauses)
   for (id, choice) in choices { generated.choose(PersonId(id), choice) }
-  expect invited(generated) == invited_by_hand(guests_of(small_family()), generated)
+  expect invited(generated)
+    == invited_by_hand(small_family(), generated).map(it => it.name).join(" ")
 }
 
 test "editing what people are known as never changes who's invited" (
