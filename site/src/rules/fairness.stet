@@ -64,6 +64,15 @@ fn invited_ahead_of(guests: [Guest], occasion: Occasion, tie: Tie, guest: Guest)
     .map(other => other.person.id)
 }
 
+pub fn invited_to_nothing(guests: [Guest], occasions: [Occasion]) -> List<Guest> {
+  claim every guest in result { guests.has(guest) }
+  claim every guest in guests {
+    result.has(guest) == every occasion in occasions { not is_invited(guests, occasion, guest) }
+  }
+
+  guests.filter(guest => not occasions.any(it => is_invited(guests, it, guest)))
+}
+
 fn Tie.links(self, guest: Guest, other: Guest) -> Bool {
   match self {
     :couple => guest.is_partner_of(other)

@@ -19,6 +19,7 @@ pub fn guest_list(guests: [Guest], occasion: Occasion) -> List<Guest> {
 
 pub fn count_heads(guests: [Guest], occasion: Occasion) -> HeadCount {
   claim result.adults + result.children == guest_list(guests, occasion).size
+  claim result.total() == guests.count(it => is_invited(guests, occasion, it))
   claim result.children == guest_list(guests, occasion).count(it => it.person.age is some(0..=17))
 
   invited = guest_list(guests, occasion)

@@ -36,7 +36,9 @@ pub fn relation_by_hand(family: Family, host: PersonId, id: PersonId) -> Relatio
   if share(hosts.flat_map(it => it), theirs.flat_map(it => it)) { :other } else { none }
 }
 
-pub fn share(some_ids: [PersonId], others: [PersonId]) -> Bool { some_ids.any(it => others.has(it)) }
+pub fn share(some_ids: [PersonId], others: [PersonId]) -> Bool {
+  some_ids.any(it => others.has(it))
+}
 
 pub fn guests_by_hand(family: Family) -> List<Person> {
   family.people[2..].filter(it => not it.is_tree_only)

@@ -84,6 +84,27 @@ fn comes_in_own_right(occasion: Occasion, guest: Guest) -> Bool {
   occasion.clauses.last_where(it => it.names(guest))?.effect == :invite
 }
 
+// The reason that's given for a verdict is true of the guest.
+pub proof fn reasons_are_true(guests: [Guest], occasion: Occasion, guest: Guest) {
+  spec choice = occasion.choices.get(guest.person.id)
+
+  claim match decide(guests, occasion, guest) {
+    :chosen => choice is some(:invite | :invite_with_partner)
+    :excluded => choice == :exclude
+    :chosen_with(id) => guest.partner == id and occasion.choices.get(id) == :invite_with_partner
+    :named(at) => occasion.clauses.get(at) is some(it) and it.effect == :invite and it.names(guest)
+    :left_out(at) =>
+      occasion.clauses.get(at) is some(it) and it.effect == :leave_out and it.names(guest)
+    :carried(at, id) => occasion.clauses.get(at) is some(it)
+      and any carrier in guests { carrier.person.id == id and it.carries(carrier, guest) }
+    :too_young(at) => occasion.clauses.get(at) is some(it)
+      and it.ages == :at_least
+      and not it.admits(guest.person.age)
+      and asks_for(guests, occasion, Clause { ..it, ages: :all_ages }, guest)
+    :unmentioned => every it in occasion.clauses { not asks_for(guests, occasion, it, guest) }
+  }
+}
+
 // Nobody is brought along by someone who isn't invited.
 pub proof fn carriers_are_invited(guests: [Guest], occasion: Occasion, guest: Guest) {
   claim if decide(guests, occasion, guest) is :carried(_, id) | :chosen_with(id) {

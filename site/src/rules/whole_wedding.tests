@@ -1,5 +1,6 @@
 // Follows made-up weddings from their people and rules to their counts, flags and cards.
 import random
+import ./balance { overlooked_kin }
 import ./clause { Ages, Circle, Clause, Reach }
 import ./fairness { Flag, Tie, flags_for }
 import ./family { Details, Family, Side }
@@ -133,6 +134,23 @@ test "the guest list, head count and flags are as they are by hand" (seed: u32) 
       }
 
       expect flags_for(guests, occasion, tie) == flags
+    }
+  }
+}
+
+test "a side is overlooked just when it is by hand" (seed: u32) {
+  (family, occasions) = make_up_wedding(seed)
+  overlooked = overlooked_kin(guests_of(family), occasions[0])
+  relations = [guests_by_hand(family), invited_by_hand(family, occasions[0])].map(people => {
+    Side.all.map(side => people.filter_map(it => relation_by_hand(family, side.host, it.id)))
+  })
+
+  (known, invited) = (relations[0], relations[1])
+  for relation in Relation.all {
+    for at, side in Side.all {
+      is_uneven =
+        known[at].has(relation) and not invited[at].has(relation) and invited[1 - at].has(relation)
+      expect overlooked.count(it => it == Kin { side, relation }) == if is_uneven { 1 } else { 0 }
     }
   }
 }

@@ -1,8 +1,7 @@
 // Everything that might hurt someone's feelings, across all the occasions.
 import icons { Icon }
 import ../rules/balance { overlooked_kin }
-import ../rules/fairness { Tie, flags_for }
-import ../rules/verdict { is_invited }
+import ../rules/fairness { Tie, flags_for, invited_to_nothing }
 import ../wedding
 import ../words
 import ./flag_row { FlagRow }
@@ -61,9 +60,7 @@ view UnevenSides() {
 }
 
 view Forgotten() {
-  live found = wedding.guests.filter(
-    guest => not wedding.occasions.any(it => is_invited(wedding.guests, it, guest))
-  )
+  live found = invited_to_nothing(wedding.guests, wedding.occasions)
 
   <Topic
     title="Invited to nothing"
