@@ -33,9 +33,10 @@ pub fn ancestry_of(family: Family, id: PersonId) -> Map<PersonId, Int> {
     invariant 0 <= served and queued.size == served + waiting.size and queued[0] == (id, 0)
     invariant every at in 0..waiting.size { waiting[at] == queued[served + at] }
     invariant every (ancestor, height) in queued { is_above(family, ancestor, id, height) }
-    invariant every ancestor, height in found { is_above(family, ancestor, id, height) }
     invariant is_in_order(found, queued, served)
     invariant every at in 0..served { is_within(found, queued[at].0, queued[at].1) }
+
+    // The parents of everyone who's been found have been queued, so nobody is missed.
     invariant every child, height in found {
       every parent: PersonId {
         if family.is_parent(parent, child) { queued.has((parent, height + 1)) }
@@ -43,7 +44,6 @@ pub fn ancestry_of(family: Family, id: PersonId) -> Map<PersonId, Int> {
     }
 
     prove queued[served] == (next, generations)
-    prove is_above(family, next, id, generations)
     spec served += 1
     prove every at in 0..waiting.size { waiting[at] == queued[served + at] }
     if found.has(next) { continue }
@@ -52,7 +52,6 @@ pub fn ancestry_of(family: Family, id: PersonId) -> Map<PersonId, Int> {
     parents = family.parents_of(next)
     for done, parent in parents {
       invariant queued.size == served + waiting.size and queued.size == before.size + done
-      invariant every at in 0..waiting.size { waiting[at] == queued[served + at] }
       invariant every at in 0..before.size { queued[at] == before[at] }
       invariant every at in before.size..queued.size {
         queued[at] == (parents[at - before.size], generations + 1)
@@ -62,9 +61,6 @@ pub fn ancestry_of(family: Family, id: PersonId) -> Map<PersonId, Int> {
       spec queued += [(parent, generations + 1)]
     }
 
-    prove every at in 0..parents.size { queued[before.size + at] == (parents[at], generations + 1) }
-    prove every parent in parents { is_above(family, parent, id, generations + 1) }
-    prove every parent in parents { queued.has((parent, generations + 1)) }
     prove every entry in before { queued.has(entry) }
   }
 

@@ -56,6 +56,7 @@ fn relation_to(family: Family, host: PersonId, id: PersonId) -> Relation? {
   var ways = List<(Int, Int)>()
   own_ancestry = ancestry_of(family, id)
   for ancestor, down in own_ancestry {
+    // Each way is a real one, and each shared ancestor that's been seen has given theirs.
     invariant every way in ways { meet_at(family, host, id, way.0, way.1) }
     invariant every shared, below in own_ancestry {
       if not _rest.has(shared) and hosts_ancestry.get(shared) is some(above) {
@@ -76,7 +77,6 @@ fn relation_to(family: Family, host: PersonId, id: PersonId) -> Relation? {
 
   (up, down) = try ways.min_by(way => way.0 + way.1)
   prove meet_at(family, host, id, up, down) and relation_at(up, down).means(up, down)
-  prove every way in ways { up + down <= way.0 + way.1 }
   relation_at(up, down)
 }
 
