@@ -1,4 +1,5 @@
 import test_tabs { css, open_tab }
+import ../rules/kinship { Relation }
 import ./reading { drawn_as, totals }
 
 with test_tabs
@@ -73,4 +74,44 @@ test "each phrase about ages means what it says" {
   expect totals(tab) == "6 41 34 20"
   tab.type("Rule 2: ages", "if they’re under")
   expect totals(tab) == "35 41 34 20" and tab.is_visible("Rule 2 leaves out 6")
+}
+
+// Dan and Freya are each drawn in two places.
+test "each phrase about people finds just them, and on their own they bring nobody" {
+  tab = open_tab("/")
+  for _ in 0..3 { tab.click("Remove rule 1") }
+  tab.type("Rule 1: with whom", "on their own")
+  for (phrase, names) in [
+    ("parents", "Helen; Meena; Peter; Raj"),
+    ("siblings", "Alice; Arjun; Ben"),
+    ("grandparents", "June; Kamala; Leela; Walter"),
+    ("aunts and uncles", "Ruth; Sunil; Usha"),
+    ("nieces and nephews", "Finn, 5; Kai, 3; Zoe, 7"),
+    ("first cousins", "Freya; Freya; Isha, 15; Nikhil; Owen; Rohan, 10; Tara"),
+    ("cousins’ children", "Lucas, 13; Mila, 4; Poppy, 9"),
+    ("close family", "Alice; Arjun; Ben; Helen; June; Kamala; Leela; Meena; Peter; Raj; Walter"),
+    ("all friends", "Dan; Dan; Freya; Freya; Grace; Nora; Sofia; Wendy"),
+  ] {
+    tab.type("Rule 1: who", phrase)
+    expect drawn_as(tab, "invited") == names and drawn_as(tab, "brought") == ""
+  }
+}
+
+test "the relations that the sample lacks have the right words too" {
+  expect [
+    Relation.child,
+    :grandchild,
+    :great_aunt_or_uncle,
+    :parents_cousin,
+    :second_cousin,
+    :other,
+  ].map(it => phrases.circle_text(:relatives(it)))
+    == [
+      "our children",
+      "grandchildren",
+      "great-aunts and uncles",
+      "parents’ cousins",
+      "second cousins",
+      "other relatives",
+    ]
 }
