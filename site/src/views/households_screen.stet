@@ -20,6 +20,7 @@ pub view HouseholdsScreen() {
     <hgroup>
       <h2>"What each {if @is_by_household { "household" } else { "guest" }} sees"</h2>
       <p>"A link holds that one card and nothing else. If the card changes, send a new link."</p>
+      <p>"Print on one side of the paper, or each card will have someone else’s on its back."</p>
     </hgroup>
     <div class="segmented end" role="group" aria-label="Cards">
       <button aria-pressed={@is_by_household} on.click={@is_by_household = true}>
