@@ -16,7 +16,7 @@ It opens on a sample wedding. Play with that, or choose **Start your own wedding
 - **Rules** has each event's head count and rules. Change any part of a sentence, drag rules into order, or point at one to light up its people. Click a person to see why they're invited, to invite or exclude them by name, or to add their relatives.
 - **Guests** is a table of everyone against every event. Paste in a list of friends there, or download a CSV.
 - **Fairness** lists split couples, siblings who are treated differently, relatives who are invited on only one side, and guests who are invited to nothing.
-- **Households** has a card for each household or each guest, to print or to send as a link.
+- **Households** has a card for each household or each guest, to print or to send as a link. Each card starts a new page, so print on one side of the paper.
 
 Changes can be undone until you leave the page, or change the wedding in another tab. The folder button downloads and opens backups.
 
@@ -50,41 +50,69 @@ A name can't always settle who's meant:
 The brief left these open, and this is what the page does.
 
 - An invitation is carried one step, so a cousin brings a partner, but not the partner's flatmate. "And their households" includes a partner who lives elsewhere.
+- Someone who's left out or excluded brings nobody. If they're let back in, by name or by a lower rule that says "on their own", the higher rule that asked for their partner or household brings those again.
 - A rule's age limit holds for those who are brought along too. Someone with no age is never under a limit. Head counts call anyone under 18 a child.
-- Relations follow parents, and one shared parent makes siblings. So an uncle by marriage comes as a partner.
+- Relations follow parents, and one shared parent makes siblings. So an uncle by marriage comes as a partner. Someone who's related to one of the couple in two ways counts as the nearer, or as just one of them if they're equally near.
 - The couple aren't guests, and aren't counted. Nor is someone who's "only on the tree", who links relatives but brings nobody. An uncle's widow therefore has to be invited by name, and Fairness lists her if she's invited to nothing.
+- A group keeps the spelling that its members or a rule already have, so a rule about "Choir" finds someone who's put in "choir".
 - A household's card says whom an event is for, if it isn't for all of them. To keep even that from a guest, send cards by guest.
 - A link holds its card and nothing else. It isn't encrypted, can't be taken back, and doesn't follow later changes. It works for guests once the page is hosted where they can reach it.
 
 ## What's proved
 
-These hold for any family and any rules. The claims are in site/src/rules.
+These hold for any family and any rules. The claims are in site/src/rules. They're about what those functions return, so they don't cover what's drawn, or that the page calls them, or that a call ends.
 
-| Rule | File |
+| Who's invited | File |
 |-|-|
+| The guests are everyone but the couple and those who are only on the tree. | family, guests |
+| Everyone who's linked to one of the couple by descent or a shared ancestor is a relative on that side, and nobody else is. Their relation, such as first cousin, is that of a shortest way between the two. | ancestry, kinship |
+| A rule names just those of its relation and side, or its group, who are within its age limit. | clause |
+| Just those are invited whom the three steps above say. | verdict |
 | Someone who's excluded by name is never invited, whatever their partner or a rule says. A guest who's invited by name always is. | verdict |
 | A rule invites those whom it names, and the partners or households that it says, within its age limit, unless an exclusion or a lower rule stops it. | verdict |
-| Nobody is invited unless they, their partner or a housemate were asked for, and nobody comes with someone who isn't invited. | verdict |
+| Someone who wasn't asked for gets in only with an invited guest whose rule or choice reaches them. So "on their own" brings nobody, and "and their partners" brings no other housemate. | verdict |
+| Someone who's excluded, or otherwise uninvited, brings nobody: every invitation is what it would be if they weren't a guest. | verdict |
+| Excluding someone gets nobody in, and can drop only them, their partner or a housemate. | verdict |
 | Only a choice by name gets in a child who's too young for every inviting rule, or anyone whom the lowest rule leaves out. | verdict |
+| The choice, rule or companion that's given as a reason does apply to the guest. | verdict |
 | Guest lists that differ only in what people are known as get the same invitations. | verdict |
-| A guest is flagged whenever they aren't invited and their partner or a sibling is, and only then. | fairness |
+
+| Counts, flags and cards | File |
+|-|-|
 | A head count has each invited guest exactly once, and nobody else. | family, guests, head_count |
+| A guest is flagged whenever they aren't invited and their partner or a sibling is, and only then. | fairness |
+| "Invited to nothing" lists just the guests who are. | fairness |
+| Each guest belongs to just one card, which is their household's or their own. | invitation |
+| A card is addressed to just those of its people who are invited to something. If it has an event, it has an addressee. | invitation |
 | A card mentions every event that someone it's for may attend, and no other. Each event has just the names of those of them who may. | invitation |
+| A card reads back unchanged from its link. | guest_link |
+
+| Changes | File |
+|-|-|
+| Editing someone changes nobody else's details or household, and no rule or choice by name. They then live with just the household that was chosen. | family, plan |
+| Adding or editing someone makes no pair but the one that's asked for, and parts none unless one of those two was in it. An edit can't part the couple. | couples, family |
+| Removing someone takes away only them, their own pair, their place as a parent and the choices about them. | family, plan |
+| A choice about one person changes no other choice, and nor does adding, changing or removing a rule. An event that starts from another has its exclusions. | occasion, plan |
 | A paste never adds anyone with a name of two or more words that someone else has. | pasted_names |
 | A rule about "all friends", at any age, names everyone whom a paste adds. | pasted_names |
 | A paste never removes or renames anyone, splits a pair, or takes anyone out of a household or a group. It isn't given the choices by name, so it can't undo an exclusion. | pasted_names, family |
-| Nobody is in two couples. | couples |
+| Nobody is listed twice, or is in two couples. | family, couples |
+
+A change can still alter who's invited, as when it removes the aunt who made someone a cousin.
+
+## What's checked as the page runs
+
+A backup or a saved wedding is refused if it lists someone twice, has half a couple, lacks one of the two who are marrying, or repeats an event's or a rule's id. Its parents aren't checked, so one that's edited by hand can give someone three, or make a loop.
 
 ## What's only tested
 
-- Which people a rule names: working out who's a first cousin, and matching sides, groups and ages. So is keeping the couple and those who are only on the tree off the list.
-- Which spellings are the same name, and the rest of pasting: that new people are added, the households, pairs and groups that people join, and stopping at a name that several have.
-- That editing what someone is known as leaves their relatives, household and groups alone, and where that name is shown.
-- The reasons that are given, uneven sides, and who's invited to nothing.
-- Editing the family, laying out its trees, and putting a card in a link.
+- That the proved parts fit together. Made-up weddings of six generations are followed to their guest lists, counts, flags and cards, and compared with a pencil model that calls none of the rules' code. The same tests cover uneven sides, and the order of a card's events.
+- Which words in a rule's menus stand for which meaning, and how reasons are worded.
+- Which spellings are the same name or group, and the rest of pasting: that new people are added, the households, pairs and groups that people join, and stopping at a name that several have.
+- That an edit saves the person's own name, parents and groups, and makes nobody their own ancestor. So is that editing what someone is known as leaves their relatives, household and groups alone, and where that name is shown.
+- Printing. test/print.mjs has Chromium print the cards to PDF, and reads back each page: it has one card or part of one, and nothing else. `stet test --scripts` runs it. Other browsers may break pages differently.
+- Laying out the trees, and that a link holds nothing besides its card.
 - All that the page draws, and its forms, saving, undo, backups and CSV. Page tests compare these with figures that were worked out by hand.
-
-Printing isn't tested.
 
 ## The code
 
