@@ -105,6 +105,7 @@ test "a printout has the cards that were found, and nothing else that's on the s
     "By guest",
     "Copy link",
     "Print",
+    "Print on one side of the paper, or each card will have someone else’s on its back.",
   ]
   expect others.filter(it => tab.is_visible(it)) == others
   tab.set_printing(true)
