@@ -106,7 +106,7 @@ A backup or a saved wedding is refused if it lists someone twice, has half a cou
 
 ## What's only tested
 
-- That the proved parts fit together. Made-up weddings of six generations are followed to their guest lists, counts, flags and cards, and compared with a pencil model that calls none of the rules' code. The same tests cover uneven sides, and the order of a card's events.
+- That the proved parts fit together. Made-up weddings of six generations are followed to their guest lists, counts, flags and cards, and compared with a pencil model that works out relatives and invitations for itself. The same tests cover uneven sides, and the order of a card's events.
 - Which words in a rule's menus stand for which meaning, and how reasons are worded.
 - Which spellings are the same name or group, and the rest of pasting: that new people are added, the households, pairs and groups that people join, and stopping at a name that several have.
 - That an edit saves the person's own name, parents and groups, and makes nobody their own ancestor. So is that editing what someone is known as leaves their relatives, household and groups alone, and where that name is shown.
