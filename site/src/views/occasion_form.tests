@@ -38,3 +38,26 @@ test "with every event removed, a new one can still be added" {
   tab.click("Save")
   expect totals(tab) == "0"
 }
+
+test "saving an event's room keeps the place that another tab has given it" {
+  (editing, other) = (open_tab("/"), open_tab("/"))
+  for each in [editing, other] { each.click("Edit event") }
+  other.type("Place", "The Barn")
+  other.click("Save")
+  editing.type("Room for how many guests", "50")
+  editing.click("Save")
+  expect other.is_visible("16 of 50 left")
+  other.click("Edit event")
+  expect other.value("Place") == "The Barn"
+}
+
+test "an event's form keeps what was typed when another tab removes or renames the event" {
+  (editing, other) = (open_tab("/"), open_tab("/"))
+  for each in [editing, other] { each.click("Edit event") }
+  editing.type("Place", "The Barn")
+  other.type("Name", "Party")
+  other.click(each("Save", "Remove event"))
+  expect editing.is_disabled("Save") and editing.is_disabled("Remove event")
+  expect editing.value("Place") == "The Barn"
+  expect editing.is_visible("Another tab has removed or renamed this event, so it can’t be saved.")
+}

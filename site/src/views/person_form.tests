@@ -1,5 +1,5 @@
 import test_tabs { BrowserTab, css, open_tab }
-import ./reading { choose, disc, drawn_as, totals }
+import ./reading { choose, disc, drawn_as, start_afresh, totals }
 
 with test_tabs
 
@@ -155,4 +155,32 @@ test "a rule finds its group however that's typed, even if nobody else is in it"
   tab.click(css("form .primary"))
   tab.visit("/#rules")
   expect tab.texts(css(".total"))[2] == "31"
+}
+
+test "saving an age keeps the partner, home and group that another tab has given someone" {
+  set_time_limit(120s)
+  editing = open_form("Wendy", "Edit details")
+  other = open_tab("/#guests")
+  other.click("Paste friends")
+  other.type("Friend groups", "University,")
+  other.type("One household on each line", "Wendy Adams & Ivo Marek")
+  other.click("Add 1 friend")
+  editing.type("Age on the day", "40")
+  editing.click("Save")
+  expect totals(editing) == "16 42 36 22" and addressees(other).has("Wendy Adams and Ivo Marek")
+}
+
+test "a form isn't saved over someone in the wedding that another tab has started" {
+  set_time_limit(120s)
+  editing = open_form("Kamala", "Edit details")
+  editing.type("Age on the day", "87")
+  other = open_tab("/")
+  start_afresh(other)
+  other.click("Guests")
+  other.click("Paste friends")
+  other.type("One household on each line", "Ann Lee\nBo Chan")
+  other.click("Add 2 friends")
+  editing.click("Close")
+  expect editing.is_disabled("Save") and editing.value("Age on the day") == "87"
+  expect editing.is_visible("Another tab has changed who this is about, so it can’t be saved.")
 }
