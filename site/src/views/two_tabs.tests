@@ -1,0 +1,114 @@
+// A form that's open while another tab saves has to give the same wedding as one that's opened
+// afterward.
+import test_tabs { BrowserTab, css, open_tab }
+import ../rules/occasion { Occasion }
+import ../rules/person { Person, PersonId }
+import ../rules/plan { read_plan }
+import ./reading { disc }
+
+with test_tabs
+
+const tree_only = "Only on the tree, such as a relative who has died"
+
+// Each is a field's label, and what's put in it.
+const person_entries: List<(Text, Text)> = [
+  ("Name", "Rohan Nair"),
+  ("Known as", "Ro"),
+  ("Age on the day", "12"),
+  ("Parent", "Sunil Rao"),
+  ("Other parent", "Anita Rao"),
+  ("Comes as a pair with", "Wendy Adams"),
+  ("Lives with", "Dan Okafor"),
+  ("Friend groups", "Choir,"),
+  (tree_only, ""),
+]
+
+const event_entries: List<(Text, Text)> = [
+  ("Name", "Party"),
+  ("Date", "2027-06-20"),
+  ("Time", "20:30"),
+  ("Place", "The Barn"),
+  ("Room for how many guests", "50"),
+]
+
+fn open_details(tab: BrowserTab, name: Str) {
+  tab.press_in(css(".trees [aria-label^='{name}']"), "enter")
+  tab.click("Edit details")
+}
+
+fn save(tab: BrowserTab, entries: [(Text, Text)]) {
+  for (label, entry) in entries {
+    if label == tree_only { tab.press_in(label, "space") } else { tab.type(label, entry) }
+  }
+
+  tab.press_in("Name", "enter")
+}
+
+// A change of name is left out, since the open form is then refused.
+fn all_but(entries: [(Text, Text)], label: Str) -> List<(Text, Text)> {
+  entries.filter(it => it.0 != label and it.0 != "Name")
+}
+
+// The order of someone's parents and groups means nothing.
+fn saved(tab: BrowserTab) -> (List<(Person, PersonId?)>, List<Occasion>) {
+  plan = read_plan(tab.stored(:local, "wedding") else "") else panic("a wedding was saved")
+  people = plan.family.people.map(
+    it => (
+      Person { ..it, parents: it.parents.sorted_by(id => Int(id)), groups: it.groups.sorted() },
+      plan.family.partner_of(it.id),
+    )
+  )
+  (people, plan.occasions)
+}
+
+fn change_rohan(tab: BrowserTab, change: Str, spared: Str) {
+  match change {
+    "edit him" => {
+      open_details(tab, "Rohan")
+      save(tab, all_but(person_entries, spared) + [("Friend groups", "Work,")])
+    }
+    "move his mother" => {
+      open_details(tab, "Usha")
+      save(tab, [("Lives with", "Wendy Adams")])
+    }
+    else => {
+      tab.press_in(disc("Usha"), "enter")
+      tab.click("Remove Usha")
+    }
+  }
+}
+
+test "a person's form saves just the field that was changed in it" {
+  set_time_limit(120s)
+  entry = person_entries[each(0..person_entries.size)]
+  change = each("edit him", "move his mother", "remove his mother")
+
+  // With his mother gone, the form that's opened afterward has his father in her place.
+  if change == "remove his mother" and entry.0.lower_ascii().ends_with("parent") { return }
+
+  early = open_tab("/")
+  open_details(early, "Rohan")
+  change_rohan(open_tab("/"), change, entry.0)
+  save(early, [entry])
+
+  late = open_tab("/", browser: "in turn")
+  change_rohan(late, change, entry.0)
+  late.reload()
+  open_details(late, "Rohan")
+  save(late, [entry])
+  expect saved(early) == saved(late)
+}
+
+test "an event's form saves just the field that was changed in it" {
+  set_time_limit(120s)
+  entry = event_entries[each(0..event_entries.size)]
+  (early, other) = (open_tab("/"), open_tab("/"))
+  for tab in [early, other] { tab.click("Edit event") }
+  save(other, all_but(event_entries, entry.0))
+  save(early, [entry])
+
+  late = open_tab("/", browser: "in turn")
+  late.click("Edit event")
+  save(late, all_but(event_entries, "Name") + [entry])
+  expect saved(early) == saved(late)
+}
