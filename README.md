@@ -20,6 +20,8 @@ It opens on a sample wedding. Play with that, or choose **Start your own wedding
 
 Changes can be undone until you leave the page, or change the wedding in another tab. The folder button downloads and opens backups.
 
+A form saves only what you changed in it, so it keeps what another tab has saved meanwhile. If that tab has removed or renamed its person or event, as by opening another wedding, the form says so and can't be saved.
+
 ## Names
 
 Anyone can be given a name that they're **Known as**, in their details, and so can the couple when they start a wedding. If it's left blank, it's the first word of their name. It's used wherever a name is shortened: the heading, the couple on cards and links, trees, rules, reasons and flags. Addressees and the Name columns keep the full name, and a paste goes by the full name too. On a tree it wraps between words, and a word that's too wide ends in "…".
@@ -91,8 +93,9 @@ These hold for any family and any rules. The claims are in site/src/rules. They'
 |-|-|
 | Editing someone changes nobody else's details or household, and no rule or choice by name. They then live with just the household that was chosen. | family, plan |
 | Adding or editing someone makes no pair but the one that's asked for, and parts none unless one of those two was in it. An edit can't part the couple. | couples, family |
+| An edit that leaves the form's partner and housemate alone parts no pair and moves nobody, however old the form is. | plan |
 | Removing someone takes away only them, their own pair, their place as a parent and the choices about them. | family, plan |
-| A choice about one person changes no other choice, and nor does adding, changing or removing a rule. An event that starts from another has its exclusions. | occasion, plan |
+| A choice about one person changes no other choice, and nor does adding, changing or removing a rule, or editing an event. An event that starts from another has its exclusions. | occasion, plan |
 | A paste never adds anyone with a name of two or more words that someone else has. | pasted_names |
 | A rule about "all friends", at any age, names everyone whom a paste adds. | pasted_names |
 | A paste never removes or renames anyone, splits a pair, or takes anyone out of a household or a group. It isn't given the choices by name, so it can't undo an exclusion. | pasted_names, family |
@@ -110,6 +113,7 @@ A backup or a saved wedding is refused if it lists someone twice, has half a cou
 - Which words in a rule's menus stand for which meaning, and how reasons are worded.
 - Which spellings are the same name or group, and the rest of pasting: that new people are added, the households, pairs and groups that people join, and stopping at a name that several have.
 - That an edit saves the person's own name, parents and groups, and makes nobody their own ancestor. So is that editing what someone is known as leaves their relatives, household and groups alone, and where that name is shown.
+- That each other field of a form keeps what another tab has saved.
 - Printing. test/print.mjs has Chromium print the cards to PDF, and reads back each page: it has one card or part of one, and nothing else. `stet test --scripts` runs it. Other browsers may break pages differently.
 - Laying out the trees, and that a link holds nothing besides its card.
 - All that the page draws, and its forms, saving, undo, backups and CSV. Page tests compare these with figures that were worked out by hand.

@@ -4,6 +4,7 @@ import unicode
 import ./ancestry { ancestry_of }
 import ./couples { Couples }
 import ./person { Age, HouseholdId, Person, PersonId, max_parents }
+import ./revision { revised, revised_list }
 
 pub table Side | host: PersonId {
   first        | PersonId(0)
@@ -28,6 +29,20 @@ pub data Details {
   lives_with: PersonId? = none,
   groups: List<Text> = [],
   is_tree_only: Bool = false,
+}
+
+// These details, with just the changes that were made in a form.
+pub fn Details.with_changes(self, opened: Details, entered: Details) -> Details {
+  Details {
+    name: revised(@name, opened.name, entered.name),
+    known_as: revised(@known_as, opened.known_as, entered.known_as),
+    age: revised(@age, opened.age, entered.age),
+    parents: revised_list(@parents, opened.parents, entered.parents),
+    partner: revised(@partner, opened.partner, entered.partner),
+    lives_with: revised(@lives_with, opened.lives_with, entered.lives_with),
+    groups: revised_list(@groups, opened.groups, entered.groups),
+    is_tree_only: revised(@is_tree_only, opened.is_tree_only, entered.is_tree_only),
+  }
 }
 
 pub type Family { pub readonly people: List<Person>, couples: Couples, next_id: Int }
@@ -55,6 +70,9 @@ pub fn Family.new(first_host: Str, second_host: Str) -> Family {
 pub fn Family.find(self, id: PersonId) -> read Person? { @people.first_where(it => it.id == id) }
 
 pub fn Family.short_name(self, id: PersonId) -> Text { @find(id)?.short_name() else "someone" }
+
+// Another wedding uses the same ids, so a form knows its person by their name too.
+pub fn Family.still_has(self, id: PersonId, name: Str) -> Bool { @find(id)?.name == name }
 
 pub fn Family.is_guest(self, id: PersonId) -> Bool {
   @find(id) is some(found) and can_be_guest(found)
@@ -145,6 +163,17 @@ pub spec fn Family.changes_nobody_but(self, earlier: Family, id: PersonId) -> Bo
   }
 }
 
+// This person shares a home with just those whom the housemate lived with in the earlier family.
+pub spec fn Family.houses_with(self, earlier: Family, id: PersonId, lives_with: PersonId?) -> Bool {
+  every edited in @people {
+    edited.id != id or every other in earlier.people {
+      other.id == id or (edited.household == other.household) == any housemate in earlier.people {
+        housemate.id == lives_with and housemate.household == other.household
+      }
+    }
+  }
+}
+
 // This person is gone, and the rest are as they were, except for having them as parent or partner.
 pub spec fn Family.lacks_only(self, earlier: Family, id: PersonId) -> Bool {
   keeps_the_others = @people.size == earlier.people.size - 1
@@ -196,16 +225,8 @@ pub fn Family.update(edit self, id: PersonId, details: Details) {
   }
 
   // They get the age that's given, and share a home with just those whom the housemate lived with.
-  claim every edited in @people {
-    if edited.id == id {
-      edited.age == details.age and every other in old @people {
-        other.id == id
-          or (edited.household == other.household) == any housemate in old @people {
-            housemate.id == details.lives_with and housemate.household == other.household
-          }
-      }
-    }
-  }
+  claim every edited in @people { edited.id != id or edited.age == details.age }
+  claim @houses_with(old self, id, details.lives_with)
 
   at = @people.find_where(it => it.id == id) else return
   @people[at].groups = []

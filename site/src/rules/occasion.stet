@@ -3,6 +3,7 @@ import json { Json }
 import time
 import ./clause { Clause }
 import ./person { PersonId }
+import ./revision { revised }
 
 // What the couple have decided about one person, whatever the clauses say.
 pub type Choice = invite | invite_with_partner | exclude
@@ -15,6 +16,16 @@ pub data Notice {
   date: time.Date? = none,
   starts: time.TimeOfDay? = none,
   place: Text = "",
+}
+
+// This notice, with just the changes that were made in a form.
+pub fn Notice.with_changes(self, opened: Notice, entered: Notice) -> Notice {
+  Notice {
+    name: revised(@name, opened.name, entered.name),
+    date: revised(@date, opened.date, entered.date),
+    starts: revised(@starts, opened.starts, entered.starts),
+    place: revised(@place, opened.place, entered.place),
+  }
 }
 
 pub data Occasion {

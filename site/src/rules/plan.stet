@@ -5,6 +5,7 @@ import ./clause { Clause }
 import ./family { Details, Family, Side, is_host }
 import ./occasion { Capacity, Notice, Occasion }
 import ./person { PersonId }
+import ./revision { revised }
 
 pub data Plan { family: Family, occasions: List<Occasion> = [], is_sample: Bool = false }
 
@@ -63,6 +64,25 @@ pub fn Plan.change_occasion(edit self, id: Int, change: fn(edit Occasion)) {
   if edit @occasions.first_where(it => it.id == id) is some(found) { change(edit found) }
 }
 
+// Another wedding uses the same ids, so a form knows its occasion by its name too.
+pub fn Plan.still_has(self, opened: Occasion) -> Bool {
+  @occasions.any(it => it.id == opened.id and it.notice.name == opened.notice.name)
+}
+
+// Saves what was changed in a form. It does nothing if the occasion has been removed or renamed since.
+pub fn Plan.update_occasion(edit self, opened: Occasion, notice: Notice, capacity: Capacity?) {
+  claim @occasions.size == old @occasions.size
+  claim every at, was in old @occasions {
+    identical(@occasions[at].clauses, was.clauses) and identical(@occasions[at].choices, was.choices)
+  }
+
+  if not @still_has(opened) { return }
+  @change_occasion(opened.id, it => {
+    it.notice = it.notice.with_changes(opened.notice, notice)
+    it.capacity = revised(it.capacity, opened.capacity, capacity)
+  })
+}
+
 // The occasions in the order that they happen, with those that have no date yet at the end.
 pub fn Plan.schedule(self) -> List<Occasion> {
   claim is_permutation(result, @occasions)
@@ -95,10 +115,32 @@ pub fn Plan.add_person(edit self, details: Details) -> ignorable PersonId {
   @family.add(Details { ..details, groups: @spell_as_in_clauses(details.groups) })
 }
 
-pub fn Plan.update_person(edit self, id: PersonId, details: Details) {
+// Saves what was changed in a form. It does nothing if the person has been removed or renamed since.
+pub fn Plan.update_person(edit self, id: PersonId, opened: Details, entered: Details) {
   claim identical(@occasions, old @occasions) and @family.changes_nobody_but(old @family, id)
-  claim @family.changes_no_pair_but(old @family, id, details.partner)
+  claim @family.changes_no_pair_but(old @family, id, entered.partner)
 
+  // However old the form is, leaving its partner alone parts no pair.
+  claim if entered.partner == opened.partner {
+    every one: PersonId { @family.partner_of(one) == (old @family).partner_of(one) }
+  }
+
+  // And leaving its housemate alone moves nobody.
+  claim if entered.lives_with == opened.lives_with {
+    every one in 0..@family.people.size {
+      every other in 0..@family.people.size {
+        (@family.people[one].household == @family.people[other].household)
+          == (old @family.people[one].household == old @family.people[other].household)
+      }
+    }
+  }
+
+  claim if entered.lives_with != opened.lives_with and (old @family).still_has(id, opened.name) {
+    @family.houses_with(old @family, id, entered.lives_with)
+  }
+
+  if not @family.still_has(id, opened.name) { return }
+  details = (@family.details(id) else panic("they're still there")).with_changes(opened, entered)
   @family.update(id, Details { ..details, groups: @spell_as_in_clauses(details.groups) })
 }
 

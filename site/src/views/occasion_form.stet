@@ -1,4 +1,5 @@
-// The form for adding an occasion, or for changing the one that's given.
+// The form for adding an occasion, or for changing one. That's given as it was when the form
+// opened.
 import unicode
 import widgets/dialog
 import widgets/toasts
@@ -10,10 +11,11 @@ pub view OccasionDialog(existing: Occasion?, on.add: Int, on.close) {
   var capacity: Capacity? = existing?.capacity
   var model_id: Int? = none
   live title = if existing is none { "Add an event" } else { "Edit the event" }
+  live is_outdated = existing is some(opened) and not wedding.plan.still_has(opened)
 
   fn save(entered: Notice, room: Capacity?, model: Int?) {
-    if existing?.id is some(id) {
-      wedding.change_occasion(id, it => (it.notice, it.capacity) = (copy entered, room))
+    if existing is some(opened) {
+      wedding.change(it => it.update_occasion(opened, entered, room))
     } else {
       wedding.change(it => it.add_occasion_like(model, entered, room))
       if wedding.plan.occasions.last() is some(added) { on.add(added.id) }
@@ -52,14 +54,26 @@ pub view OccasionDialog(existing: Occasion?, on.add: Int, on.close) {
           </select>
         </label>
       }
+      if @is_outdated {
+        <p class="alert danger" role="alert">
+          "Another tab has removed or renamed this event, so it can’t be saved."
+        </p>
+      }
       <footer>
         if existing is some(found) {
-          <button type="button" class="ghost danger" on.click={remove(found.id, found.notice.name)}>
+          <button
+            type="button"
+            class="ghost danger"
+            disabled={@is_outdated}
+            on.click={remove(found.id, found.notice.name)}
+          >
             "Remove event"
           </button>
         }
         <button type="button" class="end" on.click={on.close()}>"Cancel"</button>
-        <button class="primary" disabled={unicode.trim(@notice.name).is_empty()}>"Save"</button>
+        <button class="primary" disabled={unicode.trim(@notice.name).is_empty() or @is_outdated}>
+          "Save"
+        </button>
       </footer>
     </form>
   </dialog.AlertDialog>

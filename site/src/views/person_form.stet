@@ -27,38 +27,39 @@ pub view PersonDialog() {
 
   <dialog.AlertDialog aria-label={title} on.close={@request = none}>
     <h2>{title}</h2>
-    <Form
-      id={if subject is :existing(id) { id } else { none }}
-      initial={initial}
-      on.save={save(subject, value)}
-    />
+    <Form subject={subject} initial={initial} on.save={save(subject, initial, value)}/>
   </dialog.AlertDialog>
 }
 
-fn save(subject: Subject, details: Details) {
+fn is_outdated(subject: Subject, initial: Details) -> Bool {
+  subject is :existing(id) and not wedding.family.still_has(id, initial.name)
+}
+
+fn save(subject: Subject, initial: Details, details: Details) {
   wedding.change(it => match subject {
     :newcomer => _ = it.add_person(details)
     :new_parent_of(child) => it.family.add_parent(it.add_person(details), child)
-    :existing(id) => it.update_person(id, details)
+    :existing(id) => it.update_person(id, initial, details)
   })
 
   if subject is not :existing(_) { toasts.show("Added {details.name}.") }
   @request = none
 }
 
-view Form(id: PersonId?, initial: Details, on.save: Details) {
+view Form(subject: Subject, initial: Details, on.save: Details) {
   var draft = copy initial
   var age: Age? = initial.age
   var first_parent: PersonId? = initial.parents.get(0)
   var second_parent: PersonId? = initial.parents.get(1)
-  live is_guest = not (id is some(known) and is_host(known))
-  live others = by_name(wedding.family.people.filter(it => it.id != id))
+  live id: PersonId? = if subject is :existing(known) { known } else { none }
+  live is_guest = not (@id is some(known) and is_host(known))
+  live others = by_name(wedding.family.people.filter(it => it.id != @id))
   live possible_parents =
-    @others.filter(it => id.map(child => wedding.family.can_be_parent(it.id, child)) else true)
+    @others.filter(it => @id.map(child => wedding.family.can_be_parent(it.id, child)) else true)
 
   // Grown children are left to live apart, since a household shares one card.
   fn house_a_new_child() {
-    if id is none and @draft.lives_with is none and @age is some(years) and years < adult_age {
+    if @id is none and @draft.lives_with is none and @age is some(years) and years < adult_age {
       @draft.lives_with = @first_parent
     }
   }
@@ -94,7 +95,7 @@ view Form(id: PersonId?, initial: Details, on.save: Details) {
     </div>
     if @draft.partner is some(partner)
         and wedding.family.partner_of(partner) is some(jilted)
-        and jilted != id {
+        and jilted != @id {
       <p class="alert warning">
         "{wedding.family.short_name(jilted)} will no longer be in a pair."
       </p>
@@ -106,9 +107,19 @@ view Form(id: PersonId?, initial: Details, on.save: Details) {
         "Only on the tree, such as a relative who has died"
       </label>
     }
+    if is_outdated(subject, initial) {
+      <p class="alert danger" role="alert">
+        "Another tab has changed who this is about, so it can’t be saved."
+      </p>
+    }
     <footer>
       <button type="button" on.click={@request = none}>"Cancel"</button>
-      <button class="primary" disabled={unicode.trim(@draft.name).is_empty()}>"Save"</button>
+      <button
+        class="primary"
+        disabled={unicode.trim(@draft.name).is_empty() or is_outdated(subject, initial)}
+      >
+        "Save"
+      </button>
     </footer>
   </form>
 }

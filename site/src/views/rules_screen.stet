@@ -21,7 +21,7 @@ live selected =
 
 pub view RulesScreen() {
   var is_adding = false
-  var edited_id: Int? = none
+  var edited: Occasion? = none
 
   <Welcome/>
   if @selected is some(occasion) {
@@ -32,16 +32,16 @@ pub view RulesScreen() {
       </button>
     </div>
     <tabs.Panel id="occasions">
-      <Workspace occasion={occasion} on.revise={@edited_id = occasion.id}/>
+      <Workspace occasion={occasion} on.revise={@edited = copy occasion}/>
     </tabs.Panel>
-    if @edited_id == occasion.id {
-      <OccasionDialog key={occasion.id} existing={occasion} on.close={@edited_id = none}/>
-    }
   } else {
     <div class="empty">
       <p>"There are no events yet."</p>
       <button class="primary" on.click={@is_adding = true}>"Add event"</button>
     </div>
+  }
+  if @edited is some(opened) {
+    <OccasionDialog key={opened.id} existing={opened} on.close={@edited = none}/>
   }
   if @is_adding {
     <OccasionDialog

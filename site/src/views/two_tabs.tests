@@ -1,10 +1,11 @@
 // A form that's open while another tab saves has to give the same wedding as one that's opened
 // afterward.
-import test_tabs { BrowserTab, css, open_tab }
+import json
+import test_tabs { BrowserTab, open_blank_tab, open_tab }
+import ../rules/family { Details }
 import ../rules/occasion { Occasion }
 import ../rules/person { Person, PersonId }
-import ../rules/plan { read_plan }
-import ./reading { disc }
+import ../rules/plan { Plan, read_plan }
 
 with test_tabs
 
@@ -31,8 +32,30 @@ const event_entries: List<(Text, Text)> = [
   ("Room for how many guests", "50"),
 ]
 
+// The sample would take several times as long to draw.
+fn open_small_wedding(address: Str, browser: Str) -> BrowserTab {
+  var plan = Plan("Priya Rao", "Theo Marsh")
+  usha = plan.add_person(Details { name: "Usha Cole" })
+  martin = plan.add_person(Details { name: "Martin Cole", partner: usha, lives_with: usha })
+  plan.add_person(Details {
+    name: "Rohan Cole",
+    age: 10,
+    parents: [usha, martin],
+    lives_with: usha,
+  })
+
+  for name in ["Sunil Rao", "Anita Rao", "Wendy Adams", "Dan Okafor"] {
+    plan.add_person(Details { name })
+  }
+
+  tab = open_blank_tab(browser: browser)
+  tab.store(:local, "wedding", json.encode(plan))
+  tab.visit(address)
+  tab
+}
+
 fn open_details(tab: BrowserTab, name: Str) {
-  tab.press_in(css(".trees [aria-label^='{name}']"), "enter")
+  tab.click(name)
   tab.click("Edit details")
 }
 
@@ -61,19 +84,23 @@ fn saved(tab: BrowserTab) -> (List<(Person, PersonId?)>, List<Occasion>) {
   (people, plan.occasions)
 }
 
+// This ends on Rohan's sheet, since the table doesn't list someone who's only on the tree.
 fn change_rohan(tab: BrowserTab, change: Str, spared: Str) {
   match change {
     "edit him" => {
-      open_details(tab, "Rohan")
+      open_details(tab, "Rohan Cole")
       save(tab, all_but(person_entries, spared) + [("Friend groups", "Work,")])
     }
     "move his mother" => {
-      open_details(tab, "Usha")
+      open_details(tab, "Usha Cole")
       save(tab, [("Lives with", "Wendy Adams")])
+      tab.click("Close")
+      tab.click("Rohan Cole")
     }
     else => {
-      tab.press_in(disc("Usha"), "enter")
+      tab.click("Usha Cole")
       tab.click("Remove Usha")
+      tab.click("Rohan Cole")
     }
   }
 }
@@ -86,15 +113,14 @@ test "a person's form saves just the field that was changed in it" {
   // With his mother gone, the form that's opened afterward has his father in her place.
   if change == "remove his mother" and entry.0.lower_ascii().ends_with("parent") { return }
 
-  early = open_tab("/")
-  open_details(early, "Rohan")
-  change_rohan(open_tab("/"), change, entry.0)
+  early = open_small_wedding("/#guests", "at once")
+  open_details(early, "Rohan Cole")
+  change_rohan(open_tab("/#guests", browser: "at once"), change, entry.0)
   save(early, [entry])
 
-  late = open_tab("/", browser: "in turn")
+  late = open_small_wedding("/#guests", "in turn")
   change_rohan(late, change, entry.0)
-  late.reload()
-  open_details(late, "Rohan")
+  late.click("Edit details")
   save(late, [entry])
   expect saved(early) == saved(late)
 }
@@ -102,12 +128,12 @@ test "a person's form saves just the field that was changed in it" {
 test "an event's form saves just the field that was changed in it" {
   set_time_limit(120s)
   entry = event_entries[each(0..event_entries.size)]
-  (early, other) = (open_tab("/"), open_tab("/"))
+  (early, other) = (open_small_wedding("/", "at once"), open_tab("/", browser: "at once"))
   for tab in [early, other] { tab.click("Edit event") }
   save(other, all_but(event_entries, entry.0))
   save(early, [entry])
 
-  late = open_tab("/", browser: "in turn")
+  late = open_small_wedding("/", "in turn")
   late.click("Edit event")
   save(late, all_but(event_entries, "Name") + [entry])
   expect saved(early) == saved(late)
