@@ -184,3 +184,17 @@ test "a form isn't saved over someone in the wedding that another tab has starte
   expect editing.is_disabled("Save") and editing.value("Age on the day") == "87"
   expect editing.is_visible("Another tab has changed who this is about, so it can’t be saved.")
 }
+
+test "a new parent can't be given their own child as a parent" {
+  tab = open_form("Meena", "Add a parent")
+  offered = tab.texts(css("dialog label:nth-child(4) option"))
+  expect offered.has("Walter Marsh") and not offered.has("Meena Rao")
+}
+
+test "a parent isn't added to someone whom another tab has given two" {
+  set_time_limit(120s)
+  (slow, quick) = (open_form("Meena", "Add a parent"), open_form("Meena", "Add a parent"))
+  for each in [slow, quick] { each.type("Name", "Hari Nair") }
+  quick.click("Save")
+  expect slow.is_disabled("Save")
+}
