@@ -1,5 +1,7 @@
 import test_tabs { BrowserTab, css, open_tab }
-import ./reading { choose, disc, drawn_as, start_afresh, totals }
+import ../rules/family { Details, Side }
+import ../rules/plan { Plan }
+import ./reading { choose, disc, drawn_as, open_wedding, saved_plan, start_afresh, totals }
 
 with test_tabs
 
@@ -197,4 +199,38 @@ test "a parent isn't added to someone whom another tab has given two" {
   for each in [slow, quick] { each.type("Name", "Hari Nair") }
   quick.click("Save")
   expect slow.is_disabled("Save")
+}
+
+test "whichever parent a form offers is saved, along with the link that the form is for" {
+  set_time_limit(120s)
+  var plan = Plan("Ada", "Bo")
+  gran = plan.add_person(Details { name: "Gran" })
+  mum = plan.add_person(Details { name: "Mum", parents: [gran] })
+  plan.family.add_parent(mum, Side.first.host)
+  plan.add_person(Details { name: "Kid", parents: [Side.first.host] })
+  tab = open_wedding(plan, "/#guests", "laptop")
+  button = each("Add a parent", "Add a child", "Add a sibling", "Add a partner", "Edit details")
+  tab.click("Mum")
+  tab.click(button)
+  offered = tab.texts(css("dialog label:nth-child(5) option"))[1..].map(it => Text(it))
+  expect offered.has("Bo")
+  for name in offered {
+    tab.type("Name", "Jo")
+    tab.type("Other parent", name)
+    tab.click("Save")
+    family = saved_plan(tab).family
+    jo = family.people.first_where(it => it.name == "Jo") else panic("Jo was saved")
+    expect jo.parents.any(id => family.short_name(id) == name)
+    expect match button {
+      "Add a parent" => family.parents_of(mum).has(jo.id)
+      "Add a child" => jo.parents.has(mum)
+      "Add a partner" => family.partner_of(mum) == jo.id
+      else => jo.parents.has(gran)
+    }
+
+    tab.click("Close")
+    tab.click("Undo")
+    tab.click("Mum")
+    tab.click(button)
+  }
 }

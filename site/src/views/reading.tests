@@ -1,8 +1,21 @@
 // Helpers with which page tests work the page and read it back.
-import test_tabs { BrowserTab, css }
+import json
+import test_tabs { BrowserTab, css, open_blank_tab }
+import ../rules/plan { Plan, read_plan }
 
 // The sample, as the page's first version saved it.
 pub const first_backup: Str = embed "first_backup.json"
+
+pub fn open_wedding(plan: Plan, address: Str, browser: Str) -> BrowserTab {
+  tab = open_blank_tab(browser: browser)
+  tab.store(:local, "wedding", json.encode(plan))
+  tab.visit(address)
+  tab
+}
+
+pub fn saved_plan(tab: BrowserTab) -> Plan {
+  read_plan(tab.stored(:local, "wedding") else "") else panic("no wedding was saved")
+}
 
 pub fn totals(tab: BrowserTab) -> Text { tab.texts(css(".total")).join(" ") }
 

@@ -1,11 +1,11 @@
 // A form that's open while another tab saves has to give the same wedding as one that's opened
 // afterward.
-import json
-import test_tabs { BrowserTab, open_blank_tab, open_tab }
+import test_tabs { BrowserTab, open_tab }
 import ../rules/family { Details }
 import ../rules/occasion { Occasion }
 import ../rules/person { Person, PersonId }
-import ../rules/plan { Plan, read_plan }
+import ../rules/plan { Plan }
+import ./reading { open_wedding, saved_plan }
 
 with test_tabs
 
@@ -48,10 +48,7 @@ fn open_small_wedding(address: Str, browser: Str) -> BrowserTab {
     plan.add_person(Details { name })
   }
 
-  tab = open_blank_tab(browser: browser)
-  tab.store(:local, "wedding", json.encode(plan))
-  tab.visit(address)
-  tab
+  open_wedding(plan, address, browser)
 }
 
 fn open_details(tab: BrowserTab, name: Str) {
@@ -74,7 +71,7 @@ fn all_but(entries: [(Text, Text)], label: Str) -> List<(Text, Text)> {
 
 // The order of someone's parents and groups means nothing.
 fn saved(tab: BrowserTab) -> (List<(Person, PersonId?)>, List<Occasion>) {
-  plan = read_plan(tab.stored(:local, "wedding") else "") else panic("a wedding was saved")
+  plan = saved_plan(tab)
   people = plan.family.people.map(
     it => (
       Person { ..it, parents: it.parents.sorted_by(id => Int(id)), groups: it.groups.sorted() },
