@@ -5,7 +5,7 @@ import widgets/dialog
 import widgets/toasts
 import ../rules/family { Details, is_host }
 import ../rules/head_count { adult_age }
-import ../rules/person { Age, Person, PersonId }
+import ../rules/person { Age, Person, PersonId, max_parents }
 import ../wedding
 import ../words
 import ./groups_field { GroupsField }
@@ -32,7 +32,20 @@ pub view PersonDialog() {
 }
 
 fn is_outdated(subject: Subject, initial: Details) -> Bool {
-  subject is :existing(id) and not wedding.family.still_has(id, initial.name)
+  match subject {
+    :newcomer => false
+    :new_parent_of(child) =>
+      not (wedding.family.find(child) is some(found) and found.parents.size < max_parents)
+    :existing(id) => not wedding.family.still_has(id, initial.name)
+  }
+}
+
+// A new parent's own parents will be the child's ancestors too.
+fn can_be_parent_of(subject: Subject, parent: PersonId) -> Bool {
+  match subject {
+    :newcomer => true
+    :new_parent_of(id) | :existing(id) => wedding.family.can_be_parent(parent, id)
+  }
 }
 
 fn save(subject: Subject, initial: Details, details: Details) {
@@ -54,8 +67,7 @@ view Form(subject: Subject, initial: Details, on.save: Details) {
   live id: PersonId? = if subject is :existing(known) { known } else { none }
   live is_guest = not (@id is some(known) and is_host(known))
   live others = by_name(wedding.family.people.filter(it => it.id != @id))
-  live possible_parents =
-    @others.filter(it => @id.map(child => wedding.family.can_be_parent(it.id, child)) else true)
+  live possible_parents = @others.filter(it => can_be_parent_of(subject, it.id))
 
   // Grown children are left to live apart, since a household shares one card.
   fn house_a_new_child() {
