@@ -1,5 +1,5 @@
 import test_tabs { BrowserTab, css, open_tab, wait }
-import ./reading { start_afresh, totals }
+import ./reading { disc, start_afresh, totals }
 
 with test_tabs
 
@@ -142,4 +142,18 @@ test "a group that's still being typed when the paste is confirmed counts as cho
   tab.type("Friend groups", "Rowing")
   tab.click(confirm)
   expect links(tab, "Cy Young") == "Nobody, Rowing"
+}
+
+test "a rule about an emptied group called \"other\" finds friends who are pasted with no group" {
+  tab = open_tab("/")
+  start_afresh(tab)
+  fill_in(tab, "Cy Young", "other")
+  tab.click(confirm)
+  tab.click("Rules")
+  tab.type("Rule 1: who", "other friends")
+  tab.press_in(disc("Cy"), "enter")
+  tab.click("Remove Cy")
+  fill_in(tab, "Di Fox", "")
+  tab.click(confirm)
+  expect counts(tab) == "1 guest: 1"
 }
