@@ -4,6 +4,7 @@ import unicode
 import ./clause { Clause }
 import ./family { Details, Family, Side, is_host }
 import ./occasion { Capacity, Notice, Occasion }
+import ./pasted_names { add_households }
 import ./person { PersonId }
 import ./revision { revised }
 
@@ -69,11 +70,13 @@ pub fn Plan.still_has(self, opened: Occasion) -> Bool {
   @occasions.any(it => it.id == opened.id and it.notice.name == opened.notice.name)
 }
 
-// Saves what was changed in a form. It does nothing if the occasion has been removed or renamed since.
+// Saves what was changed in a form. It does nothing if the occasion has been removed or renamed
+// since.
 pub fn Plan.update_occasion(edit self, opened: Occasion, notice: Notice, capacity: Capacity?) {
   claim @occasions.size == old @occasions.size
   claim every at, was in old @occasions {
-    identical(@occasions[at].clauses, was.clauses) and identical(@occasions[at].choices, was.choices)
+    identical(@occasions[at].clauses, was.clauses)
+      and identical(@occasions[at].choices, was.choices)
   }
 
   if not @still_has(opened) { return }
@@ -99,7 +102,7 @@ pub fn Plan.schedule(self) -> List<Occasion> {
 // The family spells a group as its members do, but a clause's group may have none left. Its
 // spelling has to be kept too, or a rule about "Choir" would miss someone who's then put in
 // "choir".
-pub fn Plan.spell_as_in_clauses(self, typed: [Text]) -> List<Text> {
+fn Plan.spell_as_in_clauses(self, typed: [Text]) -> List<Text> {
   spellings = @occasions
     .flat_map(it => it.clauses)
     .filter_map(it => if it.circle is :group(name) { copy name } else { none })
@@ -115,7 +118,15 @@ pub fn Plan.add_person(edit self, details: Details) -> ignorable PersonId {
   @family.add(Details { ..details, groups: @spell_as_in_clauses(details.groups) })
 }
 
-// Saves what was changed in a form. It does nothing if the person has been removed or renamed since.
+pub fn Plan.add_friends(edit self, households: [List<Text>], groups: [Text]) {
+  claim identical(@occasions, old @occasions) and @family.keeps(old @family)
+
+  spelled = @spell_as_in_clauses(groups)
+  add_households(edit @family, households, spelled)
+}
+
+// Saves what was changed in a form. It does nothing if the person has been removed or renamed
+// since.
 pub fn Plan.update_person(edit self, id: PersonId, opened: Details, entered: Details) {
   claim identical(@occasions, old @occasions) and @family.changes_nobody_but(old @family, id)
   claim @family.changes_no_pair_but(old @family, id, entered.partner)

@@ -2,7 +2,7 @@
 import widgets/dialog
 import widgets/toasts
 import ../rules/family { are_all_blank }
-import ../rules/pasted_names { Preview, add_households, default_group, preview, read_households }
+import ../rules/pasted_names { Preview, default_group, preview, read_households }
 import ../wedding
 import ../words
 import ./groups_field { GroupsField }
@@ -17,10 +17,7 @@ pub view FriendsDialog(on.close) {
 
   fn save(added: [List<Text>], joined: [Text]) {
     message = if @expected.newcomers == 0 { "Done. Nobody was new." } else { "Added {@how_many}." }
-    wedding.change(it => {
-      spelled = it.spell_as_in_clauses(joined)
-      add_households(edit it.family, added, spelled)
-    })
+    wedding.change(it => it.add_friends(added, joined))
 
     // Another tab may just have added a namesake.
     if @is_ambiguous { return }
