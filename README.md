@@ -98,7 +98,7 @@ These hold for any family and any rules. The claims are in site/src/rules. They'
 | A choice about one person changes no other choice, and nor does adding, changing or removing a rule, or editing an event. An event that starts from another has its exclusions. | occasion, plan |
 | A paste never adds anyone with a name of two or more words that someone else has. | pasted_names |
 | A rule about "all friends", at any age, names everyone whom a paste adds. | pasted_names |
-| A paste never removes or renames anyone, splits a pair, or takes anyone out of a household or a group. It isn't given the choices by name, so it can't undo an exclusion. | pasted_names, family |
+| A paste never removes or renames anyone, splits a pair, takes anyone out of a household or a group, or undoes an exclusion. | pasted_names, family, plan |
 | Nobody is listed twice, or is in two couples. | family, couples |
 
 A change can still alter who's invited, as when it removes the aunt who made someone a cousin.

@@ -74,8 +74,15 @@ pub fn preview(family: Family, households: [List<Text>]) -> Preview {
   found
 }
 
-// Does nothing if a name could mean several people.
-pub fn add_households(edit family: Family, households: [List<Text>], groups: [Text]) {
+// Does nothing if a name could mean several people. With no groups, new people join `fallback`.
+pub fn add_households(
+  edit family: Family,
+  households: [List<Text>],
+  groups: [Text],
+  fallback: Str = default_group,
+) {
+  require not unicode.trim(fallback).is_empty()
+
   // Nobody who's added has the full name of anyone else.
   claim has_no_namesakes_from(family.people, old family.people.size)
 
@@ -91,17 +98,23 @@ pub fn add_households(edit family: Family, households: [List<Text>], groups: [Te
     invariant lists_all(directory, family.people) and family.keeps(old family)
     invariant has_no_namesakes_from(family.people, old family.people.size)
 
-    add_household(edit family, edit directory, names, groups)
+    add_household(edit family, edit directory, names, groups, fallback)
   }
 }
 
-fn add_household(edit family: Family, edit directory: Directory, names: [Text], groups: [Text]) {
-  proved require lists_all(directory, family.people)
+fn add_household(
+  edit family: Family,
+  edit directory: Directory,
+  names: [Text],
+  groups: [Text],
+  fallback: Str,
+) {
+  proved require lists_all(directory, family.people) and not unicode.trim(fallback).is_empty()
   claim lists_all(directory, family.people) and family.keeps(old family)
   claim has_no_namesakes_from(family.people, old family.people.size)
   claim has_only_friends_from(family.people, old family.people.size)
 
-  first_groups: List<Text> = if are_all_blank(groups) { [default_group] } else { copy groups }
+  first_groups: List<Text> = if are_all_blank(groups) { [fallback] } else { copy groups }
   var housemate: PersonId? =
     names.flat_map(name => people_called(directory, name)).first_where(id => family.is_guest(id))
   var members = List<PersonId>()

@@ -4,7 +4,7 @@ import unicode
 import ./clause { Clause }
 import ./family { Details, Family, Side, is_host }
 import ./occasion { Capacity, Notice, Occasion }
-import ./pasted_names { add_households }
+import ./pasted_names { add_households, default_group }
 import ./person { PersonId }
 import ./revision { revised }
 
@@ -122,7 +122,8 @@ pub fn Plan.add_friends(edit self, households: [List<Text>], groups: [Text]) {
   claim identical(@occasions, old @occasions) and @family.keeps(old @family)
 
   spelled = @spell_as_in_clauses(groups)
-  add_households(edit @family, households, spelled)
+  fallback = @spell_as_in_clauses([default_group])[0]
+  add_households(edit @family, households, spelled, fallback: fallback)
 }
 
 // Saves what was changed in a form. It does nothing if the person has been removed or renamed
