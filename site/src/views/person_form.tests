@@ -234,3 +234,13 @@ test "whichever parent a form offers is saved, along with the link that the form
     tab.click(button)
   }
 }
+
+test "two friends of the same name can be told apart when one is chosen" {
+  tab = open_tab("/#guests")
+  tab.click("Paste friends")
+  tab.type("One household on each line", "John & Mary Smith\nJohn & Sue Brown")
+  tab.click("Add 4 friends")
+  tab.click("Add someone")
+  expect tab.texts(css("dialog label:nth-child(7) option")).filter(it => it.starts_with("John"))
+    == ["John (Friend (Other), with Mary Smith)", "John (Friend (Other), with Sue Brown)"]
+}
