@@ -1,6 +1,7 @@
 // Says in English who people are, and why they are or aren't invited.
 import ./rules/family { Family }
 import ./rules/guests { Guest }
+import ./rules/person { Person }
 import ./rules/verdict { Verdict }
 
 // Joins names as in "Ann, Bo and Cy".
@@ -20,6 +21,18 @@ pub fn connection(family: Family, guest: Guest) -> Text {
   if guest.partner is some(partner) { return "{family.short_name(partner)}’s partner" }
   if guest.person.parents.first() is some(parent) { return "{family.short_name(parent)}’s child" }
   "Guest"
+}
+
+// Names run in families, so namesakes are told apart by who they are to the couple.
+pub fn distinct_names(family: Family, guests: [Guest], people: [Person]) -> List<Text> {
+  people.map(someone => {
+    is_shared = people.count(it => it.name == someone.name) > 1
+    if is_shared and guests.first_where(it => it.person.id == someone.id) is some(guest) {
+      "{someone.name} ({connection(family, guest)})"
+    } else {
+      someone.name
+    }
+  })
 }
 
 pub fn reason(family: Family, verdict: Verdict) -> Text {

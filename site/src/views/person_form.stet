@@ -137,12 +137,14 @@ view Form(subject: Subject, initial: Details, on.save: Details) {
 }
 
 view Picker(label: Str, people: [Person], edit chosen: PersonId?) {
+  live names = words.distinct_names(wedding.family, wedding.guests, people)
+
   <label>
     {label}
     <select value={@chosen.map(it => Int(it))} on.change={@chosen = value.map(it => PersonId(it))}>
       <option value="">"Nobody"</option>
-      for someone in people {
-        <option value="{Int(someone.id)}">{distinct_name(someone, people)}</option>
+      for at, someone in people {
+        <option value="{Int(someone.id)}">{@names[at]}</option>
       }
     </select>
   </label>
@@ -151,11 +153,4 @@ view Picker(label: Str, people: [Person], edit chosen: PersonId?) {
 fn by_name(take people: List<Person>) -> List<Person> {
   locale.sort_by(edit people, it => it.name)
   people
-}
-
-// Names run in families, so namesakes are told apart by who they are to the couple.
-fn distinct_name(someone: Person, people: [Person]) -> Text {
-  if people.count(it => it.name == someone.name) == 1 { return someone.name }
-  guest = wedding.guests.first_where(it => it.person.id == someone.id) else return someone.name
-  "{someone.name} ({words.connection(wedding.family, guest)})"
 }
