@@ -1,5 +1,5 @@
 // Says in English who people are, and why they are or aren't invited.
-import ./rules/family { Family }
+import ./rules/family { Family, is_host }
 import ./rules/guests { Guest }
 import ./rules/person { Person }
 import ./rules/verdict { Verdict }
@@ -23,16 +23,32 @@ pub fn connection(family: Family, guest: Guest) -> Text {
   "Guest"
 }
 
-// Names run in families, so namesakes are told apart by who they are to the couple.
+// Names run in families, so namesakes are described, and are numbered if they're still alike.
 pub fn distinct_names(family: Family, guests: [Guest], people: [Person]) -> List<Text> {
-  people.map(someone => {
+  described = people.map(someone => {
     is_shared = people.count(it => it.name == someone.name) > 1
-    if is_shared and guests.first_where(it => it.person.id == someone.id) is some(guest) {
-      "{someone.name} ({connection(family, guest)})"
-    } else {
-      someone.name
-    }
+    if is_shared { "{someone.name} ({description(family, guests, someone)})" } else { someone.name }
   })
+
+  List.filled_by(described.size, at => {
+    label = described[at]
+    if described.count(it => it == label) == 1 { return copy label }
+    "{label} {described[..=at].count(it => it == label)}"
+  })
+}
+
+fn description(family: Family, guests: [Guest], someone: Person) -> Text {
+  who = match guests.first_where(it => it.person.id == someone.id) {
+    some(guest) => connection(family, guest)
+    none => if is_host(someone.id) { "Getting married" } else { "Only on the tree" }
+  }
+
+  companion = family.partner_of(someone.id) else family.details(someone.id)?.lives_with
+  if companion is some(id) and family.find(id) is some(found) {
+    "{who}, with {found.name}"
+  } else {
+    who
+  }
 }
 
 pub fn reason(family: Family, verdict: Verdict) -> Text {
