@@ -1,6 +1,6 @@
 import test_tabs { css, open_tab }
 import ../rules/kinship { Relation }
-import ./reading { drawn_as, totals }
+import ./reading { choose, drawn_as, totals }
 
 with test_tabs
 
@@ -114,4 +114,23 @@ test "the relations that the sample lacks have the right words too" {
       "second cousins",
       "other relatives",
     ]
+}
+
+// Arjun comes only with Chloe, so his household isn't brought while the second rule leaves him out.
+test "a rule that keeps a household from being brought doesn't say that it makes no difference" {
+  tab = open_tab("/")
+  for _ in 0..3 { tab.click("Remove rule 2") }
+  tab.click("Invite people")
+  tab.type("Rule 2: invite or leave out", "Leave out")
+  for rule in ["Rule 1", "Rule 2"] {
+    tab.type("{rule}: who", "siblings")
+    tab.type("{rule}: side", "on Priya’s side")
+  }
+
+  choose(tab, "Chloe", "Reception", "Invite by name, with Arjun")
+  expect totals(tab) == "16 41 2 20"
+  expect tab.texts(css(".outcome"))
+    == ["Rule 1 makes no difference", "Rule 2 changes who’s brought along"]
+  tab.click("Remove rule 2")
+  expect totals(tab) == "16 41 4 20"
 }
