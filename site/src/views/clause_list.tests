@@ -1,5 +1,10 @@
 import test_tabs { css, open_tab }
+import ../rules/fixtures { party, small_family }
+import ../rules/guests { guests_of }
 import ../rules/kinship { Relation }
+import ../rules/occasion { Choice }
+import ../rules/pencil { invited_by_hand }
+import ../tree/badges { badges_for }
 import ./reading { choose, drawn_as, totals }
 
 with test_tabs
@@ -133,4 +138,34 @@ test "a rule that keeps a household from being brought doesn't say that it makes
     == ["Rule 1 makes no difference", "Rule 2 changes who’s brought along"]
   tab.click("Remove rule 2")
   expect totals(tab) == "16 41 4 20"
+}
+
+// Few rules matter only for whom they let others bring, so every three of these are tried.
+const tangled_clauses: List<Clause> = [
+  Clause { circle: :relatives(:first_cousin), reach: :household },
+  Clause { circle: :relatives(:first_cousin), reach: :alone },
+  Clause { circle: :relatives(:first_cousin), effect: :leave_out },
+  Clause { circle: :relatives(:aunt_or_uncle), reach: :household },
+  Clause { circle: :everyone, effect: :leave_out, ages: :under },
+]
+
+test "removing a rule that makes no difference leaves the guest list as it was" {
+  set_time_limit(120s)
+  family = small_family()
+  guests = guests_of(family)
+  choice = Choice.all[each(0..Choice.all.size)]
+  for first in tangled_clauses {
+    for second in tangled_clauses {
+      for third in tangled_clauses {
+        occasion = party([first, second, third], choices: [("Pat", choice)])
+        marked = badges_for(family, guests, occasion)
+        for at, clause in occasion.clauses {
+          if outcome(marked, at) != "makes no difference" { continue }
+          var without = copy occasion
+          without.remove_clause(clause.id)
+          expect invited_by_hand(family, without) == invited_by_hand(family, occasion)
+        }
+      }
+    }
+  }
 }
