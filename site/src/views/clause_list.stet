@@ -3,6 +3,8 @@ import icons { Icon }
 import extra/sortable { Sortable }
 import ../phrases { Phrase }
 import ../rules/clause { Clause }
+import ../rules/guests { Guest }
+import ../rules/head_count { guest_list }
 import ../rules/occasion { Occasion }
 import ../tree/badges { Badges, Status }
 import ../wedding
@@ -62,7 +64,9 @@ pub view ClauseList(occasion: Occasion, badges: Badges, on.point: Int?, on.revis
             >
               <Icon name={icons.x}/>
             </button>
-            <small class="outcome"><b>"Rule {at + 1}"</b>" {outcome(badges, at)}"</small>
+            <small class="outcome">
+              <b>"Rule {at + 1}"</b>" {outcome(wedding.guests, occasion, badges, at)}"
+            </small>
           </div>
         }
       </Sortable>
@@ -153,7 +157,7 @@ view Part<T: Equal + Owned + Copy>(
 }
 
 // What the clause does for the people whose invitation it settles.
-fn outcome(marked: Badges, at: Int) -> Text {
+fn outcome(guests: [Guest], occasion: Occasion, marked: Badges, at: Int) -> Text {
   verbs = [(Status.invited, "invites"), (:brought, "brings along"), (:uninvited, "leaves out")]
   var parts = List<Text>()
   for (status, verb) in verbs {
@@ -161,5 +165,11 @@ fn outcome(marked: Badges, at: Int) -> Text {
     if count > 0 { parts.push("{verb} {count}") }
   }
 
-  if parts.is_empty() { "makes no difference" } else { words.listed(parts) }
+  if not parts.is_empty() { return words.listed(parts) }
+
+  // A clause that settles nobody's invitation may still decide whether someone brings others.
+  var without = copy occasion
+  _ = without.clauses.remove(at)
+  is_idle = guest_list(guests, without) == guest_list(guests, occasion)
+  if is_idle { "makes no difference" } else { "changes who’s brought along" }
 }

@@ -160,7 +160,7 @@ test "removing a rule that makes no difference leaves the guest list as it was" 
         occasion = party([first, second, third], choices: [("Pat", choice)])
         marked = badges_for(family, guests, occasion)
         for at, clause in occasion.clauses {
-          if outcome(marked, at) != "makes no difference" { continue }
+          if outcome(guests, occasion, marked, at) != "makes no difference" { continue }
           var without = copy occasion
           without.remove_clause(clause.id)
           expect invited_by_hand(family, without) == invited_by_hand(family, occasion)
