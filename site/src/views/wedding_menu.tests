@@ -110,3 +110,10 @@ test "an old backup opens, and what an aunt is known as changes her flag but not
   tab.click("Guests")
   expect tab.texts(css(".guest b")).has("Usha Cole")
 }
+
+test "the sample's cards aren't shown without a warning, in place of a wedding that can't be read" {
+  tab = open_tab("/#households")
+  tab.store(:local, "wedding", "\{}")
+  tab.reload()
+  expect tab.has_text(css("main"), "can’t be read")
+}
