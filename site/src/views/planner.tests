@@ -93,3 +93,11 @@ test "on a phone, a long name stays inside a sheet and leaves a flag room to be 
   reason = tab.bounding_box(css("dialog .choice[aria-label*=', Ceremony:']"))
   expect reason.x + reason.width < 390.0
 }
+
+test "every screen says so if the saved wedding can't be read, and only then" {
+  tab = open_tab("/#{Screen.all[each(0..Screen.all.size)].name}")
+  warning = "The wedding that was saved here can’t be read. If you have a backup, open that."
+  expect not tab.is_visible(warning)
+  tab.store(:local, "wedding", first_backup.first_bytes(500))
+  expect tab.is_visible(warning)
+}
