@@ -81,6 +81,11 @@ pub view Planner() {
       </div>
     </header>
     <main>
+      if wedding.is_unreadable {
+        <p class="alert danger" role="alert">
+          "The wedding that was saved here can’t be read. If you have a backup, open that."
+        </p>
+      }
       match @screen {
         :rules => <RulesScreen/>
         :guests => <GuestsScreen/>

@@ -49,11 +49,8 @@ pub view WeddingMenu() {
 
 // Says what to do first.
 pub view Welcome() {
-  if wedding.is_unreadable {
-    <p class="alert danger" role="alert">
-      "The wedding that was saved here can’t be read. If you have a backup, open that."
-    </p>
-  } else if wedding.plan.is_sample {
+  if wedding.is_unreadable { return }
+  if wedding.plan.is_sample {
     <p class="welcome">
       <b>"Who’s invited to what?"</b>
       " Change a word in this sample wedding’s rules, and watch the family tree. "
