@@ -32,3 +32,8 @@ pub fn first_word(name: Str) -> Text { unicode.trim(name).cut(' ').0 }
 
 // Someone whose age isn't known is taken to be old enough for anything.
 pub fn Person.is_under(self, limit: Int) -> Bool { @age is some(age) and age < limit }
+
+test "a name's first word ends at any kind of space" {
+  expect first_word(" Ann{each(" ", "\t", "\u{a0}", "\u{3000}")}Lee") == "Ann"
+  expect first_word(" ") == ""
+}
