@@ -28,7 +28,7 @@ pub fn Person.short_name(self) -> Text {
   if @known_as.is_empty() { first_word(@name) } else { @known_as }
 }
 
-pub fn first_word(name: Str) -> Text { unicode.trim(name).cut(' ').0 }
+pub fn first_word(name: Str) -> Text { unicode.words(name).first() else "" }
 
 // Someone whose age isn't known is taken to be old enough for anything.
 pub fn Person.is_under(self, limit: Int) -> Bool { @age is some(age) and age < limit }
