@@ -61,3 +61,13 @@ test "an event's form keeps what was typed when another tab removes or renames t
   expect editing.value("Place") == "The Barn"
   expect editing.is_visible("Another tab has removed or renamed this event, so it can’t be saved.")
 }
+
+test "an event that's shown in place of a removed one is still shown when its date changes" {
+  tab = open_tab("/")
+  tab.click("Edit event")
+  tab.click("Remove event")
+  tab.click("Edit event")
+  tab.type("Date", "2027-06-20")
+  tab.click("Save")
+  expect tab.texts(css("h2")) == ["Welcome dinner rules"]
+}
