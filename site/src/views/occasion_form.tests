@@ -1,5 +1,5 @@
 import test_tabs { css, open_tab }
-import ./reading { drawn_as, totals }
+import ./reading { drawn_as, first_backup, totals }
 
 with test_tabs
 
@@ -70,4 +70,24 @@ test "an event that's shown in place of a removed one is still shown when its da
   tab.type("Date", "2027-06-20")
   tab.click("Save")
   expect tab.texts(css("h2")) == ["Welcome dinner rules"]
+}
+
+test "however an event comes to be shown, it stays while it's moved past the others" {
+  set_time_limit(120s)
+  tab = open_tab("/")
+  match each("at first", "picked", "left over", "opened") {
+    "picked" => tab.click(css(".occasions .name", text: "Ceremony"))
+    "left over" => for button in ["Edit event", "Remove event"] { tab.click(button) }
+    "opened" =>
+      tab.store(:local, "wedding", first_backup.replace(`"id":3,"notice"`, `"id":9,"notice"`))
+    else => {}
+  }
+
+  shown = tab.texts(css("h2"))
+  for day in ["2027-06-01", "2027-06-30"] {
+    tab.click("Edit event")
+    tab.type("Date", day)
+    tab.click("Save")
+    expect tab.texts(css("h2")) == shown
+  }
 }
