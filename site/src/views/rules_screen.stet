@@ -23,6 +23,12 @@ pub view RulesScreen() {
   var is_adding = false
   var edited: Occasion? = none
 
+  // It may be shown only for being the first, which a new date could change.
+  fn revise(shown: Occasion) {
+    @selected_id = shown.id
+    @edited = copy shown
+  }
+
   <Welcome/>
   if @selected is some(occasion) {
     <div class="strip">
@@ -32,7 +38,7 @@ pub view RulesScreen() {
       </button>
     </div>
     <tabs.Panel id="occasions">
-      <Workspace occasion={occasion} on.revise={@edited = copy occasion}/>
+      <Workspace occasion={occasion} on.revise={revise(occasion)}/>
     </tabs.Panel>
   } else {
     <div class="empty">
