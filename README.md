@@ -18,7 +18,7 @@ It opens on a sample wedding. Play with that, or choose **Start your own wedding
 - **Fairness** lists split couples, siblings who are treated differently, relatives who are invited on only one side, and guests who are invited to nothing.
 - **Households** has a card for each household or each guest, to print or to send as a link. Each card starts a new page, so print on one side of the paper.
 
-Changes can be undone until you leave the page, or change the wedding in another tab. The folder button downloads and opens backups.
+The last 200 changes can be undone, until you leave the page, or change the wedding in another tab. The folder button downloads and opens backups.
 
 A form saves only what you changed in it, so it keeps what another tab has saved meanwhile. If that tab has removed or renamed its person or event, as by opening another wedding, the form says so and can't be saved.
 

@@ -116,7 +116,7 @@ view HostsForm() {
 }
 
 fn replacement_warning() -> Text {
-  "This replaces {wedding.plan.hosts()}’s wedding. You can undo that until you leave the page."
+  "This replaces {wedding.plan.hosts()}’s wedding. You can undo that at once, but only a backup keeps it."
 }
 
 fn ask_for_names() {
