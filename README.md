@@ -9,6 +9,19 @@ It's written in Stet, whose pages are experimental, and it has been tried only i
     stet prove          # proves the claims
     stet release        # writes the site to site/dist
 
+## Questions for the owner
+
+The spec doesn't settle these, and each could surprise a couple.
+
+1. **Should "Invite by name" ever bring others?** If a rule asks for siblings and their households, and a lower one leaves siblings out, inviting Arjun by name brings his wife and children too. A lower rule that says "on their own" does the same. It could bring nobody instead.
+2. **Should "Invite by name, with Rex" mean Rex alone?** It means whoever the partner is. If Rex is removed, it reads as plain "Invite by name", and yet brings the next partner. It could end with the pair instead.
+3. **Is an uncle's widow an aunt?** Once he's only on the tree, she drops out of every event that she came to with him. Fairness lists her only if she's invited to nothing at all. She could count as an aunt, or be flagged.
+4. **Should someone who's related in two ways count as both?** A cousin's child who's also a parent's cousin counts only as the second, so a rule about cousins' children misses them.
+5. **How should namesakes be shown?** A form's menus tell them apart, but the Guests table and a card don't. So "For John Smith" could mean father or son, unless one is entered as "John Smith Jr".
+6. **Should old or hand-edited weddings be repaired, or refused?** They open as they are, since either course could change or lock away a guest list. So an early one may have a rule about "Work" that misses people in "work", and says that it makes no difference. A hand-edited one may have a loop or a third parent, and then gives wrong relatives with no warning.
+7. **Should more work be kept?** A browser that's killed can lose the last minute's changes. Stet has safer storage, but saved weddings would have to be moved to it. What's typed in a form is lost on Escape or a reload, and on Back if it's a paste or an event.
+8. **Should printing allow for both sides of the paper?** The page only warns that one card would be on the back of another. It could add blank pages, which would waste paper for everyone else.
+
 ## Using it
 
 It opens on a sample wedding. Play with that, or choose **Start your own wedding**.
@@ -91,7 +104,7 @@ These hold for any family and any rules. The claims are in site/src/rules. They'
 
 | Changes | File |
 |-|-|
-| Editing someone changes nobody else's details or household, and no rule or choice by name. They then live with just the household that was chosen. | family, plan |
+| Editing someone changes nobody else's details or household, and no rule or choice by name. If a new housemate is chosen, they live with just that household. | family, plan |
 | Adding or editing someone makes no pair but the one that's asked for, and parts none unless one of those two was in it. An edit can't part the couple. | couples, family |
 | An edit that leaves the form's partner and housemate alone parts no pair and moves nobody, however old the form is. | plan |
 | Removing someone takes away only them, their own pair, their place as a parent and the choices about them. | family, plan |
@@ -110,10 +123,10 @@ A backup or a saved wedding is refused if it lists someone twice, has half a cou
 ## What's only tested
 
 - That the proved parts fit together. Made-up weddings of six generations are followed to their guest lists, counts, flags and cards, and compared with a pencil model that works out relatives and invitations for itself. The same tests cover uneven sides, and the order of a card's events.
-- Which words in a rule's menus stand for which meaning, and how reasons are worded.
+- Which words in a rule's menus stand for which meaning, and how reasons are worded. So is what each rule says that it does, such as "makes no difference".
 - Which spellings are the same name or group, and the rest of pasting: that new people are added, the households, pairs and groups that people join, and stopping at a name that several have.
 - That an edit saves the person's own name, parents and groups, and makes nobody their own ancestor. So is that editing what someone is known as leaves their relatives, household and groups alone, and where that name is shown.
-- That each other field of a form keeps what another tab has saved.
+- That a form's other fields keep what another tab has saved, that each parent whom it offers is saved, and that its menus tell namesakes apart.
 - Printing. test/print.mjs has Chromium print the cards to PDF, and reads back each page: it has one card or part of one, and nothing else. `stet test --scripts` runs it. Other browsers may break pages differently.
 - Laying out the trees, and that a link holds nothing besides its card.
 - All that the page draws, and its forms, saving, undo, backups and CSV. Page tests compare these with figures that were worked out by hand.
