@@ -167,9 +167,10 @@ pub spec fn Family.changes_nobody_but(self, earlier: Family, id: PersonId) -> Bo
 pub spec fn Family.houses_with(self, earlier: Family, id: PersonId, lives_with: PersonId?) -> Bool {
   every edited in @people {
     edited.id != id or every other in earlier.people {
-      other.id == id or (edited.household == other.household) == any housemate in earlier.people {
-        housemate.id == lives_with and housemate.household == other.household
-      }
+      other.id == id
+        or (edited.household == other.household) == any housemate in earlier.people {
+          housemate.id == lives_with and housemate.household == other.household
+        }
     }
   }
 }
