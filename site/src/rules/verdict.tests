@@ -58,12 +58,21 @@ test "someone who's excluded or left out brings nobody" {
   expect invited(party([cousins, Clause { ..cousins, effect: :leave_out }])) == ""
 }
 
-test "someone who's let back in brings the partner whom a higher clause asked for" {
+test "someone who's let back in brings only those whom that rule or choice says" {
+  households = Clause { ..cousins, reach: :household }
   left_out = Clause { ..cousins, effect: :leave_out }
   alone = Clause { ..cousins, reach: :alone }
-  expect invited(party([cousins, left_out, alone])) == "Cal Dot Eve Pat"
-  expect invited(party([cousins, left_out], choices: [("Cal", :invite)])) == "Cal Pat"
+  expect invited(party([households, left_out, alone])) == "Cal Dot Eve"
+  expect invited(party([households, left_out, cousins])) == "Cal Dot Eve Pat"
+  expect invited(party([households, left_out], choices: [("Cal", :invite)])) == "Cal"
+  expect invited(party([households, left_out], choices: [("Cal", :invite_with_partner)]))
+    == "Cal Pat"
   expect invited(party([left_out, alone])) == "Cal Dot Eve"
+}
+
+test "someone who was never left out brings whom their rule says, however else they're invited" {
+  expect invited(party([cousins], choices: [("Cal", :invite)])) == "Cal Dot Eve Pat"
+  expect invited(party([cousins, Clause { ..cousins, reach: :alone }])) == "Cal Dot Eve Pat"
 }
 
 test "leaving someone out doesn't take away their partner's own invitation" {

@@ -1,11 +1,11 @@
-import test_tabs { css, open_tab }
+import test_tabs { BrowserTab, css, open_tab }
 import ../rules/fixtures { party, small_family }
 import ../rules/guests { guests_of }
 import ../rules/kinship { Relation }
 import ../rules/occasion { Choice }
 import ../rules/pencil { invited_by_hand }
 import ../tree/badges { badges_for }
-import ./reading { choose, drawn_as, totals }
+import ./reading { choose, disc, drawn_as, totals }
 
 with test_tabs
 
@@ -138,6 +138,69 @@ test "a rule that keeps a household from being brought doesn't say that it makes
     == ["Rule 1 makes no difference", "Rule 2 changes who’s brought along"]
   tab.click("Remove rule 2")
   expect totals(tab) == "16 41 4 20"
+}
+
+fn add_rule_on_theos_cousins(tab: BrowserTab, rule: Str, effect: Str) {
+  tab.click("Invite people")
+  tab.type("{rule}: invite or leave out", effect)
+  tab.type("{rule}: who", "first cousins")
+  tab.type("{rule}: side", "on Theo’s side")
+}
+
+// What the trees say of Owen, his partner and their two children.
+fn owens_household(tab: BrowserTab) -> List<Text> {
+  ["Owen", "Marco", "Lucas", "Poppy"].filter_map(name => tab.attribute(disc(name), "aria-label"))
+}
+
+test "a cousin who's let back in by name brings only whom that choice says" {
+  tab = open_tab("/")
+  add_rule_on_theos_cousins(tab, "Rule 5", "Leave out")
+  expect totals(tab) == "16 41 30 20"
+
+  choose(tab, "Owen", "Reception", "Invite by name")
+  expect totals(tab) == "16 41 31 20"
+  expect tab.is_visible("Owen is invited, but not Marco")
+  expect owens_household(tab) == [
+    "Owen Doyle: Invited by name",
+    "Marco Doyle: Not invited by any rule",
+    "Lucas Doyle: Not invited by any rule",
+    "Poppy Doyle: Not invited by any rule",
+  ]
+
+  choose(tab, "Owen", "Reception", "Invite by name, with Marco")
+  expect totals(tab) == "16 41 32 20"
+  expect owens_household(tab)[1..3]
+    == ["Marco Doyle: Invited by name, with Owen", "Lucas Doyle: Not invited by any rule"]
+}
+
+test "a cousin who's let back in by a lower rule brings only whom that rule says" {
+  tab = open_tab("/")
+  add_rule_on_theos_cousins(tab, "Rule 5", "Leave out")
+  add_rule_on_theos_cousins(tab, "Rule 6", "Invite")
+  tab.type("Rule 6: with whom", "on their own")
+  expect totals(tab) == "16 41 32 20"
+  expect tab.texts(css(".outcome"))[4..]
+    == ["Rule 5 changes who’s brought along", "Rule 6 invites 2"]
+
+  tab.type("Rule 6: with whom", "and their partners")
+  expect totals(tab) == "16 41 33 20"
+  expect owens_household(tab)[..3] == [
+    "Owen Doyle: Invited by rule 6",
+    "Marco Doyle: Comes with Owen, by rule 6",
+    "Lucas Doyle: Not invited by any rule",
+  ]
+}
+
+test "inviting a cousin by name who was never left out takes nothing away" {
+  tab = open_tab("/")
+  choose(tab, "Owen", "Reception", "Invite by name")
+  expect totals(tab) == "16 41 34 20"
+  expect owens_household(tab) == [
+    "Owen Doyle: Invited by name",
+    "Marco Doyle: Comes with Owen, by rule 3",
+    "Lucas Doyle: Comes with Owen, by rule 3",
+    "Poppy Doyle: Too young for rule 3",
+  ]
 }
 
 // Few rules matter only for whom they let others bring, so every three of these are tried.
