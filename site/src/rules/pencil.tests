@@ -67,37 +67,41 @@ fn is_named(family: Family, clause: Clause, someone: Person) -> Bool {
   }
 }
 
-// Goes down the clauses twice, writing names in and crossing them out. The first time finds who's
-// invited in their own right, and the second time those bring others.
+// Goes down the clauses, writing each name beside that of whoever brought them, which may be their
+// own. To leave someone out is to cross out every line so far that has their name.
 pub fn invited_by_hand(family: Family, occasion: Occasion) -> List<Person> {
   everyone = guests_by_hand(family)
-  var bringers = Set<PersonId>(), invited = Set<PersonId>()
-  for _ in 0..2 {
-    invited = Set()
-    for clause in occasion.clauses {
-      named = everyone.filter(it => is_named(family, clause, it))
-      for someone in named { mark(edit invited, someone.id, clause.effect == :invite) }
-      if clause.effect == :leave_out or clause.reach == :alone { continue }
-      for bringer in named.filter(it => bringers.has(it.id)) {
-        for other in everyone.filter(it => is_right_age(clause, it)) {
-          is_housemate = clause.reach == :household and other.household == bringer.household
-          if is_housemate or family.partner_of(bringer.id) == other.id { _ = invited.add(other.id) }
-        }
+  var lines = List<(PersonId, PersonId)>()
+  for clause in occasion.clauses {
+    for named in everyone.filter(it => is_named(family, clause, it)) {
+      if clause.effect == :leave_out {
+        cross_out(edit lines, named.id)
+        continue
+      }
+
+      lines.push((named.id, named.id))
+      for other in everyone.filter(it => is_right_age(clause, it)) {
+        is_partner = clause.reach != :alone and family.partner_of(named.id) == other.id
+        is_housemate = clause.reach == :household and other.household == named.household
+        if is_partner or is_housemate { lines.push((other.id, named.id)) }
       }
     }
-
-    for bringer in everyone.filter(it => bringers.has(it.id)) {
-      partner = family.partner_of(bringer.id) else continue
-      if occasion.choices.get(bringer.id) == :invite_with_partner { _ = invited.add(partner) }
-    }
-
-    for id, choice in occasion.choices { mark(edit invited, id, choice != :exclude) }
-    bringers = copy invited
   }
 
-  everyone.filter(it => invited.has(it.id))
+  for chosen in everyone {
+    choice = occasion.choices.get(chosen.id) else continue
+    lines.push((chosen.id, chosen.id))
+    partner = family.partner_of(chosen.id) else continue
+    if choice == :invite_with_partner { lines.push((partner, chosen.id)) }
+  }
+
+  for id, choice in occasion.choices {
+    if choice == :exclude { cross_out(edit lines, id) }
+  }
+
+  everyone.filter(it => lines.any(line => line.0 == it.id))
 }
 
-fn mark(edit list: Set<PersonId>, id: PersonId, is_on: Bool) {
-  if is_on { _ = list.add(id) } else { _ = list.swap_remove(id) }
+fn cross_out(edit lines: List<(PersonId, PersonId)>, id: PersonId) {
+  lines.retain(line => line.0 != id and line.1 != id)
 }

@@ -100,8 +100,10 @@ pub proof fn reasons_are_true(guests: [Guest], occasion: Occasion, guest: Guest)
     :too_young(at) => occasion.clauses.get(at) is some(it)
       and it.ages == :at_least
       and not it.admits(guest.person.age)
-      and asks_for(guests, occasion, Clause { ..it, ages: :all_ages }, guest)
-    :unmentioned => every it in occasion.clauses { not asks_for(guests, occasion, it, guest) }
+      and asks_for(guests, occasion, at, Clause { ..it, ages: :all_ages }, guest)
+    :unmentioned => every at, it in occasion.clauses {
+      not asks_for(guests, occasion, at, it, guest)
+    }
   }
 }
 
@@ -123,7 +125,7 @@ spec fn should_be_invited(guests: [Guest], occasion: Occasion, guest: Guest) -> 
   if occasion.choices.get(guest.person.id) is some(choice) { return choice != :exclude }
   (any other in guests { is_chosen_with(occasion, other, guest) })
     or any at in 0..occasion.clauses.size {
-      asks_for(guests, occasion, occasion.clauses[at], guest)
+      asks_for(guests, occasion, at, occasion.clauses[at], guest)
         and not is_overruled(occasion, at, guest)
     }
 }
@@ -133,13 +135,21 @@ spec fn is_chosen_with(occasion: Occasion, chosen: Guest, guest: Guest) -> Bool 
     and occasion.choices.get(chosen.person.id) == :invite_with_partner
 }
 
-spec fn asks_for(guests: [Guest], occasion: Occasion, clause: Clause, guest: Guest) -> Bool {
+// Whether the clause, if it stands at `at`, names this guest or brings them along.
+spec fn asks_for(
+  guests: [Guest],
+  occasion: Occasion,
+  at: Int,
+  clause: Clause,
+  guest: Guest,
+) -> Bool {
   clause.effect == :invite
     and (clause.names(guest) or any carrier in guests {
       clause.names(carrier)
         and clause.reaches(carrier, guest)
         and clause.admits(guest.person.age)
         and has_own_invitation(occasion, carrier)
+        and not is_overruled(occasion, at, carrier)
     })
 }
 
@@ -162,18 +172,22 @@ pub proof fn no_strangers(guests: [Guest], occasion: Occasion, guest: Guest) {
 }
 
 // "On their own" brings nobody, and "and their partners" brings no housemate. So someone who wasn't
-// asked for gets in only with an invited guest whose choice or clause says that it goes that far.
+// asked for gets in only with an invited guest whose choice or clause says that it goes that far. A
+// clause doesn't count if a later one left that guest out, whatever let them back in.
 pub proof fn nobody_comes_beyond_reach(guests: [Guest], occasion: Occasion, guest: Guest) {
   require is_invited(guests, occasion, guest) and not is_asked_for(occasion, guest)
   claim any other in guests {
     is_invited(guests, occasion, other)
-      and (is_chosen_with(occasion, other, guest) or any it in occasion.clauses {
-        it.effect == :invite and it.names(other) and match it.reach {
-          :alone => false
-          :partner => guest.partner == other.person.id
-          :household =>
-            guest.partner == other.person.id or guest.person.household == other.person.household
-        }
+      and (is_chosen_with(occasion, other, guest) or any at, it in occasion.clauses {
+        it.effect == :invite
+          and it.names(other)
+          and not is_overruled(occasion, at, other)
+          and match it.reach {
+            :alone => false
+            :partner => guest.partner == other.person.id
+            :household =>
+              guest.partner == other.person.id or guest.person.household == other.person.household
+          }
       })
   }
 }
@@ -221,6 +235,20 @@ pub proof fn an_exclusion_stays_close(
 
   follows_the_rules(guests, before, guest)
   follows_the_rules(guests, after, guest)
+}
+
+// Changing someone from "Follow the rules" to "Invite by name" gets nobody else in, and drops
+// nobody.
+pub proof fn inviting_by_name_affects_nobody_else(
+  guests: [Guest],
+  before: Occasion,
+  after: Occasion,
+  id: PersonId,
+  guest: Guest,
+) {
+  require before.choices.get(id) is none and after.choices.get(id) == :invite
+  require after.changes_no_choice_but(before, id) and guest.person.id != id
+  claim is_invited(guests, after, guest) == is_invited(guests, before, guest)
 }
 
 spec fn is_asked_for(occasion: Occasion, guest: Guest) -> Bool {
