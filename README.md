@@ -13,14 +13,13 @@ It's written in Stet, whose pages are experimental, and it has been tried only i
 
 The spec doesn't settle these, and each could surprise a couple.
 
-1. **Should "Invite by name" ever bring others?** If a rule asks for siblings and their households, and a lower one leaves siblings out, inviting Arjun by name brings his wife and children too. A lower rule that says "on their own" does the same. It could bring nobody instead.
-2. **Should "Invite by name, with Rex" mean Rex alone?** It means whoever the partner is. If Rex is removed, it reads as plain "Invite by name", and yet brings the next partner. It could end with the pair instead.
-3. **Is an uncle's widow an aunt?** Once he's only on the tree, she drops out of every event that she came to with him. Fairness lists her only if she's invited to nothing at all. She could count as an aunt, or be flagged.
-4. **Should someone who's related in two ways count as both?** A cousin's child who's also a parent's cousin counts only as the second, so a rule about cousins' children misses them.
-5. **How should namesakes be shown?** A form's menus tell them apart, but the Guests table and a card don't. So "For John Smith" could mean father or son, unless one is entered as "John Smith Jr".
-6. **Should old or hand-edited weddings be repaired, or refused?** They open as they are, since either course could change or lock away a guest list. So an early one may have a rule about "Work" that misses people in "work", and says that it makes no difference. A hand-edited one may have a loop or a third parent, and then gives wrong relatives with no warning.
-7. **Should more work be kept?** A browser that's killed can lose the last minute's changes. Stet has safer storage, but saved weddings would have to be moved to it. What's typed in a form is lost on Escape or a reload, and on Back if it's a paste or an event.
-8. **Should printing allow for both sides of the paper?** The page only warns that one card would be on the back of another. It could add blank pages, which would waste paper for everyone else.
+1. **Should "Invite by name, with Rex" mean Rex alone?** It means whoever the partner is. If Rex is removed, it reads as plain "Invite by name", and yet brings the next partner. It could end with the pair instead.
+2. **Is an uncle's widow an aunt?** Once he's only on the tree, she drops out of every event that she came to with him. Fairness lists her only if she's invited to nothing at all. She could count as an aunt, or be flagged.
+3. **Should someone who's related in two ways count as both?** A cousin's child who's also a parent's cousin counts only as the second, so a rule about cousins' children misses them.
+4. **How should namesakes be shown?** A form's menus tell them apart, but the Guests table and a card don't. So "For John Smith" could mean father or son, unless one is entered as "John Smith Jr".
+5. **Should old or hand-edited weddings be repaired, or refused?** They open as they are, since either course could change or lock away a guest list. So an early one may have a rule about "Work" that misses people in "work", and says that it makes no difference. A hand-edited one may have a loop or a third parent, and then gives wrong relatives with no warning.
+6. **Should more work be kept?** A browser that's killed can lose the last minute's changes. Stet has safer storage, but saved weddings would have to be moved to it. What's typed in a form is lost on Escape or a reload, and on Back if it's a paste or an event.
+7. **Should printing allow for both sides of the paper?** The page only warns that one card would be on the back of another. It could add blank pages, which would waste paper for everyone else.
 
 ## Using it
 
@@ -65,7 +64,8 @@ A name can't always settle who's meant:
 The brief left these open, and this is what the page does.
 
 - An invitation is carried one step, so a cousin brings a partner, but not the partner's flatmate. "And their households" includes a partner who lives elsewhere.
-- Someone who's left out or excluded brings nobody. If they're let back in, by name or by a lower rule that says "on their own", the higher rule that asked for their partner or household brings those again.
+- Someone who's left out or excluded brings nobody. Once a "Leave out" rule names someone, no rule above it brings anyone with them, even if they're let back in. They then bring only whom "Invite by name, with" or the lower rule says.
+- "Invite by name" changes nobody else's invitation. So if someone was never left out, their rule still brings whom it did.
 - A rule's age limit holds for those who are brought along too. Someone with no age is never under a limit. Head counts call anyone under 18 a child.
 - Relations follow parents, and one shared parent makes siblings. So an uncle by marriage comes as a partner. Someone who's related to one of the couple in two ways counts as the nearer, or as just one of them if they're equally near.
 - The couple aren't guests, and aren't counted. Nor is someone who's "only on the tree", who links relatives but brings nobody. An uncle's widow therefore has to be invited by name, and Fairness lists her if she's invited to nothing.
@@ -85,7 +85,8 @@ These hold for any family and any rules. The claims are in site/src/rules. They'
 | Just those are invited whom the three steps above say. | verdict |
 | Someone who's excluded by name is never invited, whatever their partner or a rule says. A guest who's invited by name always is. | verdict |
 | A rule invites those whom it names, and the partners or households that it says, within its age limit, unless an exclusion or a lower rule stops it. | verdict |
-| Someone who wasn't asked for gets in only with an invited guest whose rule or choice reaches them. So "on their own" brings nobody, and "and their partners" brings no other housemate. | verdict |
+| Someone who wasn't asked for gets in only with an invited guest whose rule or choice reaches them. So "on their own" brings nobody, and "and their partners" brings no other housemate. A rule doesn't count if a lower one leaves that guest out, whatever lets them back in. | verdict |
+| Changing someone from "Follow the rules" to "Invite by name" changes nobody else's invitation. | verdict |
 | Someone who's excluded, or otherwise uninvited, brings nobody: every invitation is what it would be if they weren't a guest. | verdict |
 | Excluding someone gets nobody in, and can drop only them, their partner or a housemate. | verdict |
 | Only a choice by name gets in a child who's too young for every inviting rule, or anyone whom the lowest rule leaves out. | verdict |

@@ -49,11 +49,8 @@ pub fn decide(guests: [Guest], occasion: Occasion, guest: Guest) -> Verdict {
   naming = occasion.clauses.find_last_where(it => it.names(guest))
   if naming is some(at) and occasion.clauses[at].effect == :invite { return :named(at) }
 
-  carrying =
-    occasion.clauses.find_last_where(it => carrier_of(guests, occasion, it, guest) is not none)
-  if carrying is some(at) and at > (naming else -1) {
-    carrier =
-      carrier_of(guests, occasion, occasion.clauses[at], guest) else panic("one was just found")
+  for at in reverse (naming else -1) + 1..occasion.clauses.size {
+    carrier = carrier_of(guests, occasion, at, occasion.clauses[at], guest) else continue
     return :carried(at, carrier.person.id)
   }
 
@@ -63,17 +60,40 @@ pub fn decide(guests: [Guest], occasion: Occasion, guest: Guest) -> Verdict {
 
 // The last clause that would have invited this guest, but for its "nobody under".
 fn too_young_for(guests: [Guest], occasion: Occasion, guest: Guest) -> Int? {
-  occasion.clauses.find_last_where(it => {
+  for at, it in reverse occasion.clauses {
     is_barred =
       it.effect == :invite and it.ages == :at_least and guest.person.is_under(it.age_limit)
-    if not is_barred { return false }
+    if not is_barred { continue }
     ageless = Clause { ..it, ages: :all_ages }
-    ageless.names(guest) or carrier_of(guests, occasion, ageless, guest) is not none
+    if ageless.names(guest) or carrier_of(guests, occasion, at, ageless, guest) is not none {
+      return at
+    }
+  }
+
+  none
+}
+
+// Who brings this guest along by a clause that stands at `at`. It brings nobody with someone whom a
+// later clause leaves out, even if they're let back in.
+fn carrier_of(
+  guests: [Guest],
+  occasion: Occasion,
+  at: Int,
+  clause: Clause,
+  guest: Guest,
+) -> read Guest? {
+  guests.first_where(it => {
+    clause.carries(it, guest)
+      and comes_in_own_right(occasion, it)
+      and not is_left_out_after(occasion, at, it)
   })
 }
 
-fn carrier_of(guests: [Guest], occasion: Occasion, clause: Clause, guest: Guest) -> read Guest? {
-  guests.first_where(it => clause.carries(it, guest) and comes_in_own_right(occasion, it))
+fn is_left_out_after(occasion: Occasion, at: Int, guest: Guest) -> Bool {
+  claim (result or occasion.excludes(guest.person.id)) == is_overruled(occasion, at, guest)
+
+  occasion.clauses.find_last_where(it => it.effect == :leave_out and it.names(guest)) is some(last)
+    and last > at
 }
 
 // Only such a guest brings others, so an invitation is carried one step and no further.
@@ -206,6 +226,9 @@ pub proof fn the_uninvited_bring_nobody(
   }
 
   claim is_invited(fewer, occasion, guest) == is_invited(guests, occasion, guest)
+
+  follows_the_rules(guests, occasion, guest)
+  follows_the_rules(fewer, occasion, guest)
 }
 
 // Excluding one person gets nobody in, and can only drop them, their partner or a housemate.
@@ -249,6 +272,9 @@ pub proof fn inviting_by_name_affects_nobody_else(
   require before.choices.get(id) is none and after.choices.get(id) == :invite
   require after.changes_no_choice_but(before, id) and guest.person.id != id
   claim is_invited(guests, after, guest) == is_invited(guests, before, guest)
+
+  follows_the_rules(guests, before, guest)
+  follows_the_rules(guests, after, guest)
 }
 
 spec fn is_asked_for(occasion: Occasion, guest: Guest) -> Bool {
