@@ -1,5 +1,5 @@
 import ./family { Details, Family }
-import ./fixtures { cousins, party, small_family }
+import ./fixtures { cousins, id_of, party, small_family }
 import ./guests { guests_of }
 import ./occasion { Choice }
 import ./pencil { invited_by_hand }
@@ -78,6 +78,25 @@ test "someone who was never left out brings whom their rule says, however else t
 test "leaving someone out doesn't take away their partner's own invitation" {
   clauses = [Clause { circle: :everyone }, Clause { ..cousins, effect: :leave_out }]
   expect invited(party(clauses)) == "Mum Aunt Pat Kit Flo Gus Hal"
+}
+
+fn verdict_on(name: Str, clauses: [Clause]) -> Verdict {
+  guests = guests_of(small_family())
+  guest = guests.first_where(it => it.person.name == name) else panic("no guest has that name")
+  decide(guests, party(clauses), guest)
+}
+
+test "the reason is the lowest rule that names someone, brings them or finds them too young" {
+  left_out = Clause { ..cousins, effect: :leave_out }
+  expect verdict_on("Cal", [left_out, cousins, left_out]) == :left_out(2)
+
+  for between in [left_out, no_children, cousins] {
+    expect verdict_on("Cal", [cousins, between, cousins]) == :named(2)
+    expect verdict_on("Pat", [cousins, between, cousins]) == :carried(2, id_of("Cal"))
+  }
+
+  no_kits = Clause { ..cousins, reach: :household, ages: :at_least }
+  expect verdict_on("Kit", [no_kits, no_kits]) == :too_young(1)
 }
 
 type FewIds = Int where 0 <= it <= 13

@@ -203,6 +203,20 @@ test "inviting a cousin by name who was never left out takes nothing away" {
   ]
 }
 
+test "someone who's left out twice is said to be left out by the lower rule" {
+  tab = open_tab("/")
+  add_rule_on_theos_cousins(tab, "Rule 5", "Leave out")
+  for _ in 0..2 { tab.click("Invite people") }
+  tab.type("Rule 6: who", "Choir friends")
+  tab.type("Rule 6: with whom", "on their own")
+  tab.type("Rule 7: invite or leave out", "Leave out")
+  tab.type("Rule 7: who", "all friends")
+  expect totals(tab) == "16 41 26 20"
+
+  // She's drawn both on the tree and with the choir.
+  expect tab.count(css(".person[aria-label='Freya Doyle: Left out by rule 7']")) == 2
+}
+
 // Few rules matter only for whom they let others bring, so every three of these are tried.
 const tangled_clauses: List<Clause> = [
   Clause { circle: :relatives(:first_cousin), reach: :household },
