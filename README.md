@@ -66,6 +66,7 @@ The brief left these open, and this is what the page does.
 - An invitation is carried one step, so a cousin brings a partner, but not the partner's flatmate. "And their households" includes a partner who lives elsewhere.
 - Someone who's left out or excluded brings nobody. Once a "Leave out" rule names someone, no rule above it brings anyone with them, even if they're let back in. They then bring only whom "Invite by name, with" or the lower rule says.
 - "Invite by name" changes nobody else's invitation. So if someone was never left out, their rule still brings whom it did.
+- The rule that's given as a reason is one that no lower rule overrules. For someone who's left out, it's the lowest "Leave out" rule that names them. Someone who's both invited by a rule and brought along is said to be invited.
 - A rule's age limit holds for those who are brought along too. Someone with no age is never under a limit. Head counts call anyone under 18 a child.
 - Relations follow parents, and one shared parent makes siblings. So an uncle by marriage comes as a partner. Someone who's related to one of the couple in two ways counts as the nearer, or as just one of them if they're equally near.
 - The couple aren't guests, and aren't counted. Nor is someone who's "only on the tree", who links relatives but brings nobody. An uncle's widow therefore has to be invited by name, and Fairness lists her if she's invited to nothing.
@@ -91,6 +92,7 @@ These hold for any family and any rules. The claims are in site/src/rules. They'
 | Excluding someone gets nobody in, and can drop only them, their partner or a housemate. | verdict |
 | Only a choice by name gets in a child who's too young for every inviting rule, or anyone whom the lowest rule leaves out. | verdict |
 | The choice, rule or companion that's given as a reason does apply to the guest. | verdict |
+| The rule that's given as a reason is the lowest that names the guest, brings them along or finds them too young, as the reason says. No lower rule overrules it, for them or for their companion. | verdict |
 | Guest lists that differ only in what people are known as get the same invitations. | verdict |
 
 | Counts, flags and cards | File |

@@ -117,14 +117,43 @@ pub proof fn reasons_are_true(guests: [Guest], occasion: Occasion, guest: Guest)
       occasion.clauses.get(at) is some(it) and it.effect == :leave_out and it.names(guest)
     :carried(at, id) => occasion.clauses.get(at) is some(it)
       and any carrier in guests { carrier.person.id == id and it.carries(carrier, guest) }
-    :too_young(at) => occasion.clauses.get(at) is some(it)
-      and it.ages == :at_least
-      and not it.admits(guest.person.age)
-      and asks_for(guests, occasion, at, Clause { ..it, ages: :all_ages }, guest)
+    :too_young(at) => is_too_young(guests, occasion, at, guest)
     :unmentioned => every at, it in occasion.clauses {
       not asks_for(guests, occasion, at, it, guest)
     }
   }
+}
+
+// The clause that's given as a reason is the last of its kind, and no later one overrules it.
+pub proof fn reasons_give_the_deciding_clause(guests: [Guest], occasion: Occasion, guest: Guest) {
+  spec verdict = decide(guests, occasion, guest)
+
+  claim every later, it in occasion.clauses {
+    is_asking = asks_for(guests, occasion, later, it, guest)
+    match verdict {
+      :named(at) => later <= at or not it.names(guest)
+      :left_out(at) | :carried(at, _) => later <= at or not (it.names(guest) or is_asking)
+      :too_young(at) => not (it.names(guest) or is_asking)
+        and (later <= at or not is_too_young(guests, occasion, later, guest))
+      else => true
+    }
+  }
+
+  // Nor does a later one leave out the companion who's given.
+  claim if verdict is :carried(at, id) {
+    any carrier in guests {
+      carrier.person.id == id
+        and occasion.clauses[at].carries(carrier, guest)
+        and not is_overruled(occasion, at, carrier)
+    }
+  }
+}
+
+spec fn is_too_young(guests: [Guest], occasion: Occasion, at: Int, guest: Guest) -> Bool {
+  occasion.clauses.get(at) is some(it)
+    and it.ages == :at_least
+    and not it.admits(guest.person.age)
+    and asks_for(guests, occasion, at, Clause { ..it, ages: :all_ages }, guest)
 }
 
 // Nobody is brought along by someone who isn't invited.
