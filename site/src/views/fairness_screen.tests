@@ -1,5 +1,5 @@
 import test_tabs { BrowserTab, css, open_tab }
-import ./reading { choose, totals }
+import ./reading { choose, disc, totals }
 
 with test_tabs
 
@@ -53,4 +53,69 @@ test "the fairness screen gathers every event's findings" {
   ]
   expect findings(tab, "Invited to nothing") == ["Wendy Adams", "Friend (Choir)"]
   expect tab.texts(css("h3 .badge")) == ["1", "9", "1", "1"]
+}
+
+const stranded = "Nobody to bring them"
+
+fn mark_as_only_on_the_tree(tab: BrowserTab, name: Str) {
+  tab.press_in(disc(name), "enter")
+  tab.click("Edit details")
+  tab.press_in("Only on the tree, such as a relative who has died", "space")
+  tab.click("Save")
+  tab.click("Close")
+}
+
+test "a widow is flagged at each event that she misses, until she's invited or excluded" {
+  tab = open_tab("/")
+  mark_as_only_on_the_tree(tab, "Sunil")
+  expect totals(tab) == "16 39 32 20"
+  at_reception: List<Text> = [
+    "Anita would have come with Sunil",
+    "Reception · Sunil is only on the tree",
+  ]
+  expect findings(tab, "Worth a second look")[6..] == at_reception
+
+  tab.click("Fairness")
+  at_ceremony: List<Text> = [
+    "Anita would have come with Sunil",
+    "Ceremony · Sunil is only on the tree",
+  ]
+  expect findings(tab, stranded) == at_ceremony + at_reception
+  expect findings(tab, "Invited to nothing") == ["Anita Rao", "Sunil’s partner"]
+  tab.click("Invite Anita (Ceremony)")
+  expect findings(tab, stranded) == at_reception
+
+  tab.click("Rules")
+  expect totals(tab) == "16 40 32 20"
+  choose(tab, "Anita", "Reception", "Exclude by name")
+  expect findings(tab, "Worth a second look").size == 6
+  tab.click("Fairness")
+  expect findings(tab, stranded).is_empty()
+}
+
+test "a whole household is flagged when the one who'd bring it is only on the tree" {
+  tab = open_tab("/")
+  mark_as_only_on_the_tree(tab, "Arjun")
+  expect totals(tab) == "12 40 30 16"
+  tab.click("Fairness")
+  var expected = List<Text>()
+  for event in ["Welcome dinner", "Reception", "Farewell brunch"] {
+    for name in ["Chloe", "Zoe", "Kai"] {
+      expected += ["{name} would have come with Arjun", "{event} · Arjun is only on the tree"]
+    }
+  }
+
+  expect findings(tab, stranded) == expected
+}
+
+test "someone who's only on the tree causes no flag if their partner comes anyway" {
+  all_clear = "Nobody misses an event because someone is only on the tree."
+  tab = open_tab("/#fairness")
+  expect tab.is_visible(all_clear)
+
+  tab.click("Rules")
+  mark_as_only_on_the_tree(tab, "Usha")
+  expect totals(tab) == "16 40 33 20"
+  tab.click("Fairness")
+  expect tab.is_visible(all_clear)
 }
