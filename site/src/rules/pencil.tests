@@ -67,10 +67,25 @@ fn is_named(family: Family, clause: Clause, someone: Person) -> Bool {
   }
 }
 
-// Goes down the clauses, writing each name beside that of whoever brought them, which may be their
-// own. To leave someone out is to cross out every line so far that has their name.
 pub fn invited_by_hand(family: Family, occasion: Occasion) -> List<Person> {
   everyone = guests_by_hand(family)
+  lines = write_out(family, occasion, everyone)
+  everyone.filter(it => lines.any(line => line.0 == it.id))
+}
+
+// Each guest who isn't invited, and would be if those who are only on the tree were guests, with
+// all who would then bring them.
+pub fn stranded_by_hand(family: Family, occasion: Occasion) -> List<(Person, List<PersonId>)> {
+  invited = invited_by_hand(family, occasion)
+  lines = write_out(family, occasion, family.people[2..])
+  guests_by_hand(family)
+    .filter(it => not invited.has(it) and lines.any(line => line.0 == it.id))
+    .map(it => (it, lines.filter(line => line.0 == it.id).map(line => line.1)))
+}
+
+// Goes down the clauses, writing each name beside that of whoever brought them, which may be their
+// own. To leave someone out is to cross out every line so far that has their name.
+fn write_out(family: Family, occasion: Occasion, everyone: [Person]) -> List<(PersonId, PersonId)> {
   var lines = List<(PersonId, PersonId)>()
   for clause in occasion.clauses {
     for named in everyone.filter(it => is_named(family, clause, it)) {
@@ -99,7 +114,7 @@ pub fn invited_by_hand(family: Family, occasion: Occasion) -> List<Person> {
     if choice == :exclude { cross_out(edit lines, id) }
   }
 
-  everyone.filter(it => lines.any(line => line.0 == it.id))
+  lines
 }
 
 fn cross_out(edit lines: List<(PersonId, PersonId)>, id: PersonId) {

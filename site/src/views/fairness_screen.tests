@@ -1,5 +1,10 @@
+import random
 import test_tabs { BrowserTab, css, open_tab }
-import ./reading { choose, disc, totals }
+import ../rules/family { Details }
+import ../rules/occasion { Choice }
+import ../rules/pencil { stranded_by_hand }
+import ../rules/sample { sample_plan }
+import ./reading { choose, disc, open_wedding, totals }
 
 with test_tabs
 
@@ -118,4 +123,24 @@ test "someone who's only on the tree causes no flag if their partner comes anywa
   expect totals(tab) == "16 40 33 20"
   tab.click("Fairness")
   expect tab.is_visible(all_clear)
+}
+
+test "whoever is only on the tree, just those who miss an event for that are flagged" (seed: u32) {
+  var dice = random.new(seed), plan = sample_plan()
+  for someone in copy plan.family.people {
+    details = plan.family.details(someone.id) else panic("they're in the family")
+    plan.family.update(someone.id, Details { ..details, is_tree_only: dice.below(4) == 0 })
+    for edit each in plan.occasions { each.choose(someone.id, Choice.all.get(dice.below(30))) }
+  }
+
+  tab = open_wedding(plan, "/#fairness", "laptop")
+  buttons = "[aria-label='{stranded}'] button"
+  var total = 0
+  for each in plan.occasions {
+    expected = stranded_by_hand(plan.family, each).map(it => "Invite {it.0.short_name()}")
+    expect tab.texts(css("{buttons}[aria-label$='({each.notice.name})']")) == expected
+    total += expected.size
+  }
+
+  expect tab.count(css(buttons)) == total
 }
