@@ -14,12 +14,11 @@ It's written in Stet, whose pages are experimental, and it has been tried only i
 The spec doesn't settle these, and each could surprise a couple.
 
 1. **Should "Invite by name, with Rex" mean Rex alone?** It means whoever the partner is. If Rex is removed, it reads as plain "Invite by name", and yet brings the next partner. It could end with the pair instead.
-2. **Is an uncle's widow an aunt?** Once he's only on the tree, she drops out of every event that she came to with him. Fairness lists her only if she's invited to nothing at all. She could count as an aunt, or be flagged.
-3. **Should someone who's related in two ways count as both?** A cousin's child who's also a parent's cousin counts only as the second, so a rule about cousins' children misses them.
-4. **How should namesakes be shown?** A form's menus tell them apart, but the Guests table and a card don't. So "For John Smith" could mean father or son, unless one is entered as "John Smith Jr".
-5. **Should old or hand-edited weddings be repaired, or refused?** They open as they are, since either course could change or lock away a guest list. So an early one may have a rule about "Work" that misses people in "work", and says that it makes no difference. A hand-edited one may have a loop or a third parent, and then gives wrong relatives with no warning.
-6. **Should more work be kept?** A browser that's killed can lose the last minute's changes. Stet has safer storage, but saved weddings would have to be moved to it. What's typed in a form is lost on Escape or a reload, and on Back if it's a paste or an event.
-7. **Should printing allow for both sides of the paper?** The page only warns that one card would be on the back of another. It could add blank pages, which would waste paper for everyone else.
+2. **Should someone who's related in two ways count as both?** A cousin's child who's also a parent's cousin counts only as the second, so a rule about cousins' children misses them.
+3. **How should namesakes be shown?** A form's menus tell them apart, but the Guests table and a card don't. So "For John Smith" could mean father or son, unless one is entered as "John Smith Jr".
+4. **Should old or hand-edited weddings be repaired, or refused?** They open as they are, since either course could change or lock away a guest list. So an early one may have a rule about "Work" that misses people in "work", and says that it makes no difference. A hand-edited one may have a loop or a third parent, and then gives wrong relatives with no warning.
+5. **Should more work be kept?** A browser that's killed can lose the last minute's changes. Stet has safer storage, but saved weddings would have to be moved to it. What's typed in a form is lost on Escape or a reload, and on Back if it's a paste or an event.
+6. **Should printing allow for both sides of the paper?** The page only warns that one card would be on the back of another. It could add blank pages, which would waste paper for everyone else.
 
 ## Using it
 
@@ -27,7 +26,7 @@ It opens on a sample wedding. Play with that, or choose **Start your own wedding
 
 - **Rules** has each event's head count and rules. Change any part of a sentence, drag rules into order, or point at one to light up its people. Click a person to see why they're invited, to invite or exclude them by name, or to add their relatives.
 - **Guests** is a table of everyone against every event. Paste in a list of friends there, or download a CSV.
-- **Fairness** lists split couples, siblings who are treated differently, relatives who are invited on only one side, and guests who are invited to nothing.
+- **Fairness** lists split couples, siblings who are treated differently, guests who'd have come with someone who's only on the tree, relatives who are invited on only one side, and guests who are invited to nothing.
 - **Households** has a card for each household or each guest, to print or to send as a link. Each card starts a new page, so print on one side of the paper.
 
 The last 200 changes can be undone, until you leave the page, or change the wedding in another tab. The folder button downloads and opens backups.
@@ -69,7 +68,8 @@ The brief left these open, and this is what the page does.
 - The rule that's given as a reason is one that no lower rule overrules. For someone who's left out, it's the lowest "Leave out" rule that names them. Someone who's both invited by a rule and brought along is said to be invited.
 - A rule's age limit holds for those who are brought along too. Someone with no age is never under a limit. Head counts call anyone under 18 a child.
 - Relations follow parents, and one shared parent makes siblings. So an uncle by marriage comes as a partner. Someone who's related to one of the couple in two ways counts as the nearer, or as just one of them if they're equally near.
-- The couple aren't guests, and aren't counted. Nor is someone who's "only on the tree", who links relatives but brings nobody. An uncle's widow therefore has to be invited by name, and Fairness lists her if she's invited to nothing.
+- The couple aren't guests, and aren't counted. Nor is someone who's "only on the tree", who links relatives but brings nobody, since they may be estranged.
+- A guest is flagged at each event that they aren't invited to, and would be if those who are only on the tree were guests. So an uncle's widow is flagged until she's invited or excluded. The flag is under the event's rules and in Fairness, but not on the trees. If several would have brought her, it names one. A choice by name about someone counts for this even after they're marked as only on the tree.
 - A group keeps the spelling that its members or a rule already have, so a rule about "Choir" finds someone who's put in "choir".
 - A household's card says whom an event is for, if it isn't for all of them. To keep even that from a guest, send cards by guest.
 - A link holds its card and nothing else. It isn't encrypted, can't be taken back, and doesn't follow later changes. It works for guests once the page is hosted where they can reach it.

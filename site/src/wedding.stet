@@ -1,7 +1,7 @@
 // The wedding that's open. Every change goes through `change`, so it's saved and can be undone.
 import storage
 import extra/undo
-import ./rules/guests { guests_of }
+import ./rules/guests { guests_of, tree_only_of }
 import ./rules/occasion { Choice, Occasion }
 import ./rules/person { PersonId }
 import ./rules/plan { Plan, read_plan }
@@ -15,6 +15,7 @@ live store =
 pub live plan = @store.value
 pub live family = @plan.family
 pub live guests = guests_of(@family)
+pub live tree_only = tree_only_of(@family)
 pub live occasions = @plan.schedule()
 pub live is_unreadable = @store.is_unreadable
 pub live can_undo = @history.can_undo()

@@ -1,13 +1,17 @@
-// Finds the people who'd see their partner or a sibling invited, and not be invited themselves.
+// Finds the people who'd see their partner or a sibling invited, and not be invited themselves, and
+// those who may have been missed.
 import ./family { Family, Side }
 import ./guests { Guest }
 import ./occasion { Occasion }
 import ./person { PersonId }
-import ./verdict { is_invited }
+import ./verdict { decide, is_invited }
 
 pub type Tie = couple | siblings
 
 pub data Flag { tie: Tie, left_out: PersonId, invited: List<PersonId> }
+
+// A guest who isn't invited, but would come with the companion, who's only on the tree.
+pub data Stranded { left_out: PersonId, companion: PersonId }
 
 // Few aunts expect to go wherever the bride's mother does, so such a flag matters less.
 pub fn Flag.only_favors_a_parent(self, family: Family) -> Bool {
@@ -62,6 +66,18 @@ fn invited_ahead_of(guests: [Guest], occasion: Occasion, tie: Tie, guest: Guest)
   guests
     .filter(other => tie.links(guest, other) and is_invited(guests, occasion, other))
     .map(other => other.person.id)
+}
+
+pub fn stranded_at(guests: [Guest], tree_only: [Guest], occasion: Occasion) -> List<Stranded> {
+  guests.filter_map(guest => {
+    // An invitation is carried one step, so whom these would bring doesn't depend on the guests.
+    if decide(tree_only, occasion, guest) is :carried(_, companion) | :chosen_with(companion)
+        and not is_invited(guests, occasion, guest) {
+      Stranded { left_out: guest.person.id, companion }
+    } else {
+      none
+    }
+  })
 }
 
 pub fn invited_to_nothing(guests: [Guest], occasions: [Occasion]) -> List<Guest> {

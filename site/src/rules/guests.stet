@@ -1,5 +1,5 @@
 // The people who could be invited, with all that a rule needs to know about each.
-import ./family { Family, can_be_guest }
+import ./family { Family, can_be_guest, is_host }
 import ./kinship { Kin, kin_of }
 import ./person { Person, PersonId }
 
@@ -11,8 +11,21 @@ pub fn guests_of(family: Family) -> List<Guest> {
   claim every guest in result { guest.partner == family.partner_of(guest.person.id) }
   claim every guest in result { guest.kin == kin_of(family, guest.person.id) }
 
-  family.people.filter(can_be_guest)
-    .map(it => Guest { person: it, partner: family.partner_of(it.id), kin: kin_of(family, it.id) })
+  family.people.filter(can_be_guest).map(it => as_guest(family, it))
+}
+
+// Those who are only on the tree, as they would be if they were guests.
+pub fn tree_only_of(family: Family) -> List<Guest> {
+  claim result.map(guest => guest.person)
+    == family.people.filter(it => not is_host(it.id) and not can_be_guest(it))
+  claim every guest in result { guest.partner == family.partner_of(guest.person.id) }
+  claim every guest in result { guest.kin == kin_of(family, guest.person.id) }
+
+  family.people.filter(it => it.is_tree_only and not is_host(it.id)).map(it => as_guest(family, it))
+}
+
+fn as_guest(family: Family, someone: Person) -> Guest {
+  Guest { person: someone, partner: family.partner_of(someone.id), kin: kin_of(family, someone.id) }
 }
 
 pub spec fn has_no_repeats(guests: [Guest]) -> Bool {

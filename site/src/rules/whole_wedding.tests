@@ -2,14 +2,14 @@
 import random
 import ./balance { overlooked_kin }
 import ./clause { Ages, Circle, Clause, Reach }
-import ./fairness { Flag, Tie, flags_for }
+import ./fairness { Flag, Tie, flags_for, stranded_at }
 import ./family { Details, Family, Side }
-import ./guests { guests_of }
+import ./guests { guests_of, tree_only_of }
 import ./head_count { HeadCount, count_heads, guest_list }
 import ./invitation { Entry, Invitation, invitation_for, recipients }
 import ./kinship { Kin, Relation, kin_of }
 import ./occasion { Choice, Notice, Occasion }
-import ./pencil { guests_by_hand, invited_by_hand, relation_by_hand, share }
+import ./pencil { guests_by_hand, invited_by_hand, relation_by_hand, share, stranded_by_hand }
 import ./person { Age, Person, PersonId }
 import ./verdict { Verdict, decide }
 
@@ -135,6 +135,16 @@ test "the guest list, head count and flags are as they are by hand" (seed: u32) 
 
       expect flags_for(guests, occasion, tie) == flags
     }
+  }
+}
+
+test "the stranded, and whom they'd have come with, are as they are by hand" (seed: u32) {
+  (family, occasions) = make_up_wedding(seed)
+  for occasion in occasions {
+    flags = stranded_at(guests_of(family), tree_only_of(family), occasion)
+    expected = stranded_by_hand(family, occasion)
+    expect flags.map(it => it.left_out) == expected.map(it => it.0.id)
+    for at, flag in flags { expect expected[at].1.has(flag.companion) }
   }
 }
 

@@ -1,8 +1,8 @@
 .topics { display: grid; gap: 1rem; }
 
 @media (width >= 56rem) {
-  .topics { grid-template-columns: 1fr 1fr; grid-template-rows: auto auto 1fr; align-items: start; }
+  .topics { grid-template-columns: 1fr 1fr; grid-template-rows: auto auto auto 1fr; align-items: start; }
 
   /* The siblings are usually the longest list, so they get a column to themselves. */
-  section:nth-child(2) { grid-row: span 3; }
+  section:nth-child(2) { grid-row: span 4; }
 }

@@ -1,10 +1,10 @@
 // Everything that might hurt someone's feelings, across all the occasions.
 import icons { Icon }
 import ../rules/balance { overlooked_kin }
-import ../rules/fairness { Tie, flags_for, invited_to_nothing }
+import ../rules/fairness { Tie, flags_for, invited_to_nothing, stranded_at }
 import ../wedding
 import ../words
-import ./flag_row { FlagRow }
+import ./flag_row { FlagRow, StrandedRow }
 import ./person_sheet { show_person }
 
 pub view FairnessScreen() {
@@ -19,6 +19,7 @@ pub view FairnessScreen() {
       title="Siblings treated differently"
       all_clear="Brothers and sisters are all treated alike."
     />
+    <StrandedGuests/>
     <UnevenSides/>
     <Forgotten/>
   </div>
@@ -32,6 +33,22 @@ view Flags(tie: Tie, title: Str, all_clear: Str) {
   <Topic title={title} count={@found.size} all_clear={all_clear}>
     for (occasion, flag) in @found key (occasion.id, flag.left_out) {
       <FlagRow flag={flag} occasion={occasion} note={occasion.notice.name}/>
+    }
+  </Topic>
+}
+
+view StrandedGuests() {
+  live found = wedding.occasions.flat_map(
+    it => stranded_at(wedding.guests, wedding.tree_only, it).map(flag => (copy it, flag))
+  )
+
+  <Topic
+    title="Nobody to bring them"
+    count={@found.size}
+    all_clear="Nobody misses an event because someone is only on the tree."
+  >
+    for (occasion, flag) in @found key (occasion.id, flag.left_out) {
+      <StrandedRow flag={flag} occasion={occasion}/>
     }
   </Topic>
 }

@@ -144,3 +144,14 @@ test "whoever is only on the tree, just those who miss an event for that are fla
 
   expect tab.count(css(buttons)) == total
 }
+
+test "an event's rules show such a flag even if it has no other" {
+  tab = open_tab("/")
+  tab.click(css(".occasions .name", text: "Ceremony"))
+  expect tab.is_visible("No couples or siblings are split up.")
+  mark_as_only_on_the_tree(tab, "Sunil")
+  expect findings(tab, "Worth a second look")
+    == ["Anita would have come with Sunil", "Ceremony · Sunil is only on the tree"]
+  tab.click("Invite Anita (Ceremony)")
+  expect totals(tab) == "16 40 32 20" and tab.is_visible("No couples or siblings are split up.")
+}

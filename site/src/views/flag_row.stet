@@ -1,7 +1,8 @@
-// One person who's treated differently from a partner or a sibling, and a way to mend that.
+// One person who's flagged at an occasion, and a way to mend that.
 import icons { Icon }
-import ../rules/fairness { Flag }
+import ../rules/fairness { Flag, Stranded }
 import ../rules/occasion { Occasion }
+import ../rules/person { PersonId }
 import ../rules/verdict { decide }
 import ../wedding
 import ../words
@@ -11,9 +12,7 @@ pub view FlagRow(flag: Flag, occasion: Occasion, note: Str) {
   name = guest.person.short_name()
   others = words.listed(flag.invited.map(id => wedding.family.short_name(id)))
   verb = if flag.invited.size == 1 { "is" } else { "are" }
-  is_excluded = occasion.excludes(flag.left_out)
-  remedy = if is_excluded { "Stop excluding {name}" } else { "Invite {name}" }
-  is_mild = not is_excluded and flag.only_favors_a_parent(wedding.family)
+  is_mild = not occasion.excludes(flag.left_out) and flag.only_favors_a_parent(wedding.family)
   cause = if is_mild {
     "{others} is one of your parents"
   } else {
@@ -26,16 +25,33 @@ pub view FlagRow(flag: Flag, occasion: Occasion, note: Str) {
       <p>"{others} {verb} invited, but not {name}"</p>
       <small>"{note} · {cause}"</small>
     </div>
-    <button
-      class="small"
-      aria-label="{remedy} ({occasion.notice.name})"
-      on.click={wedding.choose(
-        occasion.id,
-        flag.left_out,
-        if is_excluded { none } else { :invite },
-      )}
-    >
-      {remedy}
-    </button>
+    <Remedy left_out={flag.left_out} occasion={occasion}/>
   </li>
+}
+
+pub view StrandedRow(flag: Stranded, occasion: Occasion) {
+  companion = wedding.family.short_name(flag.companion)
+
+  <li class="finding">
+    <Icon name={icons.unlink}/>
+    <div>
+      <p>"{wedding.family.short_name(flag.left_out)} would have come with {companion}"</p>
+      <small>"{occasion.notice.name} · {companion} is only on the tree"</small>
+    </div>
+    <Remedy left_out={flag.left_out} occasion={occasion}/>
+  </li>
+}
+
+view Remedy(left_out: PersonId, occasion: Occasion) {
+  name = wedding.family.short_name(left_out)
+  is_excluded = occasion.excludes(left_out)
+  remedy = if is_excluded { "Stop excluding {name}" } else { "Invite {name}" }
+
+  <button
+    class="small"
+    aria-label="{remedy} ({occasion.notice.name})"
+    on.click={wedding.choose(occasion.id, left_out, if is_excluded { none } else { :invite })}
+  >
+    {remedy}
+  </button>
 }

@@ -1,13 +1,13 @@
 // The screen where the couple pick an occasion, write its rules and see whom they invite.
 import icons { Icon }
 import widgets/tabs
-import ../rules/fairness { Tie, flags_for }
+import ../rules/fairness { Tie, flags_for, stranded_at }
 import ../rules/occasion { Occasion }
 import ../tree/badges { badges_for, spotlight }
 import ../wedding
 import ./choice_menu { ChoiceMenu }
 import ./clause_list { ClauseList }
-import ./flag_row { FlagRow }
+import ./flag_row { FlagRow, StrandedRow }
 import ./guest_map { GuestMap }
 import ./occasion_form { OccasionDialog }
 import ./occasion_tabs { OccasionTabs }
@@ -96,9 +96,10 @@ view Exceptions(occasion: Occasion) {
 
 view Flags(occasion: Occasion) {
   live flags = Tie.all.flat_map(tie => flags_for(wedding.guests, occasion, tie))
+  live stranded = stranded_at(wedding.guests, wedding.tree_only, occasion)
 
   <section class="panel stack" tabindex="-1" aria-label="Worth a second look">
-    if @flags.is_empty() {
+    if @flags.is_empty() and @stranded.is_empty() {
       <p class="status success">"No couples or siblings are split up."</p>
     } else {
       <h3>"Worth a second look"</h3>
@@ -110,6 +111,7 @@ view Flags(occasion: Occasion) {
             note={if flag.tie == :couple { "Split couple" } else { "Siblings" }}
           />
         }
+        for flag in @stranded key flag.left_out { <StrandedRow flag={flag} occasion={occasion}/> }
       </ul>
     }
   </section>
