@@ -98,7 +98,8 @@ These hold for any family and any rules. The claims are in site/src/rules. They'
 | Counts, flags and cards | File |
 |-|-|
 | A head count has each invited guest exactly once, and nobody else. | family, guests, head_count |
-| A guest is flagged whenever they aren't invited and their partner or a sibling is, and only then. | fairness |
+| A guest is flagged as one of a split couple, or of siblings, whenever they aren't invited and their partner or a sibling is, and only then. | fairness |
+| A guest is also flagged whenever they aren't invited, and would be if some or all of those who are only on the tree were guests. No other guest gets that flag, and it names a partner or housemate who'd be enough to bring them. | guests, fairness |
 | "Invited to nothing" lists just the guests who are. | fairness |
 | Each guest belongs to just one card, which is their household's or their own. | invitation |
 | A card is addressed to just those of its people who are invited to something. If it has an event, it has an addressee. | invitation |
@@ -125,7 +126,7 @@ A backup or a saved wedding is refused if it lists someone twice, has half a cou
 
 ## What's only tested
 
-- That the proved parts fit together. Made-up weddings of six generations are followed to their guest lists, counts, flags and cards, and compared with a pencil model that works out relatives and invitations for itself. The same tests cover uneven sides, and the order of a card's events.
+- That the proved parts fit together. Made-up weddings of six generations are followed to their guest lists, counts, flags and cards, and compared with a pencil model that works out relatives and invitations for itself. The same tests cover uneven sides, that no flag is repeated, and the order of a card's events.
 - Which words in a rule's menus stand for which meaning, and how reasons are worded. So is what each rule says that it does, such as "makes no difference".
 - Which spellings are the same name or group, and the rest of pasting: that new people are added, the households, pairs and groups that people join, and stopping at a name that several have.
 - That an edit saves the person's own name, parents and groups, and makes nobody their own ancestor. So is that editing what someone is known as leaves their relatives, household and groups alone, and where that name is shown.

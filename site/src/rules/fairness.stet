@@ -4,7 +4,7 @@ import ./family { Family, Side }
 import ./guests { Guest }
 import ./occasion { Occasion }
 import ./person { PersonId }
-import ./verdict { decide, is_invited }
+import ./verdict { companions_suffice, decide, follows_the_rules, is_invited, would_bring }
 
 pub type Tie = couple | siblings
 
@@ -71,13 +71,56 @@ fn invited_ahead_of(guests: [Guest], occasion: Occasion, tie: Tie, guest: Guest)
 pub fn stranded_at(guests: [Guest], tree_only: [Guest], occasion: Occasion) -> List<Stranded> {
   guests.filter_map(guest => {
     // An invitation is carried one step, so whom these would bring doesn't depend on the guests.
-    if decide(tree_only, occasion, guest) is :carried(_, companion) | :chosen_with(companion)
-        and not is_invited(guests, occasion, guest) {
-      Stranded { left_out: guest.person.id, companion }
-    } else {
-      none
-    }
+    companion = try decide(tree_only, occasion, guest).companion()
+    if is_invited(guests, occasion, guest) { return none }
+    Stranded { left_out: guest.person.id, companion }
   })
+}
+
+// Nobody misses an occasion without a flag just because some people are only on the tree. `more`
+// is the guests, with any of those people.
+pub proof fn the_stranded_are_flagged(
+  guests: [Guest],
+  tree_only: [Guest],
+  more: [Guest],
+  occasion: Occasion,
+  guest: Guest,
+) {
+  require every it in more { guests.has(it) or tree_only.has(it) }
+  require guests.has(guest)
+  require is_invited(more, occasion, guest) and not is_invited(guests, occasion, guest)
+  claim any flag in stranded_at(guests, tree_only, occasion) { flag.left_out == guest.person.id }
+
+  follows_the_rules(guests, occasion, guest)
+  follows_the_rules(tree_only, occasion, guest)
+  follows_the_rules(more, occasion, guest)
+  prove is_invited(tree_only, occasion, guest)
+  prove decide(tree_only, occasion, guest).companion() is not none
+}
+
+// No such flag is a false alarm. Its guest isn't invited, and would be in any list that had their
+// companion, who's a partner or a housemate and is only on the tree.
+pub proof fn the_flagged_are_stranded(
+  guests: [Guest],
+  tree_only: [Guest],
+  more: [Guest],
+  occasion: Occasion,
+  flag: Stranded,
+) {
+  require stranded_at(guests, tree_only, occasion).has(flag)
+  claim any guest in guests {
+    guest.person.id == flag.left_out
+      and not is_invited(guests, occasion, guest)
+      and would_bring(tree_only, more, occasion, flag.companion, guest)
+  }
+
+  prove every guest in guests {
+    if decide(tree_only, occasion, guest).companion() is some(id) {
+      would_bring(tree_only, more, occasion, id, guest)
+    }
+  } by {
+    companions_suffice(tree_only, more, occasion, guest)
+  }
 }
 
 pub fn invited_to_nothing(guests: [Guest], occasions: [Occasion]) -> List<Guest> {

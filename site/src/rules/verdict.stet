@@ -27,6 +27,10 @@ pub fn Verdict.deciding_clause(self) -> Int? {
   if self is :named(at) | :carried(at, _) | :left_out(at) | :too_young(at) { at } else { none }
 }
 
+pub fn Verdict.companion(self) -> PersonId? {
+  if self is :chosen_with(id) | :carried(_, id) { id } else { none }
+}
+
 pub fn is_invited(guests: [Guest], occasion: Occasion, guest: Guest) -> Bool {
   // A personal exclusion beats every clause, and anything that a partner's invitation carries.
   claim if occasion.choices.get(guest.person.id) == :exclude { not result }
@@ -162,6 +166,34 @@ pub proof fn carriers_are_invited(guests: [Guest], occasion: Occasion, guest: Gu
     any carrier in guests {
       carrier.person.id == id and is_invited(guests, occasion, carrier)
     }
+  }
+}
+
+// The companion who's given as a reason would bring the guest in any other guest list too.
+pub proof fn companions_suffice(
+  guests: [Guest],
+  others: [Guest],
+  occasion: Occasion,
+  guest: Guest,
+) {
+  claim if decide(guests, occasion, guest).companion() is some(id) {
+    would_bring(guests, others, occasion, id, guest)
+  }
+
+  follows_the_rules(others, occasion, guest)
+}
+
+pub spec fn would_bring(
+  guests: [Guest],
+  others: [Guest],
+  occasion: Occasion,
+  id: PersonId,
+  guest: Guest,
+) -> Bool {
+  any companion in guests {
+    companion.person.id == id
+      and (guest.partner == id or guest.person.household == companion.person.household)
+      and if others.has(companion) { is_invited(others, occasion, guest) }
   }
 }
 
