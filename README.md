@@ -9,17 +9,6 @@ It's written in Stet, whose pages are experimental, and it has been tried only i
     stet prove          # proves the claims
     stet release        # writes the site to site/dist
 
-## Questions for the owner
-
-The spec doesn't settle these, and each could surprise a couple.
-
-1. **Should "Invite by name, with Rex" mean Rex alone?** It means whoever the partner is. If Rex is removed, it reads as plain "Invite by name", and yet brings the next partner. It could end with the pair instead.
-2. **Should someone who's related in two ways count as both?** A cousin's child who's also a parent's cousin counts only as the second, so a rule about cousins' children misses them.
-3. **How should namesakes be shown?** A form's menus tell them apart, but the Guests table and a card don't. So "For John Smith" could mean father or son, unless one is entered as "John Smith Jr".
-4. **Should old or hand-edited weddings be repaired, or refused?** They open as they are, since either course could change or lock away a guest list. So an early one may have a rule about "Work" that misses people in "work", and says that it makes no difference. A hand-edited one may have a loop or a third parent, and then gives wrong relatives with no warning.
-5. **Should more work be kept?** A browser that's killed can lose the last minute's changes. Stet has safer storage, but saved weddings would have to be moved to it. What's typed in a form is lost on Escape or a reload, and on Back if it's a paste or an event.
-6. **Should printing allow for both sides of the paper?** The page only warns that one card would be on the back of another. It could add blank pages, which would waste paper for everyone else.
-
 ## Using it
 
 It opens on a sample wedding. Play with that, or choose **Start your own wedding**.
@@ -27,15 +16,21 @@ It opens on a sample wedding. Play with that, or choose **Start your own wedding
 - **Rules** has each event's head count and rules. Change any part of a sentence, drag rules into order, or point at one to light up its people. Click a person to see why they're invited, to invite or exclude them by name, or to add their relatives.
 - **Guests** is a table of everyone against every event. Paste in a list of friends there, or download a CSV.
 - **Fairness** lists split couples, siblings who are treated differently, guests who'd have come with someone who's only on the tree, relatives who are invited on only one side, and guests who are invited to nothing.
-- **Households** has a card for each household or each guest, to print or to send as a link. Each card starts a new page, so print on one side of the paper.
+- **Households** has a card for each household or each guest, to print or to send as a link. Each card starts a new page, and no blank pages are added, so print on one side of the paper, as the page warns.
 
 The last 200 changes can be undone, until you leave the page, or change the wedding in another tab. The folder button downloads and opens backups.
 
 A form saves only what you changed in it, so it keeps what another tab has saved meanwhile. If that tab has removed or renamed its person or event, as by opening another wedding, the form says so and can't be saved.
 
+A browser that's killed can lose the last minute's changes. What's typed in a form is lost on Escape or a reload, and on Back if it's a paste or an event.
+
+Old and hand-edited weddings open as they are, and aren't repaired. So an early one may have a rule about "Work" that misses people in "work", and says that it makes no difference. One that's edited to have a loop or a third parent gives wrong relatives, with no warning.
+
 ## Names
 
 Anyone can be given a name that they're **Known as**, in their details, and so can the couple when they start a wedding. If it's left blank, it's the first word of their name. It's used wherever a name is shortened: the heading, the couple on cards and links, trees, rules, reasons and flags. Addressees and the Name columns keep the full name, and a paste goes by the full name too. On a tree it wraps between words, and a word that's too wide ends in "…".
+
+A form's menus tell namesakes apart, but the Guests table and the cards don't. That's left to the couple, who can enter one of them as "John Smith Jr".
 
 ## Pasting friends
 
@@ -66,8 +61,9 @@ The brief left these open, and this is what the page does.
 - Someone who's left out or excluded brings nobody. Once a "Leave out" rule names someone, no rule above it brings anyone with them, even if they're let back in. They then bring only whom "Invite by name, with" or the lower rule says.
 - "Invite by name" changes nobody else's invitation. So if someone was never left out, their rule still brings whom it did.
 - The rule that's given as a reason is one that no lower rule overrules. For someone who's left out, it's the lowest "Leave out" rule that names them. Someone who's both invited by a rule and brought along is said to be invited.
+- "Invite by name, with" means whoever the partner is at the time. If the partner is removed, it reads as plain "Invite by name", and brings the next one.
 - A rule's age limit holds for those who are brought along too. Someone with no age is never under a limit. Head counts call anyone under 18 a child.
-- Relations follow parents, and one shared parent makes siblings. So an uncle by marriage comes as a partner. Someone who's related to one of the couple in two ways counts as the nearer, or as just one of them if they're equally near.
+- Relations follow parents, and one shared parent makes siblings. So an uncle by marriage comes as a partner. Someone who's related to one of the couple in two ways counts as the nearer, or as just one of them if they're equally near. So a cousin's child who's also a parent's cousin is found by a rule about only one of those.
 - The couple aren't guests, and aren't counted. Nor is someone who's "only on the tree", who links relatives but brings nobody, since they may be estranged.
 - A guest is flagged at each event that they aren't invited to, and would be if those who are only on the tree were guests. So an uncle's widow is flagged until she's invited or excluded. The flag is under the event's rules and in Fairness, but not on the trees. If several would have brought her, it names one. A choice by name about someone counts for this even after they're marked as only on the tree.
 - A group keeps the spelling that its members or a rule already have, so a rule about "Choir" finds someone who's put in "choir".
@@ -115,7 +111,7 @@ These hold for any family and any rules. The claims are in site/src/rules. They'
 | A choice about one person changes no other choice, and nor does adding, changing or removing a rule, or editing an event. An event that starts from another has its exclusions. | occasion, plan |
 | A paste never adds anyone with a name of two or more words that someone else has. | pasted_names |
 | A rule about "all friends", at any age, names everyone whom a paste adds. | pasted_names |
-| A paste never removes or renames anyone, splits a pair, takes anyone out of a household or a group, or undoes an exclusion. | pasted_names, family, plan |
+| A paste never removes or renames anyone, splits a pair, takes anyone out of a household or a group, or undoes an exclusion by name. | pasted_names, family, plan |
 | Nobody is listed twice, or is in two couples. | family, couples |
 
 A change can still alter who's invited, as when it removes the aunt who made someone a cousin.
