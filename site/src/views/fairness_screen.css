@@ -1,4 +1,5 @@
 .topics { display: grid; gap: 1rem; }
+.status { white-space: normal; }
 
 @media (width >= 56rem) {
   .topics { grid-template-columns: 1fr 1fr; grid-template-rows: auto auto auto 1fr; align-items: start; }
