@@ -59,11 +59,11 @@ The brief left these open, and this is what the page does.
 
 - An invitation is carried one step, so a cousin brings a partner, but not the partner's flatmate. "And their households" includes a partner who lives elsewhere.
 - Someone who's left out or excluded brings nobody. Once a "Leave out" rule names someone, no rule above it brings anyone with them, even if they're let back in. They then bring only whom "Invite by name, with" or the lower rule says.
-- "Invite by name" changes nobody else's invitation. So if someone was never left out, their rule still brings whom it did.
+- Changing someone from "Follow the rules" to "Invite by name" changes nobody else's invitation. So if they were never left out, their rule still brings whom it did.
 - The rule that's given as a reason is one that no lower rule overrules. For someone who's left out, it's the lowest "Leave out" rule that names them. Someone who's both invited by a rule and brought along is said to be invited.
 - "Invite by name, with" means whoever the partner is at the time. If the partner is removed, it reads as plain "Invite by name", and brings the next one.
 - A rule's age limit holds for those who are brought along too. Someone with no age is never under a limit. Head counts call anyone under 18 a child.
-- Relations follow parents, and one shared parent makes siblings. So an uncle by marriage comes as a partner. Someone who's related to one of the couple in two ways counts as the nearer, or as just one of them if they're equally near. So a cousin's child who's also a parent's cousin is found by a rule about only one of those.
+- Relations follow parents, and one shared parent makes siblings. So an uncle by marriage comes as a partner. Someone who's related to one of the couple in two ways counts as the nearer, or as just one of them if they're equally near. A cousin's child who's also a parent's cousin is therefore missed by a rule about one of those.
 - The couple aren't guests, and aren't counted. Nor is someone who's "only on the tree", who links relatives but brings nobody, since they may be estranged.
 - A guest is flagged at each event that they aren't invited to, and would be if those who are only on the tree were guests. So an uncle's widow is flagged until she's invited or excluded. The flag is under the event's rules and in Fairness, but not on the trees. If several would have brought her, it names one. A choice by name about someone counts for this even after they're marked as only on the tree.
 - A group keeps the spelling that its members or a rule already have, so a rule about "Choir" finds someone who's put in "choir".
