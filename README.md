@@ -15,8 +15,8 @@ It opens on a sample wedding. Play with that, or choose **Start your own wedding
 
 - **Rules** has each event's head count and rules. Change any part of a sentence, drag rules into order, or point at one to light up its people. Click a person to see why they're invited, to invite or exclude them by name, or to add their relatives.
 - **Guests** is a table of everyone against every event. Paste in a list of friends there, or download a CSV.
-- **Fairness** lists split couples, siblings who are treated differently, guests who'd have come with someone who's only on the tree, relatives who are invited on only one side, and guests who are invited to nothing.
-- **Households** has a card for each household or each guest, to print or to send as a link. Each card starts a new page, and no blank pages are added, so print on one side of the paper, as the page warns.
+- **Fairness** lists people who were invited and then dropped, split couples, siblings who are treated differently, guests who'd have come with someone who's only on the tree, relatives who are invited on only one side, and guests who are invited to nothing.
+- **Households** has a card for each household or each guest, to print or to send as a link, and keeps track of which have been sent. Each card starts a new page, and no blank pages are added, so print on one side of the paper, as the page warns.
 
 The last 200 changes can be undone, until you leave the page, or change the wedding in another tab. The folder button downloads and opens backups.
 
@@ -69,6 +69,32 @@ The brief left these open, and this is what the page does.
 - A group keeps the spelling that its members or a rule already have, so a rule about "Choir" finds someone who's put in "choir".
 - A household's card says whom an event is for, if it isn't for all of them. To keep even that from a guest, send cards by guest.
 - A link holds its card and nothing else. It isn't encrypted, can't be taken back, and doesn't follow later changes. It works for guests once the page is hosted where they can reach it.
+
+## Keeping track of what's sent
+
+**Mark as sent** records what each of a card's people now *holds*: the events that they're invited to, with each one's name, date, time and place. That replaces what they held. **Mark as not sent** leaves them holding nothing. Nothing else marks a card. What's held is the person's own, so it follows them through a move or a new name, and it's saved, backed up and undone like the rest.
+
+| Status | When |
+|-|-|
+| Not sent | Nobody it's for holds anything. |
+| Sent | Each of them holds just the events that they're invited to now, with the same details. |
+| Changed | Anything else. Under the card is a list of who has gained or lost which event, and which events' details have changed. |
+
+Households shows all the cards or those of one status, and the search narrows that. **Print**, **Mark all as sent** and **Download links** take just the cards on show. Statuses and their lists are never printed or put in a link.
+
+Anyone who holds an event that they're no longer invited to is flagged under **Invited, then dropped**, first in Fairness and first under that event's rules. **Mark as told** takes that one event from what they hold. A new person or event holds nothing and is held by nobody, even with the name of one that was removed.
+
+**Download links** gives a CSV for a mail merge, with the columns To, Email, Status and Link. A guest's email address is in their details, and is never on a card or in a link.
+
+The ticket left these open, and this is what the page does.
+
+- A household's card is for all who live there, and that includes someone who's only on the tree. So it's Changed while they hold anything, and marking it clears their flags. Someone who's been removed lives nowhere, so only "Mark as told" clears theirs.
+- A household or guest with no card is shown only under All. It isn't counted, downloaded or marked by "Mark all as sent", so its flags stay.
+- The count beside each status is of all the cards, whatever is in the search.
+- A flag or a list calls an event what it's called now or, if it's been removed, what it was called on that person's card. A removed person has the name that they had last.
+- These flags put no dot on the trees.
+- An email address is saved as it's typed, without the spaces around it. The form warns if it doesn't look like one. In a row of the CSV, two that differ only in case are the same address.
+- As in the Guests table's CSV, a ' is put before anything that a spreadsheet would run as a formula.
 
 ## What's proved
 
