@@ -3,12 +3,18 @@ import json { Json }
 import unicode
 import ./clause { Clause }
 import ./family { Details, Family, Side, is_host }
+import ./holdings { Holdings }
 import ./occasion { Capacity, Notice, Occasion }
 import ./pasted_names { add_households, default_group }
 import ./person { PersonId }
 import ./revision { revised }
 
-pub data Plan { family: Family, occasions: List<Occasion> = [], is_sample: Bool = false }
+pub data Plan {
+  family: Family,
+  occasions: List<Occasion> = [],
+  holdings: Holdings = Holdings(),
+  is_sample: Bool = false,
+}
 
 pub Plan is Json
 
@@ -40,7 +46,9 @@ pub fn Plan.add_occasion(
   capacity: Capacity?,
   clauses: [Clause],
 ) -> ignorable Int {
-  id = (@occasions.map(it => it.id).max() else 0) + 1
+  // A removed occasion's id is still in use while anyone holds it.
+  used = @occasions.map(it => it.id) + @holdings.occasion_ids().keys()
+  id = (used.max() else 0) + 1
   var added = Occasion { id, notice, capacity }
   for each in clauses { added.add_clause(each) }
   @occasions.push(added)
@@ -166,6 +174,7 @@ pub fn Plan.remove_person(edit self, id: PersonId) {
     @occasions[at].changes_no_choice_but(was, id) and not @occasions[at].choices.has(id)
   }
 
+  if @family.find(id) is some(leaving) { @holdings.keep_name(leaving) }
   @family.remove(id)
   for edit each in @occasions { each.choose(id, none) }
 }
