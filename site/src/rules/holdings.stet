@@ -28,7 +28,7 @@ pub fn Holdings.notice(self, id: PersonId, occasion_id: Int) -> Notice? {
 
 // The occasions that anyone holds.
 pub fn Holdings.occasion_ids(self) -> Set<Int> {
-  claim every id, held in @notices {
+  claim every _, held in @notices {
     every occasion_id, _ in held { result.has(occasion_id) }
   }
 

@@ -122,14 +122,17 @@ pub fn invitation_for(
   claim result.entries.size == occasions.count(it => may_any_attend(guests, it, audience))
   claim result.hosts == hosts
 
-  addressees = guests
-    .filter(it => audience.includes(it))
-    .filter(it => occasions.any(occasion => is_invited(guests, occasion, it)))
-    .map(it => it.person.name)
+  addressees = addressees_of(guests, occasions, audience).map(it => it.person.name)
   entries = occasions
     .map(it => Entry { notice: it.notice, names: attending(guests, it, audience) })
     .filter(entry => not entry.names.is_empty())
   Invitation { hosts, addressees, entries }
+}
+
+pub fn addressees_of(guests: [Guest], occasions: [Occasion], audience: Audience) -> List<Guest> {
+  guests
+    .filter(it => audience.includes(it))
+    .filter(it => occasions.any(occasion => is_invited(guests, occasion, it)))
 }
 
 fn attending(guests: [Guest], occasion: Occasion, audience: Audience) -> List<Text> {

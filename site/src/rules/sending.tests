@@ -1,4 +1,5 @@
 import json
+import time
 import ./clause { Clause }
 import ./family { Details }
 import ./occasion { Notice }
@@ -77,4 +78,38 @@ test "a removed person's last name is kept, but only if they hold something" {
   for id in [di, ed] { plan.remove_person(id) }
   expect plan.holdings.former_names.values().map(it => "{it.full}, {it.short}")
     == ["Edward Fox, Ted"]
+}
+
+fn status(plan: Plan, audience: Audience) -> Status? {
+  status_of(plan, guests_of(plan.family), audience)
+}
+
+test "each of an event's details changes a card, until it's changed back" {
+  var plan = small_wedding()
+  home = home_of(plan, cy)
+  expect status(plan, home) == :not_sent
+  mark_as_sent(edit plan, [home])
+  sent = Notice { name: "Tea" }
+  notice = each(
+    Notice { name: "High tea" },
+    Notice { ..sent, date: time.Date.of(2027, 6, 1) },
+    Notice { ..sent, starts: time.TimeOfDay.of(16, 0, 0) },
+    Notice { ..sent, place: "The Barn" },
+  )
+  plan.change_occasion(tea, it => it.notice = copy notice)
+  expect status(plan, home) == :changed
+  expect differences_for(plan, guests_of(plan.family), :individual(di))
+    == [Difference { shift: :altered, person: di, occasion_id: tea, notice }]
+  plan.change_occasion(tea, it => it.notice = copy sent)
+  expect status(plan, home) == :sent
+}
+
+test "a household is Changed if only some of it were sent cards, and has no status with no card" {
+  var plan = small_wedding()
+  mark_as_sent(edit plan, [:individual(cy), :individual(ed)])
+  expect status(plan, home_of(plan, cy)) == :changed and status(plan, :individual(cy)) == :sent
+  for edit occasion in plan.occasions { occasion.choose(di, :exclude) }
+  expect status(plan, home_of(plan, cy)) == :sent and status(plan, :individual(di)) is none
+  plan.occasions.clear()
+  expect status(plan, home_of(plan, ed)) is none
 }

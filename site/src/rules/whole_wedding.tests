@@ -16,13 +16,13 @@ import ./verdict { Verdict, decide }
 const ages: List<Age?> = [none, none, 0, 11, 12, 17, 18, 120]
 const groups: List<List<Text>> = [[], [], ["Choir"], ["Work"], ["Work", "Choir"]]
 
-fn pick<T: Copy + Owned>(edit dice: random.Rng, choices: [T]) -> T {
+pub fn pick<T: Copy + Owned>(edit dice: random.Rng, choices: [T]) -> T {
   choices[dice.below(choices.size)]
 }
 
 // Generated lists seldom reach a cousin, so this grows six generations, with the hosts in the
 // fourth. Few names are used, so that housemates are often namesakes.
-fn grow_family(edit dice: random.Rng) -> Family {
+pub fn grow_family(edit dice: random.Rng) -> Family {
   var family = Family("Ada", "Bo"), elders = List<PersonId>()
   for generation in 0..6 {
     var born: List<PersonId> = if generation == 3 { Side.all.map(it => it.host) } else { [] }
@@ -49,7 +49,7 @@ fn grow_family(edit dice: random.Rng) -> Family {
   family
 }
 
-fn make_up_occasion(edit dice: random.Rng, family: Family, name: Str) -> Occasion {
+pub fn make_up_occasion(edit dice: random.Rng, family: Family, name: Str) -> Occasion {
   var occasion = Occasion { id: 1, notice: Notice { name } }
   for _ in 0..dice.below(6) {
     relatives = Circle.relatives(pick(edit dice, Relation.all))
