@@ -1,7 +1,10 @@
-// Says in English who people are, and why they are or aren't invited.
+// Says in English who people are, why they are or aren't invited, and how their cards have changed.
 import ./rules/family { Family, is_host }
 import ./rules/guests { Guest }
-import ./rules/person { Person }
+import ./rules/occasion { Notice }
+import ./rules/person { Person, PersonId }
+import ./rules/plan { Plan }
+import ./rules/sending { Difference, Shift }
 import ./rules/verdict { Verdict }
 
 // Joins names as in "Ann, Bo and Cy".
@@ -62,4 +65,26 @@ pub fn reason(family: Family, verdict: Verdict) -> Text {
     :too_young(clause) => "Too young for rule {clause + 1}"
     :unmentioned => "Not invited by any rule"
   }
+}
+
+// An occasion that's been removed is called what it was on the card.
+pub fn occasion_name(plan: Plan, id: Int, held: Notice) -> Text {
+  plan.occasions.first_where(it => it.id == id)?.notice.name else held.name
+}
+
+// There's a line for all that each person has gained, one for all that they've lost, and then one
+// for each occasion whose details have changed.
+pub fn changes(plan: Plan, differences: [Difference]) -> List<Text> {
+  var shifted = Map<(PersonId, Shift), List<Text>>(), altered = Map<Int, Text>()
+  for each in differences {
+    name = occasion_name(plan, each.occasion_id, each.notice)
+    if each.shift == :altered {
+      altered[each.occasion_id] = name
+    } else {
+      shifted.get_or_insert((each.person, each.shift), []).push(name)
+    }
+  }
+
+  shifted.map((key, names) => "{plan.family.short_name(key.0)} has {key.1.name} {listed(names)}")
+    + altered.map((_, name) => "The details of {name} have changed")
 }

@@ -1,16 +1,12 @@
 import random
-import test_tabs { BrowserTab, css, open_tab }
+import test_tabs { css, open_tab }
 import ../rules/family { Details }
 import ../rules/occasion { Choice }
 import ../rules/pencil { stranded_by_hand }
 import ../rules/sample { sample_plan }
-import ./reading { choose, disc, open_wedding, totals }
+import ./reading { choose, findings, mark_as_only_on_the_tree, open_wedding, totals }
 
 with test_tabs
-
-fn findings(tab: BrowserTab, topic: Str) -> List<Text> {
-  tab.texts(css("[aria-label='{topic}'] .finding :is(p, small)"))
-}
 
 test "an event's flags are listed under its rules, and each can be mended" {
   tab = open_tab("/")
@@ -61,14 +57,6 @@ test "the fairness screen gathers every event's findings" {
 }
 
 const stranded = "Nobody to bring them"
-
-fn mark_as_only_on_the_tree(tab: BrowserTab, name: Str) {
-  tab.press_in(disc(name), "enter")
-  tab.click("Edit details")
-  tab.press_in("Only on the tree, such as a relative who has died", "space")
-  tab.click("Save")
-  tab.click("Close")
-}
 
 test "a widow is flagged at each event that she misses, until she's invited or excluded" {
   tab = open_tab("/")

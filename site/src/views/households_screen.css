@@ -1,11 +1,15 @@
 input { width: 14rem; }
 .cards { display: grid; grid-template-columns: repeat(auto-fill, minmax(min(100%, 20rem), 1fr)); gap: 1.5rem; }
-.household { display: grid; grid-template-rows: 1fr auto; gap: 0.4rem; }
+
+/* The cards in a row end level, however long the lists under them are. */
+.household { display: grid; grid-template: subgrid / minmax(0, 1fr); grid-row: span 2; gap: 0.6rem; }
 .unsent p { align-content: center; margin: 0; padding: 2rem; text-align: center; border: 1px dashed var(--input); }
-footer { justify-content: center; }
+footer { --gap: 0.4rem; align-content: start; justify-content: center; }
+.marking { flex-basis: 100%; justify-content: center; }
+.changes { flex-basis: 100%; margin: 0; font-size: 0.9rem; overflow-wrap: anywhere; }
 
 @media print {
   header, footer, .household.unsent { display: none; }
   .cards { display: block; font-size: 1.3rem; }
-  .household { max-width: 36rem; margin-inline: auto; break-after: page; }
+  .household { display: block; max-width: 36rem; margin-inline: auto; break-after: page; }
 }

@@ -5,7 +5,8 @@ import router
 import text_search
 import widgets/toasts
 import ../rules/guest_link
-import ../rules/invitation { Recipient, invitation_for, recipients }
+import ../rules/invitation { Audience, Recipient, invitation_for, recipients }
+import ../rules/sending { Status, differences_for, mark_as_not_sent, mark_as_sent, status_of }
 import ../wedding
 import ../words
 import ./card { Card }
@@ -52,6 +53,7 @@ view Envelope(recipient: Recipient) {
     invitation_for(wedding.plan.hosts(), wedding.guests, wedding.occasions, recipient.audience)
   live fragment = guest_link.to_fragment(@shown)
   live names = words.listed(recipient.names)
+  live status = status_of(wedding.plan, wedding.guests, recipient.audience)
 
   <section class="household" class.unsent={@shown.entries.is_empty()} aria-label={@names}>
     if @shown.entries.is_empty() {
@@ -59,6 +61,7 @@ view Envelope(recipient: Recipient) {
     } else {
       <Card shown={@shown}/>
       <footer class="row">
+        if @status is some(known) { <Marking recipient={recipient} status={known}/> }
         <button
           class="ghost small"
           aria-label="Copy link for {@names}"
@@ -77,6 +80,41 @@ view Envelope(recipient: Recipient) {
       </footer>
     }
   </section>
+}
+
+view Marking(recipient: Recipient, status: Status) {
+  (audience, names) = (recipient.audience, words.listed(recipient.names))
+
+  <div class="row marking">
+    <span class="badge" class.success={status == :sent} class.warning={status == :changed}>
+      {status.label}
+    </span>
+    <button
+      class="small"
+      aria-label="Mark as sent for {names}"
+      disabled={status == :sent}
+      on.click={wedding.change(it => mark_as_sent(edit it, [audience]))}
+    >
+      "Mark as sent"
+    </button>
+    <button
+      class="ghost small"
+      aria-label="Mark as not sent for {names}"
+      disabled={status == :not_sent}
+      on.click={wedding.change(it => mark_as_not_sent(edit it, audience))}
+    >
+      "Mark as not sent"
+    </button>
+  </div>
+  if status == :changed { <Changes audience={audience}/> }
+}
+
+view Changes(audience: Audience) {
+  live lines = words.changes(wedding.plan, differences_for(wedding.plan, wedding.guests, audience))
+
+  <ul class="changes" aria-label="What has changed">
+    for at, line in @lines key at { <li>{line}</li> }
+  </ul>
 }
 
 action copy_link(fragment: Text) {

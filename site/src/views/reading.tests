@@ -48,3 +48,15 @@ pub fn make_known_as(tab: BrowserTab, target: Str, known_as: Str) {
   tab.click("Save")
   tab.click("Close")
 }
+
+pub fn mark_as_only_on_the_tree(tab: BrowserTab, name: Str) {
+  tab.press_in(disc(name), "enter")
+  tab.click("Edit details")
+  tab.press_in("Only on the tree, such as a relative who has died", "space")
+  tab.click("Save")
+  tab.click("Close")
+}
+
+pub fn findings(tab: BrowserTab, topic: Str) -> List<Text> {
+  tab.texts(css("[aria-label='{topic}'] .finding :is(p, small)"))
+}
