@@ -9,7 +9,7 @@ footer { --gap: 0.4rem; align-content: start; justify-content: center; }
 .changes { flex-basis: 100%; margin: 0; font-size: 0.9rem; overflow-wrap: anywhere; }
 
 @media print {
-  header, footer, .household.unsent { display: none; }
+  header, footer, .toolbar, .empty, .household.unsent { display: none; }
   .cards { display: block; font-size: 1.3rem; }
   .household { display: block; max-width: 36rem; margin-inline: auto; break-after: page; }
 }

@@ -11,11 +11,29 @@ import ../wedding
 import ../words
 import ./card { Card }
 
+// The status is none if the recipient has no card.
+data Listing { recipient: Recipient, status: Status? }
+
 pub view HouseholdsScreen() {
   var search = ""
   var is_by_household = true
-  live found = recipients(wedding.guests, @is_by_household)
-    .filter(it => it.names.any(name => text_search.contains(name, @search.trim())))
+  var wanted: Status? = none
+  live listings = recipients(wedding.guests, @is_by_household).map(it => Listing {
+    recipient: it,
+    status: status_of(wedding.plan, wedding.guests, it.audience),
+  })
+
+  live named = @listings.filter(
+    it => it.recipient.names.any(name => text_search.contains(name, @search.trim()))
+  )
+  live found = @named.filter(it => @wanted is none or it.status == @wanted)
+  live cards = @found.filter(it => it.status is not none)
+
+  fn mark_all() {
+    audiences = @cards.map(it => it.recipient.audience)
+    wedding.change(it => mark_as_sent(edit it, audiences))
+    toasts.show("Marked {audiences.size.with_noun("card", "cards")} as sent.")
+  }
 
   <header class="row">
     <hgroup>
@@ -32,28 +50,54 @@ pub view HouseholdsScreen() {
       </button>
     </div>
     <input type="search" aria-label="Find a guest" placeholder="Find a guest" value={edit @search}/>
-    <button on.click={Window.print()}><Icon name={icons.printer}/>"Print"</button>
   </header>
+  <div class="row toolbar">
+    <StatusFilter statuses={@listings.filter_map(it => it.status)} wanted={edit @wanted}/>
+    <div class="row end">
+      <button disabled={@cards.all(it => it.status == :sent)} on.click={mark_all()}>
+        <Icon name={icons.mail_check}/>"Mark all as sent"
+      </button>
+      <button on.click={Window.print()}><Icon name={icons.printer}/>"Print"</button>
+    </div>
+  </div>
   if @found.is_empty() {
     <p class="empty">
       if wedding.guests.is_empty() {
         "Add some guests, and their cards will be here."
-      } else {
+      } else if @named.is_empty() {
         "No guest has that name."
+      } else if @search.is_blank() {
+        "No card has that status."
+      } else {
+        "No card has both that name and that status."
       }
     </p>
   }
   <div class="cards">
-    for recipient in @found key recipient.audience { <Envelope recipient={recipient}/> }
+    for listing in @found key listing.recipient.audience {
+      <Envelope recipient={listing.recipient} status={listing.status}/>
+    }
   </div>
 }
 
-view Envelope(recipient: Recipient) {
+view StatusFilter(statuses: [Status], edit wanted: Status?) {
+  <div class="segmented" role="group" aria-label="Status">
+    <button aria-pressed={@wanted is none} on.click={@wanted = none}>
+      "All ({statuses.size})"
+    </button>
+    for status in Status.all {
+      <button aria-pressed={@wanted == status} on.click={@wanted = status}>
+        "{status.label} ({statuses.count(it => it == status)})"
+      </button>
+    }
+  </div>
+}
+
+view Envelope(recipient: Recipient, status: Status?) {
   live shown =
     invitation_for(wedding.plan.hosts(), wedding.guests, wedding.occasions, recipient.audience)
   live fragment = guest_link.to_fragment(@shown)
   live names = words.listed(recipient.names)
-  live status = status_of(wedding.plan, wedding.guests, recipient.audience)
 
   <section class="household" class.unsent={@shown.entries.is_empty()} aria-label={@names}>
     if @shown.entries.is_empty() {
@@ -61,7 +105,7 @@ view Envelope(recipient: Recipient) {
     } else {
       <Card shown={@shown}/>
       <footer class="row">
-        if @status is some(known) { <Marking recipient={recipient} status={known}/> }
+        if status is some(known) { <Marking recipient={recipient} status={known}/> }
         <button
           class="ghost small"
           aria-label="Copy link for {@names}"

@@ -1,6 +1,6 @@
 // Helpers with which page tests work the page and read it back.
 import json
-import test_tabs { BrowserTab, css, open_blank_tab }
+import test_tabs { BrowserTab, css, open_blank_tab, open_tab }
 import ../rules/plan { Plan, read_plan }
 
 // The sample, as the page's first version saved it.
@@ -59,4 +59,22 @@ pub fn mark_as_only_on_the_tree(tab: BrowserTab, name: Str) {
 
 pub fn findings(tab: BrowserTab, topic: Str) -> List<Text> {
   tab.texts(css("[aria-label='{topic}'] .finding :is(p, small)"))
+}
+
+// The sample under Rules, with every household's card marked as sent.
+pub fn open_all_sent() -> BrowserTab {
+  tab = open_tab("/#households")
+  for button in ["Mark all as sent", "Rules"] { tab.click(button) }
+
+  tab
+}
+
+// How many of the cards are Not sent, Sent and Changed. All of them have to be on show, since this
+// checks that the filter's counts agree with them.
+pub fn statuses(tab: BrowserTab) -> Text {
+  shown = tab.texts(css(".household .badge"))
+  counts = ["Not sent", "Sent", "Changed"].map(status => shown.count(it => it == status))
+  expect tab.texts(css("[aria-label=Status] button")).join(", ")
+    == "All ({shown.size}), Not sent ({counts[0]}), Sent ({counts[1]}), Changed ({counts[2]})"
+  counts.map(it => "{it}").join(" ")
 }

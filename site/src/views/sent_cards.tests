@@ -1,16 +1,10 @@
 // Marking cards as sent, and what they say afterward.
 import test_tabs { BrowserTab, css, open_tab }
-import ./reading { choose, mark_as_only_on_the_tree }
+import ./reading { choose, disc, mark_as_only_on_the_tree, open_all_sent, statuses, totals }
 
 with test_tabs
 
 const coles = "Usha Cole, Martin Cole, Isha Cole and Rohan Cole"
-
-// How many of the cards on show are Not sent, Sent and Changed.
-fn statuses(tab: BrowserTab) -> Text {
-  shown = tab.texts(css(".household .badge"))
-  ["Not sent", "Sent", "Changed"].map(status => "{shown.count(it => it == status)}").join(" ")
-}
 
 fn changes(tab: BrowserTab) -> List<Text> { tab.texts(css(".changes li")) }
 
@@ -52,6 +46,88 @@ test "a changed card lists who has gained or lost what, and which details have c
     "Rohan has gained Party",
     "The details of Party have changed",
   ]
+}
+
+test "marking all as sent is one step to undo" {
+  tab = open_tab("/#households")
+  tab.click("Mark as sent for {coles}")
+  tab.click("Mark all as sent")
+  expect statuses(tab) == "0 17 0"
+  tab.click("Undo")
+  expect statuses(tab) == "16 1 0"
+  tab.reload()
+  expect statuses(tab) == "16 1 0"
+}
+
+fn edit_the_brunch(tab: BrowserTab, field: Str, entry: Str) {
+  tab.click("Rules")
+  tab.click(css(".occasions .name", text: "Farewell brunch"))
+  tab.click("Edit event")
+  tab.type(field, entry)
+  tab.click("Save")
+  tab.click("Households")
+}
+
+test "a new place changes an event's cards, and just those on show are marked" {
+  tab = open_all_sent()
+  edit_the_brunch(tab, "Room for how many guests", "30")
+  expect statuses(tab) == "0 17 0"
+  edit_the_brunch(tab, "Place", "The Barn")
+  expect statuses(tab) == "0 9 8"
+  expect changes(tab) == List.filled(8, Text("The details of Farewell brunch have changed"))
+  tab.click("By guest")
+  expect statuses(tab) == "0 21 20"
+  tab.click("By household")
+  tab.click("Not sent (0)")
+  expect tab.is_visible("No card has that status.") and tab.is_disabled("Mark all as sent")
+  tab.click("Changed (8)")
+  expect tab.texts(css(".household .badge")) == List.filled(8, Text("Changed"))
+  tab.type("Find a guest", "Wendy")
+  expect tab.is_visible("No card has both that name and that status.")
+  tab.type("Find a guest", "Leela")
+  expect tab.texts(css(".addressees")) == ["Leela Nair"]
+  tab.click("Mark all as sent")
+  tab.type("Find a guest", "")
+  expect tab.count(css(".household")) == 7
+  tab.click("All (17)")
+  expect statuses(tab) == "0 10 7"
+}
+
+test "a printout has the cards of one status, and doesn't give it away" {
+  set_time_limit(120s)
+  tab = open_all_sent()
+  edit_the_brunch(tab, "Place", "The Barn")
+  tab.click("Changed (8)")
+  cards = tab.texts(css(".invitation"))
+  tab.set_printing(true)
+  expect cards.size == 8 and tab.screen().lines()[1..].join(" ") == cards.join(" ")
+}
+
+test "what someone holds follows them through a move or a new name" {
+  tab = open_all_sent()
+  for (name, field, entry) in [("Ben", "Lives with", "Nobody"), ("Jess", "Name", "Jessica Rao")] {
+    tab.press_in(disc(name), "enter")
+    tab.click("Edit details")
+    tab.type(field, entry)
+    for button in ["Save", "Close"] { tab.click(button) }
+  }
+
+  tab.click("Households")
+  expect statuses(tab) == "0 18 0"
+  tab.click("Rules")
+  tab.press_in(disc("Jessica"), "enter")
+  tab.click("Add a child")
+  tab.type("Name", "Avi Rao")
+  tab.type("Age on the day", "1")
+  tab.press("enter")
+  tab.click("Close")
+  expect totals(tab) == "16 42 34 20"
+  tab.click("Households")
+  expect statuses(tab) == "0 17 1" and changes(tab) == ["Avi has gained Ceremony"]
+  tab.click("By guest")
+  expect statuses(tab) == "1 41 0"
+  tab.click("Not sent (1)")
+  expect tab.texts(css(".addressees")) == ["Avi Rao"]
 }
 
 test "two tabs' markings are both kept" {

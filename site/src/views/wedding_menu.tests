@@ -1,5 +1,7 @@
 import test_tabs { BrowserTab, css, open_tab, role }
-import ./reading { disc, drawn_as, first_backup, make_known_as, start_afresh, totals }
+import ./reading {
+  disc, drawn_as, first_backup, make_known_as, open_all_sent, start_afresh, statuses, totals,
+}
 
 with test_tabs
 
@@ -116,4 +118,31 @@ test "the sample's cards aren't shown without a warning, in place of a wedding t
   tab.store(:local, "wedding", "\{}")
   tab.reload()
   expect tab.has_text(css("main"), "can’t be read")
+}
+
+test "a backup has what's been sent, and the sample, an old backup and a new wedding have nothing" {
+  tab = open_all_sent()
+  text = backup(tab)
+  match each("sample", "old backup", "new wedding") {
+    "sample" => for button in ["Wedding file", "Open the sample", "Open"] { tab.click(button) }
+    "old backup" => {
+      choose_file(tab, first_backup)
+      tab.click("Open")
+    }
+    else => {
+      start_afresh(tab)
+      add_relative(
+        tab,
+        css(".trees section:first-child [aria-label^='Ada King']"),
+        "Add a parent",
+        "Mum",
+      )
+    }
+  }
+
+  tab.click("Households")
+  expect statuses(tab).ends_with(" 0 0") and tab.count(css(".invitation")) > 0
+  choose_file(tab, text)
+  tab.click("Open")
+  expect statuses(tab) == "0 17 0"
 }
