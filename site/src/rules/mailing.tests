@@ -1,6 +1,7 @@
 // Sends a made-up wedding's cards in waves while it goes on changing, and compares the page's
 // records with a notebook that's kept by hand.
 import random
+import ./dropped { all_dropped, mark_as_told }
 import ./family { Details }
 import ./guests { guests_of }
 import ./invitation { Audience }
@@ -57,7 +58,7 @@ fn Mailing.take_step(edit self, edit dice: random.Rng) {
   other = pick(edit dice, @plan.family.people).id
   opened = @plan.family.details(id) else panic("they're in the family")
   at = dice.below(@events.size)
-  match dice.below(14) {
+  match dice.below(15) {
     0 => @plan.remove_person(id)
     1 => @plan.add_person(Details { name: opened.name, lives_with: id, groups: ["Work"] })
     2 => @plan.update_person(id, opened, Details { ..opened, name: "Moved", lives_with: other })
@@ -73,6 +74,10 @@ fn Mailing.take_step(edit self, edit dice: random.Rng) {
       @add_event(edit dice)
     }
     7 => @mark(edit dice, false)
+    8 => if not @notebook.is_empty() {
+      told = @notebook.remove(dice.below(@notebook.size))
+      mark_as_told(edit @plan, told.person, @ids[told.event])
+    }
     else => @mark(edit dice, true)
   }
 }
@@ -113,6 +118,21 @@ test "each card's status and list are as they are by hand" (seed: u32, is_by_hou
     if held.is_empty() { status = :not_sent }
     if due.is_empty() { status = none }
     expect status_of(mailing.plan, guests, audience) == status
+  }
+}
+
+test "the dropped are as they are by hand" (seed: u32) {
+  mailing = make_up_mailing(seed)
+  truth = mailing.true_lines()
+  expected = mailing.notebook
+    .filter(it => not has_event(truth, it))
+    .sorted_by(it => (not mailing.events.has(it.event), mailing.ids[it.event], Int(it.person)))
+  flags = all_dropped(mailing.plan, guests_of(mailing.plan.family))
+  expect flags.map(it => (it.person, it.occasion_id, it.notice))
+    == expected.map(it => (it.person, mailing.ids[it.event], it.notice))
+  for flag in flags {
+    is_removed = mailing.plan.family.find(flag.person) is none
+    expect not is_removed or mailing.plan.holdings.former_names.has(flag.person)
   }
 }
 
