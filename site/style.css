@@ -53,7 +53,9 @@ h3 { margin: 0; font: 400 1.2rem var(--font-heading); }
 .finding { align-items: center; gap: 0.75rem; }
 .finding > svg { flex: none; color: var(--warning); }
 .finding :is(p, small) { margin: 0; white-space: normal; }
-.finding > button { max-width: 45%; padding-block: 0.2rem; white-space: normal; }
+.finding > :is(button, .remedies) { max-width: 45%; }
+.finding button { padding-block: 0.2rem; white-space: normal; }
+.finding .remedies { display: flex; flex-wrap: wrap; justify-content: end; gap: 0.3rem; }
 .finding.mild > svg { color: var(--input); }
 
 .fields { display: grid; grid-template-columns: repeat(auto-fit, minmax(11rem, 1fr)); gap: 1rem; }

@@ -1,10 +1,11 @@
 // Everything that might hurt someone's feelings, across all the occasions.
 import icons { Icon }
 import ../rules/balance { overlooked_kin }
+import ../rules/dropped { all_dropped }
 import ../rules/fairness { Tie, flags_for, invited_to_nothing, stranded_at }
 import ../wedding
 import ../words
-import ./flag_row { FlagRow, StrandedRow }
+import ./flag_row { DroppedRow, FlagRow, StrandedRow }
 import ./person_sheet { show_person }
 
 pub view FairnessScreen() {
@@ -13,6 +14,7 @@ pub view FairnessScreen() {
     <p>"You may mean every one of these. It’s better to know before they do."</p>
   </hgroup>
   <div class="topics">
+    <DroppedPeople/>
     <Flags tie={:couple} title="Split couples" all_clear="Every couple is invited together."/>
     <Flags
       tie={:siblings}
@@ -23,6 +25,18 @@ pub view FairnessScreen() {
     <UnevenSides/>
     <Forgotten/>
   </div>
+}
+
+view DroppedPeople() {
+  live found = all_dropped(wedding.plan, wedding.guests)
+
+  <Topic
+    title="Invited, then dropped"
+    count={@found.size}
+    all_clear="Nobody has lost an invitation that they were sent."
+  >
+    for flag in @found key (flag.occasion_id, flag.person) { <DroppedRow flag={flag}/> }
+  </Topic>
 }
 
 view Flags(tie: Tie, title: Str, all_clear: Str) {

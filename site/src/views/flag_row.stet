@@ -1,6 +1,8 @@
 // One person who's flagged at an occasion, and a way to mend that.
 import icons { Icon }
+import ../rules/dropped { Dropped, mark_as_told }
 import ../rules/fairness { Flag, Stranded }
+import ../rules/guests { Guest }
 import ../rules/occasion { Occasion }
 import ../rules/person { PersonId }
 import ../rules/verdict { decide }
@@ -39,6 +41,44 @@ pub view StrandedRow(flag: Stranded, occasion: Occasion) {
       <small>"{occasion.notice.name} · {companion} is only on the tree"</small>
     </div>
     <Remedy left_out={flag.left_out} occasion={occasion}/>
+  </li>
+}
+
+pub view DroppedRow(flag: Dropped) {
+  (person, occasion_id) = (flag.person, flag.occasion_id)
+  guest: read Guest? = wedding.guests.first_where(it => it.person.id == person)
+  occasion: read Occasion? = wedding.occasions.first_where(it => it.id == occasion_id)
+  former = wedding.plan.holdings.former_names.get(person)
+  name = former?.short else wedding.family.short_name(person)
+  occasion_name = words.occasion_name(wedding.plan, occasion_id, flag.notice)
+  cause = if former is some(removed) {
+    "{removed.full} has been removed"
+  } else {
+    match (guest, occasion) {
+      (_, none) => "The event has been removed"
+      (none, _) => "{name} is only on the tree"
+      (some(found), some(held)) => words.reason(wedding.family, decide(wedding.guests, held, found))
+    }
+  }
+
+  <li class="finding">
+    <Icon name={icons.mail_warning}/>
+    <div>
+      <p>"{name} was invited, but isn’t now"</p>
+      <small>"{occasion_name} · {cause}"</small>
+    </div>
+    <span class="remedies">
+      if guest is not none and occasion is some(held) {
+        <Remedy left_out={person} occasion={held}/>
+      }
+      <button
+        class="small"
+        aria-label="Mark as told: {name} ({occasion_name})"
+        on.click={wedding.change(it => mark_as_told(edit it, person, occasion_id))}
+      >
+        "Mark as told"
+      </button>
+    </span>
   </li>
 }
 

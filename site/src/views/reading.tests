@@ -78,3 +78,5 @@ pub fn statuses(tab: BrowserTab) -> Text {
     == "All ({shown.size}), Not sent ({counts[0]}), Sent ({counts[1]}), Changed ({counts[2]})"
   counts.map(it => "{it}").join(" ")
 }
+
+pub fn changes(tab: BrowserTab) -> List<Text> { tab.texts(css(".changes li")) }

@@ -1,13 +1,14 @@
 // The screen where the couple pick an occasion, write its rules and see whom they invite.
 import icons { Icon }
 import widgets/tabs
+import ../rules/dropped { dropped_from }
 import ../rules/fairness { Tie, flags_for, stranded_at }
 import ../rules/occasion { Occasion }
 import ../tree/badges { badges_for, spotlight }
 import ../wedding
 import ./choice_menu { ChoiceMenu }
 import ./clause_list { ClauseList }
-import ./flag_row { FlagRow, StrandedRow }
+import ./flag_row { DroppedRow, FlagRow, StrandedRow }
 import ./guest_map { GuestMap }
 import ./occasion_form { OccasionDialog }
 import ./occasion_tabs { OccasionTabs }
@@ -95,15 +96,17 @@ view Exceptions(occasion: Occasion) {
 }
 
 view Flags(occasion: Occasion) {
+  live dropped = dropped_from(wedding.plan, wedding.guests, occasion.id)
   live flags = Tie.all.flat_map(tie => flags_for(wedding.guests, occasion, tie))
   live stranded = stranded_at(wedding.guests, wedding.tree_only, occasion)
 
   <section class="panel stack" tabindex="-1" aria-label="Worth a second look">
-    if @flags.is_empty() and @stranded.is_empty() {
+    if @dropped.is_empty() and @flags.is_empty() and @stranded.is_empty() {
       <p class="status success">"No couples or siblings are split up."</p>
     } else {
       <h3>"Worth a second look"</h3>
       <ul class="list">
+        for flag in @dropped key flag.person { <DroppedRow flag={flag}/> }
         for flag in @flags key (flag.tie, flag.left_out) {
           <FlagRow
             flag={flag}

@@ -1,12 +1,12 @@
 // Marking cards as sent, and what they say afterward.
 import test_tabs { BrowserTab, css, open_tab }
-import ./reading { choose, disc, mark_as_only_on_the_tree, open_all_sent, statuses, totals }
+import ./reading {
+  changes, choose, disc, mark_as_only_on_the_tree, open_all_sent, statuses, totals,
+}
 
 with test_tabs
 
 const coles = "Usha Cole, Martin Cole, Isha Cole and Rohan Cole"
-
-fn changes(tab: BrowserTab) -> List<Text> { tab.texts(css(".changes li")) }
 
 test "a card is marked for its people, however they're shown, and nothing else marks it" {
   tab = open_tab("/#households")
