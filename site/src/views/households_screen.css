@@ -1,4 +1,5 @@
 input { width: 14rem; }
+.toolbar .segmented { flex-wrap: wrap; }
 .cards { display: grid; grid-template-columns: repeat(auto-fill, minmax(min(100%, 20rem), 1fr)); gap: 1.5rem; }
 
 /* The cards in a row end level, however long the lists under them are. */
@@ -6,7 +7,7 @@ input { width: 14rem; }
 .unsent p { align-content: center; margin: 0; padding: 2rem; text-align: center; border: 1px dashed var(--input); }
 footer { --gap: 0.4rem; align-content: start; justify-content: center; }
 .marking { flex-basis: 100%; justify-content: center; }
-.changes { flex-basis: 100%; margin: 0; font-size: 0.9rem; overflow-wrap: anywhere; }
+.changes { margin: 0; font-size: 0.9rem; overflow-wrap: anywhere; }
 
 @media print {
   header, footer, .toolbar, .empty, .household.unsent { display: none; }

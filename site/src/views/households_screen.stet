@@ -105,7 +105,6 @@ view Envelope(recipient: Recipient, status: Status?) {
     } else {
       <Card shown={@shown}/>
       <footer class="row">
-        if status is some(known) { <Marking recipient={recipient} status={known}/> }
         <button
           class="ghost small"
           aria-label="Copy link for {@names}"
@@ -121,6 +120,7 @@ view Envelope(recipient: Recipient, status: Status?) {
         >
           <Icon name={icons.eye}/>"Preview"
         </a>
+        if status is some(known) { <Marking recipient={recipient} status={known}/> }
       </footer>
     }
   </section>
@@ -130,7 +130,7 @@ view Marking(recipient: Recipient, status: Status) {
   (audience, names) = (recipient.audience, words.listed(recipient.names))
 
   <div class="row marking">
-    <span class="badge" class.success={status == :sent} class.warning={status == :changed}>
+    <span class="status" class.success={status == :sent} class.warning={status == :changed}>
       {status.label}
     </span>
     <button

@@ -72,7 +72,7 @@ pub fn open_all_sent() -> BrowserTab {
 // How many of the cards are Not sent, Sent and Changed. All of them have to be on show, since this
 // checks that the filter's counts agree with them.
 pub fn statuses(tab: BrowserTab) -> Text {
-  shown = tab.texts(css(".household .badge"))
+  shown = tab.texts(css(".household .status"))
   counts = ["Not sent", "Sent", "Changed"].map(status => shown.count(it => it == status))
   expect tab.texts(css("[aria-label=Status] button")).join(", ")
     == "All ({shown.size}), Not sent ({counts[0]}), Sent ({counts[1]}), Changed ({counts[2]})"

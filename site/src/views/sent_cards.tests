@@ -81,7 +81,7 @@ test "a new place changes an event's cards, and just those on show are marked" {
   tab.click("Not sent (0)")
   expect tab.is_visible("No card has that status.") and tab.is_disabled("Mark all as sent")
   tab.click("Changed (8)")
-  expect tab.texts(css(".household .badge")) == List.filled(8, Text("Changed"))
+  expect tab.texts(css(".household .status")) == List.filled(8, Text("Changed"))
   tab.type("Find a guest", "Wendy")
   expect tab.is_visible("No card has both that name and that status.")
   tab.type("Find a guest", "Leela")
