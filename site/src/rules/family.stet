@@ -24,6 +24,7 @@ pub data Details {
   name: Text = "",
   known_as: Text = "",
   age: Age? = none,
+  email: Text = "",
   parents: List<PersonId> = [],
   partner: PersonId? = none,
   lives_with: PersonId? = none,
@@ -37,6 +38,7 @@ pub fn Details.with_changes(self, opened: Details, entered: Details) -> Details 
     name: revised(@name, opened.name, entered.name),
     known_as: revised(@known_as, opened.known_as, entered.known_as),
     age: revised(@age, opened.age, entered.age),
+    email: revised(@email, opened.email, entered.email),
     parents: revised_list(@parents, opened.parents, entered.parents),
     partner: revised(@partner, opened.partner, entered.partner),
     lives_with: revised(@lives_with, opened.lives_with, entered.lives_with),
@@ -114,6 +116,7 @@ pub fn Family.details(self, id: PersonId) -> Details? {
     name: found.name,
     known_as: found.known_as,
     age: found.age,
+    email: found.email,
     parents: found.parents,
     partner: @partner_of(id),
     lives_with: @people.first_where(it => it.household == found.household and it.id != id)?.id,
@@ -236,6 +239,7 @@ pub fn Family.update(edit self, id: PersonId, details: Details) {
     name: unicode.trim(details.name),
     known_as: unicode.trim(details.known_as),
     age: details.age,
+    email: unicode.trim(details.email),
     household: @household_of(details.lives_with) else @unused_household(),
     groups: @respell(details.groups),
     is_tree_only: details.is_tree_only and not is_host(id),

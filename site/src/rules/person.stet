@@ -15,6 +15,8 @@ pub data Person {
   known_as: Text = "",
   // This is their age on the wedding day. Few people know every adult's, so it may be left out.
   age: Age? = none,
+  // This is empty if they have none. It's as it was typed, and may not be an address.
+  email: Text = "",
   parents: List<PersonId> = [],
   household: HouseholdId,
   groups: List<Text> = [],

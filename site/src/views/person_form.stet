@@ -1,4 +1,5 @@
 // The form for adding a person, or changing one.
+import email { Email }
 import locale
 import unicode
 import widgets/dialog
@@ -103,6 +104,7 @@ view Form(subject: Subject, initial: Details, on.save: Details) {
           chosen={edit @draft.partner}
         />
         <Picker label="Lives with" people={@others} chosen={edit @draft.lives_with}/>
+        <EmailField address={edit @draft.email}/>
       }
     </div>
     if @draft.partner is some(partner)
@@ -134,6 +136,26 @@ view Form(subject: Subject, initial: Details, on.save: Details) {
       </button>
     </footer>
   </form>
+}
+
+// It only warns, since some real addresses, such as those with accents, aren't an Email.
+view EmailField(edit address: Text) {
+  live typed = Text(unicode.trim(@address))
+
+  <label class="whole-row">
+    "Email"
+    <input
+      aria-label="Email"
+      inputmode="email"
+      autocomplete="off"
+      autocapitalize="none"
+      placeholder="Optional, and never on a card"
+      value={edit @address}
+    />
+    if not @typed.is_empty() and Email.read(@typed) is none {
+      <small class="warning">"This doesn’t look like an email address yet."</small>
+    }
+  </label>
 }
 
 view Picker(label: Str, people: [Person], edit chosen: PersonId?) {

@@ -244,3 +244,15 @@ test "two friends of the same name can be told apart when one is chosen" {
   expect tab.texts(css("dialog label:nth-child(7) option")).filter(it => it.starts_with("John"))
     == ["John (Friend (Other), with Mary Smith)", "John (Friend (Other), with Sue Brown)"]
 }
+
+test "an email address is saved through other edits, with a warning if it looks wrong" {
+  warning = "This doesn’t look like an email address yet."
+  (typed, is_doubtful) = each((" Ben@example.com ", false), ("ben at example", true), (" ", false))
+  tab = open_form("Ben", "Edit details")
+  tab.type("Email", typed)
+  expect tab.is_visible(warning) == is_doubtful
+  for button in ["Save", "Edit details"] { tab.click(button) }
+  tab.type("Age on the day", "20")
+  for button in ["Save", "Edit details"] { tab.click(button) }
+  expect tab.value("Email") == typed.trim()
+}

@@ -20,6 +20,7 @@ const person_entries: List<(Text, Text)> = [
   ("Other parent", "Anita Rao"),
   ("Comes as a pair with", "Wendy Adams"),
   ("Lives with", "Dan Okafor"),
+  ("Email", "rohan@example.com"),
   ("Friend groups", "Choir,"),
   (tree_only, ""),
 ]
