@@ -1,6 +1,9 @@
 import csv
+import ./rules/guest_link
 import ./rules/guests { guests_of }
+import ./rules/invitation { Audience, emails_for, invitation_for }
 import ./rules/plan { Plan }
+import ./rules/sending { status_of }
 import ./rules/verdict { is_invited }
 import ./words
 
@@ -21,6 +24,27 @@ pub fn guest_sheet(wedding: Plan) -> Text {
     sheet.end_row()
   }
 
-  // Excel needs the byte order mark to read accents.
-  "\u{feff}{sheet.take_text()}"
+  for_excel(sheet.take_text())
 }
+
+// A CSV for a mail merge, with a row for each of these audiences that has a card. `page` is this
+// page's address.
+pub fn link_sheet(wedding: Plan, audiences: [Audience], page: Str) -> Text {
+  (everyone, occasions) = (guests_of(wedding.family), wedding.schedule())
+  var sheet = csv.Writer.for_people(',')
+  sheet.write_row(["To", "Email", "Status", "Link"])
+  for audience in audiences {
+    status = status_of(wedding, everyone, audience) else continue
+    shown = invitation_for(wedding.hosts(), everyone, occasions, audience)
+    sheet.write_cell(words.listed(shown.addressees))
+    sheet.write_cell(emails_for(everyone, occasions, audience).join(","))
+    sheet.write_cell(status.label)
+    sheet.write_cell("{page}#{guest_link.to_fragment(shown)}")
+    sheet.end_row()
+  }
+
+  for_excel(sheet.take_text())
+}
+
+// Excel needs the byte order mark to read accents.
+fn for_excel(sheet: Str) -> Text { "\u{feff}{sheet}" }

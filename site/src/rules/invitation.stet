@@ -1,5 +1,6 @@
 // What one household or guest is shown. It has nothing about anyone else, or about the rules.
 import json { Json }
+import unicode
 import ./guests { Guest }
 import ./occasion { Notice, Occasion }
 import ./person { HouseholdId, PersonId }
@@ -133,6 +134,18 @@ pub fn addressees_of(guests: [Guest], occasions: [Occasion], audience: Audience)
   guests
     .filter(it => audience.includes(it))
     .filter(it => occasions.any(occasion => is_invited(guests, occasion, it)))
+}
+
+// The addressees' email addresses. Two that differ only in case are the same.
+pub fn emails_for(guests: [Guest], occasions: [Occasion], audience: Audience) -> List<Text> {
+  var emails = List<Text>()
+  for addressee in addressees_of(guests, occasions, audience) {
+    email = addressee.person.email
+    is_listed = emails.any(it => unicode.lower(it) == unicode.lower(email))
+    if not email.is_empty() and not is_listed { emails.push(email) }
+  }
+
+  emails
 }
 
 fn attending(guests: [Guest], occasion: Occasion, audience: Audience) -> List<Text> {

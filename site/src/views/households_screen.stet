@@ -7,6 +7,7 @@ import widgets/toasts
 import ../rules/guest_link
 import ../rules/invitation { Audience, Recipient, invitation_for, recipients }
 import ../rules/sending { Status, differences_for, mark_as_not_sent, mark_as_sent, status_of }
+import ../spreadsheet { link_sheet }
 import ../wedding
 import ../words
 import ./card { Card }
@@ -35,6 +36,11 @@ pub view HouseholdsScreen() {
     toasts.show("Marked {audiences.size.with_noun("card", "cards")} as sent.")
   }
 
+  fn download_links() {
+    sheet = link_sheet(wedding.plan, @cards.map(it => it.recipient.audience), page_address())
+    Files.download(File([sheet], "links.csv"))
+  }
+
   <header class="row">
     <hgroup>
       <h2>"What each {if @is_by_household { "household" } else { "guest" }} sees"</h2>
@@ -56,6 +62,9 @@ pub view HouseholdsScreen() {
     <div class="row end">
       <button disabled={@cards.all(it => it.status == :sent)} on.click={mark_all()}>
         <Icon name={icons.mail_check}/>"Mark all as sent"
+      </button>
+      <button disabled={@cards.is_empty()} on.click={download_links()}>
+        <Icon name={icons.download}/>"Download links"
       </button>
       <button on.click={Window.print()}><Icon name={icons.printer}/>"Print"</button>
     </div>
@@ -161,10 +170,12 @@ view Changes(audience: Audience) {
   </ul>
 }
 
+fn page_address() -> Text { "{window.origin}{router.url.cut('#').0}" }
+
 action copy_link(fragment: Text) {
   queue if running
 
-  if await Clipboard.write("{window.origin}{router.url.cut('#').0}#{fragment}") {
+  if await Clipboard.write("{page_address()}#{fragment}") {
     toasts.show("Link copied.", kind: :success)
   } else {
     toasts.show(

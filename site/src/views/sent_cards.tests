@@ -1,18 +1,27 @@
 // Marking cards as sent, and what they say afterward.
+import csv
 import test_tabs { BrowserTab, css, open_tab }
 import ./reading {
-  changes, choose, disc, mark_as_only_on_the_tree, open_all_sent, statuses, totals,
+  changes, choose, disc, findings, mark_as_only_on_the_tree, open_all_sent, statuses, totals,
 }
 
 with test_tabs
 
 const coles = "Usha Cole, Martin Cole, Isha Cole and Rohan Cole"
 
+// The rows under the headings.
+fn download_links(tab: BrowserTab) -> List<List<Text>> {
+  tab.click("Download links")
+  rows = csv.rows(tab.downloads().last()?.text() else "", ',')
+  expect rows[0] == ["To", "Email", "Status", "Link"]
+  copy rows[1..]
+}
+
 test "a card is marked for its people, however they're shown, and nothing else marks it" {
   tab = open_tab("/#households")
   link = tab.attribute("Preview for {coles}", "href")
   tab.click("Copy link for {coles}")
-  tab.click("Print")
+  for button in ["Print", "Download links"] { tab.click(button) }
   expect statuses(tab) == "17 0 0" and tab.is_disabled("Undo")
   tab.click("Mark as sent for {coles}")
   expect statuses(tab) == "16 1 0" and tab.attribute("Preview for {coles}", "href") == link
@@ -68,7 +77,7 @@ fn edit_the_brunch(tab: BrowserTab, field: Str, entry: Str) {
   tab.click("Households")
 }
 
-test "a new place changes an event's cards, and just those on show are marked" {
+test "a new place changes an event's cards, and just those on show are marked or downloaded" {
   tab = open_all_sent()
   edit_the_brunch(tab, "Room for how many guests", "30")
   expect statuses(tab) == "0 17 0"
@@ -82,10 +91,12 @@ test "a new place changes an event's cards, and just those on show are marked" {
   expect tab.is_visible("No card has that status.") and tab.is_disabled("Mark all as sent")
   tab.click("Changed (8)")
   expect tab.texts(css(".household .status")) == List.filled(8, Text("Changed"))
+  expect download_links(tab).map(it => it[0]) == tab.texts(css(".addressees"))
   tab.type("Find a guest", "Wendy")
   expect tab.is_visible("No card has both that name and that status.")
   tab.type("Find a guest", "Leela")
   expect tab.texts(css(".addressees")) == ["Leela Nair"]
+  expect download_links(tab).map(it => it[..3].join("|")) == ["Leela Nair||Changed"]
   tab.click("Mark all as sent")
   tab.type("Find a guest", "")
   expect tab.count(css(".household")) == 7
@@ -135,4 +146,73 @@ test "two tabs' markings are both kept" {
   first.click("Mark as sent for {coles}")
   second.click("Mark as sent for Wendy Adams")
   expect statuses(first) == "15 2 0" and statuses(second) == "15 2 0"
+}
+
+fn give_email(tab: BrowserTab, name: Str, address: Str) {
+  tab.press_in(disc(name), "enter")
+  tab.click("Edit details")
+  tab.type("Email", address)
+  for button in ["Save", "Close"] { tab.click(button) }
+}
+
+test "a row of links has just its card's addressees, and their addresses" {
+  tab = open_all_sent()
+  give_email(tab, "Tara", "tara@example.com")
+  give_email(tab, "Rex", "rex@example.com")
+  tab.click("Households")
+  before = download_links(tab)
+  expect before.size == 17
+  expect before[5][..3] == ["Tara Rao and Rex Dalton", "tara@example.com,rex@example.com", "Sent"]
+
+  tab.click("Rules")
+  choose(tab, "Rex", "Ceremony", "Exclude by name")
+  tab.click("Fairness")
+  expect findings(tab, "Invited, then dropped")
+    == ["Rex was invited, but isn’t now", "Ceremony · Excluded by name"]
+  tab.click("Households")
+  row = download_links(tab)[5]
+  expect row[..3] == ["Tara Rao", "tara@example.com", "Changed"]
+  tab.click("Copy link for Tara Rao and Rex Dalton")
+  preview = tab.attribute("Preview for Tara Rao and Rex Dalton", "href") else panic("it has a card")
+  expect tab.copied() == row[3]
+  for address in [Text(row[3].strip_prefix("https://page.test") else ""), "/{preview}"] {
+    expect open_tab(address, browser: "phone").texts(css(".addressees, h3"))
+      == ["Tara Rao", "Ceremony", "Reception"]
+  }
+
+  tab.click("Mark as sent for Tara Rao and Rex Dalton")
+  expect statuses(tab) == "0 17 0"
+  tab.click("Fairness")
+  expect findings(tab, "Invited, then dropped").is_empty()
+}
+
+test "a shared address is listed once, and someone with no card has no row" {
+  tab = open_tab("/")
+  give_email(tab, "Usha", "Coles@example.com")
+  give_email(tab, "Isha", "coles@EXAMPLE.com")
+  choose(tab, "Rohan", "Ceremony", "Exclude by name")
+  tab.click("Households")
+  tab.type("Find a guest", "Cole")
+  expect download_links(tab).map(it => it[..3].join("|"))
+    == ["Usha Cole, Martin Cole and Isha Cole|Coles@example.com|Not sent"]
+  tab.click("By guest")
+  expect download_links(tab).map(it => it[..2].join("|"))
+    == ["Usha Cole|Coles@example.com", "Martin Cole|", "Isha Cole|coles@EXAMPLE.com"]
+}
+
+// Each card and link, and the Guests table's CSV.
+fn given_out(tab: BrowserTab) -> List<Text> {
+  tab.click("Households")
+  shown = tab.texts(css(".invitation")) + download_links(tab).map(it => it[3])
+  for button in ["Guests", "Download CSV", "Rules"] { tab.click(button) }
+
+  shown + [tab.downloads().last()?.text() else panic("it was downloaded")]
+}
+
+test "an address and a status change no card, no link and nothing in the guests' CSV" {
+  tab = open_tab("/")
+  before = given_out(tab)
+  give_email(tab, "Tara", "tara@example.com")
+  for button in ["Households", "Mark all as sent"] { tab.click(button) }
+  expect given_out(tab) == before
 }
