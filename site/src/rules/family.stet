@@ -54,6 +54,8 @@ pub type Family { pub readonly people: List<Person>, couples: Couples, next_id: 
     every earlier in 0..later { @people[earlier].id != @people[later].id }
   }
   claim every someone in @people { Int(someone.id) < @next_id }
+  // So a newcomer is never taken for someone who's been removed.
+  claim every method { old @next_id <= @next_id }
 
 pub Family is Json
 
@@ -196,6 +198,7 @@ pub spec fn Family.lacks_only(self, earlier: Family, id: PersonId) -> Bool {
 
 pub fn Family.add(edit self, details: Details) -> ignorable PersonId {
   claim @people.size == old @people.size + 1
+  claim Int(result) == old @next_id
   claim if details.partner is none { @keeps(old self) }
   claim every at, was in old @people { @people[at] == was and was.id != result }
   claim @changes_no_pair_but(old self, result, details.partner)

@@ -1,5 +1,6 @@
 import ./guests { Guest, has_no_repeats }
 import ./occasion { Occasion }
+import ./person { PersonId }
 import ./verdict { is_invited }
 
 pub const adult_age = 18
@@ -15,6 +16,13 @@ pub fn guest_list(guests: [Guest], occasion: Occasion) -> List<Guest> {
   claim every guest in result { guests.has(guest) }
 
   guests.filter(guest => is_invited(guests, occasion, guest))
+}
+
+// Someone who's been removed, or is only on the tree, is on no list.
+pub spec fn is_on_list(guests: [Guest], occasion: Occasion, id: PersonId) -> Bool {
+  any guest in guests {
+    guest.person.id == id and is_invited(guests, occasion, guest)
+  }
 }
 
 pub fn count_heads(guests: [Guest], occasion: Occasion) -> HeadCount {

@@ -28,8 +28,8 @@ pub fn Holdings.notice(self, id: PersonId, occasion_id: Int) -> Notice? {
 
 // The occasions that anyone holds.
 pub fn Holdings.occasion_ids(self) -> Set<Int> {
-  claim every _, held in @notices {
-    every occasion_id, _ in held { result.has(occasion_id) }
+  claim every id: PersonId {
+    every occasion_id: Int { @notice(id, occasion_id) is none or result.has(occasion_id) }
   }
 
   Set.of(@notices.values().flat_map(held => held.keys()))
@@ -37,12 +37,10 @@ pub fn Holdings.occasion_ids(self) -> Set<Int> {
 
 pub fn Holdings.replace(edit self, id: PersonId, held: Notices) {
   claim every someone: PersonId {
-    every occasion_id: Int {
-      @notice(someone, occasion_id)
-        == if someone == id { held.get(occasion_id) } else { old @notice(someone, occasion_id) }
-    }
+    identical(@held_by(someone), if someone == id { held } else { old @held_by(someone) })
   }
 
+  proof maps_go_by_entries()
   if held.is_empty() {
     _ = @notices.swap_remove(id)
     _ = @former_names.swap_remove(id)

@@ -138,6 +138,24 @@ pub fn addressees_of(guests: [Guest], occasions: [Occasion], audience: Audience)
 
 // The addressees' email addresses. Two that differ only in case are the same.
 pub fn emails_for(guests: [Guest], occasions: [Occasion], audience: Audience) -> List<Text> {
+  // Nobody is written to who isn't on the card, and nobody who is, is missed.
+  claim every email in result {
+    any guest in guests {
+      guest.person.email == email
+        and audience.includes(guest)
+        and may_attend_any(guests, occasions, guest)
+    }
+  }
+
+  claim every guest in guests {
+    if audience.includes(guest) and may_attend_any(guests, occasions, guest) {
+      guest.person.email.is_empty()
+        or result.any(it => unicode.lower(it) == unicode.lower(guest.person.email))
+    }
+  }
+
+  claim result.all_distinct(it => unicode.lower(it)) and not result.has("")
+
   var emails = List<Text>()
   for addressee in addressees_of(guests, occasions, audience) {
     email = addressee.person.email

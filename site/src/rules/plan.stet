@@ -46,6 +46,11 @@ pub fn Plan.add_occasion(
   capacity: Capacity?,
   clauses: [Clause],
 ) -> ignorable Int {
+  // It's never taken for another occasion, even one that's been removed, so nobody holds it.
+  claim @occasions.last()?.id == result and every was in old @occasions { was.id != result }
+  claim every someone: PersonId { @holdings.notice(someone, result) is none }
+  claim identical(@holdings, old @holdings)
+
   // A removed occasion's id is still in use while anyone holds it.
   used = @occasions.map(it => it.id) + @holdings.occasion_ids().keys()
   id = (used.max() else 0) + 1
@@ -62,6 +67,11 @@ pub fn Plan.add_occasion_like(edit self, model_id: Int?, notice: Notice, capacit
   claim if old @occasions.first_where(it => it.id == model_id) is some(original) {
     @occasions.last() is some(added) and identical(added.choices, original.choices)
   }
+
+  // But nobody holds it.
+  claim identical(@holdings, old @holdings)
+  claim @occasions.last() is some(added)
+    and every someone: PersonId { @holdings.notice(someone, added.id) is none }
 
   model = copy @occasions.first_where(it => it.id == model_id)
   id = @add_occasion(notice, capacity, model?.clauses else [])
@@ -81,6 +91,7 @@ pub fn Plan.still_has(self, opened: Occasion) -> Bool {
 // Saves what was changed in a form. It does nothing if the occasion has been removed or renamed
 // since.
 pub fn Plan.update_occasion(edit self, opened: Occasion, notice: Notice, capacity: Capacity?) {
+  claim identical(@holdings, old @holdings)
   claim @occasions.size == old @occasions.size
   claim every at, was in old @occasions {
     identical(@occasions[at].clauses, was.clauses)
@@ -121,12 +132,14 @@ fn Plan.spell_as_in_clauses(self, typed: [Text]) -> List<Text> {
 }
 
 pub fn Plan.add_person(edit self, details: Details) -> ignorable PersonId {
+  claim identical(@holdings, old @holdings)
   claim identical(@occasions, old @occasions)
 
   @family.add(Details { ..details, groups: @spell_as_in_clauses(details.groups) })
 }
 
 pub fn Plan.add_friends(edit self, households: [List<Text>], groups: [Text]) {
+  claim identical(@holdings, old @holdings)
   claim identical(@occasions, old @occasions) and @family.keeps(old @family)
 
   spelled = @spell_as_in_clauses(groups)
@@ -137,6 +150,7 @@ pub fn Plan.add_friends(edit self, households: [List<Text>], groups: [Text]) {
 // Saves what was changed in a form. It does nothing if the person has been removed or renamed
 // since.
 pub fn Plan.update_person(edit self, id: PersonId, opened: Details, entered: Details) {
+  claim identical(@holdings, old @holdings)
   claim identical(@occasions, old @occasions) and @family.changes_nobody_but(old @family, id)
   claim @family.changes_no_pair_but(old @family, id, entered.partner)
 
@@ -165,6 +179,9 @@ pub fn Plan.update_person(edit self, id: PersonId, opened: Details, entered: Det
 }
 
 pub fn Plan.remove_person(edit self, id: PersonId) {
+  // They still hold what they were sent, so they're flagged.
+  claim identical(@holdings.notices, old @holdings.notices)
+
   claim if not is_host(id) and old @family.find(id) is not none {
     @family.lacks_only(old @family, id)
   }
