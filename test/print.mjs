@@ -73,6 +73,28 @@ async function aLinkPrintsOnlyItsCard(tab) {
   assert.deepEqual(await printed(tab, papers[0]), [lettersOf(card("Wendy Adams", ceremony))]);
 }
 
+// Every card is marked as sent, and then the brunch moves.
+async function onlyTheChangedArePrinted(tab) {
+  const click = (label) => tab.until((text) => {
+    const button = [...document.querySelectorAll("button")].find((it) => it.textContent === text);
+    button?.click();
+    return button !== undefined;
+  }, label);
+
+  await tab.visit("#households");
+  await click("Mark all as sent");
+  const plan = JSON.parse(await tab.until(() => localStorage.wedding));
+  plan.occasions.find((it) => it.notice.name === "Farewell brunch").notice.place = "The Barn";
+  await tab.until((text) => (localStorage.wedding = text), JSON.stringify(plan));
+  await tab.visit("#households");
+  await click("Changed (8)");
+
+  const moved = brunch.replace("Raj and Meena’s garden", "The Barn");
+  const changed = households.filter((lines) => lines.includes(brunch))
+    .map((lines) => lines.map((line) => (line === brunch ? moved : line)));
+  assert.deepEqual(await printed(tab, papers[0]), changed.map(lettersOf));
+}
+
 // Leela is invited to forty events, Wendy to one other, and the households between them to none.
 async function aLongCardEndsBeforeTheNextBegins(tab) {
   const plan = JSON.parse(await readFile("site/src/views/first_backup.json", "utf8"));
@@ -97,5 +119,6 @@ await withTab(process.env.SITE, async (tab) => {
   await eachHouseholdHasItsOwnSheet(tab);
   await eachGuestHasTheirOwnSheet(tab);
   await aLinkPrintsOnlyItsCard(tab);
+  await onlyTheChangedArePrinted(tab);
   await aLongCardEndsBeforeTheNextBegins(tab);
 });
