@@ -92,6 +92,7 @@ The ticket left these open, and this is what the page does.
 - A household or guest with no card is shown only under All. It isn't counted, downloaded or marked by "Mark all as sent", so its flags stay.
 - The count beside each status is of all the cards, whatever is in the search.
 - A flag or a list calls an event what it's called now or, if it's been removed, what it was called on that person's card. A removed person has the name that they had last.
+- Under a card, "Mark as sent" is grayed out if it's Sent, and "Mark as not sent" if it's Not sent.
 - These flags put no dot on the trees.
 - An email address is saved as it's typed, without the spaces around it. The form warns if it doesn't look like one. In a row of the CSV, two that differ only in case are the same address.
 - As in the Guests table's CSV, a ' is put before anything that a spreadsheet would run as a formula.
@@ -128,6 +129,18 @@ These hold for any family and any rules. The claims are in site/src/rules. They'
 | A card mentions every event that someone it's for may attend, and no other. Each event has just the names of those of them who may. | invitation |
 | A card reads back unchanged from its link. | guest_link |
 
+| What's been sent | File |
+|-|-|
+| Everyone who holds an event that they're no longer invited to is flagged, even if they or the event have been removed. Nobody else gets that flag. | dropped |
+| There's a status just when there's a card. It's Not sent if none of its people holds anything. Otherwise it's Sent if each holds exactly what's true for them now, and Changed if not. A Changed card's list is never empty. | sending |
+| Nobody on a Sent card has been dropped, and each event on it is held, as it now reads, by someone it's for. | sending |
+| Marking cards as sent leaves their people holding just what's true for them, and marking one as not sent leaves them nothing. "Mark as told" takes away one event from one person. None of these changes anything else that's held, or any person, rule or event. | sending, dropped |
+| Adding, editing or removing someone, pasting, and adding an event or saving its form change nothing that's held. | plan |
+| A new event is held by nobody and isn't taken for another, and a new person isn't taken for one who was removed. | plan, family |
+| A card's email addresses are those of its addressees, each once, and no others. | invitation |
+
+What's proved of statuses and marking takes it that no two events have the same id, which is checked when a wedding is opened.
+
 | Changes | File |
 |-|-|
 | Editing someone changes nobody else's details or household, and no rule or choice by name. If a new housemate is chosen, they live with just that household. | family, plan |
@@ -144,18 +157,19 @@ A change can still alter who's invited, as when it removes the aunt who made som
 
 ## What's checked as the page runs
 
-A backup or a saved wedding is refused if it lists someone twice, has half a couple, lacks one of the two who are marrying, or repeats an event's or a rule's id. Its parents aren't checked, so one that's edited by hand can give someone three, or make a loop.
+A backup or a saved wedding is refused if it lists someone twice, has half a couple, lacks one of the two who are marrying, or repeats an event's or a rule's id. Its parents aren't checked, so one that's edited by hand can give someone three, or make a loop. Nor is what's held, so such an edit can give it to someone who's yet to be added.
 
 ## What's only tested
 
 - That the proved parts fit together. Made-up weddings of six generations are followed to their guest lists, counts, flags and cards, and compared with a pencil model that works out relatives and invitations for itself. The same tests cover uneven sides, that no flag is repeated, and the order of a card's events.
+- What's in a Changed card's list, the order of the flags for the dropped, that none is repeated, and the names that they give to removed people and events. Made-up weddings are sent in waves while they change, and compared with a notebook that's kept by hand. Page tests cover the rest: that changing a rule or removing an event leaves what's held alone, which cards are on show, and that no card or link has a status or an email address.
 - Which words in a rule's menus stand for which meaning, and how reasons are worded. So is what each rule says that it does, such as "makes no difference".
 - Which spellings are the same name or group, and the rest of pasting: that new people are added, the households, pairs and groups that people join, and stopping at a name that several have.
-- That an edit saves the person's own name, parents and groups, and makes nobody their own ancestor. So is that editing what someone is known as leaves their relatives, household and groups alone, and where that name is shown.
+- That an edit saves the person's own name, email address, parents and groups, and makes nobody their own ancestor. So is that editing what someone is known as leaves their relatives, household and groups alone, and where that name is shown.
 - That a form's other fields keep what another tab has saved, that each parent whom it offers is saved, and that its menus tell namesakes apart.
 - Printing. test/print.mjs has Chromium print the cards to PDF, and reads back each page: it has one card or part of one, and nothing else. `stet test --scripts` runs it. Other browsers may break pages differently.
 - Laying out the trees, and that a link holds nothing besides its card.
-- All that the page draws, and its forms, saving, undo, backups and CSV. Page tests compare these with figures that were worked out by hand.
+- All that the page draws, and its forms, saving, undo, backups and CSVs. Page tests compare these with figures that were worked out by hand.
 
 ## The code
 
@@ -165,4 +179,5 @@ The page uses Stet's look, data table, sortable list, zoomable frame, undo, uplo
 
 - **extra/tree_view** draws an outline in which each item has one parent. A family has two, and partners, so the trees are SVG.
 - **extra/panes** fills a parent of a fixed size. The rules and the trees grow with the wedding, and stack on a phone.
+- **email** only warns about an address, and isn't the type that's saved, since it would refuse one with an accent.
 - **The combobox** is used for friend groups. A rule's words and a person's relatives are plain selects, which can be as narrow as their words and bring up a phone's own picker.
