@@ -97,6 +97,23 @@ The ticket left these open, and this is what the page does.
 - An email address is saved as it's typed, without the spaces around it. The form warns if it doesn't look like one. In a row of the CSV, two that differ only in case are the same address.
 - As in the Guests table's CSV, a ' is put before anything that a spreadsheet would run as a formula.
 
+## The note on a changed card
+
+A Changed card, and no other, has a note for its guests above its events. It begins "This card replaces your last one." Then it says who has gained or lost an event, and which event has a new name, date, time or place. One that's been cleared is "to be confirmed". It says each thing once, gives no reasons, and says nothing of someone who's only on the tree. A card by guest speaks only of that guest.
+
+The note is part of the card, on screen, on paper and in its link. Marking the card as sent takes the note off and so changes the link, so copy or print first, as the page says.
+
+**A question for the owner: may a note name an event that's gone from its card?** The ticket asks it to say who has lost an event, but the brief says that a card never mentions an event that none of its people may attend. The page keeps the brief's rule. So if an event has been removed, or everyone the card is for has lost it, the note says nothing of it, and may be just its first sentence. On a card by guest, that's so of every loss. The couple's own list and flags still have it, and the page tells them to pass it on themselves.
+
+The ticket left these open, and this is what the page does.
+
+- The note has a paragraph for each event that it speaks of, in the card's order.
+- A date, time or place is new if anyone who's still invited holds another. Someone who has just gained the event reads its details on the card.
+- A renamed event gives each old name that the card's guests hold, even a guest who has lost it.
+- A change to nothing but the spaces around a name or a place isn't spoken of, though the card is Changed.
+- An event's name gets "the" before it, unless it starts with "The", "A", "An" or "Our", or is someone's, as in "Priya's mehndi".
+- A link holds the note's very words. So its dates and times are as the couple's browser writes them, just as on paper, while those of the card's events follow the guest's browser.
+
 ## What's proved
 
 These hold for any family and any rules. The claims are in site/src/rules. They're about what those functions return, so they don't cover what's drawn, or that the page calls them, or that a call ends.
