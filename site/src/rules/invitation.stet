@@ -7,7 +7,15 @@ import ./person { HouseholdId, PersonId }
 import ./verdict { is_invited }
 
 pub data Entry { notice: Notice, names: List<Text> }
-pub data Invitation { hosts: Text, addressees: List<Text>, entries: List<Entry> }
+
+pub data Invitation {
+  hosts: Text,
+  addressees: List<Text>,
+  entries: List<Entry>,
+  // These are the paragraphs of a changed card's note. They're words and not facts, so that a link
+  // reads as the paper does in any browser.
+  note: List<Text>? = none,
+}
 
 pub Invitation is Json
 
@@ -15,7 +23,7 @@ pub type Audience = household(HouseholdId) | individual(PersonId)
 
 pub data Recipient { audience: Audience, names: List<Text> }
 
-fn Audience.includes(self, guest: Guest) -> Bool {
+pub fn Audience.includes(self, guest: Guest) -> Bool {
   claim result
     == (self == :household(guest.person.household) or self == :individual(guest.person.id))
 

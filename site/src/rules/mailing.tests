@@ -1,6 +1,7 @@
 // Sends a made-up wedding's cards in waves while it goes on changing, and compares the page's
 // records with a notebook that's kept by hand.
 import random
+import time
 import ./dropped { all_dropped, mark_as_told }
 import ./family { Details }
 import ./guests { guests_of }
@@ -10,6 +11,7 @@ import ./pencil { invited_by_hand }
 import ./person { Person, PersonId }
 import ./plan { Plan }
 import ./sending { Shift, Status, differences_for, mark_as_not_sent, mark_as_sent, status_of }
+import ./updates { Update, updates_for }
 import ./whole_wedding { grow_family, make_up_occasion, pick }
 
 // The notebook numbers events for itself, so it would notice an id that was used again.
@@ -58,7 +60,7 @@ fn Mailing.take_step(edit self, edit dice: random.Rng) {
   other = pick(edit dice, @plan.family.people).id
   opened = @plan.family.details(id) else panic("they're in the family")
   at = dice.below(@events.size)
-  match dice.below(15) {
+  match dice.below(20) {
     0 => @plan.remove_person(id)
     1 => @plan.add_person(Details { name: opened.name, lives_with: id, groups: ["Work"] })
     2 => @plan.update_person(id, opened, Details { ..opened, name: "Moved", lives_with: other })
@@ -78,6 +80,9 @@ fn Mailing.take_step(edit self, edit dice: random.Rng) {
       told = @notebook.remove(dice.below(@notebook.size))
       mark_as_told(edit @plan, told.person, @ids[told.event])
     }
+    9 => @plan.occasions[at].notice.name = pick(edit dice, ["Tea", "Party", "Dance"])
+    10 => @plan.occasions[at].notice.date = pick(edit dice, [none, time.Date.of(2027, 6, 1)])
+    11 => @plan.occasions[at].notice.starts = pick(edit dice, [none, time.TimeOfDay.of(19, 0, 0)])
     else => @mark(edit dice, true)
   }
 }
@@ -86,7 +91,7 @@ fn make_up_mailing(seed: u32) -> Mailing {
   var dice = random.new(seed)
   var mailing = Mailing { plan: Plan { family: grow_family(edit dice) } }
   for _ in 0..3 { mailing.add_event(edit dice) }
-  for _ in 0..dice.below(30) { mailing.take_step(edit dice) }
+  for _ in 0..dice.below(40) { mailing.take_step(edit dice) }
 
   mailing
 }
@@ -121,12 +126,57 @@ test "each card's status and list are as they are by hand" (seed: u32, is_by_hou
   }
 }
 
+// Goes through the card's people one at a time, and adds whatever each of them hasn't heard.
+fn Mailing.updates_by_hand(self, truth: [Line], people: [PersonId]) -> List<Update> {
+  var updates = List<Update>()
+  for event in @events {
+    due = truth.filter(it => it.event == event and people.has(it.person))
+    var update = Update { notice: due.first()?.notice else continue }
+    for person in people.filter(it => @plan.family.is_guest(it)) {
+      is_due = due.any(it => it.person == person)
+      held = @notebook.first_where(it => it.event == event and it.person == person)?.notice else {
+        if is_due { update.gained.push(person) }
+        continue
+      }
+
+      is_old_name = held.name != update.notice.name and not update.old_names.has(held.name)
+      if is_old_name { update.old_names.push(held.name) }
+      if not is_due { update.lost.push(person) }
+      if is_due and held.date != update.notice.date { update.has_new_date = true }
+      if is_due and held.starts != update.notice.starts { update.has_new_time = true }
+      if is_due and held.place != update.notice.place { update.has_new_place = true }
+    }
+
+    updates.push(update)
+  }
+
+  updates
+}
+
+test "what each card's guests are told is as it is by hand" (seed: u32, is_by_household: Bool) {
+  mailing = make_up_mailing(seed)
+  (plan, truth) = (mailing.plan, mailing.true_lines())
+  guests = guests_of(plan.family)
+  for guest in guests {
+    (audience, people) = mailing.card_of(guest.person, is_by_household)
+    expect updates_for(plan.holdings, guests, plan.occasions, audience)
+      == mailing.updates_by_hand(truth, people)
+  }
+}
+
+// There's one date and one time. So events with the date come first, those with the time come after
+// those without, and the removed come last.
+fn Mailing.turn_of(self, event: Int) -> Int {
+  notice = @plan.occasions[@events.find(event) else return 4].notice
+  (if notice.date is none { 2 } else { 0 }) + (if notice.starts is none { 0 } else { 1 })
+}
+
 test "the dropped are as they are by hand" (seed: u32) {
   mailing = make_up_mailing(seed)
   truth = mailing.true_lines()
   expected = mailing.notebook
     .filter(it => not has_event(truth, it))
-    .sorted_by(it => (not mailing.events.has(it.event), mailing.ids[it.event], Int(it.person)))
+    .sorted_by(it => (mailing.turn_of(it.event), mailing.ids[it.event], Int(it.person)))
   flags = all_dropped(mailing.plan, guests_of(mailing.plan.family))
   expect flags.map(it => (it.person, it.occasion_id, it.notice))
     == expected.map(it => (it.person, mailing.ids[it.event], it.notice))
@@ -148,4 +198,19 @@ test "the made-up mailings have every status, and every kind of difference" {
   }
 
   expect statuses.size == 4 and shifts.size == 3
+}
+
+test "the made-up mailings have every kind of news for a guest" {
+  var updates = List<Update>()
+  for seed in 0..60 {
+    plan = make_up_mailing(u32(seed)).plan
+    guests = guests_of(plan.family)
+    for audience in guests.map(it => Audience.household(it.person.household)) {
+      updates += updates_for(plan.holdings, guests, plan.occasions, audience)
+    }
+  }
+
+  expect updates.any(it => it.gained.size > 1) and updates.any(it => not it.lost.is_empty())
+  expect updates.any(it => not it.old_names.is_empty()) and updates.any(it => it.has_new_place)
+  expect updates.any(it => it.has_new_date) and updates.any(it => it.has_new_time)
 }

@@ -1,0 +1,98 @@
+// Makes the card that goes out, whether on screen, on paper or by link, and words its note.
+import locale
+import unicode
+import ./rules/family { Family }
+import ./rules/guests { Guest }
+import ./rules/invitation { Audience, Invitation, invitation_for }
+import ./rules/occasion { Occasion }
+import ./rules/person { PersonId }
+import ./rules/plan { Plan }
+import ./rules/sending { status_of }
+import ./rules/updates { Update, updates_for }
+import ./words
+
+const opening = "This card replaces your last one."
+
+// The guests and the schedule are passed in, since they're slow to work out.
+pub fn card_for(
+  plan: Plan,
+  guests: [Guest],
+  schedule: [Occasion],
+  audience: Audience,
+) -> Invitation {
+  var card = invitation_for(plan.hosts(), guests, schedule, audience)
+  if status_of(plan, guests, audience) == :changed {
+    card.note = note(plan.family, updates_for(plan.holdings, guests, schedule, audience))
+  }
+
+  card
+}
+
+fn note(family: Family, updates: [Update]) -> List<Text> {
+  var paragraphs: List<Text> = [opening]
+  paragraphs += updates.map(it => paragraph(family, it)).filter(it => not it.is_empty())
+  paragraphs
+}
+
+// A new name comes first, since the other sentences use it.
+fn paragraph(family: Family, update: Update) -> Text {
+  name = unicode.trim(update.notice.name)
+  event = with_article("the", name)
+  var said = update.old_names.map(it => "{with_article("The", it)} is now called {name}")
+  if not update.gained.is_empty() {
+    said.push("{who_is(family, update.gained)} now invited to {event}")
+  }
+
+  if not update.lost.is_empty() {
+    said.push("{who_is(family, update.lost)} no longer invited to {event}")
+  }
+
+  for (kind, detail) in new_details(update) {
+    is_named = not said.is_empty()
+    said.push(match detail {
+      some(news) if is_named => "It {news}"
+      some(news) => "{with_article("The", name)} {news}"
+      none if is_named => "Its {kind} is to be confirmed"
+      none => "The {kind} of {event} is to be confirmed"
+    })
+  }
+
+  said.map(it => with_full_stop(it)).join(" ")
+}
+
+// Each is what kind of detail it is, and what to say of it, or none if it's been cleared.
+fn new_details(update: Update) -> List<(Text, Text?)> {
+  (notice, place) = (update.notice, unicode.trim(update.notice.place))
+  var details = List<(Text, Text?)>()
+  if update.has_new_date {
+    details.push(("date", notice.date.map(it => "is now on {locale.date(it, :full)}")))
+  }
+
+  if update.has_new_time {
+    details.push(("time", notice.starts.map(it => "now starts at {locale.time(it)}")))
+  }
+
+  if update.has_new_place {
+    details.push(("place", if place.is_empty() { none } else { "is now at {place}" }))
+  }
+
+  details
+}
+
+fn who_is(family: Family, people: [PersonId]) -> Text {
+  names = words.listed(people.map(id => family.short_name(id)))
+  "{names} {if people.size == 1 { "is" } else { "are" }}"
+}
+
+// Names such as "The Big Day" and "Priya’s mehndi" need none.
+fn with_article(article: Str, name: Str) -> Text {
+  lower = unicode.lower(name)
+  needs_none = ["the ", "a ", "an ", "our "].any(it => lower.starts_with(it))
+    or ["'s ", "’s "].any(it => lower.contains(it))
+  if needs_none { name } else { "{article} {name}" }
+}
+
+// A name, a place or a time may bring its own, as "7:00 p.m." does.
+fn with_full_stop(sentence: Str) -> Text {
+  if [".", "!", "?"].any(it => sentence.ends_with(it)) { sentence } else { "{sentence}." }
+}
