@@ -73,7 +73,7 @@ async function aLinkPrintsOnlyItsCard(tab) {
   assert.deepEqual(await printed(tab, papers[0]), [lettersOf(card("Wendy Adams", ceremony))]);
 }
 
-// Every card is marked as sent, and then the brunch moves.
+// Every card is marked as sent, and then the brunch moves. Each has its note, and no status.
 async function onlyTheChangedArePrinted(tab) {
   const click = (label) => tab.until((text) => {
     const button = [...document.querySelectorAll("button")].find((it) => it.textContent === text);
@@ -90,8 +90,9 @@ async function onlyTheChangedArePrinted(tab) {
   await click("Changed (8)");
 
   const moved = brunch.replace("Raj and Meena’s garden", "The Barn");
+  const note = "This card replaces your last one. The Farewell brunch is now at The Barn.";
   const changed = households.filter((lines) => lines.includes(brunch))
-    .map((lines) => lines.map((line) => (line === brunch ? moved : line)));
+    .map(([names, , ...lines]) => card(names, note, ...lines.map((it) => (it === brunch ? moved : it))));
   assert.deepEqual(await printed(tab, papers[0]), changed.map(lettersOf));
 }
 

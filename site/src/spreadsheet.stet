@@ -1,7 +1,8 @@
 import csv
+import ./cards { card_for }
 import ./rules/guest_link
 import ./rules/guests { guests_of }
-import ./rules/invitation { Audience, emails_for, invitation_for }
+import ./rules/invitation { Audience, emails_for }
 import ./rules/plan { Plan }
 import ./rules/sending { status_of }
 import ./rules/verdict { is_invited }
@@ -35,7 +36,7 @@ pub fn link_sheet(wedding: Plan, audiences: [Audience], page: Str) -> Text {
   sheet.write_row(["To", "Email", "Status", "Link"])
   for audience in audiences {
     status = status_of(wedding, everyone, audience) else continue
-    shown = invitation_for(wedding.hosts(), everyone, occasions, audience)
+    shown = card_for(wedding, everyone, occasions, audience)
     sheet.write_cell(words.listed(shown.addressees))
     sheet.write_cell(emails_for(everyone, occasions, audience).join(","))
     sheet.write_cell(status.label)

@@ -17,6 +17,9 @@ h3 { font-size: 1.25em; }
 svg { display: block; width: 8em; margin: 1em auto 0; fill: var(--gold); }
 .addressees { font-size: 0.8em; letter-spacing: 0.1em; text-transform: uppercase; }
 .request { font-style: italic; }
+.note { margin-top: 1.1em; padding-block: 0.7em; border-block: 1px solid color-mix(in srgb, var(--gold) 55%, transparent); }
+.note p:first-child { color: var(--primary-text); font-style: italic; }
+.note p + p { margin-top: 0.35em; font-size: 0.9em; }
 .entry { margin-top: 1.1em; }
 .entry p { color: var(--muted-foreground); }
 .entry .only { color: var(--primary-text); font-style: italic; }

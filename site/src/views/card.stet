@@ -25,6 +25,11 @@ pub view Card(shown: Invitation) {
     <h2>{shown.hosts}</h2>
     <p class="request">"would love you to join them"</p>
     <Sprig/>
+    if shown.note is some(paragraphs) {
+      <div class="note" role="note">
+        for at, paragraph in paragraphs key at { <p>{paragraph}</p> }
+      </div>
+    }
     for at, entry in shown.entries key at {
       <div class="entry">
         <h3>{entry.notice.name}</h3>

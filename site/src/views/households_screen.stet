@@ -4,8 +4,9 @@ import icons { Icon }
 import router
 import text_search
 import widgets/toasts
+import ../cards { card_for }
 import ../rules/guest_link
-import ../rules/invitation { Audience, Recipient, invitation_for, recipients }
+import ../rules/invitation { Audience, Recipient, recipients }
 import ../rules/sending { Status, differences_for, mark_as_not_sent, mark_as_sent, status_of }
 import ../spreadsheet { link_sheet }
 import ../wedding
@@ -45,6 +46,8 @@ pub view HouseholdsScreen() {
     <hgroup>
       <h2>"What each {if @is_by_household { "household" } else { "guest" }} sees"</h2>
       <p>"A link holds that one card and nothing else. If the card changes, send a new link."</p>
+      <p>"Copy or print a changed card first, since marking it as sent takes its note off."</p>
+      <p>"A note never names an event that’s gone from its card, so tell those guests yourself."</p>
       <p>"Print on one side of the paper, or each card will have someone else’s on its back."</p>
     </hgroup>
     <div class="segmented end" role="group" aria-label="Cards">
@@ -103,8 +106,7 @@ view StatusFilter(statuses: [Status], edit wanted: Status?) {
 }
 
 view Envelope(recipient: Recipient, status: Status?) {
-  live shown =
-    invitation_for(wedding.plan.hosts(), wedding.guests, wedding.occasions, recipient.audience)
+  live shown = card_for(wedding.plan, wedding.guests, wedding.occasions, recipient.audience)
   live fragment = guest_link.to_fragment(@shown)
   live names = words.listed(recipient.names)
 

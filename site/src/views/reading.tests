@@ -1,4 +1,5 @@
 // Helpers with which page tests work the page and read it back.
+import csv
 import json
 import test_tabs { BrowserTab, css, open_blank_tab, open_tab }
 import ../rules/plan { Plan, read_plan }
@@ -80,3 +81,20 @@ pub fn statuses(tab: BrowserTab) -> Text {
 }
 
 pub fn changes(tab: BrowserTab) -> List<Text> { tab.texts(css(".changes li")) }
+
+// The rows under the headings.
+pub fn download_links(tab: BrowserTab) -> List<List<Text>> {
+  tab.click("Download links")
+  rows = csv.rows(tab.downloads().last()?.text() else "", ',')
+  expect rows[0] == ["To", "Email", "Status", "Link"]
+  copy rows[1..]
+}
+
+pub fn edit_the_brunch(tab: BrowserTab, field: Str, entry: Str) {
+  tab.click("Rules")
+  tab.click(css(".occasions .name", text: "Farewell brunch"))
+  tab.click("Edit event")
+  tab.type(field, entry)
+  tab.click("Save")
+  tab.click("Households")
+}

@@ -1,21 +1,13 @@
 // Marking cards as sent, and what they say afterward.
-import csv
 import test_tabs { BrowserTab, css, open_tab }
 import ./reading {
-  changes, choose, disc, findings, mark_as_only_on_the_tree, open_all_sent, statuses, totals,
+  changes, choose, disc, download_links, edit_the_brunch, findings, mark_as_only_on_the_tree,
+  open_all_sent, statuses, totals,
 }
 
 with test_tabs
 
 const coles = "Usha Cole, Martin Cole, Isha Cole and Rohan Cole"
-
-// The rows under the headings.
-fn download_links(tab: BrowserTab) -> List<List<Text>> {
-  tab.click("Download links")
-  rows = csv.rows(tab.downloads().last()?.text() else "", ',')
-  expect rows[0] == ["To", "Email", "Status", "Link"]
-  copy rows[1..]
-}
 
 test "a card is marked for its people, however they're shown, and nothing else marks it" {
   tab = open_tab("/#households")
@@ -66,15 +58,6 @@ test "marking all as sent is one step to undo" {
   expect statuses(tab) == "16 1 0"
   tab.reload()
   expect statuses(tab) == "16 1 0"
-}
-
-fn edit_the_brunch(tab: BrowserTab, field: Str, entry: Str) {
-  tab.click("Rules")
-  tab.click(css(".occasions .name", text: "Farewell brunch"))
-  tab.click("Edit event")
-  tab.type(field, entry)
-  tab.click("Save")
-  tab.click("Households")
 }
 
 test "a new place changes an event's cards, and just those on show are marked or downloaded" {

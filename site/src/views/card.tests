@@ -1,0 +1,141 @@
+// The note on a changed card.
+import codec
+import test_tabs { BrowserTab, css, open_blank_tab, open_tab }
+import ./reading {
+  changes, choose, download_links, edit_the_brunch, mark_as_only_on_the_tree, open_all_sent,
+  statuses, totals,
+}
+
+with test_tabs
+
+const coles = "Usha Cole, Martin Cole, Isha Cole and Rohan Cole"
+const replaces = "This card replaces your last one."
+
+fn notes(tab: BrowserTab) -> List<Text> { tab.texts(css(".invitation .note")) }
+
+// The addressees of the cards that have a note.
+fn noted(tab: BrowserTab) -> List<Text> { tab.texts(css(".invitation:has(.note) .addressees")) }
+
+fn copy_link(tab: BrowserTab, names: Str) -> Text {
+  tab.click("Copy link for {names}")
+  tab.copied() else panic("nothing was copied")
+}
+
+fn follow(link: Str, language: Str = "en-US") -> BrowserTab {
+  phone = open_blank_tab(browser: "phone in {language}")
+  phone.set_language(language)
+  phone.visit("/#{link.cut('#').1 else panic("that isn't a card's link")}")
+  phone
+}
+
+test "a card that's Not sent or Sent has no note, even in its link" {
+  tab = open_tab("/#households")
+  expect notes(tab).is_empty()
+  expect tab.is_visible(
+    "Copy or print a changed card first, since marking it as sent takes its note off."
+  )
+  link = copy_link(tab, "Leela Nair")
+  hidden = codec.from_base64(link.cut('=').1 else "") else panic("that isn't base64")
+  expect hidden.contains("Leela") and not hidden.contains("note")
+  tab.click("Mark all as sent")
+  expect notes(tab).is_empty() and copy_link(tab, "Leela Nair") == link
+  edit_the_brunch(tab, "Room for how many guests", "30")
+  expect notes(tab).is_empty()
+}
+
+test "a new place is noted on each changed card, however it's opened, until it's undone" {
+  tab = open_all_sent()
+  edit_the_brunch(tab, "Place", "The Barn")
+  note = "{replaces} The Farewell brunch is now at The Barn."
+  expect statuses(tab) == "0 9 8" and notes(tab) == List.filled(8, note)
+  expect noted(tab) == tab.texts(css(".household:has(.status.warning) .addressees"))
+  link = each(
+    tab.attribute("Preview for Leela Nair", "href") else panic("she has a card"),
+    copy_link(tab, "Leela Nair"),
+    download_links(tab)[1][3],
+  )
+  expect follow(link).texts(css(".addressees, .note, .entry h3"))
+    == ["Leela Nair", note, "Welcome dinner", "Ceremony", "Reception", "Farewell brunch"]
+  tab.click("Undo")
+  expect notes(tab).is_empty()
+}
+
+test "a gain is noted until the card is marked as sent, and stays in the link that was copied" {
+  tab = open_all_sent()
+  tab.click("Invite Rohan (Reception)")
+  expect totals(tab) == "16 41 35 20"
+  tab.click("Households")
+  note = "{replaces} Rohan is now invited to the Reception."
+  expect noted(tab) == [coles] and notes(tab) == [note]
+  tab.click("By guest")
+  expect noted(tab) == ["Rohan Cole"] and notes(tab) == [note]
+  tab.click("By household")
+  link = copy_link(tab, coles)
+  tab.click("Mark as sent for {coles}")
+  expect notes(tab).is_empty() and notes(follow(link)) == [note]
+  expect copy_link(tab, coles) != link
+}
+
+test "a loss is noted with no reason, but not on a card that the event has gone from" {
+  tab = open_all_sent()
+  tab.type("Rule 3: age limit", "16")
+  tab.press("enter")
+  expect totals(tab) == "16 41 32 20"
+  tab.click("Households")
+  expect noted(tab) == [coles, "Owen Doyle, Marco Doyle, Lucas Doyle and Poppy Doyle"]
+  expect notes(tab)
+    == ["Isha", "Lucas"].map(it => "{replaces} {it} is no longer invited to the Reception.")
+
+  tab.click("By guest")
+  expect noted(tab) == ["Isha Cole", "Lucas Doyle"] and notes(tab) == [replaces, replaces]
+  expect changes(tab) == ["Isha has lost Reception", "Lucas has lost Reception"]
+  link = copy_link(tab, "Isha Cole")
+  hidden = codec.from_base64(link.cut('=').1 else "") else panic("that isn't base64")
+  expect hidden.contains("Ceremony") and not hidden.contains("Reception")
+}
+
+test "a new name, a new time and a cleared place are each said once, in any browser" {
+  tab = open_all_sent()
+  tab.click("Edit event")
+  for (field, entry) in [("Name", "Party"), ("Time", "19:00"), ("Place", "")] {
+    tab.type(field, entry)
+  }
+
+  for button in ["Save", "Households"] { tab.click(button) }
+  note = "{replaces} The Reception is now called Party. It now starts at 7:00 PM."
+    + " Its place is to be confirmed."
+  expect notes(tab) == List.filled(15, note)
+  expect tab.texts(css(".invitation:not(:has(.note)) .addressees"))
+    == ["Wendy Adams", "Grace Liu and Hugo Brandt"]
+  link = copy_link(tab, "Kamala Rao, Raj Rao and Meena Rao")
+  expect notes(follow(link, language: each("en-US", "en-GB", "fr"))) == [note]
+}
+
+test "those who gain a new event share a sentence" {
+  tab = open_all_sent()
+  tab.click("Add event")
+  tab.type("Name", "Picnic")
+  tab.type("Start with", "The same guests as Welcome dinner")
+  for button in ["Save", "Households"] { tab.click(button) }
+  expect notes(tab).size == 6
+  tab.type("Find a guest", "Arjun")
+  expect notes(tab) == ["{replaces} Arjun, Chloe, Zoe and Kai are now invited to the Picnic."]
+}
+
+test "a note says nothing of someone who's only on the tree, though the couple's list does" {
+  tab = open_all_sent()
+  mark_as_only_on_the_tree(tab, "Martin")
+  expect totals(tab) == "16 40 33 20"
+  tab.click("Households")
+  expect statuses(tab) == "0 16 1" and notes(tab) == [replaces]
+  expect noted(tab) == ["Usha Cole, Isha Cole and Rohan Cole"]
+  expect changes(tab) == ["Martin has lost Ceremony and Reception"]
+}
+
+test "a note speaks of a housemate who's now invited to nothing" {
+  tab = open_all_sent()
+  choose(tab, "Rex", "Ceremony", "Exclude by name")
+  tab.click("Households")
+  expect noted(tab) == ["Tara Rao"]
+  expect notes(tab) == ["{replaces} Rex is no longer invited to the Ceremony."]
+}
