@@ -7,21 +7,22 @@ import ./rules/invitation { Audience, Invitation, invitation_for }
 import ./rules/occasion { Occasion }
 import ./rules/person { PersonId }
 import ./rules/plan { Plan }
-import ./rules/sending { status_of }
+import ./rules/sending { Status }
 import ./rules/updates { Update, updates_for }
 import ./words
 
 const opening = "This card replaces your last one."
 
-// The guests and the schedule are passed in, since they're slow to work out.
+// The guests, the schedule and the card's status are passed in, since they're slow to work out.
 pub fn card_for(
   plan: Plan,
   guests: [Guest],
   schedule: [Occasion],
   audience: Audience,
+  status: Status?,
 ) -> Invitation {
   var card = invitation_for(plan.hosts(), guests, schedule, audience)
-  if status_of(plan, guests, audience) == :changed {
+  if status == :changed {
     card.note = note(plan.family, updates_for(plan.holdings, guests, schedule, audience))
   }
 

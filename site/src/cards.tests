@@ -4,7 +4,7 @@ import ./rules/clause { Clause }
 import ./rules/family { Details }
 import ./rules/guests { guests_of }
 import ./rules/occasion { Notice }
-import ./rules/sending { mark_as_sent }
+import ./rules/sending { mark_as_sent, status_of }
 
 with Intl = messages.English {}
 
@@ -31,7 +31,8 @@ fn home(plan: Plan) -> Audience {
 
 // All that follows the note's first sentence.
 fn news(plan: Plan, audience: Audience) -> Text {
-  card = card_for(plan, guests_of(plan.family), plan.schedule(), audience)
+  guests = guests_of(plan.family)
+  card = card_for(plan, guests, plan.schedule(), audience, status_of(plan, guests, audience))
   paragraphs = card.note else panic("the card has no note")
   expect paragraphs[0] == "This card replaces your last one."
   paragraphs[1..].join(" | ")

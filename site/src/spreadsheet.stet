@@ -36,7 +36,7 @@ pub fn link_sheet(wedding: Plan, audiences: [Audience], page: Str) -> Text {
   sheet.write_row(["To", "Email", "Status", "Link"])
   for audience in audiences {
     status = status_of(wedding, everyone, audience) else continue
-    shown = card_for(wedding, everyone, occasions, audience)
+    shown = card_for(wedding, everyone, occasions, audience, status)
     sheet.write_cell(words.listed(shown.addressees))
     sheet.write_cell(emails_for(everyone, occasions, audience).join(","))
     sheet.write_cell(status.label)

@@ -106,7 +106,7 @@ view StatusFilter(statuses: [Status], edit wanted: Status?) {
 }
 
 view Envelope(recipient: Recipient, status: Status?) {
-  live shown = card_for(wedding.plan, wedding.guests, wedding.occasions, recipient.audience)
+  live shown = card_for(wedding.plan, wedding.guests, wedding.occasions, recipient.audience, status)
   live fragment = guest_link.to_fragment(@shown)
   live names = words.listed(recipient.names)
 
