@@ -21,6 +21,14 @@ pub fn card_for(
   audience: Audience,
   status: Status?,
 ) -> Invitation {
+  claim (result.note is not none) == (status == :changed)
+  claim if result.note is some(paragraphs) {
+    paragraphs.first() == "This card replaces your last one."
+  }
+
+  claim Invitation { ..result, note: none }
+    == invitation_for(plan.hosts(), guests, schedule, audience)
+
   var card = invitation_for(plan.hosts(), guests, schedule, audience)
   if status == :changed {
     card.note = note(plan.family, updates_for(plan.holdings, guests, schedule, audience))

@@ -129,7 +129,7 @@ pub fn invitation_for(
 
   // It has each such occasion once, even if two have the same notice.
   claim result.entries.size == occasions.count(it => may_any_attend(guests, it, audience))
-  claim result.hosts == hosts
+  claim result.hosts == hosts and result.note is none
 
   addressees = addressees_of(guests, occasions, audience).map(it => it.person.name)
   entries = occasions
@@ -195,7 +195,7 @@ fn attending(guests: [Guest], occasion: Occasion, audience: Audience) -> List<Te
     .map(it => it.person.name)
 }
 
-spec fn may_any_attend(guests: [Guest], occasion: Occasion, audience: Audience) -> Bool {
+pub spec fn may_any_attend(guests: [Guest], occasion: Occasion, audience: Audience) -> Bool {
   any guest in guests {
     audience.includes(guest) and is_invited(guests, occasion, guest)
   }

@@ -40,7 +40,7 @@ fn notices_due(guests: [Guest], occasions: [Occasion], id: PersonId) -> Notices 
 }
 
 pub fn mark_as_sent(edit plan: Plan, audiences: [Audience]) {
-  // Invitations, head counts and links are all worked out from the rest of the plan.
+  // Invitations, head counts and all of a card but its note come from the rest of the plan.
   claim identical(plan, Plan { ..old plan, holdings: plan.holdings })
 
   // The cards' people hold just what's true for them, and the rest hold what they did.

@@ -2,7 +2,7 @@
 import unicode
 import ./guests { Guest }
 import ./holdings { Holdings }
-import ./invitation { Audience }
+import ./invitation { Audience, may_any_attend }
 import ./occasion { Notice, Occasion }
 import ./person { PersonId }
 import ./verdict { is_invited }
@@ -26,6 +26,34 @@ pub fn updates_for(
   occasions: [Occasion],
   audience: Audience,
 ) -> List<Update> {
+  spec on_card = guests.filter(it => audience.includes(it))
+
+  // All that's said is true, and is about an occasion that one of them may attend.
+  claim every update in result {
+    any occasion in occasions {
+      may_any_attend(guests, occasion, audience)
+        and is_news_for(update, holdings, guests, on_card, occasion)
+    }
+  }
+
+  // No such occasion is missed, or has two updates.
+  claim every occasion in occasions {
+    if may_any_attend(guests, occasion, audience) {
+      any update in result { is_news_for(update, holdings, guests, on_card, occasion) }
+    }
+  }
+
+  claim result.size == occasions.count(it => may_any_attend(guests, it, audience))
+
+  // Nobody hears of someone who isn't a guest, or is on another card.
+  claim every update in result {
+    every id: PersonId {
+      if update.gained.has(id) or update.lost.has(id) {
+        any guest in guests { guest.person.id == id and audience.includes(guest) }
+      }
+    }
+  }
+
   members = guests.filter(it => audience.includes(it))
   occasions
     .filter(occasion => members.any(it => is_invited(guests, occasion, it)))
@@ -33,21 +61,129 @@ pub fn updates_for(
 }
 
 fn update_for(holdings: Holdings, guests: [Guest], members: [Guest], occasion: Occasion) -> Update {
-  invited = members.filter(it => is_invited(guests, occasion, it)).map(it => it.person.id)
-  uninvited = members.filter(it => not is_invited(guests, occasion, it)).map(it => it.person.id)
-  still_held = invited.filter_map(id => holdings.notice(id, occasion.id))
+  claim result.notice == occasion.notice
+  claim has_the_people(result, holdings, guests, members, occasion)
+  claim are_the_old_names(result.old_names, holdings, members, occasion)
+  claim has_the_details(result, holdings, guests, members, occasion)
 
-  // Someone who has lost the occasion needs its old name too, to know which one is meant.
-  names = members.filter_map(it => holdings.notice(it.person.id, occasion.id))
-    .map(it => Text(unicode.trim(it.name)))
   now = occasion.notice
-  Update {
-    notice: now,
-    gained: invited.filter(id => holdings.notice(id, occasion.id) is none),
-    lost: uninvited.filter(id => holdings.notice(id, occasion.id) is not none),
-    old_names: Set.of(names).keys().filter(it => it != unicode.trim(now.name)),
-    has_new_date: still_held.any(it => it.date != now.date),
-    has_new_time: still_held.any(it => it.starts != now.starts),
-    has_new_place: still_held.any(it => unicode.trim(it.place) != unicode.trim(now.place)),
+  var update = Update { notice: now, old_names: old_names_of(holdings, members, occasion) }
+  for done, member in members {
+    invariant update.notice == now
+    invariant are_the_old_names(update.old_names, holdings, members, occasion)
+    invariant has_the_people(update, holdings, guests, members[..done], occasion)
+    invariant has_the_details(update, holdings, guests, members[..done], occasion)
+
+    id = member.person.id
+    match (holdings.notice(id, occasion.id), is_invited(guests, occasion, member)) {
+      (none, false) => {}
+      (none, true) => update.gained.push(id)
+      (some(_), false) => update.lost.push(id)
+      (some(held), true) => {
+        if held.date != now.date { update.has_new_date = true }
+        if held.starts != now.starts { update.has_new_time = true }
+        if unicode.trim(held.place) != unicode.trim(now.place) { update.has_new_place = true }
+      }
+    }
   }
+
+  update
+}
+
+// Someone who has lost the occasion needs its old name too, to know which one is meant.
+fn old_names_of(holdings: Holdings, members: [Guest], occasion: Occasion) -> List<Text> {
+  claim are_the_old_names(result, holdings, members, occasion)
+
+  var names = List<Text>()
+  for member in members {
+    held = holdings.notice(member.person.id, occasion.id) else continue
+    name = unicode.trim(held.name)
+    if name != unicode.trim(occasion.notice.name) and not names.has(name) { names.push(name) }
+  }
+
+  names
+}
+
+// The update has all that differs between what these members hold and what's true, and no more.
+spec fn is_news_for(
+  update: Update,
+  holdings: Holdings,
+  guests: [Guest],
+  members: [Guest],
+  occasion: Occasion,
+) -> Bool {
+  update.notice == occasion.notice
+    and has_the_people(update, holdings, guests, members, occasion)
+    and are_the_old_names(update.old_names, holdings, members, occasion)
+    and has_the_details(update, holdings, guests, members, occasion)
+}
+
+spec fn has_the_people(
+  update: Update,
+  holdings: Holdings,
+  guests: [Guest],
+  members: [Guest],
+  occasion: Occasion,
+) -> Bool {
+  has_the_gains = every id: PersonId {
+    update.gained.has(id) == any member in members {
+      member.person.id == id
+        and is_invited(guests, occasion, member)
+        and holdings.notice(id, occasion.id) is none
+    }
+  }
+
+  has_the_gains and every id: PersonId {
+    update.lost.has(id) == any member in members {
+      member.person.id == id
+        and not is_invited(guests, occasion, member)
+        and holdings.notice(id, occasion.id) is not none
+    }
+  }
+}
+
+spec fn are_the_old_names(
+  names: [Text],
+  holdings: Holdings,
+  members: [Guest],
+  occasion: Occasion,
+) -> Bool {
+  names.all_distinct(it => it) and every name: Text {
+    names.has(name) == any member in members {
+      holdings.notice(member.person.id, occasion.id) is some(held)
+        and name == unicode.trim(held.name)
+        and name != unicode.trim(occasion.notice.name)
+    }
+  }
+}
+
+spec fn has_the_details(
+  update: Update,
+  holdings: Holdings,
+  guests: [Guest],
+  members: [Guest],
+  occasion: Occasion,
+) -> Bool {
+  now = occasion.notice
+  is_date_new = any member in members {
+    is_invited(guests, occasion, member)
+      and holdings.notice(member.person.id, occasion.id) is some(held)
+      and held.date != now.date
+  }
+
+  is_time_new = any member in members {
+    is_invited(guests, occasion, member)
+      and holdings.notice(member.person.id, occasion.id) is some(held)
+      and held.starts != now.starts
+  }
+
+  is_place_new = any member in members {
+    is_invited(guests, occasion, member)
+      and holdings.notice(member.person.id, occasion.id) is some(held)
+      and unicode.trim(held.place) != unicode.trim(now.place)
+  }
+
+  update.has_new_date == is_date_new
+    and update.has_new_time == is_time_new
+    and update.has_new_place == is_place_new
 }
