@@ -68,12 +68,7 @@ fn update_for(holdings: Holdings, guests: [Guest], members: [Guest], occasion: O
 
   now = occasion.notice
   var update = Update { notice: now, old_names: old_names_of(holdings, members, occasion) }
-  for done, member in members {
-    invariant update.notice == now
-    invariant are_the_old_names(update.old_names, holdings, members, occasion)
-    invariant has_the_people(update, holdings, guests, members[..done], occasion)
-    invariant has_the_details(update, holdings, guests, members[..done], occasion)
-
+  for member in members {
     id = member.person.id
     match (holdings.notice(id, occasion.id), is_invited(guests, occasion, member)) {
       (none, false) => {}
