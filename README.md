@@ -16,7 +16,7 @@ It opens on a sample wedding. Play with that, or choose **Start your own wedding
 - **Rules** has each event's head count and rules. Change any part of a sentence, drag rules into order, or point at one to light up its people. Click a person to see why they're invited, to invite or exclude them by name, or to add their relatives.
 - **Guests** is a table of everyone against every event. Paste in a list of friends there, or download a CSV.
 - **Fairness** lists people who were invited and then dropped, split couples, siblings who are treated differently, guests who'd have come with someone who's only on the tree, relatives who are invited on only one side, and guests who are invited to nothing.
-- **Households** has a card for each household or each guest, to print or to send as a link, and keeps track of which have been sent. Each card starts a new page, and no blank pages are added, so print on one side of the paper, as the page warns.
+- **Households** has a card for each household or each guest, to print or to send as a link, and keeps track of which have been sent. One that has changed since then has a note that tells its guests how. Each card starts a new page, and no blank pages are added, so print on one side of the paper, as the page warns.
 
 The last 200 changes can be undone, until you leave the page, or change the wedding in another tab. The folder button downloads and opens backups.
 
@@ -28,9 +28,9 @@ Old and hand-edited weddings open as they are, and aren't repaired. So an early 
 
 ## Names
 
-Anyone can be given a name that they're **Known as**, in their details, and so can the couple when they start a wedding. If it's left blank, it's the first word of their name. It's used wherever a name is shortened: the heading, the couple on cards and links, trees, rules, reasons and flags. Addressees and the Name columns keep the full name, and a paste goes by the full name too. On a tree it wraps between words, and a word that's too wide ends in "…".
+Anyone can be given a name that they're **Known as**, in their details, and so can the couple when they start a wedding. If it's left blank, it's the first word of their name. It's used wherever a name is shortened: the heading, the couple on cards and links, a card's note, trees, rules, reasons and flags. Addressees and the Name columns keep the full name, and a paste goes by the full name too. On a tree it wraps between words, and a word that's too wide ends in "…".
 
-A form's menus tell namesakes apart, but the Guests table and the cards don't. That's left to the couple, who can enter one of them as "John Smith Jr".
+A form's menus tell namesakes apart, but the Guests table and the cards don't. That's left to the couple, who can enter one of them as "John Smith Jr", and for a card's note, have him known as "John Jr".
 
 ## Pasting friends
 
@@ -116,7 +116,7 @@ The ticket left these open, and this is what the page does.
 
 ## What's proved
 
-These hold for any family and any rules. The claims are in site/src/rules. They're about what those functions return, so they don't cover what's drawn, or that the page calls them, or that a call ends.
+These hold for any family and any rules. The claims are in site/src/rules, but for those in site/src/cards.stet. They're about what those functions return, so they don't cover what's drawn, or that the page calls them, or that a call ends.
 
 | Who's invited | File |
 |-|-|
@@ -158,6 +158,15 @@ These hold for any family and any rules. The claims are in site/src/rules. They'
 
 What's proved of statuses and marking takes it that no two events have the same id, which is checked when a wedding is opened.
 
+| The note | File |
+|-|-|
+| A card has a note just when the status that it's given is Changed. The note begins "This card replaces your last one.", and alters nothing else on the card. | cards |
+| The facts for a note are about the events that someone on its card may attend, and no others. They're about no person but the card's own guests, so none who's only on the tree. | updates, guests |
+| For each of those events, they have just the guests who've gained or lost it, and each old name that's held, once. They call its date, time or place new just when a guest who's still invited holds another. | updates |
+| A card's note reads back unchanged from its link. | guest_link |
+
+Putting those facts into sentences is only tested, and so is that the page gives each card its own status.
+
 | Changes | File |
 |-|-|
 | Editing someone changes nobody else's details or household, and no rule or choice by name. If a new housemate is chosen, they live with just that household. | family, plan |
@@ -180,6 +189,7 @@ A backup or a saved wedding is refused if it lists someone twice, has half a cou
 
 - That the proved parts fit together. Made-up weddings of six generations are followed to their guest lists, counts, flags and cards, and compared with a pencil model that works out relatives and invitations for itself. The same tests cover uneven sides, that no flag is repeated, and the order of a card's events.
 - What's in a Changed card's list, the order of the flags for the dropped, that none is repeated, and the names that they give to removed people and events. Made-up weddings are sent in waves while they change, and compared with a notebook that's kept by hand. Page tests cover the rest: that changing a rule or removing an event leaves what's held alone, which cards are on show, and that no card or link has a status or an email address.
+- A note's wording, its order, and that it names nobody twice for one change. The made-up weddings' notes are compared with the notebook, as facts. Page tests cover that the screen, Preview, "Copy link" and "Download links" have the same note, even in a browser with another language, and test/print.mjs reads it from paper.
 - Which words in a rule's menus stand for which meaning, and how reasons are worded. So is what each rule says that it does, such as "makes no difference".
 - Which spellings are the same name or group, and the rest of pasting: that new people are added, the households, pairs and groups that people join, and stopping at a name that several have.
 - That an edit saves the person's own name, email address, parents and groups, and makes nobody their own ancestor. So is that editing what someone is known as leaves their relatives, household and groups alone, and where that name is shown.
@@ -190,7 +200,7 @@ A backup or a saved wedding is refused if it lists someone twice, has half a cou
 
 ## The code
 
-site/src/rules has the rules and site/src/tree has the trees' layout, both without vars or views. site/src/wedding.stet holds the open wedding, and site/src/views draws it. In the code, an event is an *occasion* and a rule is a *clause*.
+site/src/rules has the rules and site/src/tree has the trees' layout, both without vars or views. site/src/cards.stet makes each card that goes out, and words its note. site/src/wedding.stet holds the open wedding, and site/src/views draws it. In the code, an event is an *occasion* and a rule is a *clause*.
 
 The page uses Stet's look, data table, sortable list, zoomable frame, undo, uploads, icons and widgets. It leaves these parts:
 
