@@ -116,14 +116,14 @@ The ticket left these open, and this is what the page does.
 
 ## What's proved
 
-These hold for any family and any rules. The claims are in site/src/rules, but for those in site/src/cards.stet. They're about what those functions return, so they don't cover what's drawn, or that the page calls them, or that a call ends.
+These hold for any family and any rules. They're about the answers that the code works out. That the page asks for the right answer, gets it in good time and shows it properly is only tested. Each file is in site/src/rules, except for site/src/cards.stet.
 
 | Who's invited | File |
 |-|-|
 | The guests are everyone but the couple and those who are only on the tree. | family, guests |
 | Everyone who's linked to one of the couple by descent or a shared ancestor is a relative on that side, and nobody else is. Their relation, such as first cousin, is that of a shortest way between the two. | ancestry, kinship |
 | A rule names just those of its relation and side, or its group, who are within its age limit. | clause |
-| Just those are invited whom the three steps above say. | verdict |
+| A guest is invited just when the three steps in "How an invitation is decided" say so. | verdict |
 | Someone who's excluded by name is never invited, whatever their partner or a rule says. A guest who's invited by name always is. | verdict |
 | A rule invites those whom it names, and the partners or households that it says, within its age limit, unless an exclusion or a lower rule stops it. | verdict |
 | Someone who wasn't asked for gets in only with an invited guest whose rule or choice reaches them. So "on their own" brings nobody, and "and their partners" brings no other housemate. A rule doesn't count if a lower one leaves that guest out, whatever lets them back in. | verdict |
@@ -132,7 +132,7 @@ These hold for any family and any rules. The claims are in site/src/rules, but f
 | Excluding someone gets nobody in, and can drop only them, their partner or a housemate. | verdict |
 | Only a choice by name gets in a child who's too young for every inviting rule, or anyone whom the lowest rule leaves out. | verdict |
 | The choice, rule or companion that's given as a reason does apply to the guest. | verdict |
-| The rule that's given as a reason is the lowest that names the guest, brings them along or finds them too young, as the reason says. No lower rule overrules it, for them or for their companion. | verdict |
+| When a reason gives a rule, no lower rule overrules it, for the guest or for whoever brings them. It's the lowest rule of which that reason is true. | verdict |
 | Guest lists that differ only in what people are known as get the same invitations. | verdict |
 
 | Counts, flags and cards | File |
@@ -143,29 +143,30 @@ These hold for any family and any rules. The claims are in site/src/rules, but f
 | "Invited to nothing" lists just the guests who are. | fairness |
 | Each guest belongs to just one card, which is their household's or their own. | invitation |
 | A card is addressed to just those of its people who are invited to something. If it has an event, it has an addressee. | invitation |
-| A card mentions every event that someone it's for may attend, and no other. Each event has just the names of those of them who may. | invitation |
-| A card reads back unchanged from its link. | guest_link |
+| A card lists every event that one of its people may attend, and no other. Each event has the names of just those who may. This doesn't cover the words of its note. | invitation |
+| A card reads back unchanged from its link, and so does its note. | guest_link |
 
 | What's been sent | File |
 |-|-|
 | Everyone who holds an event that they're no longer invited to is flagged, even if they or the event have been removed. Nobody else gets that flag. | dropped |
-| There's a status just when there's a card. It's Not sent if none of its people holds anything. Otherwise it's Sent if each holds exactly what's true for them now, and Changed if not. A Changed card's list is never empty. | sending |
-| Nobody on a Sent card has been dropped, and each event on it is held, as it now reads, by someone it's for. | sending |
-| Marking cards as sent leaves their people holding just what's true for them, and marking one as not sent leaves them nothing. "Mark as told" takes away one event from one person. None of these changes anything else that's held, or any person, rule or event. | sending, dropped |
+| Every card has a status. It's Not sent if none of its people holds anything. Otherwise it's Sent if each holds just the events that they're invited to now, with the same details, and Changed if not. A Changed card's list is never empty. | sending |
+| Nobody on a Sent card has been dropped, and one of its people holds each of its events, with the details that it has now. | sending |
+| Marking cards as sent leaves their people holding just the events that they're invited to now, and marking one as not sent leaves them nothing. "Mark as told" takes away one event from one person. None of these changes anything else that's held, or any person, rule or event. | sending, dropped |
 | Adding, editing or removing someone, pasting, and adding an event or saving its form change nothing that's held. | plan |
 | A new event is held by nobody and isn't taken for another, and a new person isn't taken for one who was removed. | plan, family |
 | A card's email addresses are those of its addressees, each once, and no others. | invitation |
 
-What's proved of statuses and marking takes it that no two events have the same id, which is checked when a wedding is opened.
+Sent is about events, and not about the names on a card. So a card can stay Sent after someone on it is renamed, moves or is removed, though nobody has had it as it now reads.
+
+The proofs of statuses and marking assume that no two events have the same id, which is checked when a wedding is opened.
 
 | The note | File |
 |-|-|
-| A card has a note just when the status that it's given is Changed. The note begins "This card replaces your last one.", and alters nothing else on the card. | cards |
-| The facts for a note are about the events that someone on its card may attend, and no others. They're about no person but the card's own guests, so none who's only on the tree. | updates, guests |
-| For each of those events, they have just the guests who've gained or lost it, and each old name that's held, once. They call its date, time or place new just when a guest who's still invited holds another. | updates |
-| A card's note reads back unchanged from its link. | guest_link |
+| A Changed card has a note, and no other card does. The note begins "This card replaces your last one.", and alters nothing else on the card. | cards |
+| The news that's gathered for a note is about only the card's own guests, and the events that one of them may still attend. So it has nothing of someone who's only on the tree, or of an event that they've all lost. | updates, guests |
+| For each of those events, the news has just the guests who've gained or lost it, and each old name that they hold, once. It calls a date, time or place new just when a guest who's still invited holds a different one. | updates |
 
-Putting those facts into sentences is only tested, and so is that the page gives each card its own status.
+It's only tested that the page goes by the card's own status and news, and that the note's sentences say all of that news and name no other event or person. A note can mislead if two of a card's events have the same name, or two of its guests are known by the same one (see REVIEWS.md).
 
 | Changes | File |
 |-|-|
