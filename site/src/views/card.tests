@@ -11,6 +11,9 @@ with test_tabs
 const coles = "Usha Cole, Martin Cole, Isha Cole and Rohan Cole"
 const replaces = "This card replaces your last one."
 
+const only_below =
+  "Not everything on your last card still applies. You’re invited only to what’s listed below."
+
 fn notes(tab: BrowserTab) -> List<Text> { tab.texts(css(".invitation .note")) }
 
 // The addressees of the cards that have a note.
@@ -138,4 +141,45 @@ test "a note speaks of a housemate who's now invited to nothing" {
   tab.click("Households")
   expect noted(tab) == ["Tara Rao"]
   expect notes(tab) == ["{replaces} Rex is no longer invited to the Ceremony."]
+}
+
+test "guests who've all lost an event are told so last, with nothing of the event" {
+  set_time_limit(120s)
+  tab = open_all_sent()
+  tab.click(css(".occasions .name", text: "Farewell brunch"))
+  tab.click("Remove rule 2")
+  tab.click(css(".occasions .name", text: "Ceremony"))
+  tab.click("Edit event")
+  tab.type("Time", "15:00")
+  tab.click("Save")
+  expect totals(tab) == "16 41 34 16"
+  tab.click("Fairness")
+  expect tab.count(css("[aria-label='Invited, then dropped'] .finding")) == 4
+  tab.click("Households")
+  moved = "The Ceremony now starts at 3:00 PM."
+  expect notes(tab).size == 17 and notes(tab).count(it => it == "{replaces} {moved}") == 15
+  for names in ["Nora Kim and Eli Stern", "Dan Okafor and Sofia Reyes"] {
+    expect tab.texts(css("[aria-label='{names}'] .note p")) == [replaces, moved, only_below]
+    link = copy_link(tab, names)
+    expect follow(link).texts(css(".note p")) == [replaces, moved, only_below]
+    hidden = codec.from_base64(link.cut('=').1 else "") else panic("that isn't base64")
+    expect hidden.contains("2027-06-12")
+    for secret in ["brunch", "2027-06-13", "11:00", "Meena"] { expect not hidden.contains(secret) }
+  }
+}
+
+test "a loss is told by name while a housemate has the event, and otherwise without it" {
+  set_time_limit(120s)
+  tab = open_all_sent()
+  tab.click(css(".occasions .name", text: "Welcome dinner"))
+  choose(tab, "Zoe", "Welcome dinner", "Exclude by name")
+  expect totals(tab) == "15 41 34 20"
+  tab.click("Households")
+  expect notes(tab) == ["{replaces} Zoe is no longer invited to the Welcome dinner."]
+  tab.click("By guest")
+  expect noted(tab) == ["Zoe Rao"] and notes(tab) == ["{replaces} {only_below}"]
+  for button in ["Undo", "Rules"] { tab.click(button) }
+  tab.click(css(".occasions .name", text: "Farewell brunch"))
+  for button in ["Edit event", "Remove event", "Households"] { tab.click(button) }
+  expect notes(tab) == List.filled(8, "{replaces} {only_below}")
 }
