@@ -8,7 +8,7 @@ import ./rules/occasion { Occasion }
 import ./rules/person { PersonId }
 import ./rules/plan { Plan }
 import ./rules/sending { Status }
-import ./rules/updates { Update, updates_for }
+import ./rules/updates { Update, holds_what_is_gone, updates_for }
 import ./words
 
 const opening = "This card replaces your last one."
@@ -24,6 +24,14 @@ pub fn card_for(
   claim (result.note is not none) == (status == :changed)
   claim if result.note is some(paragraphs) {
     paragraphs.first() == "This card replaces your last one."
+  }
+
+  // Nobody is left expecting to come to something that's gone from their card, and nobody else is
+  // made to wonder what they've lost.
+  claim if result.note is some(paragraphs) {
+    ends_with_warning = paragraphs.last()
+      == "Not everything on your last card still applies. You’re invited only to what’s listed below."
+    ends_with_warning == holds_what_is_gone(plan.holdings, guests, schedule, audience)
   }
 
   claim Invitation { ..result, note: none }

@@ -1,7 +1,9 @@
 // Sends a made-up wedding's cards in waves while it goes on changing, and compares the page's
 // records with a notebook that's kept by hand.
+import messages
 import random
 import time
+import ../cards { card_for }
 import ./dropped { all_dropped, mark_as_told }
 import ./family { Details }
 import ./guests { guests_of }
@@ -13,6 +15,8 @@ import ./plan { Plan }
 import ./sending { Shift, Status, differences_for, mark_as_not_sent, mark_as_sent, status_of }
 import ./updates { Update, updates_for }
 import ./whole_wedding { grow_family, make_up_occasion, pick }
+
+with Intl = messages.English {}
 
 // The notebook numbers events for itself, so it would notice an id that was used again.
 data Line { person: PersonId, event: Int, notice: Notice }
@@ -161,6 +165,32 @@ test "what each card's guests are told is as it is by hand" (seed: u32, is_by_ho
     (audience, people) = mailing.card_of(guest.person, is_by_household)
     expect updates_for(plan.holdings, guests, plan.occasions, audience)
       == mailing.updates_by_hand(truth, people)
+  }
+}
+
+test "no guest who has lost an event gets a card that's silent about it" (
+  seed: u32,
+  is_by_household: Bool,
+) {
+  mailing = make_up_mailing(seed)
+  (plan, truth) = (mailing.plan, mailing.true_lines())
+  guests = guests_of(plan.family)
+  for guest in guests {
+    (audience, people) = mailing.card_of(guest.person, is_by_household)
+    listed = truth.filter(it => people.has(it.person)).map(it => it.event)
+    if listed.is_empty() { continue }
+    losses = mailing.notebook.filter(
+      it => people.has(it.person) and plan.family.is_guest(it.person) and not has_event(truth, it)
+    )
+
+    status = status_of(plan, guests, audience)
+    note = card_for(plan, guests, plan.schedule(), audience, status).note else []
+    is_warned = note.last() is some(last) and last.starts_with("Not everything on your last card")
+    expect is_warned == losses.any(it => not listed.has(it.event))
+    for loss in losses.filter(it => listed.has(it.event)) {
+      name = plan.family.short_name(loss.person)
+      expect note.any(it => it.contains(name) and it.contains("no longer invited"))
+    }
   }
 }
 

@@ -99,6 +99,22 @@ fn old_names_of(holdings: Holdings, members: [Guest], occasion: Occasion) -> Lis
   names
 }
 
+// One of the card's guests holds an occasion that's been removed, or that none of them may attend.
+pub spec fn holds_what_is_gone(
+  holdings: Holdings,
+  guests: [Guest],
+  occasions: [Occasion],
+  audience: Audience,
+) -> Bool {
+  any guest in guests {
+    audience.includes(guest) and any id: Int {
+      holdings.notice(guest.person.id, id) is not none and every occasion in occasions {
+        occasion.id != id or not may_any_attend(guests, occasion, audience)
+      }
+    }
+  }
+}
+
 // The update has all that differs between what these members hold and what's true, and no more.
 spec fn is_news_for(
   update: Update,
