@@ -103,7 +103,7 @@ A Changed card, and no other, has a note for its guests above its events. It beg
 
 The note is part of the card, on screen, on paper and in its link. Marking the card as sent takes the note off and so changes the link, so copy or print first, as the page says.
 
-**A question for the owner: may a note name an event that's gone from its card?** The ticket asks it to say who has lost an event, but the brief says that a card never mentions an event that none of its people may attend. The page keeps the brief's rule. So if an event has been removed, or everyone the card is for has lost it, the note says nothing of it, and may be just its first sentence. On a card by guest, that's so of every loss. The couple's own list and flags still have it, and the page tells them to pass it on themselves.
+A note never names an event that's gone from its card, because it has been removed or everyone the card is for has lost it. If one of the card's guests holds such an event, the note's last paragraph is "Not everything on your last card still applies. You’re invited only to what’s listed below." That's the same for one event or several, and on a card by guest it's how every loss is told. What someone who's only on the tree holds doesn't count. Anyone who's left with no card gets no note, so the page tells the couple to pass that on themselves.
 
 The ticket left these open, and this is what the page does.
 
@@ -163,6 +163,7 @@ The proofs of statuses and marking assume that no two events have the same id, w
 | The note | File |
 |-|-|
 | A Changed card has a note, and no other card does. The note begins "This card replaces your last one.", and alters nothing else on the card. | cards |
+| A note ends with "Not everything on your last card still applies…" just when one of its card's guests holds an event that's been removed, or that none of them may attend. | cards, updates |
 | The news that's gathered for a note is about only the card's own guests, and the events that one of them may still attend. So it has nothing of someone who's only on the tree, or of an event that they've all lost. | updates, guests |
 | For each of those events, the news has just the guests who've gained or lost it, and each old name that they hold, once. It calls a date, time or place new just when a guest who's still invited holds a different one. | updates |
 

@@ -73,27 +73,50 @@ async function aLinkPrintsOnlyItsCard(tab) {
   assert.deepEqual(await printed(tab, papers[0]), [lettersOf(card("Wendy Adams", ceremony))]);
 }
 
-// Every card is marked as sent, and then the brunch moves. Each has its note, and no status.
-async function onlyTheChangedArePrinted(tab) {
-  const click = (label) => tab.until((text) => {
-    const button = [...document.querySelectorAll("button")].find((it) => it.textContent === text);
-    button?.click();
-    return button !== undefined;
-  }, label);
+const click = (tab, label) => tab.until((text) => {
+  const button = [...document.querySelectorAll("button")].find((it) => it.textContent === text);
+  button?.click();
+  return button !== undefined;
+}, label);
 
+// Marks all of the sample's cards as sent, and then changes its events, which are found by name.
+async function sendAndChange(tab, change) {
+  await tab.until(() => delete localStorage.wedding);
   await tab.visit("#households");
-  await click("Mark all as sent");
+  await click(tab, "Mark all as sent");
   const plan = JSON.parse(await tab.until(() => localStorage.wedding));
-  plan.occasions.find((it) => it.notice.name === "Farewell brunch").notice.place = "The Barn";
+  change((name) => plan.occasions.find((it) => it.notice.name === name));
   await tab.until((text) => (localStorage.wedding = text), JSON.stringify(plan));
   await tab.visit("#households");
-  await click("Changed (8)");
+}
+
+// The brunch moves. Each card has its note, and no status.
+async function onlyTheChangedArePrinted(tab) {
+  await sendAndChange(tab, (event) => (event("Farewell brunch").notice.place = "The Barn"));
+  await click(tab, "Changed (8)");
 
   const moved = brunch.replace("Raj and Meena’s garden", "The Barn");
   const note = "This card replaces your last one. The Farewell brunch is now at The Barn.";
   const changed = households.filter((lines) => lines.includes(brunch))
     .map(([names, , ...lines]) => card(names, note, ...lines.map((it) => (it === brunch ? moved : it))));
   assert.deepEqual(await printed(tab, papers[0]), changed.map(lettersOf));
+}
+
+// The University friends lose the brunch, and the Ceremony starts later.
+async function aLostEventIsPrintedOnlyAsAWarning(tab) {
+  await sendAndChange(tab, (event) => {
+    event("Farewell brunch").clauses.pop();
+    event("Ceremony").notice.starts = "15:00:00";
+  });
+
+  const later = ceremony.replace("2:00", "3:00");
+  const note = "This card replaces your last one. The Ceremony now starts at 3:00 PM.";
+  const warning = "Not everything on your last card still applies. You’re invited only to what’s listed below.";
+  const changed = households.map(([names, , ...lines]) =>
+    ["Nora Kim and Eli Stern", "Dan Okafor and Sofia Reyes"].includes(names)
+      ? card(names, note, warning, later, reception)
+      : card(names, note, ...lines.map((it) => (it === ceremony ? later : it))));
+  assert.deepEqual(await printed(tab, papers[1]), changed.map(lettersOf));
 }
 
 // Leela is invited to forty events, Wendy to one other, and the households between them to none.
@@ -121,5 +144,6 @@ await withTab(process.env.SITE, async (tab) => {
   await eachGuestHasTheirOwnSheet(tab);
   await aLinkPrintsOnlyItsCard(tab);
   await onlyTheChangedArePrinted(tab);
+  await aLostEventIsPrintedOnlyAsAWarning(tab);
   await aLongCardEndsBeforeTheNextBegins(tab);
 });

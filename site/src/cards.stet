@@ -8,10 +8,13 @@ import ./rules/occasion { Occasion }
 import ./rules/person { PersonId }
 import ./rules/plan { Plan }
 import ./rules/sending { Status }
-import ./rules/updates { Update, holds_what_is_gone, updates_for }
+import ./rules/updates { Update, holds_what_is_gone, is_any_gone, updates_for }
 import ./words
 
 const opening = "This card replaces your last one."
+
+const warning =
+  "Not everything on your last card still applies. You’re invited only to what’s listed below."
 
 // The guests, the schedule and the card's status are passed in, since they're slow to work out.
 pub fn card_for(
@@ -39,20 +42,25 @@ pub fn card_for(
 
   var card = invitation_for(plan.hosts(), guests, schedule, audience)
   if status == :changed {
-    card.note = note(plan.family, updates_for(plan.holdings, guests, schedule, audience))
+    updates = updates_for(plan.holdings, guests, schedule, audience)
+    card.note = note(plan.family, updates, is_any_gone(plan.holdings, guests, schedule, audience))
   }
 
   card
 }
 
-fn note(family: Family, updates: [Update]) -> List<Text> {
+fn note(family: Family, updates: [Update], needs_warning: Bool) -> List<Text> {
   var paragraphs: List<Text> = [opening]
   paragraphs += updates.map(it => paragraph(family, it)).filter(it => not it.is_empty())
+  if needs_warning { paragraphs.push(warning) }
+
   paragraphs
 }
 
 // A new name comes first, since the other sentences use it.
 fn paragraph(family: Family, update: Update) -> Text {
+  claim result != warning
+
   name = unicode.trim(update.notice.name)
   event = with_article("the", name)
   var said = update.old_names.map(it => "{with_article("The", it)} is now called {name}")
@@ -65,6 +73,8 @@ fn paragraph(family: Family, update: Update) -> Text {
   }
 
   for (kind, detail) in new_details(update) {
+    invariant every sentence in said { is_news(sentence) }
+
     is_named = not said.is_empty()
     said.push(match detail {
       some(news) if is_named => "It {news}"
@@ -74,11 +84,33 @@ fn paragraph(family: Family, update: Update) -> Text {
     })
   }
 
-  said.map(it => with_full_stop(it)).join(" ")
+  sentences = said.map(it => with_full_stop(it))
+  proof news_is_not_the_warning(sentences)
+  sentences.join(" ")
+}
+
+// These words aren't in the warning, so no name or place can make a paragraph read as that.
+spec fn is_news(sentence: Str) -> Bool {
+  sentence.contains("now ") or sentence.contains(" no longer ") or sentence.contains(" confirmed")
+}
+
+proof fn news_is_not_the_warning(sentences: [Text]) {
+  require sentences.is_empty() or is_news(sentences[0])
+  claim sentences.join(" ") != warning
+
+  prove not is_news(warning)
+
+  if sentences.is_empty() { return }
+  prove sentences.join(" ").starts_with(sentences[0])
+  prove is_news(sentences.join(" "))
 }
 
 // Each is what kind of detail it is, and what to say of it, or none if it's been cleared.
 fn new_details(update: Update) -> List<(Text, Text?)> {
+  claim every (_, detail) in result {
+    if detail is some(news) { news.contains("now ") }
+  }
+
   (notice, place) = (update.notice, unicode.trim(update.notice.place))
   var details = List<(Text, Text?)>()
   if update.has_new_date {

@@ -12,6 +12,9 @@ const cy = PersonId(2)
 const di = PersonId(3)
 const tea = 2
 
+const only_below =
+  "Not everything on your last card still applies. You’re invited only to what’s listed below."
+
 // Cy and Diana live together, and have been sent a card for the Ceremony and for Tea.
 fn sent_wedding() -> Plan {
   var plan = Plan("Ada", "Bo")
@@ -91,7 +94,25 @@ test "a note never mentions an event that none of the card's people may attend" 
   var plan = sent_wedding()
   plan.occasions[1].notice = Notice { name: "Party", place: "The Barn" }
   if each(false, true) { plan.occasions[1].clauses.clear() } else { _ = plan.occasions.remove(1) }
-  expect news(plan, each(home(plan), :individual(di))) == ""
+  expect news(plan, each(home(plan), :individual(di))) == only_below
+}
+
+test "the warning is the same for several events as for one, and comes after the news" {
+  var plan = sent_wedding()
+  plan.add_occasion(Notice { name: "Dance" }, none, [Clause { circle: :everyone }])
+  plan.occasions[0].clauses.clear()
+  _ = plan.occasions.remove(1)
+  expect news(plan, home(plan)) == "Cy and Lady Di are now invited to the Dance. | {only_below}"
+}
+
+test "an event that's gone needs no warning if only someone on the tree holds it" {
+  var plan = sent_wedding()
+  _ = plan.occasions.remove(1)
+  mark_as_sent(edit plan, [:individual(cy)])
+  expect news(plan, home(plan)) == only_below
+  opened = plan.family.details(di) else panic("she's in the family")
+  plan.update_person(di, opened, Details { ..opened, is_tree_only: true })
+  expect news(plan, home(plan)) == ""
 }
 
 test "what's held by someone who's only on the tree isn't spoken of" {

@@ -60,6 +60,22 @@ pub fn updates_for(
     .map(occasion => update_for(holdings, guests, members, occasion))
 }
 
+// A note can't name an occasion that's gone from its card, so this is all that it's told of those.
+pub fn is_any_gone(
+  holdings: Holdings,
+  guests: [Guest],
+  occasions: [Occasion],
+  audience: Audience,
+) -> Bool {
+  claim result == holds_what_is_gone(holdings, guests, occasions, audience)
+
+  members = guests.filter(it => audience.includes(it))
+  listed = occasions.filter(occasion => members.any(it => is_invited(guests, occasion, it)))
+  members.any(member => {
+    holdings.held_by(member.person.id).any((id, _) => listed.all(it => it.id != id))
+  })
+}
+
 fn update_for(holdings: Holdings, guests: [Guest], members: [Guest], occasion: Occasion) -> Update {
   claim result.notice == occasion.notice
   claim has_the_people(result, holdings, guests, members, occasion)

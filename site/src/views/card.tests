@@ -79,7 +79,7 @@ test "a gain is noted until the card is marked as sent, and stays in the link th
   expect copy_link(tab, coles) != link
 }
 
-test "a loss is noted with no reason, but not on a card that the event has gone from" {
+test "a loss is noted with no reason, and the event isn't named on a card that it has gone from" {
   tab = open_all_sent()
   tab.type("Rule 3: age limit", "16")
   tab.press("enter")
@@ -90,7 +90,8 @@ test "a loss is noted with no reason, but not on a card that the event has gone 
     == ["Isha", "Lucas"].map(it => "{replaces} {it} is no longer invited to the Reception.")
 
   tab.click("By guest")
-  expect noted(tab) == ["Isha Cole", "Lucas Doyle"] and notes(tab) == [replaces, replaces]
+  expect noted(tab) == ["Isha Cole", "Lucas Doyle"]
+    and notes(tab) == List.filled(2, "{replaces} {only_below}")
   expect changes(tab) == ["Isha has lost Reception", "Lucas has lost Reception"]
   link = copy_link(tab, "Isha Cole")
   hidden = codec.from_base64(link.cut('=').1 else "") else panic("that isn't base64")
@@ -156,6 +157,9 @@ test "guests who've all lost an event are told so last, with nothing of the even
   tab.click("Fairness")
   expect tab.count(css("[aria-label='Invited, then dropped'] .finding")) == 4
   tab.click("Households")
+  expect tab.is_visible(
+    "If an event is gone from a card, its note says that only what’s listed still applies."
+  )
   moved = "The Ceremony now starts at 3:00 PM."
   expect notes(tab).size == 17 and notes(tab).count(it => it == "{replaces} {moved}") == 15
   for names in ["Nora Kim and Eli Stern", "Dan Okafor and Sofia Reyes"] {

@@ -47,7 +47,8 @@ pub view HouseholdsScreen() {
       <h2>"What each {if @is_by_household { "household" } else { "guest" }} sees"</h2>
       <p>"A link holds that one card and nothing else. If the card changes, send a new link."</p>
       <p>"Copy or print a changed card first, since marking it as sent takes its note off."</p>
-      <p>"A note never names an event that’s gone from its card, so tell those guests yourself."</p>
+      <p>"If an event is gone from a card, its note says that only what’s listed still applies."</p>
+      <p>"Anyone who’s left with no card gets no note, so tell them yourself."</p>
       <p>"Print on one side of the paper, or each card will have someone else’s on its back."</p>
     </hgroup>
     <div class="segmented end" role="group" aria-label="Cards">
