@@ -1,5 +1,5 @@
 import test_tabs { BrowserTab, css, open_tab, wait }
-import ./reading { disc, start_afresh, totals }
+import ./reading { disc, saved_plan, start_afresh, totals }
 
 with test_tabs
 
@@ -156,4 +156,45 @@ test "a rule about an emptied group called \"other\" finds friends who are paste
   fill_in(tab, "Di Fox", "")
   tab.click(confirm)
   expect counts(tab) == "1 guest: 1"
+}
+
+test "each friend gets a plus-one of their own, and only one however often it's pasted" {
+  set_time_limit(120s)
+  tab = open_tab("/")
+  lines = "Ann Lee & Plus One\nBo Chan & Plus One\nCy Young & Plus One"
+  fill_in(tab, lines, "University")
+  expect summary(tab) == "6 people are new."
+  tab.click(confirm)
+  expect counts(tab) == "47 guests: 16 47 40 26"
+  friends = ["Ann Lee", "Bo Chan", "Cy Young"]
+  expect cards(tab, "Plus") == friends.map(it => "{it} and Plus One")
+  pasted = saved_plan(tab)
+  for at in [44, 46, 48] {
+    expect pasted.family.partner_of(pasted.family.people[at].id) == pasted.family.people[at + 1].id
+  }
+
+  fill_in(tab, lines, "University")
+  expect summary(tab).starts_with("Nobody is new.")
+  tab.click(confirm)
+  expect saved_plan(tab) == pasted
+  fill_in(tab, "plus  one & Wendy Adams", "Choir")
+  expect summary(tab) == "1 person is new. Already in the wedding: Wendy Adams."
+  tab.click(confirm)
+  expect counts(tab) == "48 guests: 16 48 40 26"
+  expect cards(tab, "Wendy") == ["Wendy Adams and plus one"]
+  expect links(tab, "Wendy Adams") == "plus one, Choir"
+}
+
+test "the other placeholders keep their lines apart too, and a real name still joins them" {
+  set_time_limit(120s)
+  tab = open_tab("/")
+  fill_in(tab, "Ann Lee & Plus 1\nBo Chan & Plus 1\nCy Young & + 1\nDi Four & + 1", "University")
+  expect summary(tab) == "8 people are new."
+  tab.click(confirm)
+  expect counts(tab) == "49 guests: 16 49 42 28"
+  expect cards(tab, "1")
+    == ["Ann Lee and Plus 1", "Bo Chan and Plus 1", "Cy Young and + 1", "Di Four and + 1"]
+  tab.click("Undo")
+  fill_in(tab, "Ann Lee & Bo Chan\nCy Young & Bo Chan", "University")
+  expect summary(tab) == "3 people are new. Repeated here, and added once: Bo Chan."
 }
