@@ -12,7 +12,12 @@ table Name  | spelling: Str       | meaning: Str? {
   zoe_upper | "ZOE\u{308} DE WIT" | "zoe"
   di        | "Di Fox"            | "di"
   john      | "John"              | none
+  plus_one  | "Plus One"          | "plus one"
+  plus_wide | "plus \u{a0}ONE"    | "plus one"
+  plus_sign | "+ 1"               | "+ 1"
 }
+
+fn Name.stands_in(self) -> Bool { self is :plus_one | :plus_wide | :plus_sign }
 
 table Group | spelling: Str {
   choir     | "Choir"
@@ -51,8 +56,9 @@ fn Trial.households(self) -> List<List<Text>> {
   read_households(@lines.map(line => line.map(it => it.spelling).join(" & ")).join("\n"))
 }
 
-fn Trial.after(self) -> Family {
-  var family = @before()
+fn Trial.after(self) -> Family { @pasted_into(@before()) }
+
+fn Trial.pasted_into(self, take family: Family) -> Family {
   add_households(edit family, @households(), @groups.map(it => Text(it.spelling)))
   family
 }
@@ -66,11 +72,56 @@ fn bearers(people: [Person], name: Name) -> List<Person> {
   people.filter(it => name.meaning is not none and meaning_of(it.name) == name.meaning)
 }
 
-test "no paste makes a second person with a full name" (trial: Trial) {
+test "no paste makes a second person with a full name, or in one home with a placeholder" (
+  trial: Trial,
+) {
   (before, after) = (trial.before(), trial.after())
-  for name in Name.all {
-    expect bearers(after.people, name).size <= max(1, bearers(before.people, name).size)
+  for added in after.people[before.people.size..] {
+    for name in Name.all.filter(it => not bearers([added], it).is_empty()) {
+      rivals = after.people.filter(it => not name.stands_in() or it.household == added.household)
+      expect bearers(rivals, name) == [added]
+    }
   }
+}
+
+// Each person's name and the names of their housemates, leaving out those with a placeholder.
+fn named_homes(family: Family) -> List<(Text, List<Text>)> {
+  named = family.people.filter(
+    someone => not Name.all.any(it => it.stands_in() and it.spelling == someone.name)
+  )
+  named.map(one => (one.name, named.filter(it => it.household == one.household).map(it => it.name)))
+}
+
+// Drawn pastes seldom have a placeholder on two lines, or in a home that's already there.
+fn pairs_of_lines() -> List<Trial> {
+  kams = Resident { name: :plus_one, is_child: false, partner: none, lives_with: 3, group: :work }
+  lines: List<Line> = Name.all.flat_map(it => [[it, :plus_one], [:plus_wide, it]])
+  lines.flat_map(first => {
+    lines.map(second => Trial { residents: [kams], lines: [first, second], groups: [:choir] })
+  })
+}
+
+fn Trial.check_homes(self) {
+  var plain = copy self
+  for edit line in plain.lines { line.retain(it => not it.stands_in()) }
+  expect named_homes(@after()) == named_homes(plain.after())
+}
+
+test "placeholders make no difference to who else is added, or who shares a card" (trial: Trial) {
+  trial.check_homes()
+}
+
+fn Trial.check_second_paste(self) {
+  guests: List<Name> = [:widow, :cy, :cy_spaced, :zoe, :zoe_upper, :di]
+  var named = copy self
+  for edit line in named.lines { line.retain(it => it != :john) }
+  named.lines.retain(line => line.any(it => guests.has(it)))
+  once = named.after()
+  expect named.pasted_into(once).people.size == once.people.size
+}
+
+test "pasting guests' full names again, with any placeholders, adds nobody" (trial: Trial) {
+  trial.check_second_paste()
 }
 
 test "no paste takes anything from someone who's there, or moves them" (trial: Trial) {
@@ -95,23 +146,35 @@ fn rows_of(family: Family) -> List<Row> {
   })
 }
 
-fn row_called(rows: [Row], name: Name) -> Int? {
-  rows.find_where(it => name.meaning is not none and meaning_of(it.name) == name.meaning)
+// A placeholder is looked for only in the line's home, once that's known.
+fn row_called(rows: [Row], name: Name, home: Int?) -> Int? {
+  if name.meaning is none { return none }
+  rows.find_where(
+    it => meaning_of(it.name) == name.meaning and (not name.stands_in() or it.home == home)
+  )
 }
 
+fn Trial.shared_names(self) -> List<Text> {
+  people = @before().people
+  names = @lines.flat_map(line => line).filter(it => not it.stands_in())
+  names.map(it => bearers(people, it)).filter(it => it.size > 1).map(it => it[0].name)
+}
+
+// `mentions` has the row that each pasted name was taken for.
+data Paper { rows: List<Row>, mentions: List<Int> = [] }
+
 // Follows README.md's rules for pasting, one at a time.
-fn Trial.by_hand(self) -> List<Row> {
-  before = @before()
-  var rows = rows_of(before)
-  if @lines.any(line => line.any(name => bearers(before.people, name).size > 1)) { return rows }
+fn Trial.by_hand(self) -> Paper {
+  var rows = rows_of(@before()), mentions = List<Int>()
+  if not @shared_names().is_empty() { return Paper { rows } }
   chosen = @groups.filter(it => it != :blank).map(it => it.spelling.trim().lower_ascii())
   for line in @lines {
     first_guest =
-      line.filter_map(name => row_called(rows, name)).first_where(at => rows[at].is_guest)
+      line.filter_map(name => row_called(rows, name, none)).first_where(at => rows[at].is_guest)
     home = first_guest.map(at => rows[at].home) else rows.size
     var members = List<Int>()
     for name in line {
-      at = row_called(rows, name) else rows.size
+      at = row_called(rows, name, home) else rows.size
       if at == rows.size {
         groups: List<Text> = if chosen.is_empty() { ["other"] } else { [] }
         rows.push(Row { name: name.spelling, home, partner: none, groups, is_guest: true })
@@ -124,6 +187,7 @@ fn Trial.by_hand(self) -> List<Row> {
       members.push(at)
     }
 
+    mentions += members
     [one, other, ..] = members else continue
     if one != other and [one, other].all(at => rows[at].is_guest and rows[at].partner is none) {
       rows[one].partner = other
@@ -131,11 +195,11 @@ fn Trial.by_hand(self) -> List<Row> {
     }
   }
 
-  rows
+  Paper { rows, mentions }
 }
 
 test "any paste gives the same people, homes, pairs and groups as it does by hand" (trial: Trial) {
-  expect rows_of(trial.after()) == trial.by_hand()
+  expect rows_of(trial.after()) == trial.by_hand().rows
 }
 
 test "every line of three names is pasted as it is by hand" {
@@ -144,25 +208,40 @@ test "every line of three names is pasted as it is by hand" {
     for second in Name.all {
       for third in Name.all {
         trial = Trial { residents: [cy], lines: [[:di], [first, second, third]], groups: [:choir] }
-        expect rows_of(trial.after()) == trial.by_hand()
+        expect rows_of(trial.after()) == trial.by_hand().rows
       }
     }
   }
 }
 
-test "a preview says what the paste then does" (trial: Trial) {
-  (before, after) = (trial.before(), trial.after())
-  expected = preview(before, trial.households())
-  pasted = trial.lines.flat_map(line => line)
-  known = pasted.map(name => bearers(before.people, name))
-  expect expected.recognized == Set.of(known.filter(it => it.size == 1).map(it => it[0].name))
-  expect expected.ambiguous == Set.of(known.filter(it => it.size > 1).map(it => it[0].name))
+fn Trial.check_preview(self) {
+  (before, after) = (@before(), @after())
+  expected = preview(before, @households())
+  full_names = @lines.flat_map(line => line).filter(it => not it.stands_in())
+  known = full_names.map(name => bearers(before.people, name))
+  expect Set.of(
+    expected.recognized.keys().filter(it => meaning_of(it) is not some("plus one" | "+ 1"))
+  ) == Set.of(known.filter(it => it.size == 1).map(it => it[0].name))
+  expect expected.ambiguous == Set.of(@shared_names())
   if not expected.ambiguous.is_empty() { return }
 
-  added = after.people[before.people.size..]
-  repeated = added.filter(it => pasted.sum(name => bearers([it], name).size) > 1)
-  expect expected.newcomers == added.size
-  expect expected.repeated == Set.of(repeated.map(it => it.name))
+  (mentions, old_size) = (@by_hand().mentions, before.people.size)
+  recognized = mentions.filter(at => at < old_size)
+  repeated = mentions.filter(at => at >= old_size and mentions.count(it => it == at) > 1)
+  expect expected.newcomers == after.people.size - old_size
+  expect expected.recognized == Set.of(recognized.map(at => after.people[at].name))
+  expect expected.repeated == Set.of(repeated.map(at => after.people[at].name))
+}
+
+test "a preview says what the paste then does" (trial: Trial) { trial.check_preview() }
+
+test "every two lines of a name and a placeholder pass the same checks" {
+  for trial in pairs_of_lines() {
+    trial.check_homes()
+    trial.check_second_paste()
+    trial.check_preview()
+    expect rows_of(trial.after()) == trial.by_hand().rows
+  }
 }
 
 test "everyone whom a paste adds is among all friends" (trial: Trial) {
