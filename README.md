@@ -37,17 +37,20 @@ A form's menus tell namesakes apart, but the Guests table and the cards don't. T
 Each line is a household, with "&" between its names. Before you confirm, the form says how many people are new, and names those whom it recognized. A paste is one step to undo.
 
 - A name of two or more words means the person who already has it, ignoring case and extra spaces, even if the same paste added them. A single word, such as "John", is always a new person.
+- "Plus One", "Plus 1" and "+ 1" are *placeholders*, ignoring case and extra spaces. One means whoever already has that name in the line's household, or the first of them, and otherwise a new person. It never decides the household.
 - A guest who's recognized joins the chosen groups, and keeps all that they had. The couple, and those who are only on the tree, stay as they are.
 - An exclusion by name always stands. A "Leave out" rule is weighed as usual, so a lower rule that invites someone's new group overrules it.
 - New people join the household of their line's first recognized guest, if it has one. The first two on a line become a pair only if both are guests and neither has a partner. Two who were already guests keep their own households even then.
 - A friend is anyone who's in a group. So if no group is chosen, new people go in one called "Other", and those who were already there gain none.
-- If several people have a pasted name, nothing is added until it's taken out.
+- If several people have a pasted name that isn't a placeholder, nothing is added until it's taken out.
 
 A name can't always settle who's meant:
 
 - A different person of the same name is taken for the one who's there. Use **Add someone**, which allows namesakes.
 - Any other spelling is a new person, whether it differs by a nickname, a middle name, an accent or a punctuation mark.
 - "John & Mary Smith" is "John" and "Mary Smith". So pasting it twice makes a second John, in Mary's household.
+- Only those three are placeholders. "Plus Two" or "A Guest" is one person wherever it's pasted, so it puts its lines on one card. "+1" is a single word, so it's new each time.
+- A household has room for each placeholder once, so two housemates' lines share one "Plus One". Give the second "Plus 1". A line with no guest's full name is a new household each time, so its placeholder is new too.
 
 ## How an invitation is decided
 
@@ -176,7 +179,7 @@ It's only tested that the page goes by the card's own status and news, and that 
 | An edit that leaves the form's partner and housemate alone parts no pair and moves nobody, however old the form is. | plan |
 | Removing someone takes away only them, their own pair, their place as a parent and the choices about them. | family, plan |
 | A choice about one person changes no other choice, and nor does adding, changing or removing a rule, or editing an event. An event that starts from another has its exclusions. | occasion, plan |
-| A paste never adds anyone with a name of two or more words that someone else has. | pasted_names |
+| A paste never adds anyone with a name of two or more words that someone else has, or if it's a placeholder, that a housemate has. | pasted_names |
 | A rule about "all friends", at any age, names everyone whom a paste adds. | pasted_names |
 | A paste never removes or renames anyone, splits a pair, takes anyone out of a household or a group, or undoes an exclusion by name. | pasted_names, family, plan |
 | Nobody is listed twice, or is in two couples. | family, couples |
@@ -193,7 +196,7 @@ A backup or a saved wedding is refused if it lists someone twice, has half a cou
 - What's in a Changed card's list, the order of the flags for the dropped, that none is repeated, and the names that they give to removed people and events. Made-up weddings are sent in waves while they change, and compared with a notebook that's kept by hand. Page tests cover the rest: that changing a rule or removing an event leaves what's held alone, which cards are on show, and that no card or link has a status or an email address.
 - A note's wording, its order, and that it names nobody twice for one change. The made-up weddings' notes are compared with the notebook, as facts. Page tests cover that the screen, Preview, "Copy link" and "Download links" have the same note, even in a browser with another language, and test/print.mjs reads it from paper.
 - Which words in a rule's menus stand for which meaning, and how reasons are worded. So is what each rule says that it does, such as "makes no difference".
-- Which spellings are the same name or group, and the rest of pasting: that new people are added, the households, pairs and groups that people join, and stopping at a name that several have.
+- Which spellings are the same name or group, and the rest of pasting: that new people are added, the households, pairs and groups that people join, and stopping at a name that several have. So is that a placeholder joins no households, and that pasting one again with a guest's full name adds nobody.
 - That an edit saves the person's own name, email address, parents and groups, and makes nobody their own ancestor. So is that editing what someone is known as leaves their relatives, household and groups alone, and where that name is shown.
 - That a form's other fields keep what another tab has saved, that each parent whom it offers is saved, and that its menus tell namesakes apart.
 - Printing. test/print.mjs has Chromium print the cards to PDF, and reads back each page: it has one card or part of one, and nothing else. `stet test --scripts` runs it. Other browsers may break pages differently.

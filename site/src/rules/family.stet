@@ -202,6 +202,7 @@ pub fn Family.add(edit self, details: Details) -> ignorable PersonId {
   claim if details.partner is none { @keeps(old self) }
   claim every at, was in old @people { @people[at] == was and was.id != result }
   claim @changes_no_pair_but(old self, result, details.partner)
+  claim @houses_with(old self, result, details.lives_with)
   claim @people.last() is some(added)
     and added.name == unicode.trim(details.name)
     and (details.is_tree_only or not added.is_tree_only)
@@ -304,9 +305,9 @@ fn Family.set_partner(edit self, id: PersonId, partner: PersonId?) {
   }
 }
 
-fn Family.household_of(self, id: PersonId?) -> HouseholdId? { @find(try id)?.household }
+pub fn Family.household_of(self, id: PersonId?) -> HouseholdId? { @find(try id)?.household }
 
-fn Family.unused_household(self) -> HouseholdId {
+pub fn Family.unused_household(self) -> HouseholdId {
   HouseholdId((@people.map(it => Int(it.household)).max() else 0) + 1)
 }
 

@@ -3,7 +3,7 @@ import unicode
 import ./clause { Clause }
 import ./family { Details, Family, are_all_blank }
 import ./guests { Guest }
-import ./person { Person, PersonId }
+import ./person { HouseholdId, Person, PersonId }
 
 // A friend is someone who's in a group, so new people go in this one if none is chosen.
 pub const default_group = "Other"
@@ -16,32 +16,45 @@ fn names_in(line: Str) -> List<Text> {
   line.split('&').list().map(name => Text(unicode.trim(name))).filter(name => not name.is_empty())
 }
 
-// Names with the same key mean the same person. A single word could be anyone, so it has no key.
-fn key_of(name: Str) -> Text? {
+// Names with the same key mean the same person. A placeholder does so only within one household, so
+// its key has that too, and it means nobody until the household is known.
+data Key { name: Text, home: HouseholdId? }
+
+// A single word could be anyone, so it has no key.
+fn key_of(name: Str, home: HouseholdId?) -> Key? {
   // Names are saved trimmed, and trimming here lets the prover see that they keep their keys.
   words = unicode.words(unicode.trim(name))
-  if words.size < 2 { none } else { unicode.name_key(words.join(" ")) }
+  if words.size < 2 { return none }
+  folded = unicode.name_key(words.join(" "))
+  is_placeholder = folded is "plus one" | "plus 1" | "+ 1"
+  Key { name: folded, home: if is_placeholder { home } else { none } }
 }
 
 // Who has each key.
-type Directory = Map<Text, List<PersonId>>
+type Directory = Map<Key, List<PersonId>>
 
 fn directory_of(family: Family) -> Directory {
   claim lists_all(result, family.people)
 
   var directory = Directory()
-  for someone in family.people { enter(edit directory, someone.name, someone.id) }
+  for someone in family.people { enter(edit directory, someone) }
 
   directory
 }
 
-fn enter(edit directory: Directory, name: Str, id: PersonId) {
-  if key_of(name) is some(key) { directory.get_or_insert(key, []).push(id) }
+fn enter(edit directory: Directory, someone: Person) {
+  key = key_of(someone.name, someone.household) else return
+  directory.get_or_insert(key, []).push(someone.id)
 }
 
-fn people_called(directory: Directory, name: Str) -> List<PersonId> {
-  key = key_of(name) else return []
+fn people_called(directory: Directory, name: Str, home: HouseholdId?) -> List<PersonId> {
+  key = key_of(name, home) else return []
   directory.get(key) else []
+}
+
+// Only a guest's full name can decide a line's household.
+fn guest_called(family: Family, directory: Directory, name: Str) -> PersonId? {
+  people_called(directory, name, none).first_where(id => family.is_guest(id))
 }
 
 // What a paste would do. People are named as the wedding spells them.
@@ -55,18 +68,27 @@ pub data Preview {
 
 pub fn preview(family: Family, households: [List<Text>]) -> Preview {
   directory = directory_of(family)
-  var found = Preview {}, new_names = Map<Text, Text>()
-  for name in households.flat_map(names => names) {
-    spellings = people_called(directory, name).filter_map(id => family.find(id)?.name)
-    key = key_of(name)
-    match spellings[..] {
-      [only] => _ = found.recognized.add(only)
-      [first, _, ..] => _ = found.ambiguous.add(first)
-      [] if key is some(full) and new_names.get(full) is some(first) =>
-        _ = found.repeated.add(first)
-      [] => {
-        found.newcomers += 1
-        if key is some(full) { new_names[full] = name }
+  first_new_home = Int(family.unused_household())
+  var found = Preview {}, added = Map<Key, (Text, HouseholdId)>()
+  for line, names in households {
+    homes = names.filter_map(name => {
+      if family.household_of(guest_called(family, directory, name)) is some(known) { return known }
+      added.get(try key_of(name, none))?.1
+    })
+
+    home = homes.first() else HouseholdId(first_new_home + line)
+    for name in names {
+      spellings = people_called(directory, name, home).filter_map(id => family.find(id)?.name)
+      key = key_of(name, home)
+      match spellings[..] {
+        [first, _, ..] if key?.home is none => _ = found.ambiguous.add(first)
+        [first, ..] => _ = found.recognized.add(first)
+        [] if key is some(full) and added.get(full) is some((first, _)) =>
+          _ = found.repeated.add(first)
+        [] => {
+          found.newcomers += 1
+          if key is some(full) { added[full] = (name, home) }
+        }
       }
     }
   }
@@ -74,7 +96,8 @@ pub fn preview(family: Family, households: [List<Text>]) -> Preview {
   found
 }
 
-// Does nothing if a name could mean several people. With no groups, new people join `fallback`.
+// Does nothing if a full name could mean several people. With no groups, new people join
+// `fallback`.
 pub fn add_households(
   edit family: Family,
   households: [List<Text>],
@@ -83,7 +106,7 @@ pub fn add_households(
 ) {
   require not unicode.trim(fallback).is_empty()
 
-  // Nobody who's added has the full name of anyone else.
+  // Nobody who's added has the full name of anyone else, or the placeholder of a housemate.
   claim has_no_namesakes_from(family.people, old family.people.size)
 
   // Nobody is moved or parted from a partner, or loses the id by which they may be excluded.
@@ -115,21 +138,21 @@ fn add_household(
   claim has_only_friends_from(family.people, old family.people.size)
 
   first_groups: List<Text> = if are_all_blank(groups) { [fallback] } else { copy groups }
-  var housemate: PersonId? =
-    names.flat_map(name => people_called(directory, name)).first_where(id => family.is_guest(id))
+  var housemate: PersonId? = names.filter_map(it => guest_called(family, directory, it)).first()
   var members = List<PersonId>()
   for name in names {
     invariant lists_all(directory, family.people) and family.keeps(old family)
     invariant has_no_namesakes_from(family.people, old family.people.size)
     invariant has_only_friends_from(family.people, old family.people.size)
 
-    if people_called(directory, name).first() is some(id) {
+    if people_called(directory, name, family.household_of(housemate)).first() is some(id) {
       family.join_groups(id, groups)
       members.push(id)
     } else {
       id = family.add(Details { name, lives_with: housemate, groups: copy first_groups })
-      prove key_of(family.people[family.people.size - 1].name) == key_of(name)
-      enter(edit directory, name, id)
+      added = family.people[family.people.size - 1]
+      prove key_of(added.name, added.household) == key_of(name, added.household)
+      enter(edit directory, added)
       housemate = id
       members.push(id)
     }
@@ -140,7 +163,9 @@ fn add_household(
 
 spec fn lists_all(directory: Directory, people: [Person]) -> Bool {
   every someone in people {
-    if key_of(someone.name) is some(key) { directory.get(key) is some(ids) and not ids.is_empty() }
+    if key_of(someone.name, someone.household) is some(key) {
+      directory.get(key) is some(ids) and not ids.is_empty()
+    }
   }
 }
 
@@ -161,9 +186,16 @@ spec fn has_only_friends_from(people: [Person], start: Size) -> Bool {
 }
 
 spec fn are_namesakes(one: Person, other: Person) -> Bool {
-  key_of(one.name) is not none and key_of(one.name) == key_of(other.name)
+  key = key_of(one.name, one.household)
+  key is not none and key == key_of(other.name, other.household)
 }
 
 test "blank lines and stray ampersands add nobody" {
   expect read_households(" Ann & Bo \r\n\n & \nCy &").map(it => it.join("+")) == ["Ann+Bo", "Cy"]
+}
+
+test "just three names are placeholders, in any case and with any spaces" {
+  home = HouseholdId(1)
+  expect key_of(each("Plus One", " PLUS \t1", "+  1"), home)?.home == home
+  expect key_of(each("+1", "Plus Two", "+ One", "Plus-One", "A Plus One"), home)?.home is none
 }
