@@ -28,6 +28,51 @@ test "a new child lives with their parents only if they're under eighteen" {
   expect totals(tab) == expected
 }
 
+// Each is a field's label, and what's put in it.
+fn add_ivy(entries: [(Str, Str)]) -> BrowserTab {
+  tab = open_tab("/#guests")
+  tab.click("Add someone")
+  tab.type("Name", "Ivy Rao")
+  for (label, entry) in entries { tab.type(label, entry) }
+
+  tab
+}
+
+fn lives_with(tab: BrowserTab) -> Text {
+  option = "dialog label:nth-child(7) option[value='{tab.value("Lives with")}']"
+  tab.texts(css(option)).join("")
+}
+
+// The head counts, and whom Ivy's card is to.
+fn save_ivy(tab: BrowserTab) -> Text {
+  for button in ["Save", "Rules"] { tab.click(button) }
+  "{totals(tab)}: {addressees(tab).filter(it => it.contains("Ivy")).join("; ")}"
+}
+
+test "a new child lives with their parent, whichever of the age and the parent comes first" {
+  set_time_limit(120s)
+  age = ("Age on the day", "5")
+  parent = (each("Parent", "Other parent"), "Arjun Rao")
+  tab = add_ivy(each([age, parent], [parent, age]))
+  expect lives_with(tab) == "Arjun Rao"
+  expect save_ivy(tab) == "17 42 35 21: Arjun Rao, Chloe Rao, Zoe Rao, Kai Rao and Ivy Rao"
+}
+
+test "a new child's home follows a later age or parent" {
+  set_time_limit(120s)
+  (change, home, saved) = each(
+    (("Age on the day", "22"), "Nobody", "Ivy Rao"),
+    (("Parent", "Nikhil Rao"), "Nikhil Rao", "Nikhil Rao, Jess Rao, Mila Rao and Ivy Rao"),
+  )
+  tab = add_ivy([("Parent", "Arjun Rao"), ("Age on the day", "5"), change])
+  expect lives_with(tab) == home and save_ivy(tab) == "16 42 34 20: {saved}"
+}
+
+test "a home that's been chosen for a new child stays" {
+  tab = add_ivy([("Lives with", "Leela Nair"), ("Age on the day", "5"), ("Parent", "Arjun Rao")])
+  expect lives_with(tab) == "Leela Nair" and save_ivy(tab) == "17 42 35 21: Leela Nair and Ivy Rao"
+}
+
 test "a birthday carries a cousin over the age limit, and changes nothing else" {
   tab = open_form("Rohan", "Edit details")
   tab.type("Age on the day", "12")
