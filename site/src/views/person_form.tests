@@ -73,6 +73,66 @@ test "a home that's been chosen for a new child stays" {
   expect lives_with(tab) == "Leela Nair" and save_ivy(tab) == "17 42 35 21: Leela Nair and Ivy Rao"
 }
 
+table Entry    | label: Str       | text: Str {
+  just_a_child | "Age on the day" | "17"
+  just_grown   | "Age on the day" | "18"
+  no_age       | "Age on the day" | ""
+  mum          | "Parent"         | "Mum"
+  dad          | "Parent"         | "Dad"
+  no_parent    | "Parent"         | "Nobody"
+  gran         | "Other parent"   | "Gran"
+  no_other     | "Other parent"   | "Nobody"
+  with_gran    | "Lives with"     | "Gran"
+  alone        | "Lives with"     | "Nobody"
+}
+
+type Entries = List<Entry> where it.size <= 12
+
+// Mum, Dad and Gran each live alone. The form is for Jo, and `home` is what it opens with, if
+// that's to be left alone.
+fn check_home(button: Str, parent: Str, home: Str?, entries: [Entry]) {
+  var plan = Plan("Ada", "Bo")
+  for name in ["Mum", "Dad", "Gran"] { plan.add_person(Details { name }) }
+  tab = open_wedding(plan, "/#guests", "laptop")
+  if button != "Add someone" { tab.click("Dad") }
+  tab.click(button)
+  tab.type("Name", "Jo")
+  var filled = Map<Str, Str>(), fixed = home, expected = home else "Nobody"
+  filled["Parent"] = parent
+  for entry in entries {
+    // Nobody can be their own parent, and choosing what a menu shows changes nothing.
+    if button == "Edit details" and entry == :dad { continue }
+    if entry.label == "Lives with" and entry.text == expected { continue }
+    tab.type(entry.label, entry.text)
+    filled[entry.label] = entry.text
+    if entry.label == "Lives with" { fixed = entry.text }
+    parents =
+      ["Parent", "Other parent"].filter_map(it => filled.get(it)).filter(it => it != "Nobody")
+    is_child = filled.get("Age on the day") == "17"
+    expected = fixed else (if is_child { parents.first() else "Nobody" } else { "Nobody" })
+    expect lives_with(tab) == expected
+  }
+
+  tab.click("Save")
+  people = saved_plan(tab).family.people
+  jo = people.first_where(it => it.name == "Jo") else panic("Jo was saved")
+  housemates = people.filter(it => it.household == jo.household and it.id != jo.id)
+  expect housemates.map(it => it.name).join("") == expected.replace("Nobody", "")
+}
+
+test "a home goes by what a form has in it, and not by the order it was put in" (entries: Entries) {
+  set_time_limit(120s)
+
+  // The end tries each change of age and parents, however few were drawn.
+  sweep: List<Entry> = [:just_a_child, :gran, :mum, :dad, :no_parent, :just_grown, :just_a_child]
+  match each("Add someone", "Add a child", "Add a partner", "Edit details") {
+    "Add a child" => check_home("Add a child", "Dad", none, entries + sweep)
+    "Add a partner" => check_home("Add a partner", "Nobody", "Dad", entries + sweep)
+    "Edit details" => check_home("Edit details", "Nobody", "Nobody", entries + sweep)
+    else => check_home("Add someone", "Nobody", none, entries + sweep)
+  }
+}
+
 test "a birthday carries a cousin over the age limit, and changes nothing else" {
   tab = open_form("Rohan", "Edit details")
   tab.type("Age on the day", "12")
