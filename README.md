@@ -20,6 +20,8 @@ It opens on a sample wedding. Play with that, or choose **Start your own wedding
 
 The last 200 changes can be undone, until you leave the page, or change the wedding in another tab. The folder button downloads and opens backups.
 
+For someone new who's under 18, **Lives with** shows their Parent, or their Other parent if that's the only one, and follows the age and the parents as they're changed. It's left alone once you've changed it, or if the form opened with it filled in. Editing someone's age or parents never moves them.
+
 A form saves only what you changed in it, so it keeps what another tab has saved meanwhile. If that tab has removed or renamed its person or event, as by opening another wedding, the form says so and can't be saved.
 
 A browser that's killed can lose the last minute's changes. What's typed in a form is lost on Escape or a reload, and on Back if it's a paste or an event.
@@ -198,6 +200,7 @@ A backup or a saved wedding is refused if it lists someone twice, has half a cou
 - Which words in a rule's menus stand for which meaning, and how reasons are worded. So is what each rule says that it does, such as "makes no difference".
 - Which spellings are the same name or group, and the rest of pasting: that new people are added, the households, pairs and groups that people join, and stopping at a name that several have. So is that a placeholder joins no households, and that pasting one again with a guest's full name adds nobody.
 - That an edit saves the person's own name, email address, parents and groups, and makes nobody their own ancestor. So is that editing what someone is known as leaves their relatives, household and groups alone, and where that name is shown.
+- That a new child's home follows their age and parents, in whatever order the form is filled in.
 - That a form's other fields keep what another tab has saved, that each parent whom it offers is saved, and that its menus tell namesakes apart.
 - Printing. test/print.mjs has Chromium print the cards to PDF, and reads back each page: it has one card or part of one, and nothing else. `stet test --scripts` runs it. Other browsers may break pages differently.
 - Laying out the trees, and that a link holds nothing besides its card.

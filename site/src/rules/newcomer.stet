@@ -1,6 +1,7 @@
 // What can be filled in ahead for a relative who's about to be added.
 import ./family { Details, Family }
-import ./person { PersonId }
+import ./head_count { adult_age }
+import ./person { Age, PersonId }
 
 pub type Role = parent | partner | sibling | child
 
@@ -19,4 +20,9 @@ pub fn likely_details(family: Family, id: PersonId, role: Role) -> Details? {
     (:child, none) => Details { parents: [id] }
     (:child, some(partner)) => Details { parents: [id, partner] }
   }
+}
+
+// Grown children are left to live apart, since a household shares one card.
+pub fn likely_housemate(age: Age?, parents: [PersonId]) -> PersonId? {
+  if age is some(years) and years < adult_age { parents.first() } else { none }
 }

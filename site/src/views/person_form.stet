@@ -5,7 +5,7 @@ import unicode
 import widgets/dialog
 import widgets/toasts
 import ../rules/family { Details, is_host }
-import ../rules/head_count { adult_age }
+import ../rules/newcomer { likely_housemate }
 import ../rules/person { Age, Person, PersonId, max_parents }
 import ../wedding
 import ../words
@@ -65,45 +65,58 @@ view Form(subject: Subject, initial: Details, on.save: Details) {
   var age: Age? = initial.age
   var first_parent: PersonId? = initial.parents.get(0)
   var second_parent: PersonId? = initial.parents.get(1)
+  var is_home_settled = subject is :existing(_) or initial.lives_with is not none
   live id: PersonId? = if subject is :existing(known) { known } else { none }
   live is_guest = not (@id is some(known) and is_host(known))
   live others = by_name(wedding.family.people.filter(it => it.id != @id))
   live possible_parents = @others.filter(it => can_be_parent_of(subject, it.id))
-
-  // Grown children are left to live apart, since a household shares one card.
-  fn house_a_new_child() {
-    if @id is none and @draft.lives_with is none and @age is some(years) and years < adult_age {
-      @draft.lives_with = @first_parent
-    }
+  live parents = [@first_parent, @second_parent].filter_map(it => it)
+  live lives_with = if @is_home_settled {
+    @draft.lives_with
+  } else {
+    likely_housemate(@age, @parents)
   }
 
-  fn submit() {
-    parents = [@first_parent, @second_parent].filter_map(it => it)
-    on.save(Details { ..@draft, age: @age, parents })
+  fn choose_home(housemate: PersonId?) {
+    @draft.lives_with = housemate
+    @is_home_settled = true
   }
 
-  <form on.submit={submit()}>
+  <form
+    on.submit={on.save(Details { ..@draft, age: @age, parents: @parents, lives_with: @lives_with })}
+  >
     <div class="fields">
       <label>"Name" <input autofocus autocomplete="off" value={edit @draft.name}/></label>
       <KnownAsField full_name={@draft.name} known_as={edit @draft.known_as}/>
       <label class="whole-row">
         "Age on the day"
-        <input
-          inputmode="numeric"
-          placeholder="Blank for an adult"
-          value={edit @age}
-          on.change={house_a_new_child()}
-        />
+        <input inputmode="numeric" placeholder="Blank for an adult" value={edit @age}/>
       </label>
-      <Picker label="Parent" people={@possible_parents} chosen={edit @first_parent}/>
-      <Picker label="Other parent" people={@possible_parents} chosen={edit @second_parent}/>
+      <Picker
+        label="Parent"
+        people={@possible_parents}
+        chosen={@first_parent}
+        on.choose={@first_parent = value}
+      />
+      <Picker
+        label="Other parent"
+        people={@possible_parents}
+        chosen={@second_parent}
+        on.choose={@second_parent = value}
+      />
       if @is_guest {
         <Picker
           label="Comes as a pair with"
           people={@others.filter(it => not is_host(it.id))}
-          chosen={edit @draft.partner}
+          chosen={@draft.partner}
+          on.choose={@draft.partner = value}
         />
-        <Picker label="Lives with" people={@others} chosen={edit @draft.lives_with}/>
+        <Picker
+          label="Lives with"
+          people={@others}
+          chosen={@lives_with}
+          on.choose={choose_home(value)}
+        />
         <EmailField address={edit @draft.email}/>
       }
     </div>
@@ -158,12 +171,12 @@ view EmailField(edit address: Text) {
   </label>
 }
 
-view Picker(label: Str, people: [Person], edit chosen: PersonId?) {
+view Picker(label: Str, people: [Person], chosen: PersonId?, on.choose: PersonId?) {
   live names = words.distinct_names(wedding.family, wedding.guests, people)
 
   <label>
     {label}
-    <select value={@chosen.map(it => Int(it))} on.change={@chosen = value.map(it => PersonId(it))}>
+    <select value={chosen.map(it => Int(it))} on.change={on.choose(value.map(it => PersonId(it)))}>
       <option value="">"Nobody"</option>
       for at, someone in people {
         <option value="{Int(someone.id)}">{@names[at]}</option>
