@@ -1,5 +1,6 @@
-import test_tabs { css, open_tab }
-import ./reading { drawn_as, first_backup, totals }
+import codec
+import test_tabs { BrowserTab, css, open_tab }
+import ./reading { download_links, drawn_as, first_backup, totals }
 
 with test_tabs
 
@@ -90,4 +91,74 @@ test "however an event comes to be shown, it stays while it's moved past the oth
     tab.click("Save")
     expect tab.texts(css("h2")) == shown
   }
+}
+
+const name_is_taken =
+  "Another event has this name, so guests couldn’t tell them apart. Choose another."
+
+fn edit_event(tab: BrowserTab, at: Int, field: Str, entry: Str) {
+  tab.click(css(".occasions [role=tab]:nth-of-type({at + 1})"))
+  tab.click("Edit event")
+  tab.type(field, entry)
+}
+
+fn event_names(tab: BrowserTab) -> Text { tab.texts(css(".occasions .name")).join(", ") }
+
+test "an event can't be given another's name, until that one is removed" {
+  set_time_limit(120s)
+  tab = open_tab("/")
+  for name in ["Dinner", "DINNER"] {
+    edit_event(tab, 0, "Name", name)
+    tab.click("Save")
+    expect event_names(tab) == "{name}, Ceremony, Reception, Farewell brunch"
+  }
+
+  if each(false, true) { tab.click("Add event") } else { edit_event(tab, 2, "Place", "The Barn") }
+  tab.type("Name", " dinner ")
+  expect tab.is_visible(name_is_taken) and tab.is_disabled("Save")
+  tab.type("Name", "Saturday dinner")
+  expect not tab.is_visible(name_is_taken)
+  tab.click("Save")
+  edit_event(tab, 0, "Place", "")
+  for button in ["Remove event", "Add event"] { tab.click(button) }
+  tab.type("Name", "Dinner")
+  tab.click("Save")
+  expect event_names(tab).contains("Saturday dinner") and event_names(tab).ends_with(", Dinner")
+}
+
+test "an event's form refuses a name that another tab has just used" {
+  (slow, quick) = (open_tab("/"), open_tab("/"))
+  slow.click(each("Add event", "Edit event"))
+  quick.click("Add event")
+  for tab in [slow, quick] { tab.type("Name", "Picnic") }
+  quick.click("Save")
+  expect slow.is_visible(name_is_taken) and slow.is_disabled("Save")
+}
+
+test "a backup with two events of one name opens, with a warning until they differ" {
+  set_time_limit(120s)
+  warning =
+    "More than one event is called “Dinner”, so a card’s note can mislead. Rename one under Rules."
+  backup = first_backup.replace("Welcome dinner", "Dinner").replace("Reception", "Dinner")
+  tab = open_tab("/")
+  tab.add_file("backup.json", "application/json", backup.bytes)
+  tab.click("Wedding file")
+  tab.type("Open a backup", "backup.json")
+  tab.click("Open")
+  expect totals(tab) == "16 41 34 20"
+  for (at, place) in [(0, "The Barn"), (2, "The Loft")] {
+    edit_event(tab, at, "Place", place)
+    tab.click("Save")
+  }
+
+  tab.click("Households")
+  expect tab.texts(css("main .alert")) == [warning]
+  link = download_links(tab)[0][3]
+  hidden = codec.from_base64(link.cut('=').1 else "") else panic("that isn't base64")
+  expect hidden.contains("The Barn") and hidden.contains("The Loft")
+  expect not hidden.contains("More than one")
+  tab.click("Rules")
+  edit_event(tab, 2, "Name", "Party")
+  for button in ["Save", "Households"] { tab.click(button) }
+  expect tab.count(css("main .alert")) == 0
 }
