@@ -1,6 +1,7 @@
 // One of the wedding's events. It's called an occasion here, since a page has events of its own.
 import json { Json }
 import time
+import unicode
 import ./clause { Clause }
 import ./person { PersonId }
 import ./revision { revised }
@@ -17,6 +18,9 @@ pub data Notice {
   starts: time.TimeOfDay? = none,
   place: Text = "",
 }
+
+// Guests would take two names that differ only in case or spaces for the same occasion.
+pub fn Notice.name_key(self) -> Text { unicode.name_key(unicode.words(@name).join(" ")) }
 
 // This notice, with just the changes that were made in a form.
 pub fn Notice.with_changes(self, opened: Notice, entered: Notice) -> Notice {

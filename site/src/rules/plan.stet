@@ -62,6 +62,7 @@ pub fn Plan.add_occasion(
 
 // The choices by name are copied with the clauses, or someone who's excluded would be let back in.
 pub fn Plan.add_occasion_like(edit self, model_id: Int?, notice: Notice, capacity: Capacity?) {
+  claim @has_no_new_namesakes(old self)
   claim @occasions.size == old @occasions.size + 1
   claim every at, was in old @occasions { identical(@occasions[at], was) }
   claim if old @occasions.first_where(it => it.id == model_id) is some(original) {
@@ -91,6 +92,7 @@ pub fn Plan.still_has(self, opened: Occasion) -> Bool {
 // Saves what was changed in a form. It does nothing if the occasion has been removed or renamed
 // since.
 pub fn Plan.update_occasion(edit self, opened: Occasion, notice: Notice, capacity: Capacity?) {
+  claim @has_no_new_namesakes(old self)
   claim identical(@holdings, old @holdings)
   claim @occasions.size == old @occasions.size
   claim every at, was in old @occasions {
@@ -103,6 +105,17 @@ pub fn Plan.update_occasion(edit self, opened: Occasion, notice: Notice, capacit
     it.notice = it.notice.with_changes(opened.notice, notice)
     it.capacity = revised(it.capacity, opened.capacity, capacity)
   })
+}
+
+// A note speaks of occasions by name. So any two that share one were called just that earlier too.
+spec fn Plan.has_no_new_namesakes(self, earlier: Plan) -> Bool {
+  every one in @occasions {
+    every other in @occasions {
+      one.id == other.id
+        or one.notice.name_key() != other.notice.name_key()
+        or earlier.still_has(one)
+    }
+  }
 }
 
 // The occasions in the order that they happen, with those that have no date yet at the end.
