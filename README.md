@@ -34,6 +34,8 @@ Anyone can be given a name that they're **Known as**, in their details, and so c
 
 A form's menus tell namesakes apart, but the Guests table and the cards don't. That's left to the couple, who can enter one of them as "John Smith Jr", and for a card's note, have him known as "John Jr".
 
+A note speaks of events by name, so a form won't give an event a name that another has, ignoring case and extra spaces. An older wedding that has two of one name still opens, and their other details can be edited. Its notes can mislead until one is renamed, and Households warns of that, though never on paper. Names that differ in any other way, such as by an accent or a full stop, are allowed.
+
 ## Pasting friends
 
 Each line is a household, with "&" between its names. Before you confirm, the form says how many people are new, and names those whom it recognized. A paste is one step to undo.
@@ -172,7 +174,7 @@ The proofs of statuses and marking assume that no two events have the same id, w
 | The news that's gathered for a note is about only the card's own guests, and the events that one of them may still attend. So it has nothing of someone who's only on the tree, or of an event that they've all lost. | updates, guests |
 | For each of those events, the news has just the guests who've gained or lost it, and each old name that they hold, once. It calls a date, time or place new just when a guest who's still invited holds a different one. | updates |
 
-It's only tested that the page goes by the card's own status and news, and that the note's sentences say all of that news and name no other event or person. A note can mislead if two of a card's events have the same name, or two of its guests are known by the same one (see REVIEWS.md).
+It's only tested that the page goes by the card's own status and news, and that the note's sentences say all of that news and name no other event or person. A note can mislead if an older wedding has two events of the same name, or two of a card's guests are known by the same one (see REVIEWS.md).
 
 | Changes | File |
 |-|-|
@@ -181,6 +183,7 @@ It's only tested that the page goes by the card's own status and news, and that 
 | An edit that leaves the form's partner and housemate alone parts no pair and moves nobody, however old the form is. | plan |
 | Removing someone takes away only them, their own pair, their place as a parent and the choices about them. | family, plan |
 | A choice about one person changes no other choice, and nor does adding, changing or removing a rule, or editing an event. An event that starts from another has its exclusions. | occasion, plan |
+| Saving an event's form never leaves two events with the same name, unless both had those very names before. A new event whose name is free is added. | plan |
 | A paste never adds anyone with a name of two or more words that someone else has, or if it's a placeholder, that a housemate has. | pasted_names |
 | A rule about "all friends", at any age, names everyone whom a paste adds. | pasted_names |
 | A paste never removes or renames anyone, splits a pair, takes anyone out of a household or a group, or undoes an exclusion by name. | pasted_names, family, plan |
@@ -198,7 +201,8 @@ A backup or a saved wedding is refused if it lists someone twice, has half a cou
 - What's in a Changed card's list, the order of the flags for the dropped, that none is repeated, and the names that they give to removed people and events. Made-up weddings are sent in waves while they change, and compared with a notebook that's kept by hand. Page tests cover the rest: that changing a rule or removing an event leaves what's held alone, which cards are on show, and that no card or link has a status or an email address.
 - A note's wording, its order, and that it names nobody twice for one change. The made-up weddings' notes are compared with the notebook, as facts. Page tests cover that the screen, Preview, "Copy link" and "Download links" have the same note, even in a browser with another language, and test/print.mjs reads it from paper.
 - Which words in a rule's menus stand for which meaning, and how reasons are worded. So is what each rule says that it does, such as "makes no difference".
-- Which spellings are the same name or group, and the rest of pasting: that new people are added, the households, pairs and groups that people join, and stopping at a name that several have. So is that a placeholder joins no households, and that pasting one again with a guest's full name adds nobody.
+- That Households warns of each name that events share, and that an event can be renamed to a free one.
+- Which spellings are the same name, event or group, and the rest of pasting: that new people are added, the households, pairs and groups that people join, and stopping at a name that several have. So is that a placeholder joins no households, and that pasting one again with a guest's full name adds nobody.
 - That an edit saves the person's own name, email address, parents and groups, and makes nobody their own ancestor. So is that editing what someone is known as leaves their relatives, household and groups alone, and where that name is shown.
 - That a new child's home follows their age and parents, in whatever order the form is filled in.
 - That a form's other fields keep what another tab has saved, that each parent whom it offers is saved, and that its menus tell namesakes apart.

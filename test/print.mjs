@@ -119,6 +119,17 @@ async function aLostEventIsPrintedOnlyAsAWarning(tab) {
   assert.deepEqual(await printed(tab, papers[1]), changed.map(lettersOf));
 }
 
+async function theWarningOfASharedNameIsNotPrinted(tab) {
+  await sendAndChange(tab, (event) => {
+    for (const name of ["Welcome dinner", "Reception"]) event(name).notice.name = "Dinner";
+  });
+  await click(tab, "Mark all as sent");
+  await tab.until(() => document.querySelector("main .alert").textContent.includes("“Dinner”"));
+
+  const renamed = households.map((lines) => lines.map((it) => it.replace(/^(Welcome dinner|Reception)/, "Dinner")));
+  assert.deepEqual(await printed(tab, papers[0]), renamed.map(lettersOf));
+}
+
 // Leela is invited to forty events, Wendy to one other, and the households between them to none.
 async function aLongCardEndsBeforeTheNextBegins(tab) {
   const plan = JSON.parse(await readFile("site/src/views/first_backup.json", "utf8"));
@@ -145,5 +156,6 @@ await withTab(process.env.SITE, async (tab) => {
   await aLinkPrintsOnlyItsCard(tab);
   await onlyTheChangedArePrinted(tab);
   await aLostEventIsPrintedOnlyAsAWarning(tab);
+  await theWarningOfASharedNameIsNotPrinted(tab);
   await aLongCardEndsBeforeTheNextBegins(tab);
 });

@@ -21,14 +21,17 @@ pub live is_unreadable = @store.is_unreadable
 pub live can_undo = @history.can_undo()
 pub live can_redo = @history.can_redo()
 
-pub fn change(make_change: pure fn(edit Plan)) {
+// Returns whether that made any difference.
+pub fn change(make_change: pure fn(edit Plan)) -> ignorable Bool {
   before = @store.change(saved => {
     was = copy saved
     make_change(edit saved)
     was
   })
 
-  if before != @plan { @history.record(before) }
+  if before == @plan { return false }
+  @history.record(before)
+  true
 }
 
 pub fn open(opened: Plan) { change(it => it = copy opened) }

@@ -61,19 +61,29 @@ pub fn Plan.add_occasion(
 }
 
 // The choices by name are copied with the clauses, or someone who's excluded would be let back in.
+// It does nothing if the name is taken.
 pub fn Plan.add_occasion_like(edit self, model_id: Int?, notice: Notice, capacity: Capacity?) {
+  spec is_added = every was in old @occasions { was.notice.name_key() != notice.name_key() }
   claim @has_no_new_namesakes(old self)
-  claim @occasions.size == old @occasions.size + 1
+  claim if is_added {
+    @occasions.size == old @occasions.size + 1
+  } else {
+    identical(self, old self)
+  }
+
   claim every at, was in old @occasions { identical(@occasions[at], was) }
-  claim if old @occasions.first_where(it => it.id == model_id) is some(original) {
+  claim if is_added and old @occasions.first_where(it => it.id == model_id) is some(original) {
     @occasions.last() is some(added) and identical(added.choices, original.choices)
   }
 
   // But nobody holds it.
   claim identical(@holdings, old @holdings)
-  claim @occasions.last() is some(added)
-    and every someone: PersonId { @holdings.notice(someone, added.id) is none }
+  claim if is_added {
+    @occasions.last() is some(added)
+      and every someone: PersonId { @holdings.notice(someone, added.id) is none }
+  }
 
+  if @is_name_taken(none, notice) { return }
   model = copy @occasions.first_where(it => it.id == model_id)
   id = @add_occasion(notice, capacity, model?.clauses else [])
   @change_occasion(id, it => it.choices = model?.choices else Map())
@@ -89,8 +99,25 @@ pub fn Plan.still_has(self, opened: Occasion) -> Bool {
   @occasions.any(it => it.id == opened.id and it.notice.name == opened.notice.name)
 }
 
+// An old wedding may have two occasions of one name, so a form can keep the one that it opened
+// with.
+pub fn Plan.is_name_taken(self, opened: read Occasion?, entered: Notice) -> Bool {
+  opened?.notice.name != entered.name
+    and @occasions.any(it => it.id != opened?.id and it.notice.name_key() == entered.name_key())
+}
+
+// Each name that several occasions have, as the first of them spells it.
+pub fn Plan.shared_names(self) -> List<Text> {
+  var spellings = Map<Text, List<Text>>()
+  for each in @schedule() {
+    spellings.get_or_insert(each.notice.name_key(), []).push(unicode.trim(each.notice.name))
+  }
+
+  spellings.values().filter(names => names.size > 1).map(names => names[0])
+}
+
 // Saves what was changed in a form. It does nothing if the occasion has been removed or renamed
-// since.
+// since, or if its new name is taken.
 pub fn Plan.update_occasion(edit self, opened: Occasion, notice: Notice, capacity: Capacity?) {
   claim @has_no_new_namesakes(old self)
   claim identical(@holdings, old @holdings)
@@ -100,7 +127,7 @@ pub fn Plan.update_occasion(edit self, opened: Occasion, notice: Notice, capacit
       and identical(@occasions[at].choices, was.choices)
   }
 
-  if not @still_has(opened) { return }
+  if not @still_has(opened) or @is_name_taken(opened, notice) { return }
   @change_occasion(opened.id, it => {
     it.notice = it.notice.with_changes(opened.notice, notice)
     it.capacity = revised(it.capacity, opened.capacity, capacity)

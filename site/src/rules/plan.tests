@@ -79,3 +79,21 @@ test "a backup is refused if it would count someone twice, or has half a couple 
   )
   expect text.contains(sound) and read_plan(text.replace(sound, damaged)) is none
 }
+
+test "names that differ only in case or spaces are shared, and each is listed once" {
+  var plan = Plan("Ada", "Bo")
+  for name in [" High tea", "Dance", "HIGH \u{a0}TEA ", "Hightea", "high tea", "ceremony"] {
+    plan.add_occasion(Notice { name }, none, [])
+  }
+
+  expect plan.shared_names() == ["Ceremony", "High tea"]
+}
+
+test "an event that shares its name can keep it or take a free one, but not be given it anew" {
+  var plan = Plan("Ada", "Bo")
+  for name in ["Tea", "Tea"] { plan.add_occasion(Notice { name }, none, []) }
+  (name, is_saved) = each(("Tea", true), ("Tea party", true), ("TEA", false), ("ceremony ", false))
+  (opened, entered) = (copy plan.occasions[2], Notice { name, place: "The Barn" })
+  plan.update_occasion(opened, entered, none)
+  expect plan.occasions[2].notice == if is_saved { entered } else { opened.notice }
+}

@@ -10,7 +10,7 @@ footer { --gap: 0.4rem; align-content: start; justify-content: center; }
 .changes { margin: 0; font-size: 0.9rem; overflow-wrap: anywhere; }
 
 @media print {
-  header, footer, .toolbar, .empty, .household.unsent { display: none; }
+  header, footer, .alert, .toolbar, .empty, .household.unsent { display: none; }
   .cards { display: block; font-size: 1.3rem; }
   .household { display: block; max-width: 36rem; margin-inline: auto; break-after: page; }
 }

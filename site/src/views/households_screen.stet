@@ -61,6 +61,11 @@ pub view HouseholdsScreen() {
     </div>
     <input type="search" aria-label="Find a guest" placeholder="Find a guest" value={edit @search}/>
   </header>
+  for name in wedding.plan.shared_names() {
+    <p class="alert warning">
+      "More than one event is called “{name}”, so a card’s note can mislead. Rename one under Rules."
+    </p>
+  }
   <div class="row toolbar">
     <StatusFilter statuses={@listings.filter_map(it => it.status)} wanted={edit @wanted}/>
     <div class="row end">

@@ -12,14 +12,18 @@ pub view OccasionDialog(existing: Occasion?, on.add: Int, on.close) {
   var model_id: Int? = none
   live title = if existing is none { "Add an event" } else { "Edit the event" }
   live is_outdated = existing is some(opened) and not wedding.plan.still_has(opened)
+  live is_name_taken = not @is_outdated and wedding.plan.is_name_taken(existing, @notice)
+  live is_refused = @is_outdated or @is_name_taken
 
   fn save(entered: Notice, room: Capacity?, model: Int?) {
-    if existing is some(opened) {
-      wedding.change(it => it.update_occasion(opened, entered, room))
-    } else {
-      wedding.change(it => it.add_occasion_like(model, entered, room))
-      if wedding.plan.occasions.last() is some(added) { on.add(added.id) }
+    is_saved = match existing {
+      some(opened) => wedding.change(it => it.update_occasion(opened, entered, room))
+      none => wedding.change(it => it.add_occasion_like(model, entered, room))
     }
+
+    // This tab may only now have heard of another's change.
+    if not is_saved and @is_refused { return }
+    if existing is none and wedding.plan.occasions.last() is some(added) { on.add(added.id) }
 
     on.close()
   }
@@ -34,6 +38,11 @@ pub view OccasionDialog(existing: Occasion?, on.add: Int, on.close) {
     <h2>{@title}</h2>
     <form on.submit={save(@notice, @capacity, @model_id)}>
       <label>"Name" <input autofocus autocomplete="off" value={edit @notice.name}/></label>
+      if @is_name_taken {
+        <p class="alert danger" role="alert">
+          "Another event has this name, so guests couldn’t tell them apart. Choose another."
+        </p>
+      }
       <div class="fields">
         <label>"Date" <input type="date" value={edit @notice.date}/></label>
         <label>"Time" <input type="time" value={edit @notice.starts}/></label>
@@ -71,7 +80,7 @@ pub view OccasionDialog(existing: Occasion?, on.add: Int, on.close) {
           </button>
         }
         <button type="button" class="end" on.click={on.close()}>"Cancel"</button>
-        <button class="primary" disabled={unicode.trim(@notice.name).is_empty() or @is_outdated}>
+        <button class="primary" disabled={unicode.trim(@notice.name).is_empty() or @is_refused}>
           "Save"
         </button>
       </footer>
