@@ -1,6 +1,9 @@
 // A form that adds someone, or an event, while another tab changes whom or what it's about.
+import json
 import test_tabs { BrowserTab, css, open_tab }
-import ./reading { choose, disc, start_afresh, totals }
+import ../rules/family { Details }
+import ../rules/plan { Plan }
+import ./reading { choose, disc, open_wedding, saved_plan, start_afresh, totals }
 
 with test_tabs
 
@@ -85,4 +88,74 @@ test "another tab's other changes don't stop a relative or an event from being a
   choose(other, "Zoe", "Welcome dinner", "Exclude by name")
   tab.click("Save")
   expect totals(other) == if is_event { "15 41 34 20 15" } else { "16 42 35 21" }
+}
+
+const menus: List<Text> = ["Parent", "Other parent", "Comes as a pair with", "Lives with"]
+
+fn small_wedding() -> Plan {
+  var plan = Plan("Ada", "Bo")
+  gran = plan.add_person(Details { name: "Gran" })
+  plan.add_person(Details { name: "Mum", parents: [gran] })
+  plan.add_person(Details { name: "Pat" })
+  plan
+}
+
+// What each of the form's menus shows.
+fn chosen(tab: BrowserTab) -> List<Text> {
+  List.filled_by(menus.size, at => {
+    option = "dialog label:nth-child({at + 4}) option[value='{tab.value(menus[at])}']"
+    tab.texts(css(option)).join("")
+  })
+}
+
+fn changed(name: Str, change: Str) -> Plan {
+  var plan = small_wedding()
+  id = plan.family.people.first_where(it => it.name == name)?.id else panic("nobody has that name")
+  opened = plan.family.details(id) else panic("they're in the family")
+  match change {
+    "remove" => plan.remove_person(id)
+    "rename" => plan.update_person(id, opened, Details { ..opened, name: "Stranger" })
+    else => plan.update_person(id, opened, Details { ..opened, age: 50, known_as: "Dear" })
+  }
+
+  plan
+}
+
+test "any form that adds someone is refused just when someone it means is removed or renamed" {
+  set_time_limit(120s)
+  button = each("Add someone", "Add a child", "Add a partner", "Add a sibling", "Add a parent")
+  tab = open_wedding(small_wedding(), "/#guests", "laptop")
+  if button != "Add someone" { tab.click("Mum") }
+  tab.click(button)
+  tab.type("Name", "Jo")
+  if menus.get(each(0..=menus.size)) is some(menu) { tab.type(menu, "Pat") }
+  shown = chosen(tab)
+  for name in ["Gran", "Mum", "Pat"] {
+    is_meant = shown.has(name) or (name == "Mum" and button != "Add someone")
+    for change in ["remove", "rename", "edit"] {
+      tab.store(:local, "wedding", json.encode(changed(name, change)))
+      is_refused = is_meant and change != "edit"
+      expect tab.is_disabled("Save") == is_refused
+      expect tab.is_visible(person_has_changed) == is_refused
+      expect not chosen(tab).has("Stranger")
+    }
+  }
+}
+
+test "someone whom another tab has renamed can be chosen under their new name" {
+  tab = open_wedding(small_wedding(), "/#guests", "laptop")
+  tab.click("Add someone")
+  for (label, entry) in [("Name", "Jo"), ("Age on the day", "5"), ("Parent", "Pat")] {
+    tab.type(label, entry)
+  }
+
+  tab.store(:local, "wedding", json.encode(changed("Pat", "rename")))
+  tab.type("Other parent", "Stranger")
+  expect tab.is_disabled("Save")
+  tab.type("Parent", "Mum")
+  expect chosen(tab) == ["Mum", "Stranger", "Nobody", "Mum"]
+  tab.click("Save")
+  family = saved_plan(tab).family
+  jo = family.people.last() else panic("Jo was saved")
+  expect jo.parents.map(id => family.short_name(id)) == ["Mum", "Stranger"]
 }
