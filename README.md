@@ -24,6 +24,8 @@ For someone new who's under 18, **Lives with** shows their Parent, or their Othe
 
 A form saves only what you changed in it, so it keeps what another tab has saved meanwhile. If that tab has removed or renamed its person or event, as by opening another wedding, the form says so and can't be saved.
 
+A form that adds a person or an event says the same once that tab has removed or renamed the person it was opened from, or a person or event that's chosen in its menus. Such a menu keeps the old name, and choosing again lets the form be saved. "Add a parent" is also refused once the child has two. Nothing else stops these forms. They know people and events by their ids and names, so one that has both the same in another wedding is taken for the one that was meant.
+
 A browser that's killed can lose the last minute's changes. What's typed in a form is lost on Escape or a reload, and on Back if it's a paste or an event.
 
 Old and hand-edited weddings open as they are, and aren't repaired. So an early one may have a rule about "Work" that misses people in "work", and says that it makes no difference. One that's edited to have a loop or a third parent gives wrong relatives, with no warning.
@@ -183,11 +185,15 @@ It's only tested that the page goes by the card's own status and news, and that 
 | An edit that leaves the form's partner and housemate alone parts no pair and moves nobody, however old the form is. | plan |
 | Removing someone takes away only them, their own pair, their place as a parent and the choices about them. | family, plan |
 | A choice about one person changes no other choice, and nor does adding, changing or removing a rule, or editing an event. An event that starts from another has its exclusions. | occasion, plan |
-| Saving an event's form never leaves two events with the same name, unless both had those very names before. A new event whose name is free is added. | plan |
+| Saving an event's form never leaves two events with the same name, unless both had those very names before. | plan |
+| A new event is added just when its name is free, and any event that it starts from is still there under the name that was chosen. | plan |
+| Someone new is added just when everyone whom their form means is still there under the same name, and a new parent's child has room for one. Those whom it means are the only ones who become their parent, child or partner, or whose home they join. | newcomer, plan |
 | A paste never adds anyone with a name of two or more words that someone else has, or if it's a placeholder, that a housemate has. | pasted_names |
 | A rule about "all friends", at any age, names everyone whom a paste adds. | pasted_names |
 | A paste never removes or renames anyone, splits a pair, takes anyone out of a household or a group, or undoes an exclusion by name. | pasted_names, family, plan |
 | Nobody is listed twice, or is in two couples. | family, couples |
+
+The proof about a newcomer's partner leaves out a hand-edited wedding that already has a pair for someone who's yet to be added.
 
 A change can still alter who's invited, as when it removes the aunt who made someone a cousin.
 
@@ -205,6 +211,7 @@ A backup or a saved wedding is refused if it lists someone twice, has half a cou
 - Which spellings are the same name, event or group, and the rest of pasting: that new people are added, the households, pairs and groups that people join, and stopping at a name that several have. So is that a placeholder joins no households, and that pasting one again with a guest's full name adds nobody.
 - That an edit saves the person's own name, email address, parents and groups, and makes nobody their own ancestor. So is that editing what someone is known as leaves their relatives, household and groups alone, and where that name is shown.
 - That a new child's home follows their age and parents, in whatever order the form is filled in.
+- That a form which adds a person or an event remembers just those who were chosen in it, and says when it can't be saved.
 - That a form's other fields keep what another tab has saved, that each parent whom it offers is saved, and that its menus tell namesakes apart.
 - Printing. test/print.mjs has Chromium print the cards to PDF, and reads back each page: it has one card or part of one, and nothing else. `stet test --scripts` runs it. Other browsers may break pages differently.
 - Laying out the trees, and that a link holds nothing besides its card.

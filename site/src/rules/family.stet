@@ -203,6 +203,7 @@ pub fn Family.add(edit self, details: Details) -> ignorable PersonId {
   claim every at, was in old @people { @people[at] == was and was.id != result }
   claim @changes_no_pair_but(old self, result, details.partner)
   claim @houses_with(old self, result, details.lives_with)
+  claim @people.last() is some(added) and added.parents.all(it => details.parents.has(it))
   claim @people.last() is some(added)
     and added.name == unicode.trim(details.name)
     and (details.is_tree_only or not added.is_tree_only)
@@ -235,6 +236,9 @@ pub fn Family.update(edit self, id: PersonId, details: Details) {
   // They get the age that's given, and share a home with just those whom the housemate lived with.
   claim every edited in @people { edited.id != id or edited.age == details.age }
   claim @houses_with(old self, id, details.lives_with)
+  claim every edited in @people {
+    edited.id != id or edited.parents.all(it => details.parents.has(it))
+  }
 
   at = @people.find_where(it => it.id == id) else return
   @people[at].groups = []

@@ -4,6 +4,7 @@ import unicode
 import ./clause { Clause }
 import ./family { Details, Family, Side, is_host }
 import ./holdings { Holdings }
+import ./newcomer { Links, is_meant }
 import ./occasion { Capacity, Notice, Occasion }
 import ./pasted_names { add_households, default_group }
 import ./person { PersonId }
@@ -61,9 +62,11 @@ pub fn Plan.add_occasion(
 }
 
 // The choices by name are copied with the clauses, or someone who's excluded would be let back in.
-// It does nothing if the name is taken.
-pub fn Plan.add_occasion_like(edit self, model_id: Int?, notice: Notice, capacity: Capacity?) {
-  spec is_added = every was in old @occasions { was.notice.name_key() != notice.name_key() }
+// It does nothing if the name is taken, or if the chosen occasion has since been removed or
+// renamed.
+pub fn Plan.add_occasion_like(edit self, chosen: Occasion?, notice: Notice, capacity: Capacity?) {
+  spec is_free = every was in old @occasions { was.notice.name_key() != notice.name_key() }
+  spec is_added = is_free and if chosen is some(meant) { (old self).still_has(meant) }
   claim @has_no_new_namesakes(old self)
   claim if is_added {
     @occasions.size == old @occasions.size + 1
@@ -72,7 +75,7 @@ pub fn Plan.add_occasion_like(edit self, model_id: Int?, notice: Notice, capacit
   }
 
   claim every at, was in old @occasions { identical(@occasions[at], was) }
-  claim if is_added and old @occasions.first_where(it => it.id == model_id) is some(original) {
+  claim if is_added and old @occasions.first_where(it => it.id == chosen?.id) is some(original) {
     @occasions.last() is some(added) and identical(added.choices, original.choices)
   }
 
@@ -84,7 +87,8 @@ pub fn Plan.add_occasion_like(edit self, model_id: Int?, notice: Notice, capacit
   }
 
   if @is_name_taken(none, notice) { return }
-  model = copy @occasions.first_where(it => it.id == model_id)
+  if chosen is some(meant) and not @still_has(meant) { return }
+  model = copy @occasions.first_where(it => it.id == chosen?.id)
   id = @add_occasion(notice, capacity, model?.clauses else [])
   @change_occasion(id, it => it.choices = model?.choices else Map())
 }
@@ -176,6 +180,44 @@ pub fn Plan.add_person(edit self, details: Details) -> ignorable PersonId {
   claim identical(@occasions, old @occasions)
 
   @family.add(Details { ..details, groups: @spell_as_in_clauses(details.groups) })
+}
+
+// Saves a form that adds someone. It does nothing if another tab has changed whom the form means.
+pub fn Plan.add_newcomer(edit self, details: Details, links: Links) {
+  claim identical(@holdings, old @holdings) and identical(@occasions, old @occasions)
+  claim if links.are_outdated(old @family) {
+    identical(self, old self)
+  } else {
+    @family.people.size == old @family.people.size + 1
+  }
+
+  // They're given no parent, partner, home or child but one that was meant.
+  spec earlier = old @family
+  spec next = earlier.people.size
+  claim if @family.people.get(next) is some(added) {
+    every was in earlier.people {
+      if added.parents.has(was.id) { links.parents.any(it => is_meant(it, was)) }
+    }
+  }
+
+  claim if @family.people.get(next) is some(added) and earlier.partner_of(added.id) is none {
+    every was in earlier.people {
+      if @family.partner_of(added.id) == was.id { is_meant(links.partner, was) }
+    }
+  }
+
+  claim if @family.people.get(next) is some(added)
+      and earlier.people.any(it => it.household == added.household) {
+    any was in earlier.people {
+      was.household == added.household and is_meant(links.housemate, was)
+    }
+  }
+
+  claim every at, was in earlier.people { @family.people[at] == was or is_meant(links.child, was) }
+
+  if links.are_outdated(@family) { return }
+  id = @add_person(links.put_in(details))
+  if links.child is some(child) { @family.add_parent(id, child.id) }
 }
 
 pub fn Plan.add_friends(edit self, households: [List<Text>], groups: [Text]) {

@@ -9,16 +9,17 @@ import ../wedding
 pub view OccasionDialog(existing: Occasion?, on.add: Int, on.close) {
   var notice = existing?.notice else Notice { name: "" }
   var capacity: Capacity? = existing?.capacity
-  var model_id: Int? = none
+  var model: Occasion? = none
   live title = if existing is none { "Add an event" } else { "Edit the event" }
   live is_outdated = existing is some(opened) and not wedding.plan.still_has(opened)
+  live is_model_lost = @model is some(chosen) and not wedding.plan.still_has(chosen)
   live is_name_taken = not @is_outdated and wedding.plan.is_name_taken(existing, @notice)
-  live is_refused = @is_outdated or @is_name_taken
+  live is_refused = @is_outdated or @is_model_lost or @is_name_taken
 
-  fn save(entered: Notice, room: Capacity?, model: Int?) {
+  fn save(entered: Notice, room: Capacity?, chosen: Occasion?) {
     is_saved = match existing {
       some(opened) => wedding.change(it => it.update_occasion(opened, entered, room))
-      none => wedding.change(it => it.add_occasion_like(model, entered, room))
+      none => wedding.change(it => it.add_occasion_like(chosen, entered, room))
     }
 
     // This tab may only now have heard of another's change.
@@ -36,7 +37,7 @@ pub view OccasionDialog(existing: Occasion?, on.add: Int, on.close) {
 
   <dialog.AlertDialog aria-label={@title} on.close={on.close()}>
     <h2>{@title}</h2>
-    <form on.submit={save(@notice, @capacity, @model_id)}>
+    <form on.submit={save(@notice, @capacity, @model)}>
       <label>"Name" <input autofocus autocomplete="off" value={edit @notice.name}/></label>
       if @is_name_taken {
         <p class="alert danger" role="alert">
@@ -55,10 +56,16 @@ pub view OccasionDialog(existing: Occasion?, on.add: Int, on.close) {
       if existing is none {
         <label>
           "Start with"
-          <select value={edit @model_id}>
+          <select
+            value={if @is_model_lost { "lost" } else { @model.map(it => "{it.id}") else "" }}
+            on.change={@model = wedding.occasions.first_where(it => "{it.id}" == value)}
+          >
+            if @is_model_lost and @model is some(lost) {
+              <option value="lost" disabled>"{lost.notice.name} (removed or renamed)"</option>
+            }
             <option value="">"No rules"</option>
-            for model in wedding.occasions {
-              <option value="{model.id}">"The same guests as {model.notice.name}"</option>
+            for each in wedding.occasions {
+              <option value="{each.id}">"The same guests as {each.notice.name}"</option>
             }
           </select>
         </label>
@@ -66,6 +73,11 @@ pub view OccasionDialog(existing: Occasion?, on.add: Int, on.close) {
       if @is_outdated {
         <p class="alert danger" role="alert">
           "Another tab has removed or renamed this event, so it can’t be saved."
+        </p>
+      }
+      if @is_model_lost {
+        <p class="alert danger" role="alert">
+          "Another tab has removed or renamed the event that this starts with, so it can’t be saved."
         </p>
       }
       <footer>

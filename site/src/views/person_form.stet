@@ -5,14 +5,15 @@ import unicode
 import widgets/dialog
 import widgets/toasts
 import ../rules/family { Details, is_host }
-import ../rules/newcomer { likely_housemate }
-import ../rules/person { Age, Person, PersonId, max_parents }
+import ../rules/newcomer { Links, likely_housemate }
+import ../rules/person { Age, Person, PersonId }
 import ../wedding
 import ../words
 import ./groups_field { GroupsField }
 import ./known_as_field { KnownAsField }
 
-pub type Subject = newcomer | new_parent_of(PersonId) | existing(PersonId)
+// A newcomer's relative is as they were when the form opened.
+pub type Subject = newcomer | new_relative_of(Person) | new_parent_of(Person) | existing(PersonId)
 
 var request: (Subject, Details)? = none
 
@@ -21,70 +22,79 @@ pub fn open_person_form(subject: Subject, initial: Details) { @request = (subjec
 pub view PersonDialog() {
   (subject, initial) = @request else return
   title = match subject {
-    :newcomer => "Add someone"
-    :new_parent_of(child) => "Add {wedding.family.short_name(child)}’s parent"
+    :newcomer | :new_relative_of(_) => "Add someone"
+    :new_parent_of(child) => "Add {child.short_name()}’s parent"
     :existing(_) => "Edit {initial.name}"
   }
 
   <dialog.AlertDialog aria-label={title} on.close={@request = none}>
     <h2>{title}</h2>
-    <Form subject={subject} initial={initial} on.save={save(subject, initial, value)}/>
+    <Form subject={subject} initial={initial}/>
   </dialog.AlertDialog>
 }
 
-fn is_outdated(subject: Subject, initial: Details) -> Bool {
+fn is_outdated(subject: Subject, initial: Details, links: Links) -> Bool {
   match subject {
-    :newcomer => false
-    :new_parent_of(child) =>
-      not (wedding.family.find(child) is some(found) and found.parents.size < max_parents)
     :existing(id) => not wedding.family.still_has(id, initial.name)
+    else => links.are_outdated(wedding.family)
   }
 }
 
 // A new parent's own parents will be the child's ancestors too.
 fn can_be_parent_of(subject: Subject, parent: PersonId) -> Bool {
   match subject {
-    :newcomer => true
-    :new_parent_of(id) | :existing(id) => wedding.family.can_be_parent(parent, id)
+    :newcomer | :new_relative_of(_) => true
+    :new_parent_of(child) => wedding.family.can_be_parent(parent, child.id)
+    :existing(id) => wedding.family.can_be_parent(parent, id)
   }
 }
 
-fn save(subject: Subject, initial: Details, details: Details) {
-  wedding.change(it => match subject {
-    :newcomer => _ = it.add_person(details)
-    :new_parent_of(child) => it.family.add_parent(it.add_person(details), child)
-    :existing(id) => it.update_person(id, initial, details)
+fn save(subject: Subject, initial: Details, details: Details, links: Links) {
+  is_saved = wedding.change(it => match subject {
+    :existing(id) => it.update_person(id, initial, links.put_in(details))
+    else => it.add_newcomer(details, links)
   })
 
-  if subject is not :existing(_) { toasts.show("Added {details.name}.") }
+  if subject is not :existing(_) {
+    // This tab may only now have heard of another's change.
+    if not is_saved { return }
+    toasts.show("Added {details.name}.")
+  }
+
   @request = none
 }
 
-view Form(subject: Subject, initial: Details, on.save: Details) {
+fn person_with(id: PersonId?) -> Person? { wedding.family.find(try id) }
+
+view Form(subject: Subject, initial: Details) {
   var draft = copy initial
   var age: Age? = initial.age
-  var first_parent: PersonId? = initial.parents.get(0)
-  var second_parent: PersonId? = initial.parents.get(1)
+  var first_parent = person_with(initial.parents.get(0))
+  var second_parent = person_with(initial.parents.get(1))
+  var partner = person_with(initial.partner)
+  var housemate = person_with(initial.lives_with)
   var is_home_settled = subject is :existing(_) or initial.lives_with is not none
   live id: PersonId? = if subject is :existing(known) { known } else { none }
   live is_guest = not (@id is some(known) and is_host(known))
   live others = by_name(wedding.family.people.filter(it => it.id != @id))
   live possible_parents = @others.filter(it => can_be_parent_of(subject, it.id))
   live parents = [@first_parent, @second_parent].filter_map(it => it)
-  live lives_with = if @is_home_settled {
-    @draft.lives_with
-  } else {
-    likely_housemate(@age, @parents)
+  live links = Links {
+    opened_from: if subject is :new_relative_of(relative) { relative } else { none },
+    child: if subject is :new_parent_of(child) { child } else { none },
+    parents: @parents,
+    partner: @partner,
+    housemate: if @is_home_settled { @housemate } else { likely_housemate(@age, @parents) },
   }
 
-  fn choose_home(housemate: PersonId?) {
-    @draft.lives_with = housemate
+  live is_refused = is_outdated(subject, initial, @links)
+
+  fn choose_home(chosen: Person?) {
+    @housemate = chosen
     @is_home_settled = true
   }
 
-  <form
-    on.submit={on.save(Details { ..@draft, age: @age, parents: @parents, lives_with: @lives_with })}
-  >
+  <form on.submit={save(subject, initial, Details { ..@draft, age: @age }, @links)}>
     <div class="fields">
       <label>"Name" <input autofocus autocomplete="off" value={edit @draft.name}/></label>
       <KnownAsField full_name={@draft.name} known_as={edit @draft.known_as}/>
@@ -96,32 +106,37 @@ view Form(subject: Subject, initial: Details, on.save: Details) {
         label="Parent"
         people={@possible_parents}
         chosen={@first_parent}
+        is_adding={@id is none}
         on.choose={@first_parent = value}
       />
       <Picker
         label="Other parent"
         people={@possible_parents}
         chosen={@second_parent}
+        is_adding={@id is none}
         on.choose={@second_parent = value}
       />
       if @is_guest {
         <Picker
           label="Comes as a pair with"
           people={@others.filter(it => not is_host(it.id))}
-          chosen={@draft.partner}
-          on.choose={@draft.partner = value}
+          chosen={@partner}
+          is_adding={@id is none}
+          on.choose={@partner = value}
         />
         <Picker
           label="Lives with"
           people={@others}
-          chosen={@lives_with}
+          chosen={@links.housemate}
+          is_adding={@id is none}
           on.choose={choose_home(value)}
         />
         <EmailField address={edit @draft.email}/>
       }
     </div>
-    if @draft.partner is some(partner)
-        and wedding.family.partner_of(partner) is some(jilted)
+    if not @is_refused
+        and @partner is some(partner)
+        and wedding.family.partner_of(partner.id) is some(jilted)
         and jilted != @id {
       <p class="alert warning">
         "{wedding.family.short_name(jilted)} will no longer be in a pair."
@@ -134,17 +149,14 @@ view Form(subject: Subject, initial: Details, on.save: Details) {
         "Only on the tree, such as a relative who has died"
       </label>
     }
-    if is_outdated(subject, initial) {
+    if @is_refused {
       <p class="alert danger" role="alert">
         "Another tab has changed who this is about, so it can’t be saved."
       </p>
     }
     <footer>
       <button type="button" on.click={@request = none}>"Cancel"</button>
-      <button
-        class="primary"
-        disabled={unicode.trim(@draft.name).is_empty() or is_outdated(subject, initial)}
-      >
+      <button class="primary" disabled={unicode.trim(@draft.name).is_empty() or @is_refused}>
         "Save"
       </button>
     </footer>
@@ -171,12 +183,21 @@ view EmailField(edit address: Text) {
   </label>
 }
 
-view Picker(label: Str, people: [Person], chosen: PersonId?, on.choose: PersonId?) {
+// In a form that adds someone, the menu never turns to whoever has the chosen person's id now.
+view Picker(label: Str, people: [Person], chosen: Person?, is_adding: Bool, on.choose: Person?) {
   live names = words.distinct_names(wedding.family, wedding.guests, people)
+  live is_lost =
+    is_adding and chosen is some(meant) and not wedding.family.still_has(meant.id, meant.name)
 
   <label>
     {label}
-    <select value={chosen.map(it => Int(it))} on.change={on.choose(value.map(it => PersonId(it)))}>
+    <select
+      value={if @is_lost { "lost" } else { chosen.map(it => "{Int(it.id)}") else "" }}
+      on.change={on.choose(people.first_where(it => "{Int(it.id)}" == value))}
+    >
+      if @is_lost and chosen is some(lost) {
+        <option value="lost" disabled>"{lost.name} (removed or renamed)"</option>
+      }
       <option value="">"Nobody"</option>
       for at, someone in people {
         <option value="{Int(someone.id)}">{@names[at]}</option>

@@ -29,7 +29,7 @@ pub view PersonSheet() {
         </button>
       </header>
       if guest is some(found) { <Invitations guest={found}/> }
-      <AddRelative id={id}/>
+      <AddRelative shown={shown}/>
       <Actions shown={shown}/>
     </div>
   </dialog.Sheet>
@@ -50,19 +50,23 @@ view Invitations(guest: Guest) {
   </ul>
 }
 
-view AddRelative(id: PersonId) {
+view AddRelative(shown: Person) {
   <section>
     <h3>"Grow the tree"</h3>
     <div class="row">
       for role in Role.all {
-        details = likely_details(wedding.family, id, role) else continue
-        subject = if role == :parent { Subject.new_parent_of(id) } else { :newcomer }
+        details = likely_details(wedding.family, shown.id, role) else continue
+        subject = if role == :parent {
+          Subject.new_parent_of(shown)
+        } else {
+          :new_relative_of(shown)
+        }
         <button on.click={open_person_form(subject, details)}>
           <Icon name={icons.plus}/>"Add a {role.name}"
         </button>
       }
     </div>
-    if wedding.family.parents_of(id).is_empty() {
+    if wedding.family.parents_of(shown.id).is_empty() {
       <small class="muted">"To add a brother or sister, add a parent first."</small>
     }
   </section>
