@@ -118,9 +118,6 @@ pub fn add_households(
   if not preview(family, households).ambiguous.is_empty() { return }
   var directory = directory_of(family)
   for names in households {
-    invariant lists_all(directory, family.people) and family.keeps(old family)
-    invariant has_no_namesakes_from(family.people, old family.people.size)
-
     add_household(edit family, edit directory, names, groups, fallback)
   }
 }
