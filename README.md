@@ -24,7 +24,7 @@ For someone new who's under 18, **Lives with** shows their Parent, or their Othe
 
 A form saves only what you changed in it, so it keeps what another tab has saved meanwhile. If that tab has removed or renamed its person or event, as by opening another wedding, the form says so and can't be saved.
 
-A form that adds a person or an event says the same once that tab has removed or renamed the person it was opened from, or a person or event that's chosen in its menus. Such a menu keeps the old name, and choosing again lets the form be saved. "Add a parent" is also refused once the child has two. Nothing else stops these forms. They know people and events by their ids and names, so one that has both the same in another wedding is taken for the one that was meant.
+A form that adds a person or an event says the same once that tab has removed or renamed the person it was opened from, or a person or event that's chosen in its menus. Such a menu keeps the old name until you choose again, and then no longer stops the form. "Add a parent" is also refused once the child has two, and a new event once its name is taken. That tab's other changes don't matter. Forms know people and events by their ids and names, so one that has both the same in another wedding is taken for the one that was meant.
 
 A browser that's killed can lose the last minute's changes. What's typed in a form is lost on Escape or a reload, and on Back if it's a paste or an event.
 
@@ -187,7 +187,7 @@ It's only tested that the page goes by the card's own status and news, and that 
 | A choice about one person changes no other choice, and nor does adding, changing or removing a rule, or editing an event. An event that starts from another has its exclusions. | occasion, plan |
 | Saving an event's form never leaves two events with the same name, unless both had those very names before. | plan |
 | A new event is added just when its name is free, and any event that it starts from is still there under the name that was chosen. | plan |
-| Someone new is added just when everyone whom their form means is still there under the same name, and a new parent's child has room for one. Those whom it means are the only ones who become their parent, child or partner, or whose home they join. | newcomer, plan |
+| Someone new is added just when everyone whom their form means is still there under the same name, and a new parent's child has room for one. They get no parent, child or partner but those whom it means, and join no home but the chosen housemate's. | newcomer, plan |
 | A paste never adds anyone with a name of two or more words that someone else has, or if it's a placeholder, that a housemate has. | pasted_names |
 | A rule about "all friends", at any age, names everyone whom a paste adds. | pasted_names |
 | A paste never removes or renames anyone, splits a pair, takes anyone out of a household or a group, or undoes an exclusion by name. | pasted_names, family, plan |
