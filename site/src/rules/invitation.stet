@@ -131,6 +131,10 @@ pub fn invitation_for(
   claim result.entries.size == occasions.count(it => may_any_attend(guests, it, audience))
   claim result.hosts == hosts and result.note is none
 
+  // This step keeps the proof of the count quick.
+  prove occasions.count(it => not attending(guests, it, audience).is_empty())
+    == occasions.count(it => may_any_attend(guests, it, audience))
+
   addressees = addressees_of(guests, occasions, audience).map(it => it.person.name)
   entries = occasions
     .map(it => Entry { notice: it.notice, names: attending(guests, it, audience) })
