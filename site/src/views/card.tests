@@ -1,9 +1,9 @@
 // The note on a changed card.
 import codec
 import test_tabs { BrowserTab, css, open_blank_tab, open_tab }
-import ./reading {
-  changes, choose, download_links, edit_the_brunch, mark_as_only_on_the_tree, open_all_sent,
-  statuses, totals,
+import ./reading { changes, statuses, totals }
+import ./steps {
+  choose, download_links, edit_person, edit_the_brunch, only_on_the_tree, open_all_sent,
 }
 
 with test_tabs
@@ -128,7 +128,7 @@ test "those who gain a new event share a sentence" {
 
 test "a note says nothing of someone who's only on the tree, though the couple's list does" {
   tab = open_all_sent()
-  mark_as_only_on_the_tree(tab, "Martin")
+  edit_person(tab, "Martin", only_on_the_tree)
   expect totals(tab) == "16 40 33 20"
   tab.click("Households")
   expect statuses(tab) == "0 16 1" and notes(tab) == [replaces]

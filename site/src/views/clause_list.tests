@@ -5,7 +5,8 @@ import ../rules/kinship { Relation }
 import ../rules/occasion { Choice }
 import ../rules/pencil { invited_by_hand }
 import ../tree/badges { badges_for }
-import ./reading { choose, disc, drawn_as, totals }
+import ./reading { disc, drawn_as, totals }
+import ./steps { choose }
 
 with test_tabs
 

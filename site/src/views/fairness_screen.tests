@@ -4,7 +4,8 @@ import ../rules/family { Details }
 import ../rules/occasion { Choice }
 import ../rules/pencil { stranded_by_hand }
 import ../rules/sample { sample_plan }
-import ./reading { choose, findings, mark_as_only_on_the_tree, open_wedding, totals }
+import ./reading { findings, totals }
+import ./steps { choose, edit_person, only_on_the_tree, open_wedding }
 
 with test_tabs
 
@@ -60,7 +61,7 @@ const stranded = "Nobody to bring them"
 
 test "a widow is flagged at each event that she misses, until she's invited or excluded" {
   tab = open_tab("/")
-  mark_as_only_on_the_tree(tab, "Sunil")
+  edit_person(tab, "Sunil", only_on_the_tree)
   expect totals(tab) == "16 39 32 20"
   at_reception: List<Text> = [
     "Anita would have come with Sunil",
@@ -88,7 +89,7 @@ test "a widow is flagged at each event that she misses, until she's invited or e
 
 test "a whole household is flagged when the one who'd bring it is only on the tree" {
   tab = open_tab("/")
-  mark_as_only_on_the_tree(tab, "Arjun")
+  edit_person(tab, "Arjun", only_on_the_tree)
   expect totals(tab) == "12 40 30 16"
   tab.click("Fairness")
   var expected = List<Text>()
@@ -107,7 +108,7 @@ test "someone who's only on the tree causes no flag if their partner comes anywa
   expect tab.is_visible(all_clear)
 
   tab.click("Rules")
-  mark_as_only_on_the_tree(tab, "Usha")
+  edit_person(tab, "Usha", only_on_the_tree)
   expect totals(tab) == "16 40 33 20"
   tab.click("Fairness")
   expect tab.is_visible(all_clear)
@@ -137,7 +138,7 @@ test "an event's rules show such a flag even if it has no other" {
   tab = open_tab("/")
   tab.click(css(".occasions .name", text: "Ceremony"))
   expect tab.is_visible("No couples or siblings are split up.")
-  mark_as_only_on_the_tree(tab, "Sunil")
+  edit_person(tab, "Sunil", only_on_the_tree)
   expect findings(tab, "Worth a second look")
     == ["Anita would have come with Sunil", "Ceremony · Sunil is only on the tree"]
   tab.click("Invite Anita (Ceremony)")

@@ -1,9 +1,7 @@
 // The flags for people who were invited, and then dropped.
 import test_tabs { BrowserTab, css }
-import ./reading {
-  changes, choose, disc, findings, make_known_as, mark_as_only_on_the_tree, open_all_sent, statuses,
-  totals,
-}
+import ./reading { changes, findings, statuses, totals }
+import ./steps { choose, edit_person, only_on_the_tree, open_all_sent, remove_person }
 
 with test_tabs
 
@@ -71,8 +69,7 @@ test "a flag goes when its guest is invited, or is sent a new card" {
 
 test "someone who's removed, or is only on the tree, is flagged and can only be told" {
   tab = open_all_sent()
-  tab.press_in(disc("Wendy"), "enter")
-  tab.click("Remove Wendy")
+  remove_person(tab, "Wendy")
   expect cards(tab) == "0 16 0"
   expect flags(tab) == row("Wendy", "Ceremony", "Wendy Adams has been removed")
   expect buttons(tab) == ["Mark as told"]
@@ -80,7 +77,7 @@ test "someone who's removed, or is only on the tree, is flagged and can only be 
   expect flags(tab).is_empty()
 
   tab.click("Rules")
-  mark_as_only_on_the_tree(tab, "Arjun")
+  edit_person(tab, "Arjun", only_on_the_tree)
   var expected = List<Text>()
   for event in ["Welcome dinner", "Ceremony", "Reception", "Farewell brunch"] {
     expected += row("Arjun", event, "Arjun is only on the tree")
@@ -134,9 +131,8 @@ test "a flag stays when its guest has no card to mark, and is an event's only on
 
 test "a flag has the last name of a removed person, even once their event has gone too" {
   tab = open_all_sent()
-  make_known_as(tab, disc("Wendy"), "Wen")
-  tab.press_in(disc("Wendy"), "enter")
-  tab.click("Remove Wen")
+  edit_person(tab, "Wendy", "Known as", "Wen")
+  remove_person(tab, "Wen")
   remove_event(tab, "Ceremony")
   tab.reload()
   expect flags(tab).size == 2 * 41

@@ -1,12 +1,13 @@
 import test_tabs { BrowserTab, css, open_tab, wait }
-import ./reading { disc, saved_plan, start_afresh, totals }
+import ./reading { saved_plan, totals }
+import ./steps { open_form_for, remove_person, start_afresh }
 
 with test_tabs
 
 const confirm = css("dialog button.primary")
 const no_group_note = "With no group chosen, new people go in a group called “Other”."
 
-fn fill_in(tab: BrowserTab, lines: Str, group: Str) {
+fn open_paste(tab: BrowserTab, lines: Str, group: Str) {
   tab.click("Guests")
   tab.click("Paste friends")
   tab.type("Friend groups", group)
@@ -32,7 +33,7 @@ fn cards(tab: BrowserTab, name: Str) -> List<Text> {
 
 test "a pasted friend who's already in the wedding is counted once, and stays excluded" {
   tab = open_tab("/")
-  fill_in(tab, "Dan Okafor\nRex Dalton", "University")
+  open_paste(tab, "Dan Okafor\nRex Dalton", "University")
   expect summary(tab) == "Nobody is new. Already in the wedding: Dan Okafor and Rex Dalton."
   expect tab.is_visible("A different person of the same name goes in by “Add someone”.")
   tab.click(confirm)
@@ -47,8 +48,7 @@ fn links(tab: BrowserTab, name: Str) -> Text {
   tab.click("Guests")
   tab.type(css("input[type=search]"), name)
   wait(1s)
-  tab.click(name)
-  tab.click("Edit details")
+  open_form_for(tab, name, "Edit details")
   partner =
     css("dialog label:nth-last-child(2) option[value='{tab.value("Comes as a pair with")}']")
   shown = tab.texts(partner) + tab.texts(css(".groups span > span:first-child"))
@@ -59,21 +59,21 @@ fn links(tab: BrowserTab, name: Str) -> Text {
 
 test "a recognized friend keeps her spelling and groups, and pasting again changes nothing" {
   tab = open_tab("/")
-  fill_in(tab, "wendy   ADAMS & Ivo Marek", "University")
+  open_paste(tab, "wendy   ADAMS & Ivo Marek", "University")
   expect summary(tab) == "1 person is new. Already in the wedding: Wendy Adams."
   tab.click("Add 1 friend")
   expect counts(tab) == "42 guests: 16 42 36 22"
   expect links(tab, "Wendy Adams") == "Ivo Marek, Choir, University"
   expect cards(tab, "Wendy") == ["Wendy Adams and Ivo Marek"]
   saved = tab.stored(:local, "wedding") else panic("the paste was saved")
-  fill_in(tab, "wendy   ADAMS & Ivo Marek", "University")
+  open_paste(tab, "wendy   ADAMS & Ivo Marek", "University")
   tab.click(confirm)
   expect tab.stored(:local, "wedding") == saved
 }
 
 test "a newcomer joins a friend's household without taking her from her partner" {
   tab = open_tab("/")
-  fill_in(tab, "Nora Kim & Pia Holm", "Work")
+  open_paste(tab, "Nora Kim & Pia Holm", "Work")
   tab.click(confirm)
   expect counts(tab) == "42 guests: 16 42 34 20"
   expect links(tab, "Nora Kim") == "Eli Stern, University, Work"
@@ -83,7 +83,7 @@ test "a newcomer joins a friend's household without taking her from her partner"
 
 test "a repeated name is added once, a single word each time, and a host never" {
   tab = open_tab("/")
-  fill_in(tab, "Theo Marsh\nCy Young\nCy Young\nJohn & Mary Smith\nJohn & Sue Brown", "Choir")
+  open_paste(tab, "Theo Marsh\nCy Young\nCy Young\nJohn & Mary Smith\nJohn & Sue Brown", "Choir")
   expect summary(tab)
     == "5 people are new. Already in the wedding: Theo Marsh. "
       + "Repeated here, and added once: Cy Young."
@@ -97,7 +97,7 @@ test "a name that several people have stops the paste until it's taken out" {
   tab.click("Add someone")
   tab.type("Name", "Dan Okafor")
   tab.click("Save")
-  fill_in(tab, "Cy Young\nDan Okafor", "Choir")
+  open_paste(tab, "Cy Young\nDan Okafor", "Choir")
   expect tab.has_text(css("dialog"), "More than one person is called Dan Okafor.")
   expect tab.is_disabled(confirm) and tab.texts(css("hgroup h2")) == ["42 guests"]
   tab.type("One household on each line", "Cy Young")
@@ -107,7 +107,7 @@ test "a name that several people have stops the paste until it's taken out" {
 
 test "an open form follows the people whom another tab adds" {
   (tab, other) = (open_tab("/"), open_tab("/"))
-  for each in [tab, other] { fill_in(each, "Cy Young", "Choir") }
+  for each in [tab, other] { open_paste(each, "Cy Young", "Choir") }
   other.click("Add 1 friend")
   expect summary(tab) == "Nobody is new. Already in the wedding: Cy Young."
   tab.click("Confirm")
@@ -117,7 +117,7 @@ test "an open form follows the people whom another tab adds" {
 test "friends who are pasted without a group are among all friends" {
   tab = open_tab("/")
   start_afresh(tab)
-  fill_in(tab, "John & Mary Smith", "")
+  open_paste(tab, "John & Mary Smith", "")
   expect tab.is_visible(no_group_note)
   tab.click("Add 2 friends")
   tab.click("Rules")
@@ -129,14 +129,14 @@ test "friends who are pasted without a group are among all friends" {
 
 test "with no group chosen, those who are already in the wedding gain none" {
   tab = open_tab("/")
-  fill_in(tab, "Rex Dalton\nCy Young", "")
+  open_paste(tab, "Rex Dalton\nCy Young", "")
   tab.click(confirm)
   expect links(tab, "Rex Dalton") == "Tara Rao" and links(tab, "Cy Young") == "Nobody, Other"
 }
 
 test "a group that's still being typed when the paste is confirmed counts as chosen" {
   tab = open_tab("/")
-  fill_in(tab, "Cy Young", "Work")
+  open_paste(tab, "Cy Young", "Work")
   expect not tab.is_visible(no_group_note)
   tab.click("Remove: Work")
   tab.type("Friend groups", "Rowing")
@@ -147,13 +147,12 @@ test "a group that's still being typed when the paste is confirmed counts as cho
 test "a rule about an emptied group called \"other\" finds friends who are pasted with no group" {
   tab = open_tab("/")
   start_afresh(tab)
-  fill_in(tab, "Cy Young", "other")
+  open_paste(tab, "Cy Young", "other")
   tab.click(confirm)
   tab.click("Rules")
   tab.type("Rule 1: who", "other friends")
-  tab.press_in(disc("Cy"), "enter")
-  tab.click("Remove Cy")
-  fill_in(tab, "Di Fox", "")
+  remove_person(tab, "Cy")
+  open_paste(tab, "Di Fox", "")
   tab.click(confirm)
   expect counts(tab) == "1 guest: 1"
 }
@@ -162,7 +161,7 @@ test "each friend gets a plus-one of their own, and only one however often it's 
   set_time_limit(120s)
   tab = open_tab("/")
   lines = "Ann Lee & Plus One\nBo Chan & Plus One\nCy Young & Plus One"
-  fill_in(tab, lines, "University")
+  open_paste(tab, lines, "University")
   expect summary(tab) == "6 people are new."
   tab.click(confirm)
   expect counts(tab) == "47 guests: 16 47 40 26"
@@ -173,11 +172,11 @@ test "each friend gets a plus-one of their own, and only one however often it's 
     expect pasted.family.partner_of(pasted.family.people[at].id) == pasted.family.people[at + 1].id
   }
 
-  fill_in(tab, lines, "University")
+  open_paste(tab, lines, "University")
   expect summary(tab).starts_with("Nobody is new.")
   tab.click(confirm)
   expect saved_plan(tab) == pasted
-  fill_in(tab, "plus  one & Wendy Adams", "Choir")
+  open_paste(tab, "plus  one & Wendy Adams", "Choir")
   expect summary(tab) == "1 person is new. Already in the wedding: Wendy Adams."
   tab.click(confirm)
   expect counts(tab) == "48 guests: 16 48 40 26"
@@ -188,13 +187,13 @@ test "each friend gets a plus-one of their own, and only one however often it's 
 test "the other placeholders keep their lines apart too, and a real name still joins them" {
   set_time_limit(120s)
   tab = open_tab("/")
-  fill_in(tab, "Ann Lee & Plus 1\nBo Chan & Plus 1\nCy Young & + 1\nDi Four & + 1", "University")
+  open_paste(tab, "Ann Lee & Plus 1\nBo Chan & Plus 1\nCy Young & + 1\nDi Four & + 1", "University")
   expect summary(tab) == "8 people are new."
   tab.click(confirm)
   expect counts(tab) == "49 guests: 16 49 42 28"
   expect cards(tab, "1")
     == ["Ann Lee and Plus 1", "Bo Chan and Plus 1", "Cy Young and + 1", "Di Four and + 1"]
   tab.click("Undo")
-  fill_in(tab, "Ann Lee & Bo Chan\nCy Young & Bo Chan", "University")
+  open_paste(tab, "Ann Lee & Bo Chan\nCy Young & Bo Chan", "University")
   expect summary(tab) == "3 people are new. Repeated here, and added once: Bo Chan."
 }

@@ -1,6 +1,6 @@
 import codec
 import test_tabs { css, open_blank_tab, open_tab }
-import ./reading { choose }
+import ./steps { choose }
 
 with test_tabs
 

@@ -1,6 +1,7 @@
 import codec
 import test_tabs { BrowserTab, css, open_tab }
-import ./reading { download_links, drawn_as, first_backup, totals }
+import ./reading { drawn_as, totals }
+import ./steps { download_links, first_backup }
 
 with test_tabs
 

@@ -3,7 +3,10 @@ import json
 import test_tabs { BrowserTab, css, open_tab }
 import ../rules/family { Details }
 import ../rules/plan { Plan }
-import ./reading { choose, disc, open_wedding, saved_plan, start_afresh, totals }
+import ./reading { saved_plan, totals }
+import ./steps {
+  choose, edit_person, fill_in, open_form_for, open_wedding, remove_person, start_afresh,
+}
 
 with test_tabs
 
@@ -11,12 +14,6 @@ const person_has_changed = "Another tab has changed who this is about, so it can
 
 const event_has_changed =
   "Another tab has removed or renamed the event that this starts with, so it can’t be saved."
-
-fn begin(tab: BrowserTab, button: Str, relative: Str, name: Str) {
-  tab.press_in(disc(relative), "enter")
-  tab.click(button)
-  tab.type("Name", name)
-}
 
 test "a relative isn't added to whoever has their place in the wedding that another tab opens" {
   set_time_limit(120s)
@@ -26,7 +23,7 @@ test "a relative isn't added to whoever has their place in the wedding that anot
   tab.type("One household on each line", "Al One\nBen Two\nCy Three\nDi Four")
   for button in ["Add 4 friends", "Rules"] { tab.click(button) }
   (button, relative) = each(("Add a child", "Di"), ("Add a partner", "Di"), ("Add a parent", "Cy"))
-  begin(tab, button, relative, "Ed Five")
+  open_form_for(tab, relative, button, entries: [("Name", "Ed Five")])
   other = open_tab("/")
   for step in ["Wedding file", "Open the sample", "Open"] { other.click(step) }
   expect tab.is_visible(person_has_changed) and tab.is_disabled("Save")
@@ -43,14 +40,11 @@ test "a relative isn't added once another tab has removed or renamed whom they'r
     ("Add a sibling", "Isha", "Usha"),
   )
   (tab, other) = (open_tab("/"), open_tab("/"))
-  begin(tab, button, relative, "Ed Five")
-  other.press_in(disc(changed), "enter")
+  open_form_for(tab, relative, button, entries: [("Name", "Ed Five")])
   if changed == "Hugo" {
-    other.click("Edit details")
-    other.type("Name", "Ian Wells")
-    other.click("Save")
+    edit_person(other, changed, "Name", "Ian Wells")
   } else {
-    other.click("Remove {changed}")
+    remove_person(other, changed)
   }
 
   expect tab.is_visible(person_has_changed) and tab.is_disabled("Save")
@@ -81,8 +75,8 @@ test "another tab's other changes don't stop a relative or an event from being a
     tab.type("Name", "Picnic")
     tab.type("Start with", "The same guests as Welcome dinner")
   } else {
-    begin(tab, "Add a child", "Arjun", "Ivy Rao")
-    tab.type("Age on the day", "5")
+    open_form_for(tab, "Arjun", "Add a child")
+    fill_in(tab, [("Name", "Ivy Rao"), ("Age on the day", "5")])
   }
 
   choose(other, "Zoe", "Welcome dinner", "Exclude by name")
@@ -145,10 +139,7 @@ test "any form that adds someone is refused just when someone it means is remove
 test "someone whom another tab has renamed can be chosen under their new name" {
   tab = open_wedding(small_wedding(), "/#guests", "laptop")
   tab.click("Add someone")
-  for (label, entry) in [("Name", "Jo"), ("Age on the day", "5"), ("Parent", "Pat")] {
-    tab.type(label, entry)
-  }
-
+  fill_in(tab, [("Name", "Jo"), ("Age on the day", "5"), ("Parent", "Pat")])
   tab.store(:local, "wedding", json.encode(changed("Pat", "rename")))
   tab.type("Other parent", "Stranger")
   expect tab.is_disabled("Save")

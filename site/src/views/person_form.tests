@@ -2,19 +2,17 @@ import random
 import test_tabs { BrowserTab, css, open_tab }
 import ../rules/family { Details, Side }
 import ../rules/plan { Plan }
-import ./reading { choose, disc, drawn_as, open_wedding, saved_plan, start_afresh, totals }
+import ./reading { drawn_as, saved_plan, totals }
+import ./steps {
+  choose, edit_person, fill_in, only_on_the_tree, open_form_for, open_wedding, remove_person,
+  start_afresh,
+}
 
 with test_tabs
 
-fn open_form(name: Str, button: Str) -> BrowserTab {
-  tab = open_tab("/")
-  tab.press_in(disc(name), "enter")
-  tab.click(button)
-  tab
-}
-
 test "a new partner comes wherever the rules bring partners" {
-  tab = open_form("Wendy", "Add a partner")
+  tab = open_tab("/")
+  open_form_for(tab, "Wendy", "Add a partner")
   tab.type("Name", "Val Ito")
   tab.click("Save")
   expect totals(tab) == "16 42 34 20" and not tab.is_visible("Add a partner")
@@ -22,20 +20,19 @@ test "a new partner comes wherever the rules bring partners" {
 
 test "a new child lives with their parents only if they're under eighteen" {
   (age, expected) = each(("17", "17 42 35 21"), ("18", "16 42 34 20"))
-  tab = open_form("Alice", "Add a child")
+  tab = open_tab("/")
+  open_form_for(tab, "Alice", "Add a child")
   tab.type("Name", "Ivy Okoye")
   tab.type("Age on the day", age)
   tab.press("enter")
   expect totals(tab) == expected
 }
 
-// Each is a field's label, and what's put in it.
 fn add_ivy(entries: [(Str, Str)]) -> BrowserTab {
   tab = open_tab("/#guests")
   tab.click("Add someone")
   tab.type("Name", "Ivy Rao")
-  for (label, entry) in entries { tab.type(label, entry) }
-
+  fill_in(tab, entries)
   tab
 }
 
@@ -135,7 +132,8 @@ test "a home goes by what a form has in it, and not by the order it was put in" 
 }
 
 test "a birthday carries a cousin over the age limit, and changes nothing else" {
-  tab = open_form("Rohan", "Edit details")
+  tab = open_tab("/")
+  open_form_for(tab, "Rohan", "Edit details")
   tab.type("Age on the day", "12")
   tab.click("Save")
   expect totals(tab) == "16 41 35 20"
@@ -144,7 +142,8 @@ test "a birthday carries a cousin over the age limit, and changes nothing else" 
 }
 
 test "a form with no name or an impossible age isn't saved, and Cancel forgets it" {
-  tab = open_form("Ben", "Add a sibling")
+  tab = open_tab("/")
+  open_form_for(tab, "Ben", "Add a sibling")
   expect tab.is_disabled("Save")
   tab.type("Name", "Jo")
   tab.type("Age on the day", each("200", "ten"))
@@ -155,7 +154,8 @@ test "a form with no name or an impossible age isn't saved, and Cancel forgets i
 }
 
 test "taking someone's partner comes with a warning" {
-  tab = open_form("Wendy", "Edit details")
+  tab = open_tab("/")
+  open_form_for(tab, "Wendy", "Edit details")
   tab.type("Comes as a pair with", "Nora Kim")
   expect tab.is_visible("Eli will no longer be in a pair.")
   tab.click("Save")
@@ -163,28 +163,32 @@ test "taking someone's partner comes with a warning" {
 }
 
 test "joining a group brings its invitations, however it's typed" {
-  tab = open_form("Wendy", "Edit details")
+  tab = open_tab("/")
+  open_form_for(tab, "Wendy", "Edit details")
   tab.type("Friend groups", "university")
   tab.click("Save")
   expect totals(tab) == "16 41 35 21"
 }
 
 test "someone who's only on the tree isn't counted, but still links cousins" {
-  tab = open_form("Leela", "Edit details")
-  tab.click("Only on the tree, such as a relative who has died")
+  tab = open_tab("/")
+  open_form_for(tab, "Leela", "Edit details")
+  tab.click(only_on_the_tree)
   tab.click("Save")
   expect totals(tab) == "15 40 33 19"
 }
 
 test "undoing a removal brings back the person's exclusion too" {
-  tab = open_form("Rex", "Remove Rex")
+  tab = open_tab("/")
+  remove_person(tab, "Rex")
   expect totals(tab) == "16 40 34 20" and drawn_as(tab, "excluded") == ""
   tab.click("Undo")
   expect drawn_as(tab, "excluded") == "Rex"
 }
 
 test "a second parent is paired with the first" {
-  tab = open_form("Meena", "Add a parent")
+  tab = open_tab("/")
+  open_form_for(tab, "Meena", "Add a parent")
   tab.type("Name", "Hari Nair")
   tab.click("Save")
   expect totals(tab) == "17 42 35 21"
@@ -194,7 +198,8 @@ test "a second parent is paired with the first" {
 }
 
 test "the couple's own child is close family" {
-  tab = open_form("Wendy", "Edit details")
+  tab = open_tab("/")
+  open_form_for(tab, "Wendy", "Edit details")
   tab.type("Parent", "Theo Marsh")
   tab.click("Save")
   expect totals(tab) == "17 41 35 21"
@@ -208,13 +213,9 @@ fn addressees(tab: BrowserTab) -> List<Text> {
 test "editing or removing someone leaves their partner excluded, and the other cards alone" {
   set_time_limit(120s)
   cards = addressees(open_tab("/", browser: "untouched"))
-  (button, card) = each(("Edit details", "Tara Fox and Rex Dalton"), ("Remove Tara", "Rex Dalton"))
-  tab = open_form("Tara", button)
-  if button == "Edit details" {
-    tab.type("Name", "Tara Fox")
-    tab.click("Save")
-    tab.click("Close")
-  }
+  (is_removed, card) = each((false, "Tara Fox and Rex Dalton"), (true, "Rex Dalton"))
+  tab = open_tab("/")
+  if is_removed { remove_person(tab, "Tara") } else { edit_person(tab, "Tara", "Name", "Tara Fox") }
 
   expect drawn_as(tab, "excluded") == "Rex"
   choose(tab, "Rex", "Ceremony", "Invite by name")
@@ -223,12 +224,12 @@ test "editing or removing someone leaves their partner excluded, and the other c
 
 test "a form that's open while another tab excludes and removes people undoes neither" {
   set_time_limit(120s)
-  editing = open_form("Rohan", "Edit details")
+  editing = open_tab("/")
+  open_form_for(editing, "Rohan", "Edit details")
   editing.type("Age on the day", "12")
   other = open_tab("/")
   choose(other, "Rohan", "Reception", "Exclude by name")
-  other.press_in(disc("Martin"), "enter")
-  other.click("Remove Martin")
+  remove_person(other, "Martin")
   editing.click("Save")
   expect drawn_as(other, "excluded") == "Rex; Rohan, 12" and totals(other) == "16 40 33 20"
   expect addressees(other).has("Usha Cole, Isha Cole and Rohan Cole")
@@ -239,14 +240,10 @@ test "a rule finds its group however that's typed, even if nobody else is in it"
   tab = open_tab("/")
   tab.type("Rule 4: who", "Work friends")
   expect totals(tab) == "16 41 32 20"
-  tab.press_in(disc("Grace"), "enter")
-  tab.click("Remove Grace")
+  remove_person(tab, "Grace")
   expect totals(tab) == "16 39 30 20"
   match each("edit", "add", "paste") {
-    "edit" => {
-      tab.press_in(disc("Wendy"), "enter")
-      tab.click("Edit details")
-    }
+    "edit" => open_form_for(tab, "Wendy", "Edit details")
     "add" => {
       tab.click("Guests")
       tab.click("Add someone")
@@ -267,7 +264,8 @@ test "a rule finds its group however that's typed, even if nobody else is in it"
 
 test "saving an age keeps the partner, home and group that another tab has given someone" {
   set_time_limit(120s)
-  editing = open_form("Wendy", "Edit details")
+  editing = open_tab("/")
+  open_form_for(editing, "Wendy", "Edit details")
   other = open_tab("/#guests")
   other.click("Paste friends")
   other.type("Friend groups", "University,")
@@ -280,7 +278,8 @@ test "saving an age keeps the partner, home and group that another tab has given
 
 test "a form isn't saved over someone in the wedding that another tab has started" {
   set_time_limit(120s)
-  editing = open_form("Kamala", "Edit details")
+  editing = open_tab("/")
+  open_form_for(editing, "Kamala", "Edit details")
   editing.type("Age on the day", "87")
   other = open_tab("/")
   start_afresh(other)
@@ -294,15 +293,19 @@ test "a form isn't saved over someone in the wedding that another tab has starte
 }
 
 test "a new parent can't be given their own child as a parent" {
-  tab = open_form("Meena", "Add a parent")
+  tab = open_tab("/")
+  open_form_for(tab, "Meena", "Add a parent")
   offered = tab.texts(css("dialog label:nth-child(4) option"))
   expect offered.has("Walter Marsh") and not offered.has("Meena Rao")
 }
 
 test "a parent isn't added to someone whom another tab has given two" {
   set_time_limit(120s)
-  (slow, quick) = (open_form("Meena", "Add a parent"), open_form("Meena", "Add a parent"))
-  for each in [slow, quick] { each.type("Name", "Hari Nair") }
+  (slow, quick) = (open_tab("/"), open_tab("/"))
+  for tab in [slow, quick] {
+    open_form_for(tab, "Meena", "Add a parent", entries: [("Name", "Hari Nair")])
+  }
+
   quick.click("Save")
   expect slow.is_disabled("Save")
 }
@@ -316,8 +319,7 @@ test "whichever parent a form offers is saved, along with the link that the form
   plan.add_person(Details { name: "Kid", parents: [Side.first.host] })
   tab = open_wedding(plan, "/#guests", "laptop")
   button = each("Add a parent", "Add a child", "Add a sibling", "Add a partner", "Edit details")
-  tab.click("Mum")
-  tab.click(button)
+  open_form_for(tab, "Mum", button)
   offered = tab.texts(css("dialog label:nth-child(5) option"))[1..].map(it => Text(it))
   expect offered.has("Bo")
   for name in offered {
@@ -336,8 +338,7 @@ test "whichever parent a form offers is saved, along with the link that the form
 
     tab.click("Close")
     tab.click("Undo")
-    tab.click("Mum")
-    tab.click(button)
+    open_form_for(tab, "Mum", button)
   }
 }
 
@@ -354,7 +355,8 @@ test "two friends of the same name can be told apart when one is chosen" {
 test "an email address is saved through other edits, with a warning if it looks wrong" {
   warning = "This doesn’t look like an email address yet."
   (typed, is_doubtful) = each((" Ben@example.com ", false), ("ben at example", true), (" ", false))
-  tab = open_form("Ben", "Edit details")
+  tab = open_tab("/")
+  open_form_for(tab, "Ben", "Edit details")
   tab.type("Email", typed)
   expect tab.is_visible(warning) == is_doubtful
   for button in ["Save", "Edit details"] { tab.click(button) }

@@ -1,5 +1,6 @@
 import test_tabs { css, open_tab }
-import ./reading { choose, disc, drawn_as, totals }
+import ./reading { disc, drawn_as, totals }
+import ./steps { choose }
 
 with test_tabs
 

@@ -1,6 +1,7 @@
 import test_tabs { css, open_tab, wait }
 import ../rules/sample { sample_plan }
-import ./reading { disc, first_backup, make_known_as, totals }
+import ./reading { disc, totals }
+import ./steps { edit_person, first_backup, open_sheet }
 
 with test_tabs
 
@@ -84,11 +85,11 @@ test "on a phone, a long name stays inside a sheet and leaves a flag room to be 
   tab = open_tab("/")
   tab.resize(390, 800)
   for name in ["Tara", "Rex"] {
-    make_known_as(tab, disc(name), "Our dear {name} from Yorkshire")
+    edit_person(tab, name, "Known as", "Our dear {name} from Yorkshire")
   }
 
   expect tab.bounding_box(css(".finding:first-child p")).width > 100.0
-  tab.press_in(disc("Rex"), "enter")
+  open_sheet(tab, "Rex")
   wait(1s)
   reason = tab.bounding_box(css("dialog .choice[aria-label*=', Ceremony:']"))
   expect reason.x + reason.width < 390.0

@@ -1,5 +1,6 @@
 import test_tabs { BrowserTab, css, open_tab, role }
-import ./reading { disc, drawn_as, make_known_as }
+import ./reading { drawn_as }
+import ./steps { edit_person }
 
 with test_tabs
 
@@ -63,6 +64,6 @@ test "a name of several words is wrapped on the tree, and not cut short" {
     ("Rohan", "Christopher", "Chris…, 10"),
   )
   tab = open_tab("/")
-  make_known_as(tab, disc(name), known_as)
+  edit_person(tab, name, "Known as", known_as)
   expect tab.texts(css(".person[aria-label^='{name}'] tspan")).join(" / ") == lines
 }

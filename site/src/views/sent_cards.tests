@@ -1,8 +1,9 @@
 // Marking cards as sent, and what they say afterward.
 import test_tabs { BrowserTab, css, open_tab }
-import ./reading {
-  changes, choose, disc, download_links, edit_the_brunch, findings, mark_as_only_on_the_tree,
-  open_all_sent, statuses, totals,
+import ./reading { changes, findings, statuses, totals }
+import ./steps {
+  choose, download_links, edit_person, edit_the_brunch, only_on_the_tree, open_all_sent,
+  save_person,
 }
 
 with test_tabs
@@ -35,7 +36,7 @@ test "a changed card lists who has gained or lost what, and which details have c
   tab.click("Rules")
   tab.click("Invite Rohan (Reception)")
   choose(tab, "Isha", "Ceremony", "Exclude by name")
-  mark_as_only_on_the_tree(tab, "Martin")
+  edit_person(tab, "Martin", only_on_the_tree)
   tab.click("Edit event")
   tab.type("Name", "Party")
   tab.click("Save")
@@ -99,22 +100,12 @@ test "a printout has the cards of one status, and doesn't give it away" {
 
 test "what someone holds follows them through a move or a new name" {
   tab = open_all_sent()
-  for (name, field, entry) in [("Ben", "Lives with", "Nobody"), ("Jess", "Name", "Jessica Rao")] {
-    tab.press_in(disc(name), "enter")
-    tab.click("Edit details")
-    tab.type(field, entry)
-    for button in ["Save", "Close"] { tab.click(button) }
-  }
-
+  edit_person(tab, "Ben", "Lives with", "Nobody")
+  edit_person(tab, "Jess", "Name", "Jessica Rao")
   tab.click("Households")
   expect statuses(tab) == "0 18 0"
   tab.click("Rules")
-  tab.press_in(disc("Jessica"), "enter")
-  tab.click("Add a child")
-  tab.type("Name", "Avi Rao")
-  tab.type("Age on the day", "1")
-  tab.press("enter")
-  tab.click("Close")
+  save_person(tab, "Jessica", "Add a child", [("Name", "Avi Rao"), ("Age on the day", "1")])
   expect totals(tab) == "16 42 34 20"
   tab.click("Households")
   expect statuses(tab) == "0 17 1" and changes(tab) == ["Avi has gained Ceremony"]
@@ -131,17 +122,10 @@ test "two tabs' markings are both kept" {
   expect statuses(first) == "15 2 0" and statuses(second) == "15 2 0"
 }
 
-fn give_email(tab: BrowserTab, name: Str, address: Str) {
-  tab.press_in(disc(name), "enter")
-  tab.click("Edit details")
-  tab.type("Email", address)
-  for button in ["Save", "Close"] { tab.click(button) }
-}
-
 test "a row of links has just its card's addressees, and their addresses" {
   tab = open_all_sent()
-  give_email(tab, "Tara", "tara@example.com")
-  give_email(tab, "Rex", "rex@example.com")
+  edit_person(tab, "Tara", "Email", "tara@example.com")
+  edit_person(tab, "Rex", "Email", "rex@example.com")
   tab.click("Households")
   before = download_links(tab)
   expect before.size == 17
@@ -171,8 +155,8 @@ test "a row of links has just its card's addressees, and their addresses" {
 
 test "a shared address is listed once, and someone with no card has no row" {
   tab = open_tab("/")
-  give_email(tab, "Usha", "Coles@example.com")
-  give_email(tab, "Isha", "coles@EXAMPLE.com")
+  edit_person(tab, "Usha", "Email", "Coles@example.com")
+  edit_person(tab, "Isha", "Email", "coles@EXAMPLE.com")
   choose(tab, "Rohan", "Ceremony", "Exclude by name")
   tab.click("Households")
   tab.type("Find a guest", "Cole")
@@ -195,7 +179,7 @@ fn given_out(tab: BrowserTab) -> List<Text> {
 test "an address and a status change no card, no link and nothing in the guests' CSV" {
   tab = open_tab("/")
   before = given_out(tab)
-  give_email(tab, "Tara", "tara@example.com")
+  edit_person(tab, "Tara", "Email", "tara@example.com")
   for button in ["Households", "Mark all as sent"] { tab.click(button) }
   expect given_out(tab) == before
 }

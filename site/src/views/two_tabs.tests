@@ -5,14 +5,13 @@ import ../rules/family { Details }
 import ../rules/occasion { Occasion }
 import ../rules/person { Person, PersonId }
 import ../rules/plan { Plan }
-import ./reading { open_wedding, saved_plan }
+import ./reading { saved_plan }
+import ./steps { fill_in, only_on_the_tree, open_form_for, open_wedding, remove_person }
 
 with test_tabs
 
-const tree_only = "Only on the tree, such as a relative who has died"
-
 // Each is a field's label, and what's put in it.
-const person_entries: List<(Text, Text)> = [
+const person_entries: List<(Str, Str)> = [
   ("Name", "Rohan Nair"),
   ("Known as", "Ro"),
   ("Age on the day", "12"),
@@ -22,10 +21,10 @@ const person_entries: List<(Text, Text)> = [
   ("Lives with", "Dan Okafor"),
   ("Email", "rohan@example.com"),
   ("Friend groups", "Choir,"),
-  (tree_only, ""),
+  (only_on_the_tree, ""),
 ]
 
-const event_entries: List<(Text, Text)> = [
+const event_entries: List<(Str, Str)> = [
   ("Name", "Party"),
   ("Date", "2027-06-20"),
   ("Time", "20:30"),
@@ -52,21 +51,13 @@ fn open_small_wedding(address: Str, browser: Str) -> BrowserTab {
   open_wedding(plan, address, browser)
 }
 
-fn open_details(tab: BrowserTab, name: Str) {
-  tab.click(name)
-  tab.click("Edit details")
-}
-
-fn save(tab: BrowserTab, entries: [(Text, Text)]) {
-  for (label, entry) in entries {
-    if label == tree_only { tab.press_in(label, "space") } else { tab.type(label, entry) }
-  }
-
+fn save(tab: BrowserTab, entries: [(Str, Str)]) {
+  fill_in(tab, entries)
   tab.press_in("Name", "enter")
 }
 
 // A change of name is left out, since the open form is then refused.
-fn all_but(entries: [(Text, Text)], label: Str) -> List<(Text, Text)> {
+fn all_but(entries: [(Str, Str)], label: Str) -> List<(Str, Str)> {
   entries.filter(it => it.0 != label and it.0 != "Name")
 }
 
@@ -86,18 +77,17 @@ fn saved(tab: BrowserTab) -> (List<(Person, PersonId?)>, List<Occasion>) {
 fn change_rohan(tab: BrowserTab, change: Str, spared: Str) {
   match change {
     "edit him" => {
-      open_details(tab, "Rohan Cole")
+      open_form_for(tab, "Rohan Cole", "Edit details")
       save(tab, all_but(person_entries, spared) + [("Friend groups", "Work,")])
     }
     "move his mother" => {
-      open_details(tab, "Usha Cole")
+      open_form_for(tab, "Usha Cole", "Edit details")
       save(tab, [("Lives with", "Wendy Adams")])
       tab.click("Close")
       tab.click("Rohan Cole")
     }
     else => {
-      tab.click("Usha Cole")
-      tab.click("Remove Usha")
+      remove_person(tab, "Usha")
       tab.click("Rohan Cole")
     }
   }
@@ -112,7 +102,7 @@ test "a person's form saves just the field that was changed in it" {
   if change == "remove his mother" and entry.0.lower_ascii().ends_with("parent") { return }
 
   early = open_small_wedding("/#guests", "at once")
-  open_details(early, "Rohan Cole")
+  open_form_for(early, "Rohan Cole", "Edit details")
   change_rohan(open_tab("/#guests", browser: "at once"), change, entry.0)
   save(early, [entry])
 

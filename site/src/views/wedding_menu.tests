@@ -1,17 +1,8 @@
-import test_tabs { BrowserTab, css, open_tab, role }
-import ./reading {
-  disc, drawn_as, first_backup, make_known_as, open_all_sent, start_afresh, statuses, totals,
-}
+import test_tabs { BrowserTab, css, open_tab }
+import ./reading { drawn_as, statuses, totals }
+import ./steps { edit_person, first_backup, open_all_sent, save_person, start_afresh }
 
 with test_tabs
-
-fn add_relative(tab: BrowserTab, to: Str, button: Str, name: Str) {
-  tab.press_in(to, "enter")
-  tab.click(button)
-  tab.type("Name", name)
-  tab.click("Save")
-  tab.click("Close")
-}
 
 fn choose_file(tab: BrowserTab, text: Str) {
   tab.add_file("backup.json", "application/json", text.bytes)
@@ -29,15 +20,10 @@ test "a new couple can grow a tree as far as a cousin, whom a rule then finds" {
   tab = open_tab("/")
   start_afresh(tab)
   expect totals(tab) == "0" and tab.is_visible("Ada & Bo")
-  add_relative(
-    tab,
-    css(".trees section:first-child [aria-label^='Ada King']"),
-    "Add a parent",
-    "Mum",
-  )
-  add_relative(tab, disc("Mum"), "Add a parent", "Gran")
-  add_relative(tab, disc("Mum"), "Add a sibling", "Aunt")
-  add_relative(tab, disc("Aunt"), "Add a child", "Cal")
+  save_person(tab, "Ada King", "Add a parent", [("Name", "Mum")])
+  save_person(tab, "Mum", "Add a parent", [("Name", "Gran")])
+  save_person(tab, "Mum", "Add a sibling", [("Name", "Aunt")])
+  save_person(tab, "Aunt", "Add a child", [("Name", "Cal")])
   expect totals(tab) == "4"
   tab.type("Rule 1: who", "first cousins")
   expect drawn_as(tab, "invited") == "Cal"
@@ -93,7 +79,7 @@ test "the heading, cards and links call the couple what they're known as" {
   expect open_tab("/{link}", browser: "phone").texts(css("h2")) == ["Mary Jane & Juan Carlos"]
 
   tab.click("Rules")
-  make_known_as(tab, css(".trees section:first-child [aria-label^='Juan']"), " ")
+  edit_person(tab, "Juan", "Known as", " ")
   expect tab.texts(css("h1")) == ["Mary Jane & Juan"]
 }
 
@@ -103,7 +89,7 @@ test "an old backup opens, and what an aunt is known as changes her flag but not
   choose_file(tab, first_backup)
   tab.click("Open")
   expect totals(tab) == "16 41 34 20" and tab.texts(css("h1")) == ["Priya & Theo"]
-  make_known_as(tab, disc("Usha"), "Aunt Usha")
+  edit_person(tab, "Usha", "Known as", "Aunt Usha")
   expect totals(tab) == "16 41 34 20"
   tab.click("Fairness")
   expect tab.texts(css(".finding p")).has("Meena is invited, but not Aunt Usha")
@@ -131,12 +117,7 @@ test "a backup has what's been sent, and the sample, an old backup and a new wed
     }
     else => {
       start_afresh(tab)
-      add_relative(
-        tab,
-        css(".trees section:first-child [aria-label^='Ada King']"),
-        "Add a parent",
-        "Mum",
-      )
+      save_person(tab, "Ada King", "Add a parent", [("Name", "Mum")])
     }
   }
 
