@@ -3,7 +3,8 @@ import codec
 import test_tabs { BrowserTab, css, open_blank_tab, open_tab }
 import ./reading { changes, statuses, totals }
 import ./steps {
-  choose, download_links, edit_person, edit_the_brunch, only_on_the_tree, open_all_sent,
+  choose, download_links, edit_event, edit_person, fill_in, only_on_the_tree, open_all_sent,
+  open_event_form, open_new_event, remove_event, set_age_limit, show_event,
 }
 
 with test_tabs
@@ -42,13 +43,15 @@ test "a card that's Not sent or Sent has no note, even in its link" {
   expect hidden.contains("Leela") and not hidden.contains("note")
   tab.click("Mark all as sent")
   expect notes(tab).is_empty() and copy_link(tab, "Leela Nair") == link
-  edit_the_brunch(tab, "Room for how many guests", "30")
+  edit_event(tab, "Farewell brunch", "Room for how many guests", "30")
+  tab.click("Households")
   expect notes(tab).is_empty()
 }
 
 test "a new place is noted on each changed card, however it's opened, until it's undone" {
   tab = open_all_sent()
-  edit_the_brunch(tab, "Place", "The Barn")
+  edit_event(tab, "Farewell brunch", "Place", "The Barn")
+  tab.click("Households")
   note = "{replaces} The Farewell brunch is now at The Barn."
   expect statuses(tab) == "0 9 8" and notes(tab) == List.filled(8, note)
   expect noted(tab) == tab.texts(css(".household:has(.status.warning) .addressees"))
@@ -81,8 +84,7 @@ test "a gain is noted until the card is marked as sent, and stays in the link th
 
 test "a loss is noted with no reason, and the event isn't named on a card that it has gone from" {
   tab = open_all_sent()
-  tab.type("Rule 3: age limit", "16")
-  tab.press("enter")
+  set_age_limit(tab, "16")
   expect totals(tab) == "16 41 32 20"
   tab.click("Households")
   expect noted(tab) == [coles, "Owen Doyle, Marco Doyle, Lucas Doyle and Poppy Doyle"]
@@ -100,11 +102,8 @@ test "a loss is noted with no reason, and the event isn't named on a card that i
 
 test "a new name, a new time and a cleared place are each said once, in any browser" {
   tab = open_all_sent()
-  tab.click("Edit event")
-  for (field, entry) in [("Name", "Party"), ("Time", "19:00"), ("Place", "")] {
-    tab.type(field, entry)
-  }
-
+  open_event_form(tab, "Reception")
+  fill_in(tab, [("Name", "Party"), ("Time", "19:00"), ("Place", "")])
   for button in ["Save", "Households"] { tab.click(button) }
   note = "{replaces} The Reception is now called Party. It now starts at 7:00 PM."
     + " Its place is to be confirmed."
@@ -117,9 +116,7 @@ test "a new name, a new time and a cleared place are each said once, in any brow
 
 test "those who gain a new event share a sentence" {
   tab = open_all_sent()
-  tab.click("Add event")
-  tab.type("Name", "Picnic")
-  tab.type("Start with", "The same guests as Welcome dinner")
+  open_new_event(tab, "Picnic", "Welcome dinner")
   for button in ["Save", "Households"] { tab.click(button) }
   expect notes(tab).size == 6
   tab.type("Find a guest", "Arjun")
@@ -147,12 +144,9 @@ test "a note speaks of a housemate who's now invited to nothing" {
 test "guests who've all lost an event are told so last, with nothing of the event" {
   set_time_limit(120s)
   tab = open_all_sent()
-  tab.click(css(".occasions .name", text: "Farewell brunch"))
+  show_event(tab, "Farewell brunch")
   tab.click("Remove rule 2")
-  tab.click(css(".occasions .name", text: "Ceremony"))
-  tab.click("Edit event")
-  tab.type("Time", "15:00")
-  tab.click("Save")
+  edit_event(tab, "Ceremony", "Time", "15:00")
   expect totals(tab) == "16 41 34 16"
   tab.click("Fairness")
   expect tab.count(css("[aria-label='Invited, then dropped'] .finding")) == 4
@@ -175,15 +169,15 @@ test "guests who've all lost an event are told so last, with nothing of the even
 test "a loss is told by name while a housemate has the event, and otherwise without it" {
   set_time_limit(120s)
   tab = open_all_sent()
-  tab.click(css(".occasions .name", text: "Welcome dinner"))
+  show_event(tab, "Welcome dinner")
   choose(tab, "Zoe", "Welcome dinner", "Exclude by name")
   expect totals(tab) == "15 41 34 20"
   tab.click("Households")
   expect notes(tab) == ["{replaces} Zoe is no longer invited to the Welcome dinner."]
   tab.click("By guest")
   expect noted(tab) == ["Zoe Rao"] and notes(tab) == ["{replaces} {only_below}"]
-  for button in ["Undo", "Rules"] { tab.click(button) }
-  tab.click(css(".occasions .name", text: "Farewell brunch"))
-  for button in ["Edit event", "Remove event", "Households"] { tab.click(button) }
+  tab.click("Undo")
+  remove_event(tab, "Farewell brunch")
+  tab.click("Households")
   expect notes(tab) == List.filled(8, "{replaces} {only_below}")
 }

@@ -6,7 +6,7 @@ import ../rules/occasion { Choice }
 import ../rules/pencil { invited_by_hand }
 import ../tree/badges { badges_for }
 import ./reading { disc, drawn_as, totals }
-import ./steps { choose }
+import ./steps { choose, set_age_limit, show_event }
 
 with test_tabs
 
@@ -24,8 +24,7 @@ test "each rule says what it does, and lights up its people when it's pointed at
 
 test "each part of a sentence changes who's invited" {
   tab = open_tab("/")
-  tab.type("Rule 3: age limit", "4")
-  tab.press("enter")
+  set_age_limit(tab, "4")
   expect totals(tab) == "16 41 37 20" and tab.is_visible("1 too many")
   tab.type("Rule 3: with whom", "and their partners")
   expect drawn_as(tab, "uninvited") == "Grace; Hugo; Lucas, 13; Mila, 4; Poppy, 9; Wendy"
@@ -40,14 +39,13 @@ test "each part of a sentence changes who's invited" {
 
 test "an impossible age limit changes nothing" {
   tab = open_tab("/")
-  tab.type("Rule 3: age limit", each("", "-1", "500"))
-  tab.press("enter")
+  set_age_limit(tab, each("", "-1", "500"))
   expect totals(tab) == "16 41 34 20"
 }
 
 test "the lower of two rules wins" {
   tab = open_tab("/")
-  tab.click(css(".occasions .name", text: "Welcome dinner"))
+  show_event(tab, "Welcome dinner")
   tab.click("Leave people out")
   expect totals(tab) == "13 41 34 20"
   tab.press_in(css("button[aria-label*='the rule about everyone']"), "space")
@@ -68,7 +66,7 @@ test "an event with no rules has no guests" {
 
 test "each phrase about ages means what it says" {
   tab = open_tab("/")
-  tab.click(css(".occasions .name", text: "Welcome dinner"))
+  show_event(tab, "Welcome dinner")
   tab.type("Rule 1: who", "everyone")
   tab.type("Rule 1: ages", "but only those under")
   expect totals(tab) == "6 41 34 20"

@@ -5,7 +5,7 @@ import ../rules/occasion { Choice }
 import ../rules/pencil { stranded_by_hand }
 import ../rules/sample { sample_plan }
 import ./reading { findings, totals }
-import ./steps { choose, edit_person, only_on_the_tree, open_wedding }
+import ./steps { choose, edit_person, only_on_the_tree, open_wedding, show_event }
 
 with test_tabs
 
@@ -136,7 +136,7 @@ test "whoever is only on the tree, just those who miss an event for that are fla
 
 test "an event's rules show such a flag even if it has no other" {
   tab = open_tab("/")
-  tab.click(css(".occasions .name", text: "Ceremony"))
+  show_event(tab, "Ceremony")
   expect tab.is_visible("No couples or siblings are split up.")
   edit_person(tab, "Sunil", only_on_the_tree)
   expect findings(tab, "Worth a second look")

@@ -1,7 +1,10 @@
 // The flags for people who were invited, and then dropped.
 import test_tabs { BrowserTab, css }
 import ./reading { changes, findings, statuses, totals }
-import ./steps { choose, edit_person, only_on_the_tree, open_all_sent, remove_person }
+import ./steps {
+  choose, edit_person, only_on_the_tree, open_all_sent, open_new_event, remove_event, remove_person,
+  set_age_limit, show_event,
+}
 
 with test_tabs
 
@@ -22,17 +25,6 @@ fn cards(tab: BrowserTab) -> Text {
 
 fn row(name: Str, event: Str, cause: Str) -> List<Text> {
   ["{name} was invited, but isn’t now", "{event} · {cause}"]
-}
-
-fn set_age_limit(tab: BrowserTab, limit: Str) {
-  tab.click("Rules")
-  tab.type("Rule 3: age limit", limit)
-  tab.press("enter")
-}
-
-fn remove_event(tab: BrowserTab, name: Str) {
-  tab.click(css(".occasions .name", text: name))
-  for button in ["Edit event", "Remove event"] { tab.click(button) }
 }
 
 test "those whom a new age limit drops are flagged first, until it's changed back" {
@@ -104,9 +96,7 @@ test "a removed event is still named, and a new one isn't taken for it" {
   expect before.count(it => it == "Farewell brunch · The event has been removed") == 20
   expect buttons(tab) == List.filled(20, Text("Mark as told")) and cards(tab) == "0 9 8"
 
-  for button in ["Rules", "Add event"] { tab.click(button) }
-  tab.type("Name", "Picnic")
-  tab.type("Start with", "The same guests as Welcome dinner")
+  open_new_event(tab, "Picnic", "Welcome dinner")
   tab.click("Save")
   expect flags(tab) == before and cards(tab) == "0 9 8"
   expect changes(tab).filter(it => it.starts_with("Leela"))
@@ -122,8 +112,7 @@ test "a flag stays when its guest has no card to mark, and is an event's only on
   tab.click("Mark as not sent for {owens}")
   tab.click("Mark all as sent")
   expect statuses(tab) == "0 16 0"
-  tab.click("Rules")
-  tab.click(css(".occasions .name", text: "Ceremony"))
+  show_event(tab, "Ceremony")
   expect findings(tab, "Worth a second look") == row("Wendy", "Ceremony", "Excluded by name")
   tab.click("Stop excluding Wendy (Ceremony)")
   expect tab.is_visible("No couples or siblings are split up.") and cards(tab) == "0 17 0"

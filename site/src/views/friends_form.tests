@@ -1,18 +1,11 @@
 import test_tabs { BrowserTab, css, open_tab, wait }
 import ./reading { saved_plan, totals }
-import ./steps { open_form_for, remove_person, start_afresh }
+import ./steps { open_form_for, open_paste, remove_person, start_afresh }
 
 with test_tabs
 
 const confirm = css("dialog button.primary")
 const no_group_note = "With no group chosen, new people go in a group called “Other”."
-
-fn open_paste(tab: BrowserTab, lines: Str, group: Str) {
-  tab.click("Guests")
-  tab.click("Paste friends")
-  tab.type("Friend groups", group)
-  tab.type("One household on each line", lines)
-}
 
 fn summary(tab: BrowserTab) -> Text { tab.texts(css(".summary p")).join(" ") }
 
@@ -33,7 +26,7 @@ fn cards(tab: BrowserTab, name: Str) -> List<Text> {
 
 test "a pasted friend who's already in the wedding is counted once, and stays excluded" {
   tab = open_tab("/")
-  open_paste(tab, "Dan Okafor\nRex Dalton", "University")
+  open_paste(tab, "Dan Okafor\nRex Dalton", group: "University")
   expect summary(tab) == "Nobody is new. Already in the wedding: Dan Okafor and Rex Dalton."
   expect tab.is_visible("A different person of the same name goes in by “Add someone”.")
   tab.click(confirm)
@@ -59,21 +52,21 @@ fn links(tab: BrowserTab, name: Str) -> Text {
 
 test "a recognized friend keeps her spelling and groups, and pasting again changes nothing" {
   tab = open_tab("/")
-  open_paste(tab, "wendy   ADAMS & Ivo Marek", "University")
+  open_paste(tab, "wendy   ADAMS & Ivo Marek", group: "University")
   expect summary(tab) == "1 person is new. Already in the wedding: Wendy Adams."
   tab.click("Add 1 friend")
   expect counts(tab) == "42 guests: 16 42 36 22"
   expect links(tab, "Wendy Adams") == "Ivo Marek, Choir, University"
   expect cards(tab, "Wendy") == ["Wendy Adams and Ivo Marek"]
   saved = tab.stored(:local, "wedding") else panic("the paste was saved")
-  open_paste(tab, "wendy   ADAMS & Ivo Marek", "University")
+  open_paste(tab, "wendy   ADAMS & Ivo Marek", group: "University")
   tab.click(confirm)
   expect tab.stored(:local, "wedding") == saved
 }
 
 test "a newcomer joins a friend's household without taking her from her partner" {
   tab = open_tab("/")
-  open_paste(tab, "Nora Kim & Pia Holm", "Work")
+  open_paste(tab, "Nora Kim & Pia Holm", group: "Work")
   tab.click(confirm)
   expect counts(tab) == "42 guests: 16 42 34 20"
   expect links(tab, "Nora Kim") == "Eli Stern, University, Work"
@@ -83,7 +76,11 @@ test "a newcomer joins a friend's household without taking her from her partner"
 
 test "a repeated name is added once, a single word each time, and a host never" {
   tab = open_tab("/")
-  open_paste(tab, "Theo Marsh\nCy Young\nCy Young\nJohn & Mary Smith\nJohn & Sue Brown", "Choir")
+  open_paste(
+    tab,
+    "Theo Marsh\nCy Young\nCy Young\nJohn & Mary Smith\nJohn & Sue Brown",
+    group: "Choir",
+  )
   expect summary(tab)
     == "5 people are new. Already in the wedding: Theo Marsh. "
       + "Repeated here, and added once: Cy Young."
@@ -97,7 +94,7 @@ test "a name that several people have stops the paste until it's taken out" {
   tab.click("Add someone")
   tab.type("Name", "Dan Okafor")
   tab.click("Save")
-  open_paste(tab, "Cy Young\nDan Okafor", "Choir")
+  open_paste(tab, "Cy Young\nDan Okafor", group: "Choir")
   expect tab.has_text(css("dialog"), "More than one person is called Dan Okafor.")
   expect tab.is_disabled(confirm) and tab.texts(css("hgroup h2")) == ["42 guests"]
   tab.type("One household on each line", "Cy Young")
@@ -107,7 +104,7 @@ test "a name that several people have stops the paste until it's taken out" {
 
 test "an open form follows the people whom another tab adds" {
   (tab, other) = (open_tab("/"), open_tab("/"))
-  for each in [tab, other] { open_paste(each, "Cy Young", "Choir") }
+  for each in [tab, other] { open_paste(each, "Cy Young", group: "Choir") }
   other.click("Add 1 friend")
   expect summary(tab) == "Nobody is new. Already in the wedding: Cy Young."
   tab.click("Confirm")
@@ -117,7 +114,7 @@ test "an open form follows the people whom another tab adds" {
 test "friends who are pasted without a group are among all friends" {
   tab = open_tab("/")
   start_afresh(tab)
-  open_paste(tab, "John & Mary Smith", "")
+  open_paste(tab, "John & Mary Smith")
   expect tab.is_visible(no_group_note)
   tab.click("Add 2 friends")
   tab.click("Rules")
@@ -129,14 +126,14 @@ test "friends who are pasted without a group are among all friends" {
 
 test "with no group chosen, those who are already in the wedding gain none" {
   tab = open_tab("/")
-  open_paste(tab, "Rex Dalton\nCy Young", "")
+  open_paste(tab, "Rex Dalton\nCy Young")
   tab.click(confirm)
   expect links(tab, "Rex Dalton") == "Tara Rao" and links(tab, "Cy Young") == "Nobody, Other"
 }
 
 test "a group that's still being typed when the paste is confirmed counts as chosen" {
   tab = open_tab("/")
-  open_paste(tab, "Cy Young", "Work")
+  open_paste(tab, "Cy Young", group: "Work")
   expect not tab.is_visible(no_group_note)
   tab.click("Remove: Work")
   tab.type("Friend groups", "Rowing")
@@ -147,12 +144,12 @@ test "a group that's still being typed when the paste is confirmed counts as cho
 test "a rule about an emptied group called \"other\" finds friends who are pasted with no group" {
   tab = open_tab("/")
   start_afresh(tab)
-  open_paste(tab, "Cy Young", "other")
+  open_paste(tab, "Cy Young", group: "other")
   tab.click(confirm)
   tab.click("Rules")
   tab.type("Rule 1: who", "other friends")
   remove_person(tab, "Cy")
-  open_paste(tab, "Di Fox", "")
+  open_paste(tab, "Di Fox")
   tab.click(confirm)
   expect counts(tab) == "1 guest: 1"
 }
@@ -161,7 +158,7 @@ test "each friend gets a plus-one of their own, and only one however often it's 
   set_time_limit(120s)
   tab = open_tab("/")
   lines = "Ann Lee & Plus One\nBo Chan & Plus One\nCy Young & Plus One"
-  open_paste(tab, lines, "University")
+  open_paste(tab, lines, group: "University")
   expect summary(tab) == "6 people are new."
   tab.click(confirm)
   expect counts(tab) == "47 guests: 16 47 40 26"
@@ -172,11 +169,11 @@ test "each friend gets a plus-one of their own, and only one however often it's 
     expect pasted.family.partner_of(pasted.family.people[at].id) == pasted.family.people[at + 1].id
   }
 
-  open_paste(tab, lines, "University")
+  open_paste(tab, lines, group: "University")
   expect summary(tab).starts_with("Nobody is new.")
   tab.click(confirm)
   expect saved_plan(tab) == pasted
-  open_paste(tab, "plus  one & Wendy Adams", "Choir")
+  open_paste(tab, "plus  one & Wendy Adams", group: "Choir")
   expect summary(tab) == "1 person is new. Already in the wedding: Wendy Adams."
   tab.click(confirm)
   expect counts(tab) == "48 guests: 16 48 40 26"
@@ -187,13 +184,17 @@ test "each friend gets a plus-one of their own, and only one however often it's 
 test "the other placeholders keep their lines apart too, and a real name still joins them" {
   set_time_limit(120s)
   tab = open_tab("/")
-  open_paste(tab, "Ann Lee & Plus 1\nBo Chan & Plus 1\nCy Young & + 1\nDi Four & + 1", "University")
+  open_paste(
+    tab,
+    "Ann Lee & Plus 1\nBo Chan & Plus 1\nCy Young & + 1\nDi Four & + 1",
+    group: "University",
+  )
   expect summary(tab) == "8 people are new."
   tab.click(confirm)
   expect counts(tab) == "49 guests: 16 49 42 28"
   expect cards(tab, "1")
     == ["Ann Lee and Plus 1", "Bo Chan and Plus 1", "Cy Young and + 1", "Di Four and + 1"]
   tab.click("Undo")
-  open_paste(tab, "Ann Lee & Bo Chan\nCy Young & Bo Chan", "University")
+  open_paste(tab, "Ann Lee & Bo Chan\nCy Young & Bo Chan", group: "University")
   expect summary(tab) == "3 people are new. Repeated here, and added once: Bo Chan."
 }

@@ -1,5 +1,6 @@
 import test_tabs { css, open_tab, wait }
 import ./reading { totals }
+import ./steps { open_paste }
 
 with test_tabs
 
@@ -34,8 +35,7 @@ test "the spreadsheet has a row for each guest" {
 
 test "pasted friends arrive in their households, pairs and group, as one step to undo" {
   tab = open_tab("/#guests")
-  tab.click("Paste friends")
-  tab.type("One household on each line", "Ann Lee & Bo Chan & Kim Lee\nCy Young")
+  open_paste(tab, "Ann Lee & Bo Chan & Kim Lee\nCy Young")
   tab.type("Friend groups", "University,")
   tab.click("Add 4 friends")
   tab.click("Households")

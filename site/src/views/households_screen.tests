@@ -1,6 +1,6 @@
 import codec
 import test_tabs { css, open_blank_tab, open_tab }
-import ./steps { choose }
+import ./steps { choose, remove_event }
 
 with test_tabs
 
@@ -95,8 +95,7 @@ test "a printout has the cards that were found, and nothing else that's on the s
   set_time_limit(120s)
   tab = open_tab("/")
   choose(tab, "Hugo", "Ceremony", "Exclude by name")
-  tab.click("Edit event")
-  tab.click("Remove event")
+  remove_event(tab, "Reception")
   tab.click("Households")
   tab.type("Find a guest", "Grace")
   others: List<Text> = [

@@ -1,16 +1,17 @@
 import codec
 import test_tabs { BrowserTab, css, open_tab }
 import ./reading { drawn_as, totals }
-import ./steps { download_links, first_backup }
+import ./steps {
+  choose_backup, download_links, edit_event, first_backup, open_event_form, open_new_event,
+  remove_event, show_event,
+}
 
 with test_tabs
 
 test "an event that starts from another keeps its exclusions, and takes its place by date" {
   tab = open_tab("/")
-  tab.click("Add event")
-  tab.type("Name", "Mehndi")
+  open_new_event(tab, "Mehndi", "Reception")
   tab.type("Date", "2027-06-10")
-  tab.type("Start with", "The same guests as Reception")
   tab.click("Save")
   expect totals(tab) == "34 16 41 34 20" and tab.is_visible("Mehndi rules")
   expect drawn_as(tab, "excluded") == "Rex"
@@ -78,7 +79,7 @@ test "however an event comes to be shown, it stays while it's moved past the oth
   set_time_limit(120s)
   tab = open_tab("/")
   match each("at first", "picked", "left over", "opened") {
-    "picked" => tab.click(css(".occasions .name", text: "Ceremony"))
+    "picked" => show_event(tab, "Ceremony")
     "left over" => for button in ["Edit event", "Remove event"] { tab.click(button) }
     "opened" =>
       tab.store(:local, "wedding", first_backup.replace(`"id":3,"notice"`, `"id":9,"notice"`))
@@ -97,31 +98,30 @@ test "however an event comes to be shown, it stays while it's moved past the oth
 const name_is_taken =
   "Another event has this name, so guests couldn’t tell them apart. Choose another."
 
-fn edit_event(tab: BrowserTab, at: Int, field: Str, entry: Str) {
-  tab.click(css(".occasions [role=tab]:nth-of-type({at + 1})"))
-  tab.click("Edit event")
-  tab.type(field, entry)
-}
-
 fn event_names(tab: BrowserTab) -> Text { tab.texts(css(".occasions .name")).join(", ") }
 
 test "an event can't be given another's name, until that one is removed" {
   set_time_limit(120s)
   tab = open_tab("/")
-  for name in ["Dinner", "DINNER"] {
-    edit_event(tab, 0, "Name", name)
-    tab.click("Save")
+  for (was, name) in [("Welcome dinner", "Dinner"), ("Dinner", "DINNER")] {
+    edit_event(tab, was, "Name", name)
     expect event_names(tab) == "{name}, Ceremony, Reception, Farewell brunch"
   }
 
-  if each(false, true) { tab.click("Add event") } else { edit_event(tab, 2, "Place", "The Barn") }
+  if each(false, true) {
+    tab.click("Add event")
+  } else {
+    open_event_form(tab, "Reception")
+    tab.type("Place", "The Barn")
+  }
+
   tab.type("Name", " dinner ")
   expect tab.is_visible(name_is_taken) and tab.is_disabled("Save")
   tab.type("Name", "Saturday dinner")
   expect not tab.is_visible(name_is_taken)
   tab.click("Save")
-  edit_event(tab, 0, "Place", "")
-  for button in ["Remove event", "Add event"] { tab.click(button) }
+  remove_event(tab, "DINNER")
+  tab.click("Add event")
   tab.type("Name", "Dinner")
   tab.click("Save")
   expect event_names(tab).contains("Saturday dinner") and event_names(tab).ends_with(", Dinner")
@@ -142,15 +142,10 @@ test "a backup with two events of one name opens, with a warning until they diff
     "More than one event is called “Dinner”, so a card’s note can mislead. Rename one under Rules."
   backup = first_backup.replace("Welcome dinner", "Dinner").replace("Reception", "Dinner")
   tab = open_tab("/")
-  tab.add_file("backup.json", "application/json", backup.bytes)
-  tab.click("Wedding file")
-  tab.type("Open a backup", "backup.json")
+  choose_backup(tab, backup)
   tab.click("Open")
   expect totals(tab) == "16 41 34 20"
-  for (at, place) in [(0, "The Barn"), (2, "The Loft")] {
-    edit_event(tab, at, "Place", place)
-    tab.click("Save")
-  }
+  for nth, place in ["The Barn", "The Loft"] { edit_event(tab, "Dinner", "Place", place, nth: nth) }
 
   tab.click("Households")
   expect tab.texts(css("main .alert")) == [warning]
@@ -158,8 +153,7 @@ test "a backup with two events of one name opens, with a warning until they diff
   hidden = codec.from_base64(link.cut('=').1 else "") else panic("that isn't base64")
   expect hidden.contains("The Barn") and hidden.contains("The Loft")
   expect not hidden.contains("More than one")
-  tab.click("Rules")
-  edit_event(tab, 2, "Name", "Party")
-  for button in ["Save", "Households"] { tab.click(button) }
+  edit_event(tab, "Dinner", "Name", "Party", nth: 1)
+  tab.click("Households")
   expect tab.count(css("main .alert")) == 0
 }

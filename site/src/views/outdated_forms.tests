@@ -5,7 +5,8 @@ import ../rules/family { Details }
 import ../rules/plan { Plan }
 import ./reading { saved_plan, totals }
 import ./steps {
-  choose, edit_person, fill_in, open_form_for, open_wedding, remove_person, start_afresh,
+  choose, edit_person, fill_in, open_event_form, open_form_for, open_new_event, open_paste,
+  open_wedding, remove_person, start_afresh,
 }
 
 with test_tabs
@@ -19,8 +20,7 @@ test "a relative isn't added to whoever has their place in the wedding that anot
   set_time_limit(120s)
   tab = open_tab("/")
   start_afresh(tab)
-  for button in ["Guests", "Paste friends"] { tab.click(button) }
-  tab.type("One household on each line", "Al One\nBen Two\nCy Three\nDi Four")
+  open_paste(tab, "Al One\nBen Two\nCy Three\nDi Four")
   for button in ["Add 4 friends", "Rules"] { tab.click(button) }
   (button, relative) = each(("Add a child", "Di"), ("Add a partner", "Di"), ("Add a parent", "Cy"))
   open_form_for(tab, relative, button, entries: [("Name", "Ed Five")])
@@ -53,11 +53,8 @@ test "a relative isn't added once another tab has removed or renamed whom they'r
 test "an event isn't added once another tab has removed or renamed the one that it starts with" {
   set_time_limit(120s)
   (tab, other) = (open_tab("/"), open_tab("/"))
-  tab.click("Add event")
-  tab.type("Name", "Picnic")
-  tab.type("Start with", "The same guests as Welcome dinner")
-  other.click(css(".occasions .name", text: "Welcome dinner"))
-  other.click("Edit event")
+  open_new_event(tab, "Picnic", "Welcome dinner")
+  open_event_form(other, "Welcome dinner")
   other.type("Name", "Drinks")
   other.click(each("Remove event", "Save"))
   expect tab.is_visible(event_has_changed) and tab.is_disabled("Save")
@@ -71,9 +68,7 @@ test "another tab's other changes don't stop a relative or an event from being a
   (tab, other) = (open_tab("/"), open_tab("/"))
   is_event = each(false, true)
   if is_event {
-    tab.click("Add event")
-    tab.type("Name", "Picnic")
-    tab.type("Start with", "The same guests as Welcome dinner")
+    open_new_event(tab, "Picnic", "Welcome dinner")
   } else {
     open_form_for(tab, "Arjun", "Add a child")
     fill_in(tab, [("Name", "Ivy Rao"), ("Age on the day", "5")])

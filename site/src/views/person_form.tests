@@ -4,8 +4,8 @@ import ../rules/family { Details, Side }
 import ../rules/plan { Plan }
 import ./reading { drawn_as, saved_plan, totals }
 import ./steps {
-  choose, edit_person, fill_in, only_on_the_tree, open_form_for, open_wedding, remove_person,
-  start_afresh,
+  choose, edit_person, fill_in, only_on_the_tree, open_form_for, open_paste, open_wedding,
+  remove_person, start_afresh,
 }
 
 with test_tabs
@@ -249,11 +249,7 @@ test "a rule finds its group however that's typed, even if nobody else is in it"
       tab.click("Add someone")
       tab.type("Name", "Wendy Bell")
     }
-    else => {
-      tab.click("Guests")
-      tab.click("Paste friends")
-      tab.type("One household on each line", "Wendy Bell")
-    }
+    else => open_paste(tab, "Wendy Bell")
   }
 
   tab.type("Friend groups", "work,")
@@ -267,9 +263,7 @@ test "saving an age keeps the partner, home and group that another tab has given
   editing = open_tab("/")
   open_form_for(editing, "Wendy", "Edit details")
   other = open_tab("/#guests")
-  other.click("Paste friends")
-  other.type("Friend groups", "University,")
-  other.type("One household on each line", "Wendy Adams & Ivo Marek")
+  open_paste(other, "Wendy Adams & Ivo Marek", group: "University,")
   other.click("Add 1 friend")
   editing.type("Age on the day", "40")
   editing.click("Save")
@@ -283,9 +277,7 @@ test "a form isn't saved over someone in the wedding that another tab has starte
   editing.type("Age on the day", "87")
   other = open_tab("/")
   start_afresh(other)
-  other.click("Guests")
-  other.click("Paste friends")
-  other.type("One household on each line", "Ann Lee\nBo Chan")
+  open_paste(other, "Ann Lee\nBo Chan")
   other.click("Add 2 friends")
   editing.click("Close")
   expect editing.is_disabled("Save") and editing.value("Age on the day") == "87"
@@ -344,8 +336,7 @@ test "whichever parent a form offers is saved, along with the link that the form
 
 test "two friends of the same name can be told apart when one is chosen" {
   tab = open_tab("/#guests")
-  tab.click("Paste friends")
-  tab.type("One household on each line", "John & Mary Smith\nJohn & Sue Brown")
+  open_paste(tab, "John & Mary Smith\nJohn & Sue Brown")
   tab.click("Add 4 friends")
   tab.click("Add someone")
   expect tab.texts(css("dialog label:nth-child(7) option")).filter(it => it.starts_with("John"))

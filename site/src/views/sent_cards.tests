@@ -2,8 +2,7 @@
 import test_tabs { BrowserTab, css, open_tab }
 import ./reading { changes, findings, statuses, totals }
 import ./steps {
-  choose, download_links, edit_person, edit_the_brunch, only_on_the_tree, open_all_sent,
-  save_person,
+  choose, download_links, edit_event, edit_person, only_on_the_tree, open_all_sent, save_person,
 }
 
 with test_tabs
@@ -37,9 +36,7 @@ test "a changed card lists who has gained or lost what, and which details have c
   tab.click("Invite Rohan (Reception)")
   choose(tab, "Isha", "Ceremony", "Exclude by name")
   edit_person(tab, "Martin", only_on_the_tree)
-  tab.click("Edit event")
-  tab.type("Name", "Party")
-  tab.click("Save")
+  edit_event(tab, "Reception", "Name", "Party")
   tab.click("Households")
   expect statuses(tab) == "16 0 1"
   expect changes(tab) == [
@@ -63,9 +60,11 @@ test "marking all as sent is one step to undo" {
 
 test "a new place changes an event's cards, and just those on show are marked or downloaded" {
   tab = open_all_sent()
-  edit_the_brunch(tab, "Room for how many guests", "30")
+  edit_event(tab, "Farewell brunch", "Room for how many guests", "30")
+  tab.click("Households")
   expect statuses(tab) == "0 17 0"
-  edit_the_brunch(tab, "Place", "The Barn")
+  edit_event(tab, "Farewell brunch", "Place", "The Barn")
+  tab.click("Households")
   expect statuses(tab) == "0 9 8"
   expect changes(tab) == List.filled(8, Text("The details of Farewell brunch have changed"))
   tab.click("By guest")
@@ -91,7 +90,8 @@ test "a new place changes an event's cards, and just those on show are marked or
 test "a printout has the cards of one status, and doesn't give it away" {
   set_time_limit(120s)
   tab = open_all_sent()
-  edit_the_brunch(tab, "Place", "The Barn")
+  edit_event(tab, "Farewell brunch", "Place", "The Barn")
+  tab.click("Households")
   tab.click("Changed (8)")
   cards = tab.texts(css(".invitation"))
   tab.set_printing(true)

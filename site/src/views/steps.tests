@@ -79,13 +79,57 @@ pub fn choose(tab: BrowserTab, name: Str, occasion: Str, choice: Str) {
   tab.click("Close")
 }
 
-pub fn edit_the_brunch(tab: BrowserTab, field: Str, entry: Str) {
+// An old wedding may have several events of one name, and `nth` counts those from 0.
+pub fn show_event(tab: BrowserTab, name: Str, nth: Int = 0) {
   tab.click("Rules")
-  tab.click(css(".occasions .name", text: "Farewell brunch"))
+  var places = List<Int>()
+  for at, shown in tab.texts(css(".occasions .name")) {
+    if shown == name { places.push(at + 1) }
+  }
+
+  tab.click(css(".occasions [role=tab]:nth-of-type({places[nth]})"))
+}
+
+pub fn open_event_form(tab: BrowserTab, name: Str, nth: Int = 0) {
+  show_event(tab, name, nth: nth)
   tab.click("Edit event")
-  tab.type(field, entry)
+}
+
+pub fn edit_event(tab: BrowserTab, name: Str, label: Str, entry: Str, nth: Int = 0) {
+  open_event_form(tab, name, nth: nth)
+  tab.type(label, entry)
   tab.click("Save")
-  tab.click("Households")
+}
+
+pub fn remove_event(tab: BrowserTab, name: Str) {
+  open_event_form(tab, name)
+  tab.click("Remove event")
+}
+
+// Fills in "Add event", and leaves it to be saved.
+pub fn open_new_event(tab: BrowserTab, name: Str, model: Str) {
+  for step in ["Rules", "Add event"] { tab.click(step) }
+  fill_in(tab, [("Name", name), ("Start with", "The same guests as {model}")])
+}
+
+// This is for the third rule of the event on show, which at first is the sample's Reception.
+pub fn set_age_limit(tab: BrowserTab, limit: Str) {
+  tab.click("Rules")
+  tab.type("Rule 3: age limit", limit)
+  tab.press("enter")
+}
+
+// Fills in "Paste friends", and leaves it to be confirmed.
+pub fn open_paste(tab: BrowserTab, lines: Str, group: Str = "") {
+  for step in ["Guests", "Paste friends"] { tab.click(step) }
+  fill_in(tab, [("Friend groups", group), ("One household on each line", lines)])
+}
+
+// The page then asks whether to open it.
+pub fn choose_backup(tab: BrowserTab, text: Str) {
+  tab.add_file("backup.json", "application/json", text.bytes)
+  tab.click("Wedding file")
+  tab.type("Open a backup", "backup.json")
 }
 
 // The rows under the headings.

@@ -1,14 +1,10 @@
 import test_tabs { BrowserTab, css, open_tab }
 import ./reading { drawn_as, statuses, totals }
-import ./steps { edit_person, first_backup, open_all_sent, save_person, start_afresh }
+import ./steps {
+  choose_backup, edit_person, first_backup, open_all_sent, open_paste, save_person, start_afresh,
+}
 
 with test_tabs
-
-fn choose_file(tab: BrowserTab, text: Str) {
-  tab.add_file("backup.json", "application/json", text.bytes)
-  tab.click("Wedding file")
-  tab.type("Open a backup", "backup.json")
-}
 
 fn backup(tab: BrowserTab) -> Text {
   tab.click("Wedding file")
@@ -34,7 +30,7 @@ test "a backup opens in another browser, once that's agreed to" {
   tab.click("Remove rule 4")
   laptop = open_tab("/", browser: "laptop")
   start_afresh(laptop)
-  choose_file(laptop, backup(tab))
+  choose_backup(laptop, backup(tab))
   (answer, expected) = each(("Open", "16 41 30 20"), ("Cancel", "0"))
   laptop.click(answer)
   expect totals(laptop) == expected
@@ -43,7 +39,7 @@ test "a backup opens in another browser, once that's agreed to" {
 test "a damaged backup is refused" {
   tab = open_tab("/")
   text = backup(tab)
-  choose_file(
+  choose_backup(
     tab,
     each("", text.first_bytes(500), text.replace(`"id":2,"notice"`, `"id":1,"notice"`)),
   )
@@ -67,9 +63,7 @@ test "the heading, cards and links call the couple what they're known as" {
   tab.type("Known as (you)", "Mary Jane")
   tab.type("Known as (your partner)", "Juan Carlos ")
   tab.click("Start")
-  tab.click("Guests")
-  tab.click("Paste friends")
-  tab.type("One household on each line", "Cy Young")
+  open_paste(tab, "Cy Young")
   tab.click("Add 1 friend")
   tab.click("Households")
   if each(false, true) { tab.reload() }
@@ -86,7 +80,7 @@ test "the heading, cards and links call the couple what they're known as" {
 test "an old backup opens, and what an aunt is known as changes her flag but not her card" {
   tab = open_tab("/")
   start_afresh(tab)
-  choose_file(tab, first_backup)
+  choose_backup(tab, first_backup)
   tab.click("Open")
   expect totals(tab) == "16 41 34 20" and tab.texts(css("h1")) == ["Priya & Theo"]
   edit_person(tab, "Usha", "Known as", "Aunt Usha")
@@ -112,7 +106,7 @@ test "a backup has what's been sent, and the sample, an old backup and a new wed
   match each("sample", "old backup", "new wedding") {
     "sample" => for button in ["Wedding file", "Open the sample", "Open"] { tab.click(button) }
     "old backup" => {
-      choose_file(tab, first_backup)
+      choose_backup(tab, first_backup)
       tab.click("Open")
     }
     else => {
@@ -123,7 +117,7 @@ test "a backup has what's been sent, and the sample, an old backup and a new wed
 
   tab.click("Households")
   expect statuses(tab).ends_with(" 0 0") and tab.count(css(".invitation")) > 0
-  choose_file(tab, text)
+  choose_backup(tab, text)
   tab.click("Open")
   expect statuses(tab) == "0 17 0"
 }
