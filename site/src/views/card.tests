@@ -1,10 +1,9 @@
 // The note on a changed card.
-import codec
-import test_tabs { BrowserTab, css, open_blank_tab, open_tab }
-import ./reading { changes, statuses, totals }
+import test_tabs { BrowserTab, css, open_tab }
+import ./reading { changes, hidden_in, statuses, totals }
 import ./steps {
-  choose, download_links, edit_event, edit_person, fill_in, only_on_the_tree, open_all_sent,
-  open_event_form, open_new_event, remove_event, set_age_limit, show_event,
+  choose, copy_link, download_links, edit_event, edit_person, fill_in, follow, only_on_the_tree,
+  open_all_sent, open_event_form, open_new_event, remove_event, set_age_limit, show_event,
 }
 
 with test_tabs
@@ -20,18 +19,6 @@ fn notes(tab: BrowserTab) -> List<Text> { tab.texts(css(".invitation .note")) }
 // The addressees of the cards that have a note.
 fn noted(tab: BrowserTab) -> List<Text> { tab.texts(css(".invitation:has(.note) .addressees")) }
 
-fn copy_link(tab: BrowserTab, names: Str) -> Text {
-  tab.click("Copy link for {names}")
-  tab.copied() else panic("nothing was copied")
-}
-
-fn follow(link: Str, language: Str = "en-US") -> BrowserTab {
-  phone = open_blank_tab(browser: "phone in {language}")
-  phone.set_language(language)
-  phone.visit("/#{link.cut('#').1 else panic("that isn't a card's link")}")
-  phone
-}
-
 test "a card that's Not sent or Sent has no note, even in its link" {
   tab = open_tab("/#households")
   expect notes(tab).is_empty()
@@ -39,7 +26,7 @@ test "a card that's Not sent or Sent has no note, even in its link" {
     "Copy or print a changed card first, since marking it as sent takes its note off."
   )
   link = copy_link(tab, "Leela Nair")
-  hidden = codec.from_base64(link.cut('=').1 else "") else panic("that isn't base64")
+  hidden = hidden_in(link)
   expect hidden.contains("Leela") and not hidden.contains("note")
   tab.click("Mark all as sent")
   expect notes(tab).is_empty() and copy_link(tab, "Leela Nair") == link
@@ -95,8 +82,7 @@ test "a loss is noted with no reason, and the event isn't named on a card that i
   expect noted(tab) == ["Isha Cole", "Lucas Doyle"]
     and notes(tab) == List.filled(2, "{replaces} {only_below}")
   expect changes(tab) == ["Isha has lost Reception", "Lucas has lost Reception"]
-  link = copy_link(tab, "Isha Cole")
-  hidden = codec.from_base64(link.cut('=').1 else "") else panic("that isn't base64")
+  hidden = hidden_in(copy_link(tab, "Isha Cole"))
   expect hidden.contains("Ceremony") and not hidden.contains("Reception")
 }
 
@@ -160,7 +146,7 @@ test "guests who've all lost an event are told so last, with nothing of the even
     expect tab.texts(css("[aria-label='{names}'] .note p")) == [replaces, moved, only_below]
     link = copy_link(tab, names)
     expect follow(link).texts(css(".note p")) == [replaces, moved, only_below]
-    hidden = codec.from_base64(link.cut('=').1 else "") else panic("that isn't base64")
+    hidden = hidden_in(link)
     expect hidden.contains("2027-06-12")
     for secret in ["brunch", "2027-06-13", "11:00", "Meena"] { expect not hidden.contains(secret) }
   }

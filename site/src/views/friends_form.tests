@@ -1,5 +1,5 @@
 import test_tabs { BrowserTab, css, open_tab, wait }
-import ./reading { saved_plan, totals }
+import ./reading { saved_plan, shown_in, totals }
 import ./steps { open_form_for, open_paste, remove_person, start_afresh }
 
 with test_tabs
@@ -36,15 +36,14 @@ test "a pasted friend who's already in the wedding is counted once, and stays ex
   expect counts(tab) == "41 guests: 16 41 34 20"
 }
 
-// Someone's partner and groups, as their details show them.
-fn links(tab: BrowserTab, name: Str) -> Text {
+// These are as someone's details show them.
+fn partner_and_groups(tab: BrowserTab, name: Str) -> Text {
   tab.click("Guests")
   tab.type(css("input[type=search]"), name)
   wait(1s)
   open_form_for(tab, name, "Edit details")
-  partner =
-    css("dialog label:nth-last-child(2) option[value='{tab.value("Comes as a pair with")}']")
-  shown = tab.texts(partner) + tab.texts(css(".groups span > span:first-child"))
+  shown =
+    [shown_in(tab, "Comes as a pair with")] + tab.texts(css(".groups span > span:first-child"))
   tab.click("Cancel")
   tab.click("Close")
   shown.join(", ")
@@ -56,7 +55,7 @@ test "a recognized friend keeps her spelling and groups, and pasting again chang
   expect summary(tab) == "1 person is new. Already in the wedding: Wendy Adams."
   tab.click("Add 1 friend")
   expect counts(tab) == "42 guests: 16 42 36 22"
-  expect links(tab, "Wendy Adams") == "Ivo Marek, Choir, University"
+  expect partner_and_groups(tab, "Wendy Adams") == "Ivo Marek, Choir, University"
   expect cards(tab, "Wendy") == ["Wendy Adams and Ivo Marek"]
   saved = tab.stored(:local, "wedding") else panic("the paste was saved")
   open_paste(tab, "wendy   ADAMS & Ivo Marek", group: "University")
@@ -69,8 +68,8 @@ test "a newcomer joins a friend's household without taking her from her partner"
   open_paste(tab, "Nora Kim & Pia Holm", group: "Work")
   tab.click(confirm)
   expect counts(tab) == "42 guests: 16 42 34 20"
-  expect links(tab, "Nora Kim") == "Eli Stern, University, Work"
-  expect links(tab, "Pia Holm") == "Nobody, Work"
+  expect partner_and_groups(tab, "Nora Kim") == "Eli Stern, University, Work"
+  expect partner_and_groups(tab, "Pia Holm") == "Nobody, Work"
   expect cards(tab, "Pia")[0] == "Nora Kim, Eli Stern and Pia Holm"
 }
 
@@ -128,7 +127,8 @@ test "with no group chosen, those who are already in the wedding gain none" {
   tab = open_tab("/")
   open_paste(tab, "Rex Dalton\nCy Young")
   tab.click(confirm)
-  expect links(tab, "Rex Dalton") == "Tara Rao" and links(tab, "Cy Young") == "Nobody, Other"
+  expect partner_and_groups(tab, "Rex Dalton") == "Tara Rao"
+    and partner_and_groups(tab, "Cy Young") == "Nobody, Other"
 }
 
 test "a group that's still being typed when the paste is confirmed counts as chosen" {
@@ -138,7 +138,7 @@ test "a group that's still being typed when the paste is confirmed counts as cho
   tab.click("Remove: Work")
   tab.type("Friend groups", "Rowing")
   tab.click(confirm)
-  expect links(tab, "Cy Young") == "Nobody, Rowing"
+  expect partner_and_groups(tab, "Cy Young") == "Nobody, Rowing"
 }
 
 test "a rule about an emptied group called \"other\" finds friends who are pasted with no group" {
@@ -178,7 +178,7 @@ test "each friend gets a plus-one of their own, and only one however often it's 
   tab.click(confirm)
   expect counts(tab) == "48 guests: 16 48 40 26"
   expect cards(tab, "Wendy") == ["Wendy Adams and plus one"]
-  expect links(tab, "Wendy Adams") == "plus one, Choir"
+  expect partner_and_groups(tab, "Wendy Adams") == "plus one, Choir"
 }
 
 test "the other placeholders keep their lines apart too, and a real name still joins them" {

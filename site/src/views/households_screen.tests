@@ -1,6 +1,6 @@
-import codec
 import test_tabs { css, open_blank_tab, open_tab }
-import ./steps { choose, remove_event }
+import ./reading { hidden_in }
+import ./steps { choose, copy_link, follow, remove_event }
 
 with test_tabs
 
@@ -33,16 +33,14 @@ test "a household that's invited to nothing gets no card and no link" {
 
 test "a link opens in a guest's own browser, and holds nothing but their card" {
   tab = open_tab("/#households")
-  tab.click("Copy link for Grace Liu and Hugo Brandt")
-  link = tab.copied() else panic("nothing was copied")
-  encoded = link.cut_text("/#invitation=").1 else panic("that isn't a link")
-  hidden = codec.from_base64(encoded) else panic("that isn't base64")
+  link = copy_link(tab, "Grace Liu and Hugo Brandt")
+  hidden = hidden_in(link)
   expect hidden.contains("Ceremony")
   for secret in ["Welcome", "Reception", "Orangery", "brunch", "Rex"] {
     expect not hidden.contains(secret)
   }
 
-  phone = open_tab("/#invitation={encoded}", browser: "phone")
+  phone = follow(link)
   expect phone.texts(css(".addressees, h2, h3"))
     == ["Grace Liu and Hugo Brandt", "Priya & Theo", "Ceremony"]
   expect phone.count(css("a, button")) == 0

@@ -1,6 +1,5 @@
-import codec
 import test_tabs { BrowserTab, css, open_tab }
-import ./reading { drawn_as, totals }
+import ./reading { drawn_as, hidden_in, totals }
 import ./steps {
   choose_backup, download_links, edit_event, first_backup, open_event_form, open_new_event,
   remove_event, show_event,
@@ -149,8 +148,7 @@ test "a backup with two events of one name opens, with a warning until they diff
 
   tab.click("Households")
   expect tab.texts(css("main .alert")) == [warning]
-  link = download_links(tab)[0][3]
-  hidden = codec.from_base64(link.cut('=').1 else "") else panic("that isn't base64")
+  hidden = hidden_in(download_links(tab)[0][3])
   expect hidden.contains("The Barn") and hidden.contains("The Loft")
   expect not hidden.contains("More than one")
   edit_event(tab, "Dinner", "Name", "Party", nth: 1)

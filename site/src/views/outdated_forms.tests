@@ -3,7 +3,7 @@ import json
 import test_tabs { BrowserTab, css, open_tab }
 import ../rules/family { Details }
 import ../rules/plan { Plan }
-import ./reading { saved_plan, totals }
+import ./reading { saved_plan, shown_in, totals }
 import ./steps {
   choose, edit_person, fill_in, open_event_form, open_form_for, open_new_event, open_paste,
   open_wedding, remove_person, start_afresh,
@@ -90,12 +90,7 @@ fn small_wedding() -> Plan {
 }
 
 // What each of the form's menus shows.
-fn chosen(tab: BrowserTab) -> List<Text> {
-  List.filled_by(menus.size, at => {
-    option = "dialog label:nth-child({at + 4}) option[value='{tab.value(menus[at])}']"
-    tab.texts(css(option)).join("")
-  })
-}
+fn chosen(tab: BrowserTab) -> List<Text> { menus.map(it => shown_in(tab, it)) }
 
 fn changed(name: Str, change: Str) -> Plan {
   var plan = small_wedding()

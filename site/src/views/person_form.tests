@@ -2,7 +2,7 @@ import random
 import test_tabs { BrowserTab, css, open_tab }
 import ../rules/family { Details, Side }
 import ../rules/plan { Plan }
-import ./reading { drawn_as, saved_plan, totals }
+import ./reading { drawn_as, offered_in, saved_plan, shown_in, totals }
 import ./steps {
   choose, edit_person, fill_in, only_on_the_tree, open_form_for, open_paste, open_wedding,
   remove_person, start_afresh,
@@ -36,15 +36,15 @@ fn add_ivy(entries: [(Str, Str)]) -> BrowserTab {
   tab
 }
 
-fn lives_with(tab: BrowserTab) -> Text {
-  option = "dialog label:nth-child(7) option[value='{tab.value("Lives with")}']"
-  tab.texts(css(option)).join("")
-}
-
 // The head counts, and whom Ivy's card is to.
 fn save_ivy(tab: BrowserTab) -> Text {
   for button in ["Save", "Rules"] { tab.click(button) }
   "{totals(tab)}: {addressees(tab).filter(it => it.contains("Ivy")).join("; ")}"
+}
+
+fn addressees(tab: BrowserTab) -> List<Text> {
+  tab.visit("/#households")
+  tab.texts(css(".addressees"))
 }
 
 test "a new child lives with their parent, whichever of the age and the parent comes first" {
@@ -52,7 +52,7 @@ test "a new child lives with their parent, whichever of the age and the parent c
   age = ("Age on the day", "5")
   parent = (each("Parent", "Other parent"), "Arjun Rao")
   tab = add_ivy(each([age, parent], [parent, age]))
-  expect lives_with(tab) == "Arjun Rao"
+  expect shown_in(tab, "Lives with") == "Arjun Rao"
   expect save_ivy(tab) == "17 42 35 21: Arjun Rao, Chloe Rao, Zoe Rao, Kai Rao and Ivy Rao"
 }
 
@@ -63,12 +63,13 @@ test "a new child's home follows a later age or parent" {
     (("Parent", "Nikhil Rao"), "Nikhil Rao", "Nikhil Rao, Jess Rao, Mila Rao and Ivy Rao"),
   )
   tab = add_ivy([("Parent", "Arjun Rao"), ("Age on the day", "5"), change])
-  expect lives_with(tab) == home and save_ivy(tab) == "16 42 34 20: {saved}"
+  expect shown_in(tab, "Lives with") == home and save_ivy(tab) == "16 42 34 20: {saved}"
 }
 
 test "a home that's been chosen for a new child stays" {
   tab = add_ivy([("Lives with", "Leela Nair"), ("Age on the day", "5"), ("Parent", "Arjun Rao")])
-  expect lives_with(tab) == "Leela Nair" and save_ivy(tab) == "17 42 35 21: Leela Nair and Ivy Rao"
+  expect shown_in(tab, "Lives with") == "Leela Nair"
+    and save_ivy(tab) == "17 42 35 21: Leela Nair and Ivy Rao"
 }
 
 table Entry    | label: Str       | text: Str {
@@ -106,7 +107,7 @@ fn check_home(button: Str, parent: Str, home: Str?, entries: [Entry]) {
       ["Parent", "Other parent"].filter_map(it => filled.get(it)).filter(it => it != "Nobody")
     is_child = filled.get("Age on the day") == "17"
     expected = fixed else (if is_child { parents.first() else "Nobody" } else { "Nobody" })
-    expect lives_with(tab) == expected
+    expect shown_in(tab, "Lives with") == expected
   }
 
   tab.click("Save")
@@ -205,11 +206,6 @@ test "the couple's own child is close family" {
   expect totals(tab) == "17 41 35 21"
 }
 
-fn addressees(tab: BrowserTab) -> List<Text> {
-  tab.visit("/#households")
-  tab.texts(css(".addressees"))
-}
-
 test "editing or removing someone leaves their partner excluded, and the other cards alone" {
   set_time_limit(120s)
   cards = addressees(open_tab("/", browser: "untouched"))
@@ -287,7 +283,7 @@ test "a form isn't saved over someone in the wedding that another tab has starte
 test "a new parent can't be given their own child as a parent" {
   tab = open_tab("/")
   open_form_for(tab, "Meena", "Add a parent")
-  offered = tab.texts(css("dialog label:nth-child(4) option"))
+  offered = offered_in(tab, "Parent")
   expect offered.has("Walter Marsh") and not offered.has("Meena Rao")
 }
 
@@ -312,7 +308,7 @@ test "whichever parent a form offers is saved, along with the link that the form
   tab = open_wedding(plan, "/#guests", "laptop")
   button = each("Add a parent", "Add a child", "Add a sibling", "Add a partner", "Edit details")
   open_form_for(tab, "Mum", button)
-  offered = tab.texts(css("dialog label:nth-child(5) option"))[1..].map(it => Text(it))
+  offered = offered_in(tab, "Other parent")[1..].map(it => Text(it))
   expect offered.has("Bo")
   for name in offered {
     tab.type("Name", "Jo")
@@ -339,7 +335,7 @@ test "two friends of the same name can be told apart when one is chosen" {
   open_paste(tab, "John & Mary Smith\nJohn & Sue Brown")
   tab.click("Add 4 friends")
   tab.click("Add someone")
-  expect tab.texts(css("dialog label:nth-child(7) option")).filter(it => it.starts_with("John"))
+  expect offered_in(tab, "Lives with").filter(it => it.starts_with("John"))
     == ["John (Friend (Other), with Mary Smith)", "John (Friend (Other), with Sue Brown)"]
 }
 

@@ -1,4 +1,5 @@
 // Helpers with which page tests read the page back. Those that work it are in steps.tests.
+import codec
 import test_tabs { BrowserTab, css }
 import ../rules/plan { Plan, read_plan }
 
@@ -30,3 +31,20 @@ pub fn statuses(tab: BrowserTab) -> Text {
 }
 
 pub fn changes(tab: BrowserTab) -> List<Text> { tab.texts(css(".changes li")) }
+
+// What the open form's menu with this label shows.
+pub fn shown_in(tab: BrowserTab, label: Str) -> Text { tab.texts(label).join("") }
+
+// A selector can't ask for a label's words, so this looks for where that label is today.
+pub fn offered_in(tab: BrowserTab, label: Str) -> List<Text> {
+  labels = "dialog .fields > label"
+  at = tab.texts(css(labels)).find("{label} {shown_in(tab, label)}")
+    else panic("no menu has that label")
+  tab.texts(css("{labels}:nth-of-type({at + 1}) option"))
+}
+
+// All that a curious guest could find in a link. It's decoded here, and not by the page's own code.
+pub fn hidden_in(link: Str) -> Text {
+  encoded = link.cut_text("#invitation=").1 else panic("that isn't a card's link")
+  (codec.from_base64(encoded) else panic("that isn't base64")).utf8_lossy()
+}

@@ -2,7 +2,8 @@
 import test_tabs { BrowserTab, css, open_tab }
 import ./reading { changes, findings, statuses, totals }
 import ./steps {
-  choose, download_links, edit_event, edit_person, only_on_the_tree, open_all_sent, save_person,
+  choose, copy_link, download_links, edit_event, edit_person, follow, only_on_the_tree,
+  open_all_sent, save_person,
 }
 
 with test_tabs
@@ -139,12 +140,10 @@ test "a row of links has just its card's addressees, and their addresses" {
   tab.click("Households")
   row = download_links(tab)[5]
   expect row[..3] == ["Tara Rao", "tara@example.com", "Changed"]
-  tab.click("Copy link for Tara Rao and Rex Dalton")
   preview = tab.attribute("Preview for Tara Rao and Rex Dalton", "href") else panic("it has a card")
-  expect tab.copied() == row[3]
-  for address in [Text(row[3].strip_prefix("https://page.test") else ""), "/{preview}"] {
-    expect open_tab(address, browser: "phone").texts(css(".addressees, h3"))
-      == ["Tara Rao", "Ceremony", "Reception"]
+  expect copy_link(tab, "Tara Rao and Rex Dalton") == row[3]
+  for link in [row[3], preview] {
+    expect follow(link).texts(css(".addressees, h3")) == ["Tara Rao", "Ceremony", "Reception"]
   }
 
   tab.click("Mark as sent for Tara Rao and Rex Dalton")

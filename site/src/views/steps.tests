@@ -139,3 +139,18 @@ pub fn download_links(tab: BrowserTab) -> List<List<Text>> {
   expect rows[0] == ["To", "Email", "Status", "Link"]
   copy rows[1..]
 }
+
+pub fn copy_link(tab: BrowserTab, names: Str) -> Text {
+  tab.click("Copy link for {names}")
+  tab.copied() else panic("nothing was copied")
+}
+
+// Opens a whole link, or the address of a Preview, in a guest's own browser.
+pub fn follow(link: Str, language: Str = "en-US") -> BrowserTab {
+  phone = open_blank_tab(browser: "phone in {language}")
+  phone.set_language(language)
+  phone.visit(
+    if link.strip_prefix("https://page.test") is some(path) { Text(path) } else { "/{link}" }
+  )
+  phone
+}

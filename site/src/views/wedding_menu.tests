@@ -1,7 +1,8 @@
 import test_tabs { BrowserTab, css, open_tab }
 import ./reading { drawn_as, statuses, totals }
 import ./steps {
-  choose_backup, edit_person, first_backup, open_all_sent, open_paste, save_person, start_afresh,
+  choose_backup, edit_person, first_backup, follow, open_all_sent, open_paste, save_person,
+  start_afresh,
 }
 
 with test_tabs
@@ -70,7 +71,7 @@ test "the heading, cards and links call the couple what they're known as" {
   expect tab.texts(css("h1, .invitation h2"))
     == ["Mary Jane & Juan Carlos", "Mary Jane & Juan Carlos"]
   link = tab.attribute("Preview for Cy Young", "href") else panic("there's no link")
-  expect open_tab("/{link}", browser: "phone").texts(css("h2")) == ["Mary Jane & Juan Carlos"]
+  expect follow(link).texts(css("h2")) == ["Mary Jane & Juan Carlos"]
 
   tab.click("Rules")
   edit_person(tab, "Juan", "Known as", " ")
