@@ -1,13 +1,11 @@
 import test_tabs { BrowserTab, css, open_tab, wait }
-import ./reading { saved_plan, shown_in, totals }
+import ./reading { paste_summary, saved_plan, shown_in, totals }
 import ./steps { open_form_for, open_paste, remove_person, start_afresh }
 
 with test_tabs
 
 const confirm = css("dialog button.primary")
 const no_group_note = "With no group chosen, new people go in a group called “Other”."
-
-fn summary(tab: BrowserTab) -> Text { tab.texts(css(".summary p")).join(" ") }
 
 // The number of guests, and then each head count.
 fn counts(tab: BrowserTab) -> Text {
@@ -27,7 +25,7 @@ fn cards(tab: BrowserTab, name: Str) -> List<Text> {
 test "a pasted friend who's already in the wedding is counted once, and stays excluded" {
   tab = open_tab("/")
   open_paste(tab, "Dan Okafor\nRex Dalton", group: "University")
-  expect summary(tab) == "Nobody is new. Already in the wedding: Dan Okafor and Rex Dalton."
+  expect paste_summary(tab) == "Nobody is new. Already in the wedding: Dan Okafor and Rex Dalton."
   expect tab.is_visible("A different person of the same name goes in by “Add someone”.")
   tab.click(confirm)
   expect counts(tab) == "41 guests: 16 41 34 22"
@@ -52,7 +50,7 @@ fn partner_and_groups(tab: BrowserTab, name: Str) -> Text {
 test "a recognized friend keeps her spelling and groups, and pasting again changes nothing" {
   tab = open_tab("/")
   open_paste(tab, "wendy   ADAMS & Ivo Marek", group: "University")
-  expect summary(tab) == "1 person is new. Already in the wedding: Wendy Adams."
+  expect paste_summary(tab) == "1 person is new. Already in the wedding: Wendy Adams."
   tab.click("Add 1 friend")
   expect counts(tab) == "42 guests: 16 42 36 22"
   expect partner_and_groups(tab, "Wendy Adams") == "Ivo Marek, Choir, University"
@@ -80,7 +78,7 @@ test "a repeated name is added once, a single word each time, and a host never" 
     "Theo Marsh\nCy Young\nCy Young\nJohn & Mary Smith\nJohn & Sue Brown",
     group: "Choir",
   )
-  expect summary(tab)
+  expect paste_summary(tab)
     == "5 people are new. Already in the wedding: Theo Marsh. "
       + "Repeated here, and added once: Cy Young."
   tab.click("Add 5 friends")
@@ -99,15 +97,6 @@ test "a name that several people have stops the paste until it's taken out" {
   tab.type("One household on each line", "Cy Young")
   tab.click(confirm)
   expect counts(tab) == "43 guests: 16 42 34 20"
-}
-
-test "an open form follows the people whom another tab adds" {
-  (tab, other) = (open_tab("/"), open_tab("/"))
-  for each in [tab, other] { open_paste(each, "Cy Young", group: "Choir") }
-  other.click("Add 1 friend")
-  expect summary(tab) == "Nobody is new. Already in the wedding: Cy Young."
-  tab.click("Confirm")
-  expect counts(tab) == "42 guests: 16 42 34 20"
 }
 
 test "friends who are pasted without a group are among all friends" {
@@ -159,7 +148,7 @@ test "each friend gets a plus-one of their own, and only one however often it's 
   tab = open_tab("/")
   lines = "Ann Lee & Plus One\nBo Chan & Plus One\nCy Young & Plus One"
   open_paste(tab, lines, group: "University")
-  expect summary(tab) == "6 people are new."
+  expect paste_summary(tab) == "6 people are new."
   tab.click(confirm)
   expect counts(tab) == "47 guests: 16 47 40 26"
   friends = ["Ann Lee", "Bo Chan", "Cy Young"]
@@ -170,11 +159,11 @@ test "each friend gets a plus-one of their own, and only one however often it's 
   }
 
   open_paste(tab, lines, group: "University")
-  expect summary(tab).starts_with("Nobody is new.")
+  expect paste_summary(tab).starts_with("Nobody is new.")
   tab.click(confirm)
   expect saved_plan(tab) == pasted
   open_paste(tab, "plus  one & Wendy Adams", group: "Choir")
-  expect summary(tab) == "1 person is new. Already in the wedding: Wendy Adams."
+  expect paste_summary(tab) == "1 person is new. Already in the wedding: Wendy Adams."
   tab.click(confirm)
   expect counts(tab) == "48 guests: 16 48 40 26"
   expect cards(tab, "Wendy") == ["Wendy Adams and plus one"]
@@ -189,12 +178,12 @@ test "the other placeholders keep their lines apart too, and a real name still j
     "Ann Lee & Plus 1\nBo Chan & Plus 1\nCy Young & + 1\nDi Four & + 1",
     group: "University",
   )
-  expect summary(tab) == "8 people are new."
+  expect paste_summary(tab) == "8 people are new."
   tab.click(confirm)
   expect counts(tab) == "49 guests: 16 49 42 28"
   expect cards(tab, "1")
     == ["Ann Lee and Plus 1", "Bo Chan and Plus 1", "Cy Young and + 1", "Di Four and + 1"]
   tab.click("Undo")
   open_paste(tab, "Ann Lee & Bo Chan\nCy Young & Bo Chan", group: "University")
-  expect summary(tab) == "3 people are new. Repeated here, and added once: Bo Chan."
+  expect paste_summary(tab) == "3 people are new. Repeated here, and added once: Bo Chan."
 }

@@ -1,5 +1,5 @@
 import test_tabs { BrowserTab, css, open_tab }
-import ./reading { drawn_as, hidden_in, totals }
+import ./reading { drawn_as, hidden_in, name_is_taken, totals }
 import ./steps {
   choose_backup, download_links, edit_event, first_backup, open_event_form, open_new_event,
   remove_event, show_event,
@@ -41,29 +41,6 @@ test "with every event removed, a new one can still be added" {
   expect totals(tab) == "0"
 }
 
-test "saving an event's room keeps the place that another tab has given it" {
-  (editing, other) = (open_tab("/"), open_tab("/"))
-  for each in [editing, other] { each.click("Edit event") }
-  other.type("Place", "The Barn")
-  other.click("Save")
-  editing.type("Room for how many guests", "50")
-  editing.click("Save")
-  expect other.is_visible("16 of 50 left")
-  other.click("Edit event")
-  expect other.value("Place") == "The Barn"
-}
-
-test "an event's form keeps what was typed when another tab removes or renames the event" {
-  (editing, other) = (open_tab("/"), open_tab("/"))
-  for each in [editing, other] { each.click("Edit event") }
-  editing.type("Place", "The Barn")
-  other.type("Name", "Party")
-  other.click(each("Save", "Remove event"))
-  expect editing.is_disabled("Save") and editing.is_disabled("Remove event")
-  expect editing.value("Place") == "The Barn"
-  expect editing.is_visible("Another tab has removed or renamed this event, so it can’t be saved.")
-}
-
 test "an event that's shown in place of a removed one is still shown when its date changes" {
   tab = open_tab("/")
   tab.click("Edit event")
@@ -94,9 +71,6 @@ test "however an event comes to be shown, it stays while it's moved past the oth
   }
 }
 
-const name_is_taken =
-  "Another event has this name, so guests couldn’t tell them apart. Choose another."
-
 fn event_names(tab: BrowserTab) -> Text { tab.texts(css(".occasions .name")).join(", ") }
 
 test "an event can't be given another's name, until that one is removed" {
@@ -124,15 +98,6 @@ test "an event can't be given another's name, until that one is removed" {
   tab.type("Name", "Dinner")
   tab.click("Save")
   expect event_names(tab).contains("Saturday dinner") and event_names(tab).ends_with(", Dinner")
-}
-
-test "an event's form refuses a name that another tab has just used" {
-  (slow, quick) = (open_tab("/"), open_tab("/"))
-  slow.click(each("Add event", "Edit event"))
-  quick.click("Add event")
-  for tab in [slow, quick] { tab.type("Name", "Picnic") }
-  quick.click("Save")
-  expect slow.is_visible(name_is_taken) and slow.is_disabled("Save")
 }
 
 test "a backup with two events of one name opens, with a warning until they differ" {

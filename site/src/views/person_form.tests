@@ -5,7 +5,7 @@ import ../rules/plan { Plan }
 import ./reading { drawn_as, offered_in, saved_plan, shown_in, totals }
 import ./steps {
   choose, edit_person, fill_in, only_on_the_tree, open_form_for, open_paste, open_wedding,
-  remove_person, start_afresh,
+  remove_person, visit_cards,
 }
 
 with test_tabs
@@ -39,12 +39,7 @@ fn add_ivy(entries: [(Str, Str)]) -> BrowserTab {
 // The head counts, and whom Ivy's card is to.
 fn save_ivy(tab: BrowserTab) -> Text {
   for button in ["Save", "Rules"] { tab.click(button) }
-  "{totals(tab)}: {addressees(tab).filter(it => it.contains("Ivy")).join("; ")}"
-}
-
-fn addressees(tab: BrowserTab) -> List<Text> {
-  tab.visit("/#households")
-  tab.texts(css(".addressees"))
+  "{totals(tab)}: {visit_cards(tab).filter(it => it.contains("Ivy")).join("; ")}"
 }
 
 test "a new child lives with their parent, whichever of the age and the parent comes first" {
@@ -208,27 +203,14 @@ test "the couple's own child is close family" {
 
 test "editing or removing someone leaves their partner excluded, and the other cards alone" {
   set_time_limit(120s)
-  cards = addressees(open_tab("/", browser: "untouched"))
+  cards = visit_cards(open_tab("/", browser: "untouched"))
   (is_removed, card) = each((false, "Tara Fox and Rex Dalton"), (true, "Rex Dalton"))
   tab = open_tab("/")
   if is_removed { remove_person(tab, "Tara") } else { edit_person(tab, "Tara", "Name", "Tara Fox") }
 
   expect drawn_as(tab, "excluded") == "Rex"
   choose(tab, "Rex", "Ceremony", "Invite by name")
-  expect addressees(tab) == cards.map(it => it.replace("Tara Rao and Rex Dalton", card))
-}
-
-test "a form that's open while another tab excludes and removes people undoes neither" {
-  set_time_limit(120s)
-  editing = open_tab("/")
-  open_form_for(editing, "Rohan", "Edit details")
-  editing.type("Age on the day", "12")
-  other = open_tab("/")
-  choose(other, "Rohan", "Reception", "Exclude by name")
-  remove_person(other, "Martin")
-  editing.click("Save")
-  expect drawn_as(other, "excluded") == "Rex; Rohan, 12" and totals(other) == "16 40 33 20"
-  expect addressees(other).has("Usha Cole, Isha Cole and Rohan Cole")
+  expect visit_cards(tab) == cards.map(it => it.replace("Tara Rao and Rex Dalton", card))
 }
 
 test "a rule finds its group however that's typed, even if nobody else is in it" {
@@ -254,48 +236,11 @@ test "a rule finds its group however that's typed, even if nobody else is in it"
   expect tab.texts(css(".total"))[2] == "31"
 }
 
-test "saving an age keeps the partner, home and group that another tab has given someone" {
-  set_time_limit(120s)
-  editing = open_tab("/")
-  open_form_for(editing, "Wendy", "Edit details")
-  other = open_tab("/#guests")
-  open_paste(other, "Wendy Adams & Ivo Marek", group: "University,")
-  other.click("Add 1 friend")
-  editing.type("Age on the day", "40")
-  editing.click("Save")
-  expect totals(editing) == "16 42 36 22" and addressees(other).has("Wendy Adams and Ivo Marek")
-}
-
-test "a form isn't saved over someone in the wedding that another tab has started" {
-  set_time_limit(120s)
-  editing = open_tab("/")
-  open_form_for(editing, "Kamala", "Edit details")
-  editing.type("Age on the day", "87")
-  other = open_tab("/")
-  start_afresh(other)
-  open_paste(other, "Ann Lee\nBo Chan")
-  other.click("Add 2 friends")
-  editing.click("Close")
-  expect editing.is_disabled("Save") and editing.value("Age on the day") == "87"
-  expect editing.is_visible("Another tab has changed who this is about, so it can’t be saved.")
-}
-
 test "a new parent can't be given their own child as a parent" {
   tab = open_tab("/")
   open_form_for(tab, "Meena", "Add a parent")
   offered = offered_in(tab, "Parent")
   expect offered.has("Walter Marsh") and not offered.has("Meena Rao")
-}
-
-test "a parent isn't added to someone whom another tab has given two" {
-  set_time_limit(120s)
-  (slow, quick) = (open_tab("/"), open_tab("/"))
-  for tab in [slow, quick] {
-    open_form_for(tab, "Meena", "Add a parent", entries: [("Name", "Hari Nair")])
-  }
-
-  quick.click("Save")
-  expect slow.is_disabled("Save")
 }
 
 test "whichever parent a form offers is saved, along with the link that the form is for" {

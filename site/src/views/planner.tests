@@ -19,14 +19,6 @@ test "changes can be undone and redone, by the buttons or the keys" {
   expect totals(tab) == "16 41 31 20" and tab.is_disabled("Redo")
 }
 
-test "two tabs share a wedding, and neither can undo the other's work" {
-  (first, second) = (open_tab("/"), open_tab("/"))
-  first.click("Remove rule 4")
-  second.click("Invite Poppy (Reception)")
-  expect totals(first) == "16 41 31 20" and totals(second) == "16 41 31 20"
-  expect first.is_disabled("Undo")
-}
-
 test "every screen fits a phone, and so does the whole of a tree" {
   set_time_limit(120s)
   tab = open_tab("/")

@@ -3,6 +3,9 @@ import codec
 import test_tabs { BrowserTab, css }
 import ../rules/plan { Plan, read_plan }
 
+pub const name_is_taken =
+  "Another event has this name, so guests couldn’t tell them apart. Choose another."
+
 pub fn saved_plan(tab: BrowserTab) -> Plan {
   read_plan(tab.stored(:local, "wedding") else "") else panic("no wedding was saved")
 }
@@ -48,3 +51,5 @@ pub fn hidden_in(link: Str) -> Text {
   encoded = link.cut_text("#invitation=").1 else panic("that isn't a card's link")
   (codec.from_base64(encoded) else panic("that isn't base64")).utf8_lossy()
 }
+
+pub fn paste_summary(tab: BrowserTab) -> Text { tab.texts(css(".summary p")).join(" ") }

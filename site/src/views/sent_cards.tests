@@ -116,13 +116,6 @@ test "what someone holds follows them through a move or a new name" {
   expect tab.texts(css(".addressees")) == ["Avi Rao"]
 }
 
-test "two tabs' markings are both kept" {
-  (first, second) = (open_tab("/#households"), open_tab("/#households"))
-  first.click("Mark as sent for {coles}")
-  second.click("Mark as sent for Wendy Adams")
-  expect statuses(first) == "15 2 0" and statuses(second) == "15 2 0"
-}
-
 test "a row of links has just its card's addressees, and their addresses" {
   tab = open_all_sent()
   edit_person(tab, "Tara", "Email", "tara@example.com")

@@ -140,6 +140,12 @@ pub fn download_links(tab: BrowserTab) -> List<List<Text>> {
   copy rows[1..]
 }
 
+// Goes to Households, and returns whom each card is to.
+pub fn visit_cards(tab: BrowserTab) -> List<Text> {
+  tab.visit("/#households")
+  tab.texts(css(".addressees"))
+}
+
 pub fn copy_link(tab: BrowserTab, names: Str) -> Text {
   tab.click("Copy link for {names}")
   tab.copied() else panic("nothing was copied")

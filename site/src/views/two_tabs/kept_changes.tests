@@ -1,12 +1,15 @@
-// A form that's open while another tab saves has to give the same wedding as one that's opened
-// afterward.
-import test_tabs { BrowserTab, open_tab }
-import ../rules/family { Details }
-import ../rules/occasion { Occasion }
-import ../rules/person { Person, PersonId }
-import ../rules/plan { Plan }
-import ./reading { saved_plan }
-import ./steps { fill_in, only_on_the_tree, open_form_for, open_wedding, remove_person }
+// Two tabs share a wedding, and neither undoes the other's changes. So a form that's open while
+// another tab saves has to give the same wedding as one that's opened afterward.
+import test_tabs { BrowserTab, css, open_tab }
+import ../../rules/family { Details }
+import ../../rules/occasion { Occasion }
+import ../../rules/person { Person, PersonId }
+import ../../rules/plan { Plan }
+import ../reading { drawn_as, paste_summary, saved_plan, statuses, totals }
+import ../steps {
+  choose, fill_in, only_on_the_tree, open_form_for, open_paste, open_wedding, remove_person,
+  visit_cards,
+}
 
 with test_tabs
 
@@ -125,4 +128,67 @@ test "an event's form saves just the field that was changed in it" {
   late.click("Edit event")
   save(late, all_but(event_entries, "Name") + [entry])
   expect saved(early) == saved(late)
+}
+
+test "a form that's open while another tab excludes and removes people undoes neither" {
+  set_time_limit(120s)
+  editing = open_tab("/")
+  open_form_for(editing, "Rohan", "Edit details")
+  editing.type("Age on the day", "12")
+  other = open_tab("/")
+  choose(other, "Rohan", "Reception", "Exclude by name")
+  remove_person(other, "Martin")
+  editing.click("Save")
+  expect drawn_as(other, "excluded") == "Rex; Rohan, 12" and totals(other) == "16 40 33 20"
+  expect visit_cards(other).has("Usha Cole, Isha Cole and Rohan Cole")
+}
+
+test "saving an age keeps the partner, home and group that another tab has given someone" {
+  set_time_limit(120s)
+  editing = open_tab("/")
+  open_form_for(editing, "Wendy", "Edit details")
+  other = open_tab("/#guests")
+  open_paste(other, "Wendy Adams & Ivo Marek", group: "University,")
+  other.click("Add 1 friend")
+  editing.type("Age on the day", "40")
+  editing.click("Save")
+  expect totals(editing) == "16 42 36 22" and visit_cards(other).has("Wendy Adams and Ivo Marek")
+}
+
+test "saving an event's room keeps the place that another tab has given it" {
+  (editing, other) = (open_tab("/"), open_tab("/"))
+  for each in [editing, other] { each.click("Edit event") }
+  other.type("Place", "The Barn")
+  other.click("Save")
+  editing.type("Room for how many guests", "50")
+  editing.click("Save")
+  expect other.is_visible("16 of 50 left")
+  other.click("Edit event")
+  expect other.value("Place") == "The Barn"
+}
+
+test "an open paste follows the people whom another tab adds" {
+  (tab, other) = (open_tab("/"), open_tab("/"))
+  for each in [tab, other] { open_paste(each, "Cy Young", group: "Choir") }
+  other.click("Add 1 friend")
+  expect paste_summary(tab) == "Nobody is new. Already in the wedding: Cy Young."
+  tab.click("Confirm")
+  expect tab.texts(css("hgroup h2")) == ["42 guests"]
+  tab.click("Rules")
+  expect totals(tab) == "16 42 34 20"
+}
+
+test "two tabs' markings are both kept" {
+  (first, second) = (open_tab("/#households"), open_tab("/#households"))
+  first.click("Mark as sent for Usha Cole, Martin Cole, Isha Cole and Rohan Cole")
+  second.click("Mark as sent for Wendy Adams")
+  expect statuses(first) == "15 2 0" and statuses(second) == "15 2 0"
+}
+
+test "two tabs share a wedding, and neither can undo the other's work" {
+  (first, second) = (open_tab("/"), open_tab("/"))
+  first.click("Remove rule 4")
+  second.click("Invite Poppy (Reception)")
+  expect totals(first) == "16 41 31 20" and totals(second) == "16 41 31 20"
+  expect first.is_disabled("Undo")
 }

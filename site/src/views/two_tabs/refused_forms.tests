@@ -1,10 +1,10 @@
-// A form that adds someone, or an event, while another tab changes whom or what it's about.
+// A form can't be saved once another tab has changed whom or what it's about.
 import json
 import test_tabs { BrowserTab, css, open_tab }
-import ../rules/family { Details }
-import ../rules/plan { Plan }
-import ./reading { saved_plan, shown_in, totals }
-import ./steps {
+import ../../rules/family { Details }
+import ../../rules/plan { Plan }
+import ../reading { name_is_taken, saved_plan, shown_in, totals }
+import ../steps {
   choose, edit_person, fill_in, open_event_form, open_form_for, open_new_event, open_paste,
   open_wedding, remove_person, start_afresh,
 }
@@ -139,4 +139,49 @@ test "someone whom another tab has renamed can be chosen under their new name" {
   family = saved_plan(tab).family
   jo = family.people.last() else panic("Jo was saved")
   expect jo.parents.map(id => family.short_name(id)) == ["Mum", "Stranger"]
+}
+
+test "a parent isn't added to someone whom another tab has given two" {
+  set_time_limit(120s)
+  (slow, quick) = (open_tab("/"), open_tab("/"))
+  for tab in [slow, quick] {
+    open_form_for(tab, "Meena", "Add a parent", entries: [("Name", "Hari Nair")])
+  }
+
+  quick.click("Save")
+  expect slow.is_disabled("Save")
+}
+
+test "a form isn't saved over someone in the wedding that another tab has started" {
+  set_time_limit(120s)
+  editing = open_tab("/")
+  open_form_for(editing, "Kamala", "Edit details")
+  editing.type("Age on the day", "87")
+  other = open_tab("/")
+  start_afresh(other)
+  open_paste(other, "Ann Lee\nBo Chan")
+  other.click("Add 2 friends")
+  editing.click("Close")
+  expect editing.is_disabled("Save") and editing.value("Age on the day") == "87"
+  expect editing.is_visible(person_has_changed)
+}
+
+test "an event's form keeps what was typed when another tab removes or renames the event" {
+  (editing, other) = (open_tab("/"), open_tab("/"))
+  for each in [editing, other] { each.click("Edit event") }
+  editing.type("Place", "The Barn")
+  other.type("Name", "Party")
+  other.click(each("Save", "Remove event"))
+  expect editing.is_disabled("Save") and editing.is_disabled("Remove event")
+  expect editing.value("Place") == "The Barn"
+  expect editing.is_visible("Another tab has removed or renamed this event, so it can’t be saved.")
+}
+
+test "an event's form refuses a name that another tab has just used" {
+  (slow, quick) = (open_tab("/"), open_tab("/"))
+  slow.click(each("Add event", "Edit event"))
+  quick.click("Add event")
+  for tab in [slow, quick] { tab.type("Name", "Picnic") }
+  quick.click("Save")
+  expect slow.is_visible(name_is_taken) and slow.is_disabled("Save")
 }
