@@ -127,3 +127,16 @@ test "a flag has the last name of a removed person, even once their event has go
   expect flags(tab).size == 2 * 41
   expect flags(tab)[2 * 38..2 * 39] == row("Wen", "Ceremony", "Wendy Adams has been removed")
 }
+
+test "marking a card as not sent clears its people's flags, until that's undone" {
+  tab = open_all_sent()
+  set_age_limit(tab, "16")
+  expect totals(tab) == "16 41 32 20"
+  tab.click("Households")
+  tab.click("Mark as not sent for Usha Cole, Martin Cole, Isha Cole and Rohan Cole")
+  expect statuses(tab) == "1 15 1"
+  lucas = row("Lucas", "Reception", "Too young for rule 3")
+  expect flags(tab) == lucas
+  tab.click("Undo")
+  expect flags(tab) == row("Isha", "Reception", "Too young for rule 3") + lucas
+}

@@ -1,6 +1,8 @@
 import test_tabs { BrowserTab, css, open_tab, wait }
-import ./reading { paste_summary, saved_plan, shown_in, totals }
-import ./steps { open_form_for, open_paste, remove_person, start_afresh }
+import ./reading { downloaded_rows, paste_summary, saved_plan, shown_in, totals }
+import ./steps {
+  download_links, open_form_for, open_paste, remove_person, start_afresh, visit_cards,
+}
 
 with test_tabs
 
@@ -186,4 +188,52 @@ test "the other placeholders keep their lines apart too, and a real name still j
   tab.click("Undo")
   open_paste(tab, "Ann Lee & Bo Chan\nCy Young & Bo Chan", group: "University")
   expect paste_summary(tab) == "3 people are new. Repeated here, and added once: Bo Chan."
+}
+
+test "two housemates' lines share a placeholder, unless the second has another" {
+  set_time_limit(120s)
+  known = "Already in the wedding: Dan Okafor and Sofia Reyes."
+  (second, summary, expected, card) = each(
+    (
+      "Plus One",
+      "1 person is new. {known} Repeated here, and added once: Plus One.",
+      "42 guests: 16 42 35 21",
+      "Dan Okafor, Sofia Reyes and Plus One",
+    ),
+    (
+      "Plus 1",
+      "2 people are new. {known}",
+      "43 guests: 16 43 36 22",
+      "Dan Okafor, Sofia Reyes, Plus One and Plus 1",
+    ),
+  )
+  tab = open_tab("/")
+  open_paste(tab, "Dan Okafor & Plus One\nSofia Reyes & {second}", group: "University")
+  expect paste_summary(tab) == summary
+  tab.click(confirm)
+  expect counts(tab) == expected and cards(tab, "Plus") == [card]
+  expect partner_and_groups(tab, "Dan Okafor") == "Plus One, University, Choir"
+}
+
+test "a placeholder is looked for in a home that an earlier line began, and not in a host's" {
+  tab = open_tab("/")
+  lines = "Ann Lee & Bo Chan\nPlus One & Bo Chan\nAnn Lee & Plus One\nTheo Marsh & Plus One"
+  open_paste(tab, lines, group: "University")
+  expect paste_summary(tab)
+    == "4 people are new. Already in the wedding: Theo Marsh. "
+      + "Repeated here, and added once: Bo Chan, Ann Lee and Plus One."
+  tab.click(confirm)
+  expect counts(tab) == "45 guests: 16 45 38 24"
+  expect visit_cards(tab)[17..] == ["Ann Lee, Bo Chan and Plus One", "Plus One"]
+}
+
+test "a pasted name that looks like a formula is as typed on its card, and is quoted in a CSV" {
+  tab = open_tab("/")
+  open_paste(tab, "=Cy Young & + 1", group: "Choir")
+  tab.click(confirm)
+  expect counts(tab) == "43 guests: 16 43 34 20"
+  expect cards(tab, "Cy") == ["=Cy Young and + 1"]
+  expect download_links(tab).map(it => it[0]) == ["'=Cy Young and + 1"]
+  for button in ["Guests", "Download CSV"] { tab.click(button) }
+  expect downloaded_rows(tab)[42..].map(it => it[0]) == ["'=Cy Young", "'+ 1"]
 }

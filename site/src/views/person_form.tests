@@ -296,3 +296,11 @@ test "an email address is saved through other edits, with a warning if it looks 
   for button in ["Save", "Edit details"] { tab.click(button) }
   expect tab.value("Email") == typed.trim()
 }
+
+test "a new child's home follows a parent who's only on the tree" {
+  tab = open_tab("/")
+  open_form_for(tab, "Dev", "Add a child", entries: [("Name", "Ivy Rao"), ("Age on the day", "5")])
+  expect shown_in(tab, "Lives with") == "Dev Rao"
+  tab.click("Save")
+  expect totals(tab) == "16 42 35 20" and visit_cards(tab).has("Ivy Rao")
+}

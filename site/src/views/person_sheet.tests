@@ -1,6 +1,6 @@
 import test_tabs { css, open_tab }
 import ./reading { disc, drawn_as, totals }
-import ./steps { choose }
+import ./steps { choose, remove_person, save_person }
 
 with test_tabs
 
@@ -29,4 +29,26 @@ test "excluding someone also drops those whom only they bring" {
   tab = open_tab("/")
   choose(tab, "Owen", "Reception", "Exclude by name")
   expect totals(tab) == "16 41 31 20"
+}
+
+test "removing a grandmother drops her branch, until that's undone" {
+  tab = open_tab("/")
+  remove_person(tab, "Leela")
+  expect totals(tab) == "15 36 30 19"
+  tab.click("Fairness")
+  expect tab.texts(css("[aria-label='Invited to nothing'] .finding p"))
+    == ["Usha Cole", "Martin Cole", "Isha Cole", "Rohan Cole"]
+  for button in ["Undo", "Rules"] { tab.click(button) }
+  expect totals(tab) == "16 41 34 20"
+}
+
+test "inviting someone with their partner brings the next one, once that partner is removed" {
+  tab = open_tab("/")
+  choose(tab, "Grace", "Reception", "Invite by name, with Hugo")
+  expect totals(tab) == "16 41 36 20"
+  remove_person(tab, "Hugo")
+  expect totals(tab) == "16 40 35 20"
+  save_person(tab, "Grace", "Add a partner", [("Name", "Ian Wells")])
+  expect totals(tab) == "16 41 36 20"
+  expect tab.attribute(disc("Ian"), "aria-label") == "Ian Wells: Invited by name, with Grace"
 }

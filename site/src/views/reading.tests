@@ -1,5 +1,6 @@
 // Helpers with which page tests read the page back. Those that work it are in steps.tests.
 import codec
+import csv
 import test_tabs { BrowserTab, css }
 import ../rules/plan { Plan, read_plan }
 
@@ -53,3 +54,7 @@ pub fn hidden_in(link: Str) -> Text {
 }
 
 pub fn paste_summary(tab: BrowserTab) -> Text { tab.texts(css(".summary p")).join(" ") }
+
+pub fn downloaded_rows(tab: BrowserTab) -> List<List<Text>> {
+  csv.rows(tab.downloads().last()?.text() else "", ',')
+}

@@ -1,8 +1,8 @@
 // Helpers with which page tests open the page and work it. Those that read it are in reading.tests.
-import csv
 import json
 import test_tabs { BrowserTab, css, open_blank_tab, open_tab }
 import ../rules/plan { Plan }
+import ./reading { downloaded_rows }
 
 // The sample, as the page's first version saved it.
 pub const first_backup: Str = embed "first_backup.json"
@@ -135,7 +135,7 @@ pub fn choose_backup(tab: BrowserTab, text: Str) {
 // The rows under the headings.
 pub fn download_links(tab: BrowserTab) -> List<List<Text>> {
   tab.click("Download links")
-  rows = csv.rows(tab.downloads().last()?.text() else "", ',')
+  rows = downloaded_rows(tab)
   expect rows[0] == ["To", "Email", "Status", "Link"]
   copy rows[1..]
 }

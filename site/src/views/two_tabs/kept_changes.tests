@@ -5,10 +5,10 @@ import ../../rules/family { Details }
 import ../../rules/occasion { Occasion }
 import ../../rules/person { Person, PersonId }
 import ../../rules/plan { Plan }
-import ../reading { drawn_as, paste_summary, saved_plan, statuses, totals }
+import ../reading { drawn_as, paste_summary, saved_plan, shown_in, statuses, totals }
 import ../steps {
-  choose, fill_in, only_on_the_tree, open_form_for, open_paste, open_wedding, remove_person,
-  visit_cards,
+  choose, edit_person, fill_in, only_on_the_tree, open_form_for, open_paste, open_wedding,
+  remove_person, visit_cards,
 }
 
 with test_tabs
@@ -191,4 +191,23 @@ test "two tabs share a wedding, and neither can undo the other's work" {
   second.click("Invite Poppy (Reception)")
   expect totals(first) == "16 41 31 20" and totals(second) == "16 41 31 20"
   expect first.is_disabled("Undo")
+}
+
+test "an edit is saved even once another tab has renamed or removed someone in its menus" {
+  set_time_limit(120s)
+  (is_removed, shown, expected, card) = each(
+    (false, "Wendy Bell", "17 41 35 21", "Ben Marsh and Wendy Bell"),
+    (true, "", "16 40 34 20", "Ben Marsh"),
+  )
+  (editing, other) = (open_tab("/"), open_tab("/"))
+  open_form_for(editing, "Ben", "Edit details", entries: [("Lives with", "Wendy Adams")])
+  if is_removed {
+    remove_person(other, "Wendy")
+  } else {
+    edit_person(other, "Wendy", "Name", "Wendy Bell")
+  }
+
+  expect shown_in(editing, "Lives with") == shown
+  editing.click("Save")
+  expect totals(other) == expected and visit_cards(other).has(card)
 }

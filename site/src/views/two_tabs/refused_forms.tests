@@ -58,6 +58,7 @@ test "an event isn't added once another tab has removed or renamed the one that 
   other.type("Name", "Drinks")
   other.click(each("Remove event", "Save"))
   expect tab.is_visible(event_has_changed) and tab.is_disabled("Save")
+  expect shown_in(tab, "Start with") == "Welcome dinner (removed or renamed)"
   tab.type("Start with", "The same guests as Reception")
   tab.click("Save")
   expect totals(other).ends_with("41 34 20 34")
@@ -131,6 +132,7 @@ test "someone whom another tab has renamed can be chosen under their new name" {
   tab.click("Add someone")
   fill_in(tab, [("Name", "Jo"), ("Age on the day", "5"), ("Parent", "Pat")])
   tab.store(:local, "wedding", json.encode(changed("Pat", "rename")))
+  expect shown_in(tab, "Parent") == "Pat (removed or renamed)"
   tab.type("Other parent", "Stranger")
   expect tab.is_disabled("Save")
   tab.type("Parent", "Mum")
