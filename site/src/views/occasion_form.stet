@@ -5,6 +5,7 @@ import widgets/dialog
 import widgets/toasts
 import ../rules/occasion { Capacity, Notice, Occasion }
 import ../wedding
+import ./picker { Option, Picker }
 
 pub view OccasionDialog(existing: Occasion?, on.add: Int, on.close) {
   var notice = existing?.notice else Notice { name: "" }
@@ -54,21 +55,14 @@ pub view OccasionDialog(existing: Occasion?, on.add: Int, on.close) {
         </label>
       </div>
       if existing is none {
-        <label>
-          "Start with"
-          <select
-            value={if @is_model_lost { "lost" } else { @model.map(it => "{it.id}") else "" }}
-            on.change={@model = wedding.occasions.first_where(it => "{it.id}" == value)}
-          >
-            if @is_model_lost and @model is some(lost) {
-              <option value="lost" disabled>"{lost.notice.name} (removed or renamed)"</option>
-            }
-            <option value="">"No rules"</option>
-            for each in wedding.occasions {
-              <option value="{each.id}">"The same guests as {each.notice.name}"</option>
-            }
-          </select>
-        </label>
+        <Picker
+          label="Start with"
+          none_label="No rules"
+          options={wedding.occasions.map(as_option)}
+          chosen={@model?.id}
+          lost_name={if @is_model_lost { @model?.notice.name } else { none }}
+          on.choose={@model = wedding.occasions.first_where(it => it.id == value)}
+        />
       }
       if @is_outdated {
         <p class="alert danger" role="alert">
@@ -98,4 +92,8 @@ pub view OccasionDialog(existing: Occasion?, on.add: Int, on.close) {
       </footer>
     </form>
   </dialog.AlertDialog>
+}
+
+fn as_option(model: Occasion) -> Option {
+  Option { id: model.id, label: "The same guests as {model.notice.name}" }
 }

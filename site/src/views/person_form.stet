@@ -11,6 +11,7 @@ import ../wedding
 import ../words
 import ./groups_field { GroupsField }
 import ./known_as_field { KnownAsField }
+import ./picker { Option, Picker }
 
 // A newcomer's relative is as they were when the form opened.
 pub type Subject = newcomer | new_relative_of(Person) | new_parent_of(Person) | existing(PersonId)
@@ -102,14 +103,14 @@ view Form(subject: Subject, initial: Details) {
         "Age on the day"
         <input inputmode="numeric" placeholder="Blank for an adult" value={edit @age}/>
       </label>
-      <Picker
+      <PersonPicker
         label="Parent"
         people={@possible_parents}
         chosen={@first_parent}
         is_adding={@id is none}
         on.choose={@first_parent = value}
       />
-      <Picker
+      <PersonPicker
         label="Other parent"
         people={@possible_parents}
         chosen={@second_parent}
@@ -117,14 +118,14 @@ view Form(subject: Subject, initial: Details) {
         on.choose={@second_parent = value}
       />
       if @is_guest {
-        <Picker
+        <PersonPicker
           label="Comes as a pair with"
           people={@others.filter(it => not is_host(it.id))}
           chosen={@partner}
           is_adding={@id is none}
           on.choose={@partner = value}
         />
-        <Picker
+        <PersonPicker
           label="Lives with"
           people={@others}
           chosen={@links.housemate}
@@ -184,26 +185,27 @@ view EmailField(edit address: Text) {
 }
 
 // In a form that adds someone, the menu never turns to whoever has the chosen person's id now.
-view Picker(label: Str, people: [Person], chosen: Person?, is_adding: Bool, on.choose: Person?) {
+view PersonPicker(
+  label: Str,
+  people: [Person],
+  chosen: Person?,
+  is_adding: Bool,
+  on.choose: Person?,
+) {
   live names = words.distinct_names(wedding.family, wedding.guests, people)
+  live options =
+    List.filled_by(people.size, at => Option { id: Int(people[at].id), label: @names[at] })
   live is_lost =
     is_adding and chosen is some(meant) and not wedding.family.still_has(meant.id, meant.name)
 
-  <label>
-    {label}
-    <select
-      value={if @is_lost { "lost" } else { chosen.map(it => "{Int(it.id)}") else "" }}
-      on.change={on.choose(people.first_where(it => "{Int(it.id)}" == value))}
-    >
-      if @is_lost and chosen is some(lost) {
-        <option value="lost" disabled>"{lost.name} (removed or renamed)"</option>
-      }
-      <option value="">"Nobody"</option>
-      for at, someone in people {
-        <option value="{Int(someone.id)}">{@names[at]}</option>
-      }
-    </select>
-  </label>
+  <Picker
+    label={label}
+    none_label="Nobody"
+    options={@options}
+    chosen={chosen.map(it => Int(it.id))}
+    lost_name={if @is_lost { chosen?.name } else { none }}
+    on.choose={on.choose(people.first_where(it => Int(it.id) == value))}
+  />
 }
 
 fn by_name(take people: List<Person>) -> List<Person> {
