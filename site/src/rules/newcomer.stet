@@ -1,63 +1,67 @@
-// What can be filled in ahead for someone who's about to be added, and whom they're linked to.
-import ./family { Details, Family }
-import ./head_count { adult_age }
-import ./person { Age, Person, PersonId, max_parents }
+// Someone who's about to be added: what can be filled in ahead, and whom their form means.
+import ./draft { Draft, Menu, person_with }
+import ./family { Family }
+import ./person { Person, max_parents }
 
 pub type Role = parent | partner | sibling | child
 
+// The newcomer is to have this role for the relative, who's as they were when the form opened.
+pub data Origin { relative: Person, role: Role }
+
+pub data Newcomer { origin: Origin? = none, draft: Draft = Draft {} }
+
 // Returns none if this person can't be given such a relative.
-pub fn likely_details(family: Family, id: PersonId, role: Role) -> Details? {
-  parents = family.parents_of(id)
-  match (role, family.partner_of(id)) {
-    (:parent, _) => match parents[..] {
-      [only] if family.partner_of(only) is none => Details { partner: only, lives_with: only }
-      [] | [_] => Details {}
+pub fn new_relative_of(family: Family, relative: Person, role: Role) -> Newcomer? {
+  Newcomer { origin: Origin { relative, role }, draft: try likely_draft(family, relative, role) }
+}
+
+fn likely_draft(family: Family, relative: Person, role: Role) -> Draft? {
+  (parents, partner) = (family.parents_of(relative.id), family.partner_of(relative.id))
+  match role {
+    :parent => match parents[..] {
+      [only] if family.partner_of(only) is none => living_as_a_pair_with(family.find(only))
+      [] | [_] => Draft {}
       else => none
     }
-    (:partner, none) => Details { partner: id, lives_with: id }
-    (:partner, some(_)) => none
-    (:sibling, _) => if parents.is_empty() { none } else { Details { parents } }
-    (:child, none) => Details { parents: [id] }
-    (:child, some(partner)) => Details { parents: [id, partner] }
+    :partner => if partner is none { living_as_a_pair_with(relative) } else { none }
+    :sibling => Draft {
+      parent: family.find(try parents.first()),
+      other_parent: person_with(family, parents.get(1)),
+    }
+    :child => Draft { parent: relative, other_parent: person_with(family, partner) }
   }
 }
 
-// Grown children are left to live apart, since a household shares one card.
-pub fn likely_housemate(age: Age?, parents: [Person]) -> Person? {
-  if age is some(years) and years < adult_age { parents.first() } else { none }
+fn living_as_a_pair_with(take partner: Person?) -> Draft {
+  Draft { partner, home: :settled(partner) }
 }
 
-// The people whom a form means, each as they were when they were chosen. An id alone isn't enough,
-// since another tab may open a wedding in which it's someone else's.
-pub data Links {
-  opened_from: Person? = none,
-  child: Person? = none,
-  parents: List<Person> = [],
-  partner: Person? = none,
-  housemate: Person? = none,
+// Returns none unless the newcomer is someone's new parent.
+pub fn Newcomer.child(self) -> Person? {
+  if @origin?.role == :parent { @origin?.relative } else { none }
 }
 
-pub fn Links.are_outdated(self, family: Family) -> Bool {
-  spec are_all_there = (every parent in @parents { is_there(parent, family) })
-    and is_there(@opened_from, family)
-    and is_there(@child, family)
-    and is_there(@partner, family)
-    and is_there(@housemate, family)
-  spec has_no_room = @child is some(found) and family.parents_of(found.id).size >= 2
+// The menus whose person another tab has removed or renamed.
+pub fn Newcomer.lost_menus(self, family: Family) -> List<Menu> {
+  Menu.all.filter(menu => is_lost(@draft.chosen(menu), family))
+}
+
+pub fn Newcomer.is_outdated(self, family: Family) -> Bool {
+  spec are_all_there = is_there(@origin?.relative, family)
+    and is_there(@draft.parent, family)
+    and is_there(@draft.other_parent, family)
+    and is_there(@draft.partner, family)
+    and is_there(@draft.housemate(), family)
+  spec has_no_room = @child() is some(child) and family.parents_of(child.id).size >= 2
   claim result == (not are_all_there or has_no_room)
 
-  people = @parents + [@opened_from, @child, @partner, @housemate].filter_map(it => it)
-  people.any(it => not family.still_has(it.id, it.name))
-    or (@child is some(found) and family.parents_of(found.id).size >= max_parents)
+  is_lost(@origin?.relative, family)
+    or not @lost_menus(family).is_empty()
+    or (@child() is some(child) and family.parents_of(child.id).size >= max_parents)
 }
 
-pub fn Links.put_in(self, details: Details) -> Details {
-  Details {
-    ..details,
-    parents: @parents.map(it => it.id),
-    partner: @partner?.id,
-    lives_with: @housemate?.id,
-  }
+fn is_lost(chosen: read Person?, family: Family) -> Bool {
+  chosen is some(meant) and not family.still_has(meant.id, meant.name)
 }
 
 pub spec fn is_meant(chosen: Person?, someone: Person) -> Bool {

@@ -4,7 +4,7 @@ import unicode
 import ./clause { Clause }
 import ./family { Details, Family, Side, is_host }
 import ./holdings { Holdings }
-import ./newcomer { Links, is_meant }
+import ./newcomer { Newcomer, is_meant }
 import ./occasion { Capacity, Notice, Occasion }
 import ./pasted_names { add_households, default_group }
 import ./person { PersonId }
@@ -183,41 +183,46 @@ pub fn Plan.add_person(edit self, details: Details) -> ignorable PersonId {
 }
 
 // Saves a form that adds someone. It does nothing if another tab has changed whom the form means.
-pub fn Plan.add_newcomer(edit self, details: Details, links: Links) {
+pub fn Plan.add_newcomer(edit self, newcomer: Newcomer) {
   claim identical(@holdings, old @holdings) and identical(@occasions, old @occasions)
-  claim if links.are_outdated(old @family) {
+  claim if newcomer.is_outdated(old @family) {
     identical(self, old self)
   } else {
     @family.people.size == old @family.people.size + 1
   }
 
   // They're given no parent, partner, home or child but one that was meant.
+  spec draft = newcomer.draft
   spec earlier = old @family
   spec next = earlier.people.size
   claim if @family.people.get(next) is some(added) {
     every was in earlier.people {
-      if added.parents.has(was.id) { links.parents.any(it => is_meant(it, was)) }
+      if added.parents.has(was.id) {
+        is_meant(draft.parent, was) or is_meant(draft.other_parent, was)
+      }
     }
   }
 
   claim if @family.people.get(next) is some(added) and earlier.partner_of(added.id) is none {
     every was in earlier.people {
-      if @family.partner_of(added.id) == was.id { is_meant(links.partner, was) }
+      if @family.partner_of(added.id) == was.id { is_meant(draft.partner, was) }
     }
   }
 
   claim if @family.people.get(next) is some(added)
       and earlier.people.any(it => it.household == added.household) {
     any was in earlier.people {
-      was.household == added.household and is_meant(links.housemate, was)
+      was.household == added.household and is_meant(draft.housemate(), was)
     }
   }
 
-  claim every at, was in earlier.people { @family.people[at] == was or is_meant(links.child, was) }
+  claim every at, was in earlier.people {
+    @family.people[at] == was or is_meant(newcomer.child(), was)
+  }
 
-  if links.are_outdated(@family) { return }
-  id = @add_person(links.put_in(details))
-  if links.child is some(child) { @family.add_parent(id, child.id) }
+  if newcomer.is_outdated(@family) { return }
+  id = @add_person(newcomer.draft.details())
+  if newcomer.child() is some(child) { @family.add_parent(id, child.id) }
 }
 
 pub fn Plan.add_friends(edit self, households: [List<Text>], groups: [Text]) {

@@ -4,14 +4,14 @@ import browser
 import fields
 import icons { Icon }
 import extra/data_table { DataTable }
-import ../rules/family { Details }
+import ../rules/newcomer { Newcomer }
 import ../rules/person { PersonId }
 import ../spreadsheet { guest_sheet }
 import ../wedding
 import ../words
 import ./choice_menu { ChoiceMenu }
 import ./friends_form { FriendsDialog }
-import ./person_form { open_person_form }
+import ./person_form { open_newcomer_form }
 import ./person_sheet { show_person }
 
 data Row { id: Int, name: Text, connection: Text, age: Int? }
@@ -43,7 +43,7 @@ pub view GuestsScreen() {
     <button on.click={@is_pasting = true}>
       <Icon name={icons.clipboard_paste}/>"Paste friends"
     </button>
-    <button class="primary" on.click={open_person_form(:newcomer, Details {})}>
+    <button class="primary" on.click={open_newcomer_form(Newcomer {})}>
       <Icon name={icons.plus}/>"Add someone"
     </button>
   </header>

@@ -4,12 +4,12 @@ import widgets/dialog
 import widgets/toasts
 import ../rules/family { is_host }
 import ../rules/guests { Guest }
-import ../rules/newcomer { Role, likely_details }
+import ../rules/newcomer { Role, new_relative_of }
 import ../rules/person { Person, PersonId }
 import ../wedding
 import ../words
 import ./choice_menu { ChoiceMenu }
-import ./person_form { Subject, open_person_form }
+import ./person_form { open_details_form, open_newcomer_form }
 
 var open_id: PersonId? = none
 
@@ -55,13 +55,8 @@ view AddRelative(shown: Person) {
     <h3>"Grow the tree"</h3>
     <div class="row">
       for role in Role.all {
-        details = likely_details(wedding.family, shown.id, role) else continue
-        subject = if role == :parent {
-          Subject.new_parent_of(shown)
-        } else {
-          :new_relative_of(shown)
-        }
-        <button on.click={open_person_form(subject, details)}>
+        newcomer = new_relative_of(wedding.family, shown, role) else continue
+        <button on.click={open_newcomer_form(newcomer)}>
           <Icon name={icons.plus}/>"Add a {role.name}"
         </button>
       }
@@ -73,10 +68,6 @@ view AddRelative(shown: Person) {
 }
 
 view Actions(shown: Person) {
-  fn edit_details() {
-    open_person_form(:existing(shown.id), wedding.family.details(shown.id) else return)
-  }
-
   fn remove(id: PersonId) {
     toasts.show("Removed {shown.name}. Undo brings them back.")
     wedding.change(it => it.remove_person(id))
@@ -84,7 +75,9 @@ view Actions(shown: Person) {
   }
 
   <div class="row actions">
-    <button on.click={edit_details()}><Icon name={icons.pencil}/>"Edit details"</button>
+    <button on.click={open_details_form(shown.id)}>
+      <Icon name={icons.pencil}/>"Edit details"
+    </button>
     if not is_host(shown.id) {
       <button class="ghost danger end" on.click={remove(shown.id)}>
         "Remove {shown.short_name()}"
