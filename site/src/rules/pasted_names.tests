@@ -1,4 +1,5 @@
 import ./guests { guests_of }
+import ./person { PersonId }
 
 // Few names are drawn, so that a paste often repeats one, or meets it in the family. Names that
 // mean the same person have the same `meaning`, and a single word has none.
