@@ -3,6 +3,7 @@ import json { Json }
 import unicode
 import ./ancestry { ancestry_of }
 import ./couples { Couples }
+import ./groups { groups_of }
 import ./person { Age, HouseholdId, Person, PersonId, max_parents }
 import ./revision { revised, revised_list }
 
@@ -19,7 +20,8 @@ pub fn can_be_guest(someone: Person) -> Bool {
   not is_host(someone.id) and not someone.is_tree_only
 }
 
-// What someone fills in about a person.
+// What someone fills in about a person. The family keeps its groups as they're given, so those that
+// were typed go through `spell_groups` first.
 pub data Details {
   name: Text = "",
   known_as: Text = "",
@@ -103,14 +105,7 @@ pub fn Family.can_be_parent(self, parent: PersonId, child: PersonId) -> Bool {
   @find(parent) is not none and not ancestry_of(self, parent).has(child)
 }
 
-pub fn Family.groups(self) -> List<Text> {
-  var groups = List<Text>()
-  for group in @people.flat_map(it => it.groups) {
-    if not groups.has(group) { groups.push(group) }
-  }
-
-  groups
-}
+pub fn Family.groups(self) -> List<Text> { groups_of(@people) }
 
 pub fn Family.details(self, id: PersonId) -> Details? {
   found = try @find(id)
@@ -207,7 +202,7 @@ pub fn Family.add(edit self, details: Details) -> ignorable PersonId {
   claim @people.last() is some(added)
     and added.name == unicode.trim(details.name)
     and (details.is_tree_only or not added.is_tree_only)
-    and (are_all_blank(details.groups) or not added.groups.is_empty())
+    and added.groups == details.groups
 
   id = PersonId(@next_id)
   household = @unused_household()
@@ -241,7 +236,6 @@ pub fn Family.update(edit self, id: PersonId, details: Details) {
   }
 
   at = @people.find_where(it => it.id == id) else return
-  @people[at].groups = []
   @people[at] = Person {
     id,
     name: unicode.trim(details.name),
@@ -249,7 +243,7 @@ pub fn Family.update(edit self, id: PersonId, details: Details) {
     age: details.age,
     email: unicode.trim(details.email),
     household: @household_of(details.lives_with) else @unused_household(),
-    groups: @respell(details.groups),
+    groups: details.groups,
     is_tree_only: details.is_tree_only and not is_host(id),
   }
 
@@ -273,7 +267,7 @@ pub fn Family.join_groups(edit self, id: PersonId, groups: [Text]) {
   claim @people.size == old @people.size and @keeps(old self)
 
   at = @people.find_where(it => it.id == id and can_be_guest(it)) else return
-  joined = @respell(groups).filter(group => not @people[at].groups.has(group))
+  joined = groups.filter(group => not @people[at].groups.has(group))
   @people[at].groups += joined
 }
 
@@ -314,20 +308,3 @@ pub fn Family.household_of(self, id: PersonId?) -> HouseholdId? { @find(try id)?
 pub fn Family.unused_household(self) -> HouseholdId {
   HouseholdId((@people.map(it => Int(it.household)).max() else 0) + 1)
 }
-
-// Spells each group as it's already spelled, so that a rule about "Choir" also finds "choir".
-fn Family.respell(self, typed: [Text]) -> List<Text> {
-  claim result.is_empty() == are_all_blank(typed)
-
-  var spellings = Map.of(@groups(), group => (unicode.name_key(group), group))
-  var groups = List<Text>()
-  for name in typed {
-    if unicode.trim(name).is_empty() { continue }
-    group = spellings.get_or_insert(unicode.name_key(name), unicode.trim(name))
-    if not groups.has(group) { groups.push(group) }
-  }
-
-  groups
-}
-
-pub fn are_all_blank(groups: [Text]) -> Bool { groups.all(it => unicode.trim(it).is_empty()) }

@@ -15,14 +15,6 @@ test "nobody can become their own ancestor" {
   expect family.parents_of(gran).is_empty()
 }
 
-test "a group has one spelling" {
-  var family = Family("Ada", "Bo")
-  family.add(Details { name: "Cy", groups: ["Choir"] })
-  di = family.add(Details { name: "Di", groups: [" choir ", "CHOIR", " ", "Work", "work"] })
-  expect family.find(di)?.groups == ["Choir", "Work"]
-  expect family.groups() == ["Choir", "Work"]
-}
-
 test "moving out leaves the rest of a household together" {
   var family = Family("Ada", "Bo")
   cy = family.add(Details { name: "Cy" })

@@ -2,7 +2,8 @@
 // in it. What the form says and what's saved both come from `work_out`.
 import unicode
 import ./clause { Clause }
-import ./family { Details, Family, are_all_blank }
+import ./family { Details, Family }
+import ./groups { are_all_blank, spell_groups }
 import ./guests { Guest }
 import ./paste { Entry, key_of, work_out }
 import ./person { Person }
@@ -37,16 +38,14 @@ pub fn preview(family: Family, households: [List<Text>]) -> Preview {
   }
 }
 
-// Does nothing if a full name could mean several people. With no groups, new people join
-// `fallback`.
+// Does nothing if a full name could mean several people. `in_clauses` has the groups that the
+// wedding's clauses name, for their spelling.
 pub fn add_households(
   edit family: Family,
   households: [List<Text>],
   groups: [Text],
-  fallback: Str = default_group,
+  in_clauses: [Text],
 ) {
-  require not unicode.trim(fallback).is_empty()
-
   // Nobody who's added has the full name of anyone else, or the placeholder of a housemate.
   claim has_no_namesakes_from(family.people, old family.people.size)
 
@@ -58,7 +57,7 @@ pub fn add_households(
 
   found = work_out(family, households)
   if not found.names_that_are(:ambiguous).is_empty() { return }
-  first_groups: List<Text> = if are_all_blank(groups) { [fallback] } else { copy groups }
+  first_groups: List<Text> = if are_all_blank(groups) { [default_group] } else { copy groups }
   for line in found.lines {
     invariant family.keeps(old family) and follows(family.people, found.entries)
     invariant has_only_friends_from(family.people, old family.people.size)
@@ -68,9 +67,10 @@ pub fn add_households(
       invariant has_only_friends_from(family.people, old family.people.size)
 
       if mention.meaning == :newcomer {
-        add_next(edit family, found.entries, first_groups)
+        add_next(edit family, found.entries, spell_groups(first_groups, family.people, in_clauses))
       } else {
-        family.join_groups(family.people[mention.at].id, groups)
+        joined = spell_groups(groups, family.people, in_clauses)
+        family.join_groups(family.people[mention.at].id, joined)
       }
     }
 
@@ -82,7 +82,7 @@ pub fn add_households(
 
 // Adds the first of the entries who isn't in the family yet.
 fn add_next(edit family: Family, entries: [Entry], groups: [Text]) {
-  proved require follows(family.people, entries) and not are_all_blank(groups)
+  proved require follows(family.people, entries) and not groups.is_empty()
   claim follows(family.people, entries) and family.keeps(old family)
   claim has_only_friends_from(family.people, old family.people.size)
 

@@ -46,7 +46,7 @@ fn Trial.before(self) -> Family {
       parents: if each.is_child { [dev] } else { [] },
       partner: each.partner.map(it => PersonId(it)),
       lives_with: each.lives_with.map(it => PersonId(it)),
-      groups: [each.group.spelling],
+      groups: spell_groups([each.group.spelling], family.people, []),
     })
   }
 
@@ -60,7 +60,7 @@ fn Trial.households(self) -> List<List<Text>> {
 fn Trial.after(self) -> Family { @pasted_into(@before()) }
 
 fn Trial.pasted_into(self, take family: Family) -> Family {
-  add_households(edit family, @households(), @groups.map(it => Text(it.spelling)))
+  add_households(edit family, @households(), @groups.map(it => Text(it.spelling)), [])
   family
 }
 

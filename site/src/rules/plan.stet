@@ -3,10 +3,11 @@ import json { Json }
 import unicode
 import ./clause { Clause }
 import ./family { Details, Family, Side, is_host }
+import ./groups { spell_groups }
 import ./holdings { Holdings }
 import ./newcomer { Newcomer, is_meant }
 import ./occasion { Capacity, Notice, Occasion }
-import ./pasted_names { add_households, default_group }
+import ./pasted_names { add_households }
 import ./person { PersonId }
 import ./revision { revised }
 
@@ -162,24 +163,18 @@ pub fn Plan.schedule(self) -> List<Occasion> {
   })
 }
 
-// The family spells a group as its members do, but a clause's group may have none left. Its
-// spelling has to be kept too, or a rule about "Choir" would miss someone who's then put in
-// "choir".
-fn Plan.spell_as_in_clauses(self, typed: [Text]) -> List<Text> {
-  spellings = @occasions
+pub fn Plan.groups_in_clauses(self) -> List<Text> {
+  @occasions
     .flat_map(it => it.clauses)
     .filter_map(it => if it.circle is :group(name) { copy name } else { none })
-  typed.map(name => {
-    if spellings.has(name) { return copy name }
-    spellings.first_where(it => unicode.name_key(it) == unicode.name_key(name)) else name
-  })
 }
 
 pub fn Plan.add_person(edit self, details: Details) -> ignorable PersonId {
   claim identical(@holdings, old @holdings)
   claim identical(@occasions, old @occasions)
 
-  @family.add(Details { ..details, groups: @spell_as_in_clauses(details.groups) })
+  groups = spell_groups(details.groups, @family.people, @groups_in_clauses())
+  @family.add(Details { ..details, groups })
 }
 
 // Saves a form that adds someone. It does nothing if another tab has changed whom the form means.
@@ -229,9 +224,8 @@ pub fn Plan.add_friends(edit self, households: [List<Text>], groups: [Text]) {
   claim identical(@holdings, old @holdings)
   claim identical(@occasions, old @occasions) and @family.keeps(old @family)
 
-  spelled = @spell_as_in_clauses(groups)
-  fallback = @spell_as_in_clauses([default_group])[0]
-  add_households(edit @family, households, spelled, fallback: fallback)
+  in_clauses = @groups_in_clauses()
+  add_households(edit @family, households, groups, in_clauses)
 }
 
 // Saves what was changed in a form. It does nothing if the person has been removed or renamed
@@ -262,7 +256,11 @@ pub fn Plan.update_person(edit self, id: PersonId, opened: Details, entered: Det
 
   if not @family.still_has(id, opened.name) { return }
   details = (@family.details(id) else panic("they're still there")).with_changes(opened, entered)
-  @family.update(id, Details { ..details, groups: @spell_as_in_clauses(details.groups) })
+
+  // Their own spelling doesn't count, so a group's only member can correct it.
+  others = @family.people.filter(it => it.id != id)
+  groups = spell_groups(details.groups, others, @groups_in_clauses())
+  @family.update(id, Details { ..details, groups })
 }
 
 pub fn Plan.remove_person(edit self, id: PersonId) {

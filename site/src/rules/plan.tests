@@ -16,59 +16,6 @@ test "the schedule goes by date and then time, with undated occasions last" {
   expect plan.schedule().map(it => it.notice.name) == ["Drinks", "Lunch", "Dance", "Ceremony"]
 }
 
-test "a group is spelled as a clause has it, and two clauses' spellings are both kept" {
-  var plan = Plan("Ada", "Bo")
-  clauses = ["Choir", "Work", "work"].map(name => Clause { circle: :group(name) })
-  plan.add_occasion(Notice { name: "Tea" }, none, clauses)
-  expect plan.spell_as_in_clauses([" CHOIR ", "Work", "work", "Golf", " "])
-    == ["Choir", "Work", "work", "Golf", " "]
-}
-
-table Spelling | text: Str {
-  blank        | ""
-  other        | "other"
-  shouted      | "OTHER"
-  choir        | "Choir"
-  quiet        | " choir"
-}
-
-type FewIds = Int where 2 <= it <= 4
-
-type Step =
-  | add(Spelling)
-  | regroup(FewIds, Spelling)
-  | paste(Spelling)
-  | write_rules
-  | empty_the_groups
-
-fn Plan.take_step(edit self, step: Step) {
-  match step {
-    :add(group) => @add_person(Details { groups: [group.text] })
-    :regroup(id, group) => {
-      opened = @family.details(PersonId(id)) else return
-      @update_person(PersonId(id), opened, Details { ..opened, groups: [group.text] })
-    }
-    :paste(group) => @add_friends([["Guest"]], [group.text])
-    :write_rules => {
-      clauses = @family.groups().map(name => Clause { circle: :group(name) })
-      @add_occasion(Notice { name: "Tea" }, none, clauses)
-    }
-    :empty_the_groups => for id in @family.people.map(it => it.id) { @remove_person(id) }
-  }
-}
-
-test "however people get into a group, they and its rules spell it alike" (steps: List<Step>) {
-  var plan = Plan("Ada", "Bo")
-  for step in steps {
-    plan.take_step(step)
-    in_rules = plan.occasions
-      .flat_map(it => it.clauses)
-      .filter_map(it => if it.circle is :group(name) { copy name } else { none })
-    spellings = Set.of(in_rules + plan.family.groups()).keys()
-    expect Set.of(spellings.map(it => it.lower_ascii())).size == spellings.size
-  }
-}
-
 test "a backup is refused if it would count someone twice, or has half a couple or no host" {
   text = json.encode(sample_plan())
   expect read_plan(text) == sample_plan()

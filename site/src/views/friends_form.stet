@@ -1,7 +1,7 @@
 // The form for adding many friends at once.
 import widgets/dialog
 import widgets/toasts
-import ../rules/family { are_all_blank }
+import ../rules/groups { are_all_blank }
 import ../rules/pasted_names { Preview, default_group, preview, read_households }
 import ../wedding
 import ../words
