@@ -2,6 +2,7 @@ import messages
 import time
 import ./rules/clause { Clause }
 import ./rules/family { Details }
+import ./rules/forms { try_edit_person }
 import ./rules/guests { guests_of }
 import ./rules/occasion { Notice }
 import ./rules/sending { mark_as_sent, status_of }
@@ -111,7 +112,7 @@ test "an event that's gone needs no warning if only someone on the tree holds it
   mark_as_sent(edit plan, [:individual(cy)])
   expect news(plan, home(plan)) == only_below
   opened = plan.family.details(di) else panic("she's in the family")
-  plan.update_person(di, opened, Details { ..opened, is_tree_only: true })
+  try_edit_person(edit plan, di, opened, Details { ..opened, is_tree_only: true })
   expect news(plan, home(plan)) == ""
 }
 
@@ -120,7 +121,7 @@ test "what's held by someone who's only on the tree isn't spoken of" {
   plan.occasions[1].notice = Notice { name: "Party" }
   mark_as_sent(edit plan, [:individual(cy)])
   opened = plan.family.details(di) else panic("she's in the family")
-  plan.update_person(di, opened, Details { ..opened, is_tree_only: true })
+  try_edit_person(edit plan, di, opened, Details { ..opened, is_tree_only: true })
   expect news(plan, home(plan)) == ""
 }
 

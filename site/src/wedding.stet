@@ -1,10 +1,11 @@
 // The wedding that's open. Every change goes through `change`, so it's saved and can be undone.
 import storage
 import extra/undo
+import ./rules/backup { read_plan }
 import ./rules/guests { guests_of, tree_only_of }
 import ./rules/occasion { Choice, Occasion }
 import ./rules/person { PersonId }
-import ./rules/plan { Plan, read_plan }
+import ./rules/plan { Plan }
 import ./rules/sample { sample_plan }
 
 var history = undo.History<Plan>.new(max_steps: 200)

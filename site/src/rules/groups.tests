@@ -1,5 +1,6 @@
 import ./clause { Clause }
 import ./family { Details }
+import ./forms { try_add_friends, try_edit_person }
 import ./occasion { Notice }
 import ./person { PersonId }
 import ./plan { Plan }
@@ -25,7 +26,7 @@ test "a group's only member can respell it, and members' spelling comes before a
   var plan = Plan("Ada", "Bo")
   cy = plan.add_person(Details { name: "Cy", groups: ["choir"] })
   opened = plan.family.details(cy) else panic("he was added")
-  plan.update_person(cy, opened, Details { ..opened, groups: ["Choir"] })
+  try_edit_person(edit plan, cy, opened, Details { ..opened, groups: ["Choir"] })
   expect plan.family.groups() == ["Choir"]
   expect spell_groups(["choir"], plan.family.people, ["CHOIR"]) == ["Choir"]
 }
@@ -52,9 +53,9 @@ fn take_step(edit plan: Plan, step: Step) {
     :add(group) => plan.add_person(Details { groups: [group.text] })
     :regroup(id, group) => {
       opened = plan.family.details(PersonId(id)) else return
-      plan.update_person(PersonId(id), opened, Details { ..opened, groups: [group.text] })
+      try_edit_person(edit plan, PersonId(id), opened, Details { ..opened, groups: [group.text] })
     }
-    :paste(group) => plan.add_friends([["Guest"]], [group.text])
+    :paste(group) => try_add_friends(edit plan, [["Guest"]], [group.text])
     :write_rules => {
       clauses = plan.family.groups().map(name => Clause { circle: :group(name) })
       plan.add_occasion(Notice { name: "Tea" }, none, clauses)

@@ -6,6 +6,7 @@ import time
 import ../cards { card_for }
 import ./dropped { all_dropped, mark_as_told }
 import ./family { Details }
+import ./forms { try_edit_person }
 import ./guests { guests_of }
 import ./invitation { Audience }
 import ./occasion { Choice, Notice }
@@ -67,15 +68,19 @@ fn Mailing.take_step(edit self, edit dice: random.Rng) {
   match dice.below(20) {
     0 => @plan.remove_person(id)
     1 => @plan.add_person(Details { name: opened.name, lives_with: id, groups: ["Work"] })
-    2 => @plan.update_person(id, opened, Details { ..opened, name: "Moved", lives_with: other })
-    3 => @plan.update_person(id, opened, Details {
+    2 => try_edit_person(edit @plan, id, opened, Details {
+      ..opened,
+      name: "Moved",
+      lives_with: other,
+    })
+    3 => try_edit_person(edit @plan, id, opened, Details {
       ..opened,
       is_tree_only: not opened.is_tree_only,
     })
     4 => @plan.occasions[at].choose(id, pick(edit dice, Choice.all))
     5 => @plan.occasions[at].notice.place = pick(edit dice, ["", "The Barn"])
     6 => {
-      _ = @plan.occasions.remove(at)
+      @plan.remove_occasion(@ids[@events[at]])
       _ = @events.remove(at)
       @add_event(edit dice)
     }

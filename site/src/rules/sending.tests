@@ -1,9 +1,10 @@
 import json
 import time
+import ./backup { read_plan }
 import ./clause { Clause }
 import ./family { Details }
+import ./forms { try_edit_person }
 import ./occasion { Notice }
-import ./plan { read_plan }
 
 const everyone = Clause { circle: :everyone }
 
@@ -28,7 +29,7 @@ fn home_of(plan: Plan, id: PersonId) -> Audience {
 
 fn edit_details(edit plan: Plan, id: PersonId, change: fn(Details) -> Details) {
   opened = plan.family.details(id) else panic("they're in the family")
-  plan.update_person(id, opened, change(opened))
+  try_edit_person(edit plan, id, opened, change(opened))
 }
 
 // What Cy, Di and Ed hold.

@@ -1,6 +1,7 @@
 // The form for adding many friends at once.
 import widgets/dialog
 import widgets/toasts
+import ../rules/forms { try_add_friends }
 import ../rules/groups { are_all_blank }
 import ../rules/pasted_names { Preview, default_group, preview, read_households }
 import ../wedding
@@ -17,7 +18,7 @@ pub view FriendsDialog(on.close) {
 
   fn save(added: [List<Text>], joined: [Text]) {
     message = if @expected.newcomers == 0 { "Done. Nobody was new." } else { "Added {@how_many}." }
-    wedding.change(it => it.add_friends(added, joined))
+    wedding.change(it => try_add_friends(edit it, added, joined))
 
     // Another tab may just have added a namesake.
     if @is_ambiguous { return }

@@ -7,6 +7,7 @@ import widgets/toasts
 import ../cards { card_for }
 import ../rules/guest_link
 import ../rules/invitation { Audience, Recipient, recipients }
+import ../rules/occasion_names { shared_names }
 import ../rules/sending { Status, differences_for, mark_as_not_sent, mark_as_sent, status_of }
 import ../spreadsheet { link_sheet }
 import ../wedding
@@ -61,7 +62,7 @@ pub view HouseholdsScreen() {
     </div>
     <input type="search" aria-label="Find a guest" placeholder="Find a guest" value={edit @search}/>
   </header>
-  for name in wedding.plan.shared_names() {
+  for name in shared_names(wedding.plan) {
     <p class="alert warning">
       "More than one event is called “{name}”, so a card’s note can mislead. Rename one under Rules."
     </p>

@@ -3,7 +3,9 @@
 import unicode
 import widgets/dialog
 import widgets/toasts
+import ../rules/forms { try_add_occasion, try_edit_occasion }
 import ../rules/occasion { Capacity, Notice, Occasion }
+import ../rules/occasion_names { is_name_taken }
 import ../wedding
 import ./picker { Option, Picker }
 
@@ -14,13 +16,13 @@ pub view OccasionDialog(existing: Occasion?, on.add: Int, on.close) {
   live title = if existing is none { "Add an event" } else { "Edit the event" }
   live is_outdated = existing is some(opened) and not wedding.plan.still_has(opened)
   live is_model_lost = @model is some(chosen) and not wedding.plan.still_has(chosen)
-  live is_name_taken = not @is_outdated and wedding.plan.is_name_taken(existing, @notice)
-  live is_refused = @is_outdated or @is_model_lost or @is_name_taken
+  live is_name_in_use = not @is_outdated and is_name_taken(wedding.plan, existing, @notice)
+  live is_refused = @is_outdated or @is_model_lost or @is_name_in_use
 
   fn save(entered: Notice, room: Capacity?, chosen: Occasion?) {
     is_saved = match existing {
-      some(opened) => wedding.change(it => it.update_occasion(opened, entered, room))
-      none => wedding.change(it => it.add_occasion_like(chosen, entered, room))
+      some(opened) => wedding.change(it => try_edit_occasion(edit it, opened, entered, room))
+      none => wedding.change(it => try_add_occasion(edit it, chosen, entered, room))
     }
 
     // This tab may only now have heard of another's change.
@@ -32,7 +34,7 @@ pub view OccasionDialog(existing: Occasion?, on.add: Int, on.close) {
 
   fn remove(id: Int, name: Str) {
     toasts.show("Removed {name}. Undo brings it back.")
-    wedding.change(it => it.occasions.retain(each => each.id != id))
+    wedding.change(it => it.remove_occasion(id))
     on.close()
   }
 
@@ -40,7 +42,7 @@ pub view OccasionDialog(existing: Occasion?, on.add: Int, on.close) {
     <h2>{@title}</h2>
     <form on.submit={save(@notice, @capacity, @model)}>
       <label>"Name" <input autofocus autocomplete="off" value={edit @notice.name}/></label>
-      if @is_name_taken {
+      if @is_name_in_use {
         <p class="alert danger" role="alert">
           "Another event has this name, so guests couldn’t tell them apart. Choose another."
         </p>

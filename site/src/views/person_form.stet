@@ -6,6 +6,7 @@ import widgets/dialog
 import widgets/toasts
 import ../rules/draft { Draft, Menu, draft_of }
 import ../rules/family { Details, is_host }
+import ../rules/forms { try_add_person, try_edit_person }
 import ../rules/newcomer { Newcomer }
 import ../rules/person { Person, PersonId }
 import ../wedding
@@ -51,7 +52,7 @@ view AddingForm(opened: Newcomer) {
 
 fn save_newcomer(newcomer: Newcomer) {
   // This tab may only now have heard of another's change.
-  if not wedding.change(it => it.add_newcomer(newcomer)) { return }
+  if not wedding.change(it => try_add_person(edit it, newcomer)) { return }
   toasts.show("Added {newcomer.draft.name}.")
   close()
 }
@@ -70,7 +71,7 @@ view EditingForm(id: PersonId, opened: Details) {
 }
 
 fn save_edit(id: PersonId, opened: Details, entered: Details) {
-  wedding.change(it => it.update_person(id, opened, entered))
+  wedding.change(it => try_edit_person(edit it, id, opened, entered))
   close()
 }
 

@@ -2,7 +2,8 @@
 import codec
 import csv
 import test_tabs { BrowserTab, css }
-import ../rules/plan { Plan, read_plan }
+import ../rules/backup { read_plan }
+import ../rules/plan { Plan }
 
 pub const name_is_taken =
   "Another event has this name, so guests couldn’t tell them apart. Choose another."

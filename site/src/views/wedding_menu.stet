@@ -8,8 +8,9 @@ import uploads
 import widgets/dialog
 import widgets/menus
 import widgets/toasts
+import ../rules/backup { read_plan }
 import ../rules/family { Details, Side }
-import ../rules/plan { Plan, read_plan }
+import ../rules/plan { Plan }
 import ../rules/sample { sample_plan }
 import ../wedding
 import ./known_as_field { KnownAsField }

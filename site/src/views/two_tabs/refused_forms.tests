@@ -2,6 +2,7 @@
 import json
 import test_tabs { BrowserTab, css, open_tab }
 import ../../rules/family { Details }
+import ../../rules/forms { try_edit_person }
 import ../../rules/plan { Plan }
 import ../reading { name_is_taken, saved_plan, shown_in, totals }
 import ../steps {
@@ -99,8 +100,8 @@ fn changed(name: Str, change: Str) -> Plan {
   opened = plan.family.details(id) else panic("they're in the family")
   match change {
     "remove" => plan.remove_person(id)
-    "rename" => plan.update_person(id, opened, Details { ..opened, name: "Stranger" })
-    else => plan.update_person(id, opened, Details { ..opened, age: 50, known_as: "Dear" })
+    "rename" => try_edit_person(edit plan, id, opened, Details { ..opened, name: "Stranger" })
+    else => try_edit_person(edit plan, id, opened, Details { ..opened, age: 50, known_as: "Dear" })
   }
 
   plan
