@@ -5,6 +5,7 @@ import ./rules/family { Details }
 import ./rules/forms { try_edit_person }
 import ./rules/guests { guests_of }
 import ./rules/occasion { Notice }
+import ./rules/person { PersonId }
 import ./rules/sending { mark_as_sent, status_of }
 
 with Intl = messages.English {}
@@ -123,10 +124,4 @@ test "what's held by someone who's only on the tree isn't spoken of" {
   opened = plan.family.details(di) else panic("she's in the family")
   try_edit_person(edit plan, di, opened, Details { ..opened, is_tree_only: true })
   expect news(plan, home(plan)) == ""
-}
-
-test "an event's name gets an article only if it needs one" {
-  name = each("The Big Day", "our vows", "A last dance", "Priya’s mehndi", "Raj and Bo's tea")
-  expect with_article("the", name) == name
-  expect with_article("the", "Theatre trip") == "the Theatre trip"
 }

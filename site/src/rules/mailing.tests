@@ -14,7 +14,7 @@ import ./pencil { invited_by_hand }
 import ./person { Person, PersonId }
 import ./plan { Plan }
 import ./sending { Shift, Status, differences_for, mark_as_not_sent, mark_as_sent, status_of }
-import ./updates { Update, updates_for }
+import ./updates { Update, news_for }
 import ./whole_wedding { grow_family, make_up_occasion, pick }
 
 with Intl = messages.English {}
@@ -168,7 +168,7 @@ test "what each card's guests are told is as it is by hand" (seed: u32, is_by_ho
   guests = guests_of(plan.family)
   for guest in guests {
     (audience, people) = mailing.card_of(guest.person, is_by_household)
-    expect updates_for(plan.holdings, guests, plan.occasions, audience)
+    expect news_for(plan.holdings, guests, plan.occasions, audience).updates
       == mailing.updates_by_hand(truth, people)
   }
 }
@@ -241,7 +241,7 @@ test "the made-up mailings have every kind of news for a guest" {
     plan = make_up_mailing(u32(seed)).plan
     guests = guests_of(plan.family)
     for audience in guests.map(it => Audience.household(it.person.household)) {
-      updates += updates_for(plan.holdings, guests, plan.occasions, audience)
+      updates += news_for(plan.holdings, guests, plan.occasions, audience).updates
     }
   }
 

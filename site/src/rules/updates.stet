@@ -18,18 +18,21 @@ pub data Update {
   has_new_place: Bool = false,
 }
 
-// There's an update for each occasion on the card. One that they've all lost has none, since a card
-// never mentions an occasion that none of its people may attend.
-pub fn updates_for(
+// There's an update for each occasion on the card. One that's gone from it has none, since a card
+// never mentions an occasion that none of its people may attend. `is_any_gone` is all that's told
+// of those.
+pub data News { updates: List<Update>, is_any_gone: Bool }
+
+pub fn news_for(
   holdings: Holdings,
   guests: [Guest],
   occasions: [Occasion],
   audience: Audience,
-) -> List<Update> {
+) -> News {
   spec on_card = guests.filter(it => audience.includes(it))
 
   // All that's said is true, and is about an occasion that one of them may attend.
-  claim every update in result {
+  claim every update in result.updates {
     any occasion in occasions {
       may_any_attend(guests, occasion, audience)
         and is_news_for(update, holdings, guests, on_card, occasion)
@@ -39,14 +42,14 @@ pub fn updates_for(
   // No such occasion is missed, or has two updates.
   claim every occasion in occasions {
     if may_any_attend(guests, occasion, audience) {
-      any update in result { is_news_for(update, holdings, guests, on_card, occasion) }
+      any update in result.updates { is_news_for(update, holdings, guests, on_card, occasion) }
     }
   }
 
-  claim result.size == occasions.count(it => may_any_attend(guests, it, audience))
+  claim result.updates.size == occasions.count(it => may_any_attend(guests, it, audience))
 
   // Nobody hears of someone who isn't a guest, or is on another card.
-  claim every update in result {
+  claim every update in result.updates {
     every id: PersonId {
       if update.gained.has(id) or update.lost.has(id) {
         any guest in guests { guest.person.id == id and audience.includes(guest) }
@@ -54,23 +57,24 @@ pub fn updates_for(
     }
   }
 
-  members = guests.filter(it => audience.includes(it))
-  occasions
-    .filter(occasion => members.any(it => is_invited(guests, occasion, it)))
-    .map(occasion => update_for(holdings, guests, members, occasion))
-}
-
-// A note can't name an occasion that's gone from its card, so this is all that it's told of those.
-pub fn is_any_gone(
-  holdings: Holdings,
-  guests: [Guest],
-  occasions: [Occasion],
-  audience: Audience,
-) -> Bool {
-  claim result == holds_what_is_gone(holdings, guests, occasions, audience)
+  claim result.is_any_gone == holds_what_is_gone(holdings, guests, occasions, audience)
 
   members = guests.filter(it => audience.includes(it))
   listed = occasions.filter(occasion => members.any(it => is_invited(guests, occasion, it)))
+  prove listed == occasions.filter(it => may_any_attend(guests, it, audience))
+  News {
+    updates: listed.map(occasion => update_for(holdings, guests, members, occasion)),
+    is_any_gone: hold_any_but(holdings, members, listed),
+  }
+}
+
+fn hold_any_but(holdings: Holdings, members: [Guest], listed: [Occasion]) -> Bool {
+  claim result == any member in members {
+    any id: Int {
+      holdings.notice(member.person.id, id) is not none and listed.all(it => it.id != id)
+    }
+  }
+
   members.any(member => {
     holdings.held_by(member.person.id).any((id, _) => listed.all(it => it.id != id))
   })
