@@ -94,7 +94,14 @@ pub view HouseholdsScreen() {
   }
   <div class="cards">
     for listing in @found key listing.recipient.audience {
-      <Envelope recipient={listing.recipient} status={listing.status}/>
+      (audience, names) = (listing.recipient.audience, words.listed(listing.recipient.names))
+      <section class="household" class.no-card={listing.status is none} aria-label={names}>
+        if listing.status is some(status) {
+          <Envelope audience={audience} names={names} status={status}/>
+        } else {
+          <p class="muted">"There’s no card for {names}, since they’re invited to nothing."</p>
+        }
+      </section>
     }
   </div>
 }
@@ -112,41 +119,28 @@ view StatusFilter(statuses: [Status], edit wanted: Status?) {
   </div>
 }
 
-view Envelope(recipient: Recipient, status: Status?) {
-  live shown = card_for(wedding.plan, wedding.guests, wedding.occasions, recipient.audience, status)
+view Envelope(audience: Audience, names: Str, status: Status) {
+  live shown = card_for(wedding.plan, wedding.guests, wedding.occasions, audience, status)
   live fragment = guest_link.to_fragment(@shown)
-  live names = words.listed(recipient.names)
 
-  <section class="household" class.unsent={@shown.entries.is_empty()} aria-label={@names}>
-    if @shown.entries.is_empty() {
-      <p class="muted">"There’s no card for {@names}, since they’re invited to nothing."</p>
-    } else {
-      <Card shown={@shown}/>
-      <footer class="row">
-        <button
-          class="ghost small"
-          aria-label="Copy link for {@names}"
-          on.click={copy_link(@fragment)}
-        >
-          <Icon name={icons.link}/>"Copy link"
-        </button>
-        <a
-          class="button ghost small"
-          href="#{@fragment}"
-          target="_blank"
-          aria-label="Preview for {@names}"
-        >
-          <Icon name={icons.eye}/>"Preview"
-        </a>
-        if status is some(known) { <Marking recipient={recipient} status={known}/> }
-      </footer>
-    }
-  </section>
+  <Card shown={@shown}/>
+  <footer class="row">
+    <button class="ghost small" aria-label="Copy link for {names}" on.click={copy_link(@fragment)}>
+      <Icon name={icons.link}/>"Copy link"
+    </button>
+    <a
+      class="button ghost small"
+      href="#{@fragment}"
+      target="_blank"
+      aria-label="Preview for {names}"
+    >
+      <Icon name={icons.eye}/>"Preview"
+    </a>
+    <Marking audience={audience} names={names} status={status}/>
+  </footer>
 }
 
-view Marking(recipient: Recipient, status: Status) {
-  (audience, names) = (recipient.audience, words.listed(recipient.names))
-
+view Marking(audience: Audience, names: Str, status: Status) {
   <div class="row marking">
     <span class="status" class.success={status == :sent} class.warning={status == :changed}>
       {status.label}
