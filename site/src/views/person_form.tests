@@ -114,11 +114,16 @@ fn check_home(button: Str, parent: Str, home: Str?, entries: [Entry]) {
 
 test "a home goes by what a form has in it, and not by the order it was put in" {
   set_time_limit(120s)
-  var dice = random.new(each(1, 2, 3))
-  entries = List.filled_by(20, _ => Entry.all[dice.below(Entry.all.size)])
+  (seed, count) = each((1, 20), (2, 20), (3, 20), (4, 0))
+  var dice = random.new(u32(seed))
+  drawn = List.filled_by(count, _ => Entry.all[dice.below(Entry.all.size)])
 
   // The end tries each change of age and parents, however few were drawn.
-  sweep: List<Entry> = [:just_a_child, :gran, :mum, :dad, :no_parent, :just_grown, :just_a_child]
+  sweep: List<Entry> = [
+    :just_a_child, :gran, :mum, :dad, :no_parent, :just_grown, :just_a_child, :no_other, :mum,
+    :no_age,
+  ]
+  entries = drawn + sweep
   match each("Add someone", "Add a child", "Add a partner", "Edit details") {
     "Add a child" => check_home("Add a child", "Dad", none, entries)
     "Add a partner" => check_home("Add a partner", "Nobody", "Dad", entries)
