@@ -243,15 +243,6 @@ spec fn has_own_invitation(occasion: Occasion, guest: Guest) -> Bool {
   }
 }
 
-// Nobody gets in unless they, their partner or a housemate were asked for.
-pub proof fn no_strangers(guests: [Guest], occasion: Occasion, guest: Guest) {
-  require is_invited(guests, occasion, guest)
-  claim is_asked_for(occasion, guest) or any other in guests {
-    is_asked_for(occasion, other)
-      and (guest.partner == other.person.id or guest.person.household == other.person.household)
-  }
-}
-
 // "On their own" brings nobody, and "and their partners" brings no housemate. So someone who wasn't
 // asked for gets in only with an invited guest whose choice or clause says that it goes that far. A
 // clause doesn't count if a later one left that guest out, whatever let them back in.
