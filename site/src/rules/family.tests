@@ -27,10 +27,10 @@ test "moving out leaves the rest of a household together" {
 
 // Few ids are drawn, so that steps often name the same people, and sometimes nobody.
 type FewIds = Int where 0 <= it <= 6
-data Links { parents: List<FewIds>, partner: FewIds? }
-type Step = add(Links) | update(FewIds, Links) | remove(FewIds)
+data Relatives { parents: List<FewIds>, partner: FewIds? }
+type Step = add(Relatives) | update(FewIds, Relatives) | remove(FewIds)
 
-fn Links.details(self) -> Details {
+fn Relatives.details(self) -> Details {
   Details { parents: @parents.map(it => PersonId(it)), partner: @partner.map(it => PersonId(it)) }
 }
 
@@ -38,8 +38,8 @@ test "no edits part the hosts, make a loop or leave a link to nobody" (steps: Li
   var family = Family("Ada", "Bo")
   for step in steps {
     match step {
-      :add(links) => family.add(links.details())
-      :update(id, links) => family.update(PersonId(id), links.details())
+      :add(relatives) => family.add(relatives.details())
+      :update(id, relatives) => family.update(PersonId(id), relatives.details())
       :remove(id) => family.remove(PersonId(id))
     }
   }

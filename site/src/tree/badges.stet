@@ -7,18 +7,18 @@ import ../rules/person { Person, PersonId }
 import ../rules/verdict { Verdict, decide }
 import ../words
 
-pub table Status | label: Str {
-  invited        | "Invited"
-  brought        | "Comes with someone"
-  uninvited      | "Not invited"
-  excluded       | "Excluded by name"
-  tree_only      | "Only on the tree"
-  host           | "Getting married"
+pub table Standing | label: Str {
+  invited          | "Invited"
+  brought          | "Comes with someone"
+  uninvited        | "Not invited"
+  excluded         | "Excluded by name"
+  tree_only        | "Only on the tree"
+  host             | "Getting married"
 }
 
 pub data Badge {
   person: Person,
-  status: Status,
+  standing: Standing,
   reason: Text,
   clause: Int? = none,
   ties: List<Tie> = [],
@@ -29,15 +29,15 @@ pub type Badges = Map<PersonId, Badge>
 
 pub fn badges_for(family: Family, guests: [Guest], occasion: Occasion) -> Badges {
   var badges = Map.of(family.people, it => {
-    status = if is_host(it.id) { Status.host } else { :tree_only }
-    (it.id, Badge { person: it, status, reason: status.label })
+    standing = if is_host(it.id) { Standing.host } else { :tree_only }
+    (it.id, Badge { person: it, standing, reason: standing.label })
   })
 
   for guest in guests {
     decision = decide(guests, occasion, guest)
     badges[guest.person.id] = Badge {
       person: guest.person,
-      status: status_of(decision),
+      standing: standing_of(decision),
       reason: words.reason(family, decision),
       clause: decision.deciding_clause(),
     }
@@ -57,7 +57,7 @@ pub fn spotlight(take badges: Badges, clause: Int?) -> Badges {
   badges
 }
 
-pub fn status_of(decision: Verdict) -> Status {
+pub fn standing_of(decision: Verdict) -> Standing {
   claim (result is :invited | :brought) == decision.is_invited()
 
   match decision {

@@ -4,7 +4,7 @@ import widgets/menus
 import ../rules/guests { Guest }
 import ../rules/occasion { Choice, Occasion }
 import ../rules/verdict { decide }
-import ../tree/badges { status_of }
+import ../tree/badges { standing_of }
 import ../wedding
 import ../words
 
@@ -20,7 +20,7 @@ pub view ChoiceMenu(guest: Guest, occasion: Occasion) {
 
   <menus.Menu
     class="ghost choice"
-    data-status={status_of(@decision)}
+    data-status={standing_of(@decision)}
     aria-label="{guest.person.name}, {occasion.notice.name}: {@reason}"
   >
     view label() {

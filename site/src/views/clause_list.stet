@@ -6,7 +6,7 @@ import ../rules/clause { Clause }
 import ../rules/guests { Guest }
 import ../rules/head_count { guest_list }
 import ../rules/occasion { Occasion }
-import ../tree/badges { Badges, Status }
+import ../tree/badges { Badges, Standing }
 import ../wedding
 import ../words
 
@@ -158,10 +158,10 @@ view Part<T: Equal + Owned + Copy>(
 
 // What the clause does for the people whose invitation it settles.
 fn outcome(guests: [Guest], occasion: Occasion, marked: Badges, at: Int) -> Text {
-  verbs = [(Status.invited, "invites"), (:brought, "brings along"), (:uninvited, "leaves out")]
+  verbs = [(Standing.invited, "invites"), (:brought, "brings along"), (:uninvited, "leaves out")]
   var parts = List<Text>()
-  for (status, verb) in verbs {
-    count = marked.count((_, badge) => badge.clause == at and badge.status == status)
+  for (standing, verb) in verbs {
+    count = marked.count((_, badge) => badge.clause == at and badge.standing == standing)
     if count > 0 { parts.push("{verb} {count}") }
   }
 

@@ -46,7 +46,7 @@ view Flags(tie: Tie, title: Str, all_clear: Str) {
 
   <Topic title={title} count={@found.size} all_clear={all_clear}>
     for (occasion, flag) in @found key (occasion.id, flag.left_out) {
-      <FlagRow flag={flag} occasion={occasion} note={occasion.notice.name}/>
+      <FlagRow flag={flag} occasion={occasion} context={occasion.notice.name}/>
     }
   </Topic>
 }

@@ -84,7 +84,7 @@ view Descent(tree: Tree, branch: Branch, badges: Badges, extra: F64) {
 view Disc(spot: Spot, badge: Badge, extra: F64) {
   <g
     class="person"
-    data-status={badge.status}
+    data-status={badge.standing}
     transform="translate({x_of(spot.x)},{y_of(spot.row, extra)})"
     role="button"
     tabindex="0"
@@ -112,7 +112,7 @@ view Disc(spot: Spot, badge: Badge, extra: F64) {
 }
 
 fn initial(badge: Badge) -> Text {
-  match badge.status {
+  match badge.standing {
     :host => "♥\u{fe0e}"
     :excluded => "✕"
     else => start_of(badge.person.short_name(), 1)

@@ -9,7 +9,8 @@ import ../rules/verdict { decide }
 import ../wedding
 import ../words
 
-pub view FlagRow(flag: Flag, occasion: Occasion, note: Str) {
+// The context is said before the cause, and is the occasion's name or the kind of flag.
+pub view FlagRow(flag: Flag, occasion: Occasion, context: Str) {
   guest = wedding.guests.first_where(it => it.person.id == flag.left_out) else return
   name = guest.person.short_name()
   others = words.listed(flag.invited.map(id => wedding.family.short_name(id)))
@@ -25,7 +26,7 @@ pub view FlagRow(flag: Flag, occasion: Occasion, note: Str) {
     <Icon name={if flag.tie == :couple { icons.heart_crack } else { icons.users }}/>
     <div>
       <p>"{others} {verb} invited, but not {name}"</p>
-      <small>"{note} · {cause}"</small>
+      <small>"{context} · {cause}"</small>
     </div>
     <Remedy left_out={flag.left_out} occasion={occasion}/>
   </li>

@@ -1,6 +1,6 @@
 // Everyone at a glance: both family trees, and the friends beside them.
 import ../rules/family { Side }
-import ../tree/badges { Badges, Status }
+import ../tree/badges { Badges, Standing }
 import ../tree/clusters { clusters_of }
 import ../wedding
 import ./family_tree { FamilyTree, Pair }
@@ -42,8 +42,8 @@ pub view GuestMap(badges: Badges) {
 
 view Legend() {
   <ul class="legend">
-    for status in [Status.invited, :brought, :uninvited, :excluded] {
-      <li><span class="dot" data-status={status}></span>{status.label}</li>
+    for standing in [Standing.invited, :brought, :uninvited, :excluded] {
+      <li><span class="dot" data-status={standing}></span>{standing.label}</li>
     }
     <li><span class="dot flagged"></span>"Partner or sibling is invited"</li>
   </ul>

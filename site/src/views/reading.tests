@@ -14,9 +14,9 @@ pub fn saved_plan(tab: BrowserTab) -> Plan {
 
 pub fn totals(tab: BrowserTab) -> Text { tab.texts(css(".total")).join(" ") }
 
-// The names on the trees and beside them that have a status, in alphabetical order.
-pub fn drawn_as(tab: BrowserTab, status: Str) -> Text {
-  tab.texts(css(".person[data-status={status}] .name")).sorted().join("; ")
+// The names on the trees and beside them that have this standing, in alphabetical order.
+pub fn drawn_as(tab: BrowserTab, standing: Str) -> Text {
+  tab.texts(css(".person[data-status={standing}] .name")).sorted().join("; ")
 }
 
 pub fn disc(name: Str) -> Text { css(".person[aria-label^='{name}']") }

@@ -111,7 +111,7 @@ view Flags(occasion: Occasion) {
           <FlagRow
             flag={flag}
             occasion={occasion}
-            note={if flag.tie == :couple { "Split couple" } else { "Siblings" }}
+            context={if flag.tie == :couple { "Split couple" } else { "Siblings" }}
           />
         }
         for flag in @stranded key flag.left_out { <StrandedRow flag={flag} occasion={occasion}/> }
