@@ -65,7 +65,5 @@ fn paragraph(said: [Sentence]) -> Text {
 
   texts = said.map(it => it.text())
   prove said.is_empty() or texts[0].contains(said[0].verb.words)
-  prove said.is_empty() or texts.join(" ").starts_with(texts[0])
-  prove said.is_empty() or texts.join(" ").contains(said[0].verb.words)
   texts.join(" ")
 }

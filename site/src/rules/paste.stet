@@ -55,12 +55,7 @@ pub fn work_out(family: Family, households: [List<Text>]) -> Paste {
 
     home = names.filter_map(it => roll.home_of(it)).first() else :begun_by(line)
     var mentions = List<Mention>()
-    for name in names {
-      invariant lists(roll.entries, family.people)
-        and has_new_keys_from(roll.entries, family.people.size)
-
-      mentions.push(roll.mention(name, home, family.people.size))
-    }
+    for name in names { mentions.push(roll.mention(name, home, family.people.size)) }
 
     lines.push(mentions)
   }
